@@ -1,0 +1,91 @@
+// The algae on each patch, who owns it, and who has eaten it. Other modules can only change a Turf
+// through these methods, so its rules hold however the animals behave.
+import ./grid { Patch, patch_count }
+
+// Heights are in micrometers. An amount of algae is a height on one patch.
+pub const full_height = 1000
+pub const usual_set_height = 500
+
+pub type Height = Int where 0 <= it <= full_height
+pub type Animal = owner(Int) | wanderer(Int)
+
+// A patch has room for just one owner's number, so it can't have two.
+pub type Turf {
+  pub readonly heights: List<Height>,
+  pub readonly owners: List<Int?>,
+  pub readonly eaten: Map<Animal, Int>,
+  pub readonly grown: Int,
+  pub set_height: Height,
+} where heights.size == patch_count and owners.size == patch_count
+  // All the algae that ever grew is either still standing or credited to an animal.
+  claim @grown == @heights.sum() + @eaten.values().sum()
+
+pub fn Turf.new() -> Turf {
+  Turf {
+    heights: List.filled(patch_count, 0),
+    owners: List.filled(patch_count, none),
+    eaten: Map(),
+    grown: 0,
+    set_height: usual_set_height,
+  }
+}
+
+pub fn Turf.eaten_by(self, animal: Animal) -> Int { @eaten.get(animal) else 0 }
+
+pub fn Turf.grow(edit self, patch: Patch, amount: Height) {
+  claim @heights[patch] == min(old @heights[patch] + amount, full_height)
+  claim every other: Patch { other == patch or @heights[other] == (old @heights)[other] }
+  claim identical(@eaten, old @eaten) and @owners == old @owners
+
+  added = min(amount, full_height - @heights[patch])
+  @heights[patch] += added
+  @grown += added
+}
+
+// Takes one bite, and returns how much came off. An owner trims its own garden to the set height,
+// and any other bite goes down to the rock.
+pub fn Turf.scrape(edit self, animal: Animal, patch: Patch) -> Int {
+  spec before = old @heights[patch]
+  spec is_own_garden = animal is :owner(owner) and (old @owners)[patch] == owner
+
+  claim @heights[patch] == (if is_own_garden { min(before, @set_height) } else { 0 })
+  claim every other: Patch { other == patch or @heights[other] == (old @heights)[other] }
+
+  // No owner ever gets a meal by leaving its garden too short.
+  claim if is_own_garden and result != 0 { @heights[patch] >= @set_height }
+
+  // The animal is credited with all that came off, and nobody else with any of it.
+  claim result == before - @heights[patch] and result >= 0
+  claim @eaten_by(animal) == old @eaten_by(animal) + result
+  claim every other: Animal {
+    other == animal or @eaten_by(other) == (old self).eaten_by(other)
+  }
+
+  claim @owners == old @owners and @set_height == old @set_height
+
+  stubble = if animal is :owner(id) and @owners[patch] == id { @set_height } else { 0 }
+  amount = max(@heights[patch] - stubble, 0)
+  @heights[patch] -= amount
+  @eaten.get_or_insert(animal, 0) += amount
+  amount
+}
+
+// Adds a patch to an owner's garden, unless it's already in one.
+pub fn Turf.stake(edit self, owner: Int, patch: Patch) {
+  claim @owners[patch] == some((old @owners[patch]) else owner)
+  claim every other: Patch { other == patch or @owners[other] == (old @owners)[other] }
+  claim @heights == old @heights and identical(@eaten, old @eaten)
+
+  if @owners[patch] is none { @owners[patch] = owner }
+}
+
+// Takes a patch out of an owner's garden. It can't give up anyone else's.
+pub fn Turf.give_up(edit self, owner: Int, patch: Patch) {
+  spec before = old @owners[patch]
+
+  claim if before == owner { @owners[patch] is none } else { @owners[patch] == before }
+  claim every other: Patch { other == patch or @owners[other] == (old @owners)[other] }
+  claim @heights == old @heights and identical(@eaten, old @eaten)
+
+  if @owners[patch] == owner { @owners[patch] = none }
+}
