@@ -3,7 +3,7 @@ import browser
 import gpu
 import graphics
 import ./picture/painter { Painter }
-import ./viewport { Viewport }
+import ./session
 
 var screen: HTMLCanvasElement? = none
 var has_gpu: Bool? = none
@@ -24,12 +24,16 @@ task find_gpu {
 task play {
   run while @has_gpu == true and @screen is some(canvas)
 
-  var artist = Painter(), sight = Viewport()
+  var artist = Painter(), last_frame = await Window.next_frame()
   loop {
-    _ = await Window.next_frame()
+    now = await Window.next_frame()
+
+    // A hidden tab gets no frames, so the gap is limited.
+    session.pass_time(min((now - last_frame) / 1000.0, 0.25))
+    last_frame = now
     graphics.resize_to_display(canvas)
-    sight.resize(F64(canvas.client_width), F64(canvas.client_height))
-    artist.draw(canvas, sight.camera())
+    session.resize(F64(canvas.client_width), F64(canvas.client_height))
+    artist.draw(canvas, session.rock, session.viewport.camera(), F32(session.seconds))
   }
 }
 

@@ -10,8 +10,16 @@ fn open_shore() -> BrowserTab {
   tab.resize(912, 608)
   tab.set_frame_rate(4)
   tab.visit("/")
-  wait(500ms)
+  wait(250ms)
+  skip(tab, 750ms)
   tab
+}
+
+fn skip(tab: BrowserTab, time: Duration) {
+  tab.set_gpu_drawing(false)
+  wait(time - 250ms)
+  tab.set_gpu_drawing(true)
+  wait(250ms)
 }
 
 fn color_at(tab: BrowserTab, at: Vec2) -> TestColor {
@@ -23,6 +31,17 @@ test "a browser with no GPU is told what it needs" {
 }
 
 test "the rock is drawn in sandstone" {
+  set_time_limit(180s)
   stone = color_at(open_shore(), vec2(54, 33))
   expect stone.r > stone.g > stone.b > 80
+}
+
+test "the sea surrounds the rock, and the tide comes in over it" {
+  set_time_limit(180s)
+  tab = open_shore()
+  (offshore, dry) = (color_at(tab, vec2(0, 0)), color_at(tab, vec2(54, 33)))
+  expect offshore.b > offshore.g > offshore.r + 30
+
+  skip(tab, 30s)
+  expect color_at(tab, vec2(54, 33)).r < dry.r - 20
 }

@@ -1,5 +1,5 @@
 // Textures and lighting that several shaders share.
-import shading { Rgb, Vec2, Vec3, floor, noise, random, rgb, saturate, vec2, vec3 }
+import shading { Rgb, Vec2, Vec3, floor, fract, noise, rgb, saturate, vec2, vec3 }
 
 // The light comes from the top left, so shadows fall the other way.
 pub const sunward: Vec3 = vec3(-0.45, -0.55, 0.7)
@@ -17,18 +17,30 @@ pub fn mottle(at: Vec2) -> F32 {
     + noise(at.rotate(vec2(-4.6, 2.2))) * 0.15
 }
 
-// Splits the plane into cells about 1 wide, and gives the distance to the nearest wall between two.
-pub fn cell_walls(at: Vec2) -> F32 {
+// Two numbers from 0 to 1 that look random. It uses only floats, which are quick on a GPU.
+pub fn scatter(cell: Vec2) -> Vec2 {
+  seed = vec3(cell.x * 0.1031, cell.y * 0.103, cell.x * 0.0973).map(fract)
+  mixed = seed + seed.dot(vec3(seed.y, seed.z, seed.x) + 33.33)
+  vec2((mixed.x + mixed.y) * mixed.z, (mixed.x + mixed.z) * mixed.y).map(fract)
+}
+
+// Scatters points about 1 apart, and gives the distances to the nearest and the next nearest.
+pub fn nearest_two(at: Vec2) -> Vec2 {
   var nearest: F32 = 9, second: F32 = 9
   for k in 0..9 {
     cell = at.map(floor) + vec2(F32(k % 3 - 1), F32(k / 3 - 1))
-    seed = (cell.x * 2 + cell.y * 1574).to_int_clamped(-1_000_000_000, 1_000_000_000)
-    distance = (cell + vec2(random(seed), random(seed + 1)) - at).length()
+    distance = (cell + scatter(cell) - at).length()
     second = min(second, max(nearest, distance))
     nearest = min(nearest, distance)
   }
 
-  second - nearest
+  vec2(nearest, second)
+}
+
+// A net with rounded holes. It's 0 on the threads, and rises toward 1 in the middle of a hole.
+pub fn net(at: Vec2) -> F32 {
+  distances = nearest_two(at)
+  max((distances.y - distances.x) * 0.45 + (0.7 - distances.x) * 0.6, 0)
 }
 
 // A smooth random offset of up to half a unit each way, for bending straight lines.

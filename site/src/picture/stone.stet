@@ -2,7 +2,7 @@
 import graphics { Fragment, Sampler, Texture }
 import shading { Camera2d, Rgb, Rgba, Vec2, noise, rgb, sin, smoothstep, transparent, vec2 }
 import ../life/terrain
-import ./patterns { cell_walls, daylight, mottle, wobble }
+import ./patterns { daylight, mottle, nearest_two, wobble }
 
 // Beyond this area the sea is too deep to see through.
 const area: Camera2d = Camera2d { top_left: vec2(-10, -10), size: terrain.size + 20 }
@@ -41,8 +41,8 @@ fn relief(at: Vec2) -> F32 {
 
 // This is 0 along a crack. The noise closes most of them, so that they don't look like paving.
 fn fissure(at: Vec2) -> F32 {
-  cell_walls(at * vec2(0.07, 0.11) + wobble(at * 0.45) * 0.13)
-    + smoothstep(0.35, 0.7, noise(at * 0.11 + 7)) * 0.11
+  distances = nearest_two(at * vec2(0.07, 0.11) + wobble(at * 0.45) * 0.13)
+  distances.y - distances.x + smoothstep(0.35, 0.7, noise(at * 0.11 + 7)) * 0.11
 }
 
 // From the top down there's sandstone, a dark band, a crust of pink coralline algae, and sand.
@@ -51,7 +51,7 @@ fn color(at: Vec2, elevation: F32) -> Rgb {
   band = elevation + (blotches - 0.5) * 70
   sandstone =
     rgb(0.36, 0.31, 0.3).mix(rgb(0.62, 0.49, 0.34), smoothstep(0.25, 0.7, mottle(at * 0.09)))
-  crust = rgb(0.1, 0.075, 0.1).mix(rgb(0.52, 0.2, 0.27), smoothstep(0.47, 0.58, mottle(at * 0.8)))
+  crust = rgb(0.1, 0.075, 0.1).mix(rgb(0.42, 0.19, 0.22), smoothstep(0.47, 0.64, mottle(at * 0.8)))
   sand = rgb(0.55, 0.52, 0.38) * (0.9 + 0.1 * sin(elevation * 0.3 + blotches * 9))
   sandstone
     .mix(rgb(0.15, 0.125, 0.12), smoothstep(115, 75, band))

@@ -1,0 +1,61 @@
+// The water, which is laid over the finished picture of the rock.
+import graphics { Texture }
+import shading { Camera2d, Rgb, Vec2, abs, exp, fract, noise, rgb, saturate, sin, smoothstep, vec2 }
+import ./patterns { mottle, net, wobble }
+
+const open_water: Rgb = rgb(0.004, 0.06, 0.12)
+const shallows: Rgb = rgb(0.015, 0.3, 0.34)
+const foam_white: Rgb = rgb(0.92, 0.98, 1)
+
+// `level` is the tide's, and `time` is in seconds.
+pub data Sea { camera: Camera2d, level: F32, time: F32 }
+
+pub fn Sea.color_at(self, at: Vec2, elevation: F32, dry_picture: Texture) -> Rgb {
+  depth = @level + @swash(at, elevation) - elevation
+  cover = smoothstep(-1, 2, depth)
+  ripple = wobble(at * 0.33 + vec2(0.5, 0.3) * @time)
+  seen_at = at + ripple * (0.1 + 0.9 * smoothstep(60, -100, elevation)) * smoothstep(0, 60, depth)
+  floor = dry_picture.sample((seen_at - @camera.top_left) / @camera.size).rgb()
+
+  // The rock is darker where the last wave has wetted it.
+  damp = floor * (1 - 0.3 * smoothstep(-32, -12, @level - elevation))
+  if cover <= 0 { return damp }
+
+  water = @through_water(floor, at + ripple * 1.6, depth, elevation)
+  damp.mix(water.mix(foam_white, @foam(at + ripple * 1.2, depth, elevation)), cover)
+}
+
+// Waves run up the rock and back, a little way on each side of the tide's level.
+fn Sea.swash(self, at: Vec2, elevation: F32) -> F32 {
+  surge = sin(@time * 1.5 - elevation * 0.02 + noise(at * 0.06) * 9)
+  surge * 8 + (noise(at * 0.6 + @time * 0.4) - 0.5) * 6 + 4
+}
+
+// The water over the gardens is kept much clearer than its depth calls for, since high tide is when
+// there's most to see.
+fn Sea.through_water(self, floor: Rgb, at: Vec2, depth: F32, elevation: F32) -> Rgb {
+  offshore = max(85 - elevation, 0) / 150
+  murk = 0.14 + depth * 0.0001 + smoothstep(0, 90, depth) * offshore
+  caustics = exp(-net(at * 0.3 + vec2(0.13, 0.2) * @time) * 9)
+  glimmer = caustics * smoothstep(0.25, 0.9, noise(at * 0.09 - @time * 0.17))
+  filtered =
+    floor * rgb(exp(-murk * 3.2), exp(-murk * 0.5), exp(-murk * 0.2)) * (1 + glimmer * 0.55)
+  swell = mottle(at * vec2(0.07, 0.11) + @time * 0.06)
+  body =
+    shallows.mix(open_water, smoothstep(0.3, 2.8, offshore)) * (0.65 + swell * 0.7 + glimmer * 0.3)
+  body.mix(filtered, exp(-murk * 1.1))
+}
+
+// How much of the surface is foam. It gathers at the waterline, and trails behind each breaker.
+fn Sea.foam(self, at: Vec2, depth: F32, elevation: F32) -> F32 {
+  drift = mottle(at * 0.25 - @time * 0.12)
+  behind = fract(@time * 0.11 - at.dot(vec2(0.006, 0.008)) + noise(at * 0.05) * 0.16 + drift * 0.03)
+  breaker = smoothstep(0, 0.012, behind) * exp(-behind * 13) * smoothstep(480, 40, depth)
+  reef = smoothstep(110, 0, abs(elevation + 40)) * 0.62 * drift
+  amount =
+    saturate(max(exp(-depth / (22 + 60 * smoothstep(130, 40, elevation))), breaker * 0.6) + reef)
+
+  // Thick foam is solid, and as it thins it opens into lace.
+  lace = net(at * 0.7 + wobble(at * 1.1) * 0.6) + drift * 0.5 - 0.05
+  smoothstep(0, 0.16, amount - lace) * (0.12 + 0.75 * amount) + amount * amount * 0.1
+}

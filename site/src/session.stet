@@ -1,0 +1,25 @@
+// The page's state: the shore, the clock that drives it, and the viewer's window on it.
+import ./life/rock { Rock }
+import ./rules/tide { ticks_per_second }
+import ./viewport { Viewport }
+
+pub var rock = Rock()
+pub var viewport = Viewport()
+
+// This is the time for waves and other things that only move in the picture. It starts again every
+// hour, since a shader's numbers have few digits.
+pub var seconds = 0.0
+
+// How much of the next tick has already passed.
+var part_tick = 0.0
+
+pub fn pass_time(elapsed: F64) {
+  @seconds = (@seconds + elapsed).floor_mod(3600.0)
+  @part_tick += elapsed * F64(ticks_per_second)
+  while @part_tick >= 1.0 {
+    @rock.step()
+    @part_tick -= 1.0
+  }
+}
+
+pub fn resize(width: F64, height: F64) { @viewport.resize(width, height) }
