@@ -30,18 +30,20 @@ test "a browser with no GPU is told what it needs" {
   expect open_tab("/").is_visible("This page needs WebGPU.")
 }
 
-test "the rock is drawn in sandstone" {
+test "the gardens are green, and the rock between them is sandstone" {
   set_time_limit(180s)
-  stone = color_at(open_shore(), vec2(54, 33))
+  tab = open_shore()
+  (garden, stone) = (color_at(tab, vec2(54, 33)), color_at(tab, vec2(79, 38)))
+  expect garden.g > garden.r + 30 and garden.g > garden.b + 20
   expect stone.r > stone.g > stone.b > 80
 }
 
 test "the sea surrounds the rock, and the tide comes in over it" {
   set_time_limit(180s)
   tab = open_shore()
-  (offshore, dry) = (color_at(tab, vec2(0, 0)), color_at(tab, vec2(54, 33)))
+  (offshore, dry) = (color_at(tab, vec2(0, 0)), color_at(tab, vec2(79, 38)))
   expect offshore.b > offshore.g > offshore.r + 30
 
   skip(tab, 30s)
-  expect color_at(tab, vec2(54, 33)).r < dry.r - 20
+  expect color_at(tab, vec2(79, 38)).r < dry.r - 20
 }

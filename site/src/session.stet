@@ -1,9 +1,9 @@
 // The page's state: the shore, the clock that drives it, and the viewer's window on it.
-import ./life/rock { Rock }
+import ./life/shore { Shore }
 import ./rules/tide { ticks_per_second }
 import ./viewport { Viewport }
 
-pub var rock = Rock()
+pub var shore = Shore()
 pub var viewport = Viewport()
 
 // This is the time for waves and other things that only move in the picture. It starts again every
@@ -17,7 +17,7 @@ pub fn pass_time(elapsed: F64) {
   @seconds = (@seconds + elapsed).floor_mod(3600.0)
   @part_tick += elapsed * F64(ticks_per_second)
   while @part_tick >= 1.0 {
-    @rock.step()
+    @shore.step()
     @part_tick -= 1.0
   }
 }

@@ -1,9 +1,15 @@
 // All that the animals live on: the turf, and the water over it.
-import ../rules/tide { top_level }
-import ../rules/turf { Turf }
+import shading { Vec2, noise }
+import ../rules/grid { Patch, patch_count }
+import ../rules/tide { ticks_per_second, top_level }
+import ../rules/turf { Height, Turf }
 import ../rules/water { Water }
-import ./places { center_of }
+import ./places { center_of, patch_at, patches_near }
+import ./plot { plot_of }
 import ./terrain
+
+// Each patch takes its turn to grow once in this many ticks.
+const growth_interval = 2 * ticks_per_second
 
 pub data Rock { turf: Turf, water: Water }
 
@@ -14,4 +20,42 @@ pub fn Rock.new() -> Rock {
   }
 }
 
-pub fn Rock.step(edit self) { @water.step() }
+pub fn Rock.has_turf(self, patch: Patch) -> Bool {
+  F32(@water.elevations[patch]) >= terrain.turf_line
+}
+
+pub fn Rock.owner_at(self, at: Vec2) -> Int? { @turf.owners[patch_at(at)] }
+
+// Gives an owner the free turf in a circle, so far as it's within `reach` of its plot's center.
+pub fn Rock.stake_around(edit self, owner: Int, at: Vec2, radius: F32, reach: F32) {
+  for patch in patches_near(at, radius) {
+    if @has_turf(patch) and plot_of(owner).reach_to(center_of(patch)) <= reach {
+      @turf.stake(owner, patch)
+    }
+  }
+}
+
+// Starts the gardens off thick, and the rest of the rock with a patchy film.
+pub fn Rock.sow(edit self) {
+  for patch in 0..patch_count {
+    if not @has_turf(patch) { continue }
+    film = (noise(center_of(patch) * 0.2) * 250).to_int_clamped(0, 250)
+    @turf.grow(patch, if @turf.owners[patch] is none { film } else { film + 550 })
+  }
+}
+
+pub fn Rock.step(edit self) {
+  @water.step()
+  for patch in @water.now % growth_interval..patch_count by growth_interval {
+    if @has_turf(patch) { @turf.grow(patch, growth(@turf.heights[patch])) }
+  }
+}
+
+// Bare rock is slow to green over, and tall algae shades itself. That's why light grazing pays.
+table growth(height: Height) -> Height {
+  0..=99    => 3
+  100..=299 => 5
+  300..=699 => 8
+  700..=849 => 4
+  else      => 2
+}

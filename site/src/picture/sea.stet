@@ -35,11 +35,11 @@ fn Sea.swash(self, at: Vec2, elevation: F32) -> F32 {
 // there's most to see.
 fn Sea.through_water(self, floor: Rgb, at: Vec2, depth: F32, elevation: F32) -> Rgb {
   offshore = max(85 - elevation, 0) / 150
-  murk = 0.14 + depth * 0.0001 + smoothstep(0, 90, depth) * offshore
+  murk = 0.07 + depth * 0.00006 + smoothstep(0, 90, depth) * offshore
   caustics = exp(-net(at * 0.3 + vec2(0.13, 0.2) * @time) * 9)
   glimmer = caustics * smoothstep(0.25, 0.9, noise(at * 0.09 - @time * 0.17))
   filtered =
-    floor * rgb(exp(-murk * 3.2), exp(-murk * 0.5), exp(-murk * 0.2)) * (1 + glimmer * 0.55)
+    floor * rgb(exp(-murk * 3), exp(-murk * 1.1), 1.12 * exp(-murk * 0.8)) * (1 + glimmer * 0.55)
   swell = mottle(at * vec2(0.07, 0.11) + @time * 0.06)
   body =
     shallows.mix(open_water, smoothstep(0.3, 2.8, offshore)) * (0.65 + swell * 0.7 + glimmer * 0.3)
