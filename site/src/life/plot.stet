@@ -1,6 +1,6 @@
 // The sites where gardens are laid out. Neighboring plots overlap, and the turf settles who gets
 // each patch.
-import shading { Vec2, direction, sqrt, vec2 }
+import shading { Vec2, direction, floor, modulo, sqrt, vec2 }
 
 // A garden is a rounded square about `center`, and is mown in rows that run along `axis`.
 pub data Plot { center: Vec2, axis: Vec2 }
@@ -36,4 +36,17 @@ pub fn plot_of(owner: Int) -> Plot { plots[plot_number(owner)] }
 pub fn Plot.reach_to(self, at: Vec2) -> F32 {
   offset = at - @center
   sqrt(sqrt(offset.dot(@axis).powi(4) + offset.cross(@axis).powi(4)))
+}
+
+const row_count: F32 = 9
+const row_spacing: F32 = 2.3
+const row_length: F32 = 20
+pub const route_length: F32 = row_count * row_length
+
+// The place that a mower reaches after this distance, going up one row and down the next.
+pub fn Plot.along_rows(self, distance: F32) -> Vec2 {
+  rows_done = modulo(distance / row_length, row_count)
+  row = floor(rows_done)
+  along = (rows_done - row - 0.5) * (if modulo(row, 2) < 1 { row_length } else { -row_length })
+  @center + vec2(along, (row - (row_count - 1) / 2) * row_spacing).rotate(@axis)
 }

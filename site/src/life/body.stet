@@ -1,0 +1,37 @@
+// What owners and wanderers have in common: a shell that turns and crawls, and a mouth that swings
+// from side to side.
+import shading { Vec2, clamp, direction, saturate }
+
+// `heading` has a length of 1.
+pub data Pose { at: Vec2, heading: Vec2 }
+
+// `last_pose` is from the tick before, so that the picture can glide between the two. `openness`
+// goes from 0 when the shell is clamped down to 1 when the feelers are out.
+pub data Body { pose: Pose, last_pose: Pose, radius: F32, openness: F32 = 0 }
+
+pub fn Body.new(pose: Pose, radius: F32) -> Body { Body { pose, last_pose: pose, radius } }
+
+pub fn Body.at(self) -> Vec2 { @pose.at }
+
+pub fn Body.distance_to(self, place: Vec2) -> F32 { (place - @pose.at).length() }
+
+pub fn Body.begin_tick(edit self, is_open: Bool) {
+  @last_pose = @pose
+  @openness = saturate(@openness + (if is_open { 0.08 } else { -0.08 }))
+}
+
+// Turns toward a direction by up to `most` radians.
+pub fn Body.turn(edit self, toward: Vec2, most: F32) {
+  if toward == Vec2.zero() { return }
+  angle = @pose.heading.cross(toward).atan2(@pose.heading.dot(toward))
+  @pose.heading = @pose.heading.rotate(direction(clamp(angle, -most, most))).normalize_or_zero()
+}
+
+// Turns toward a goal, and returns where one step would take it. It slows down to turn sharply, so
+// it can't end up circling the goal.
+pub fn Body.steer(edit self, goal: Vec2, speed: F32) -> Vec2 {
+  @turn(goal - @at(), 0.2)
+  @at() + @pose.heading * clamp((goal - @at()).dot(@pose.heading), 0, speed)
+}
+
+pub fn Body.mouth(self) -> Vec2 { @at() + @pose.heading * (@radius * 0.45) }
