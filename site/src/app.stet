@@ -33,7 +33,7 @@ task play {
     last_frame = now
     graphics.resize_to_display(canvas)
     session.resize(F64(canvas.client_width), F64(canvas.client_height))
-    artist.draw(canvas, session.shore, session.viewport.camera(), F32(session.seconds))
+    artist.draw(canvas, session.shore, session.shot())
   }
 }
 

@@ -1,5 +1,6 @@
 import shading { Vec2, vec2 }
 import test_tabs { BrowserTab, TestColor, css, open_blank_tab, open_tab, wait }
+import ./life/shore { Shore }
 
 with test_tabs
 
@@ -26,6 +27,16 @@ fn color_at(tab: BrowserTab, at: Vec2) -> TestColor {
   tab.color_at(css("canvas"), F64(at.x) * 8.0 + 24.0, F64(at.y) * 8.0 + 40.0)
 }
 
+// The world has no chance in it, so this one is just like the page's, that many seconds after it
+// opens.
+fn shore_after(seconds: Int) -> Shore {
+  var world = Shore()
+  for _ in 0..seconds * 20 + 15 { world.step() }
+  world
+}
+
+fn is_green(color: TestColor) -> Bool { color.g > color.r + 5 and color.g > color.b + 10 }
+
 test "a browser with no GPU is told what it needs" {
   expect open_tab("/").is_visible("This page needs WebGPU.")
 }
@@ -33,7 +44,7 @@ test "a browser with no GPU is told what it needs" {
 test "the gardens are green, and the rock between them is sandstone" {
   set_time_limit(180s)
   tab = open_shore()
-  (garden, stone) = (color_at(tab, vec2(54, 33)), color_at(tab, vec2(79, 38)))
+  (garden, stone) = (color_at(tab, vec2(56, 34)), color_at(tab, vec2(79, 38)))
   expect garden.g > garden.r + 30 and garden.g > garden.b + 20
   expect stone.r > stone.g > stone.b > 80
 }
@@ -46,4 +57,17 @@ test "the sea surrounds the rock, and the tide comes in over it" {
 
   skip(tab, 30s)
   expect color_at(tab, vec2(79, 38)).r < dry.r - 20
+}
+
+test "each owner is drawn where it is, and leaves a bare scar behind" {
+  set_time_limit(180s)
+  tab = open_shore()
+  skip(tab, 30s)
+  for limpet in shore_after(30).owners {
+    apex = color_at(tab, limpet.body.at() + limpet.body.pose.heading * 0.4 - 0.2)
+    expect apex.r > 185 and apex.b > 170
+    if limpet.body.distance_to(limpet.scar.at) > 4 {
+      expect not is_green(color_at(tab, limpet.scar.at))
+    }
+  }
 }

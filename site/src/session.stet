@@ -1,5 +1,6 @@
 // The page's state: the shore, the clock that drives it, and the viewer's window on it.
 import ./life/shore { Shore }
+import ./picture/painter { Shot }
 import ./rules/tide { ticks_per_second }
 import ./viewport { Viewport }
 
@@ -8,7 +9,7 @@ pub var viewport = Viewport()
 
 // This is the time for waves and other things that only move in the picture. It starts again every
 // hour, since a shader's numbers have few digits.
-pub var seconds = 0.0
+var seconds = 0.0
 
 // How much of the next tick has already passed.
 var part_tick = 0.0
@@ -23,3 +24,7 @@ pub fn pass_time(elapsed: F64) {
 }
 
 pub fn resize(width: F64, height: F64) { @viewport.resize(width, height) }
+
+pub fn shot() -> Shot {
+  Shot { camera: @viewport.camera(), time: F32(@seconds), between: F32(@part_tick) }
+}

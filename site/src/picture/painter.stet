@@ -1,34 +1,51 @@
 // Draws a frame, layer by layer. A Painter holds all that's kept on the GPU.
 import browser
-import graphics { Frame, Texture }
+import graphics { Frame, RenderPass, Texture }
 import shading { Camera2d, black, transparent }
 import ../life/shore { Shore }
 import ./algae
 import ./sea { Sea }
+import ./shells { Shell }
 import ./stone
 import ./survey { Survey }
+
+// How the world is seen in one frame. `time` is in seconds, and `between` is how far the picture
+// has got from the last tick to this one.
+pub data Shot { camera: Camera2d, time: F32, between: F32 }
 
 pub type Painter { stone: Texture }
 
 pub fn Painter.new() -> Painter { Painter { stone: stone.paint() } }
 
-pub fn Painter.draw(self, canvas: HTMLCanvasElement, shown: Shore, camera: Camera2d, time: F32) {
+pub fn Painter.draw(self, canvas: HTMLCanvasElement, world: Shore, shot: Shot) {
   var frame = Frame.new(canvas)
-  maps = Survey(edit frame, shown.rock)
+  maps = Survey(edit frame, world.rock)
+  blur = shot.camera.size.y / F32(frame.height)
+
   dry = frame.render_to_texture(frame.width, frame.height, transparent, (edit pass) => {
-    pass.camera = camera
-    pass.fill(pixel => {
-      at = pixel.position_2d()
-      algae.cover(stone.sample(@stone, at).rgb(), at, maps.read(at))
-    })
+    pass.camera = shot.camera
+    @draw_ground(edit pass, maps)
+    shells.draw_scars(edit pass, world.owners)
+    shells.draw(edit pass, shells_on_rock(world, shot.between), shot.time, blur)
   })
 
-  water = Sea { camera, level: F32(shown.rock.water.tide.level), time }
+  water = Sea { camera: shot.camera, level: F32(world.rock.water.tide.level), time: shot.time }
   frame.render_to_screen(black, (edit pass) => {
-    pass.camera = camera
+    pass.camera = shot.camera
     pass.fill(pixel => {
       at = pixel.position_2d()
       water.color_at(at, stone.sample(@stone, at).a, dry)
     })
   })
+}
+
+fn Painter.draw_ground(self, edit pass: RenderPass, maps: Survey) {
+  pass.fill(pixel => {
+    at = pixel.position_2d()
+    algae.cover(stone.sample(@stone, at).rgb(), at, maps.read(at))
+  })
+}
+
+fn shells_on_rock(world: Shore, between: F32) -> List<Shell> {
+  world.owners.map(limpet => Shell.of_owner(limpet, between))
 }

@@ -1,5 +1,5 @@
 // Textures and lighting that several shaders share.
-import shading { Rgb, Vec2, Vec3, floor, fract, noise, rgb, saturate, vec2, vec3 }
+import shading { Rgb, Rgba, Vec2, Vec3, floor, fract, noise, rgb, saturate, vec2, vec3 }
 
 // The light comes from the top left, so shadows fall the other way.
 pub const sunward: Vec3 = vec3(-0.45, -0.55, 0.7)
@@ -45,3 +45,8 @@ pub fn net(at: Vec2) -> F32 {
 
 // A smooth random offset of up to half a unit each way, for bending straight lines.
 pub fn wobble(at: Vec2) -> Vec2 { vec2(noise(at), noise(at + 31.7)) - 0.5 }
+
+// A layer of color that hides this much of what's under it. It's premultiplied, as `over` needs.
+pub fn paint(color: Rgb, coverage: F32) -> Rgba { color.opaque() * coverage }
+
+pub fn over(top: Rgba, bottom: Rgba) -> Rgba { top + bottom * (1 - top.a) }
