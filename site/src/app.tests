@@ -35,6 +35,11 @@ fn shore_after(seconds: Int) -> Shore {
   world
 }
 
+// Whether a place is clear of every shell and scar.
+fn is_in_the_open(world: Shore, at: Vec2) -> Bool {
+  world.owners.all(limpet => limpet.body.distance_to(at) > 4 and (limpet.scar.at - at).length() > 4)
+}
+
 fn is_green(color: TestColor) -> Bool { color.g > color.r + 5 and color.g > color.b + 10 }
 
 test "a browser with no GPU is told what it needs" {
@@ -70,4 +75,20 @@ test "each owner is drawn where it is, and leaves a bare scar behind" {
       expect not is_green(color_at(tab, limpet.scar.at))
     }
   }
+}
+
+test "tooth marks are paler than the lawn between them" {
+  set_time_limit(180s)
+  tab = open_shore()
+  skip(tab, 30s)
+  world = shore_after(30)
+  marks = world.rock.bites.since(world.rock.bites.count - 500)
+    .filter(bite => bite.is_trim and is_in_the_open(world, bite.from))
+
+  contrast = marks[..12].sum(bite => {
+    (middle, aside) = (bite.from.mix(bite.to, 0.5), (bite.to - bite.from).perpendicular() * 0.13)
+    color_at(tab, middle).r - color_at(tab, middle + aside).r
+  })
+
+  expect contrast > 12 * 8
 }

@@ -1,13 +1,13 @@
 // What owners and wanderers have in common: a shell that turns and crawls, and a mouth that swings
 // from side to side.
-import shading { Vec2, clamp, direction, saturate }
+import shading { Vec2, clamp, direction, saturate, vec2 }
 
 // `heading` has a length of 1.
 pub data Pose { at: Vec2, heading: Vec2 }
 
 // `last_pose` is from the tick before, so that the picture can glide between the two. `openness`
 // goes from 0 when the shell is clamped down to 1 when the feelers are out.
-pub data Body { pose: Pose, last_pose: Pose, radius: F32, openness: F32 = 0 }
+pub data Body { pose: Pose, last_pose: Pose, radius: F32, openness: F32 = 0, swing: F32 = 1 }
 
 pub fn Body.new(pose: Pose, radius: F32) -> Body { Body { pose, last_pose: pose, radius } }
 
@@ -35,3 +35,20 @@ pub fn Body.steer(edit self, goal: Vec2, speed: F32) -> Vec2 {
 }
 
 pub fn Body.mouth(self) -> Vec2 { @at() + @pose.heading * (@radius * 0.45) }
+
+// Swings the mouth to the other side, and returns the ends of its stroke. If the animal crawls
+// `advance` between swings, the strokes join up into a zigzag.
+pub fn Body.swing_mouth(edit self, width: F32, advance: F32) -> (Vec2, Vec2) {
+  @swing = -@swing
+  half = (@pose.heading.perpendicular() * (width * @swing) + @pose.heading * advance) / 2
+  (@mouth() - half, @mouth() + half)
+}
+
+test "each stroke begins where the last one ended, and crosses to the other side" {
+  var body = Body(Pose { at: vec2(0, 0), heading: vec2(1, 0) }, 2)
+  (start, turn) = body.swing_mouth(2, 0.5)
+  body.pose.at.x += 0.5
+  (restart, end) = body.swing_mouth(2, 0.5)
+  expect (restart - turn).length() < 0.001
+  expect (start.y, turn.y, end.y) == (1, -1, 1)
+}

@@ -3,6 +3,7 @@
 import shading { Vec2, direction, random }
 import ../rules/outing { Outing, margin }
 import ../rules/tide { ticks_per_second }
+import ./bites { Bite }
 import ./body { Body, Pose }
 import ./places { patch_at, patches_near, place_of, point_at }
 import ./plot { Plot, plot_of }
@@ -101,5 +102,11 @@ fn Owner.next_to_mow(edit self, ground: Rock) -> Vec2? {
 fn Owner.trim(edit self, edit ground: Rock) {
   for patch in patches_near(@body.mouth(), 1.3) {
     if ground.turf.owners[patch] == @number { _ = ground.turf.scrape(:owner(@number), patch) }
+  }
+
+  // Its teeth pass over anything that's shorter than the set height, and leave no mark.
+  (from, to) = @body.swing_mouth(1.6, grazing_speed * F32(ticks_per_bite))
+  if ground.turf.heights[patch_at(@body.mouth())] >= ground.turf.set_height {
+    ground.bites.add(Bite { from, to, tick: F32(ground.water.now), is_trim: true })
   }
 }

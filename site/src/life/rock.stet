@@ -1,9 +1,10 @@
-// All that the animals live on: the turf, and the water over it.
+// All that the animals live on: the turf, the water over it, and the marks that they leave.
 import shading { Vec2, noise }
 import ../rules/grid { Patch, patch_count }
 import ../rules/tide { ticks_per_second, top_level }
 import ../rules/turf { Height, Turf }
 import ../rules/water { Water }
+import ./bites { Bites }
 import ./places { center_of, patch_at, patches_near }
 import ./plot { plot_of }
 import ./terrain
@@ -11,7 +12,7 @@ import ./terrain
 // Each patch takes its turn to grow once in this many ticks.
 const growth_interval = 2 * ticks_per_second
 
-pub data Rock { turf: Turf, water: Water }
+pub data Rock { turf: Turf, water: Water, bites: Bites = Bites() }
 
 pub fn Rock.new() -> Rock {
   Rock {

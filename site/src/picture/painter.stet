@@ -8,16 +8,18 @@ import ./sea { Sea }
 import ./shells { Shell }
 import ./stone
 import ./survey { Survey }
+import ./tooth_marks { ToothMarks }
 
 // How the world is seen in one frame. `time` is in seconds, and `between` is how far the picture
 // has got from the last tick to this one.
 pub data Shot { camera: Camera2d, time: F32, between: F32 }
 
-pub type Painter { stone: Texture }
+pub type Painter { stone: Texture, marks: ToothMarks }
 
-pub fn Painter.new() -> Painter { Painter { stone: stone.paint() } }
+pub fn Painter.new() -> Painter { Painter { stone: stone.paint(), marks: ToothMarks() } }
 
-pub fn Painter.draw(self, canvas: HTMLCanvasElement, world: Shore, shot: Shot) {
+pub fn Painter.draw(edit self, canvas: HTMLCanvasElement, world: Shore, shot: Shot) {
+  @marks.catch_up(world.rock.bites)
   var frame = Frame.new(canvas)
   maps = Survey(edit frame, world.rock)
   blur = shot.camera.size.y / F32(frame.height)
@@ -25,6 +27,7 @@ pub fn Painter.draw(self, canvas: HTMLCanvasElement, world: Shore, shot: Shot) {
   dry = frame.render_to_texture(frame.width, frame.height, transparent, (edit pass) => {
     pass.camera = shot.camera
     @draw_ground(edit pass, maps)
+    @marks.draw(edit pass, maps, F32(world.rock.water.now), blur)
     shells.draw_scars(edit pass, world.owners)
     shells.draw(edit pass, shells_on_rock(world, shot.between), shot.time, blur)
   })

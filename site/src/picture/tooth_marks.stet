@@ -1,0 +1,66 @@
+// Draws every bite as a row of tiny scratches. They stay on the GPU, so only new ones are sent.
+import gpu
+import graphics { RenderPass }
+import shading { Quad, Rgba, Vec2, mix, rgb, saturate, sin, smoothstep }
+import ../life/bites { Bite, Bites, capacity }
+import ./patterns { over, paint }
+import ./survey { Reading, Survey }
+
+// A mark fades away over this many ticks.
+const lifetime: F32 = 7000
+const half_width: F32 = 0.095
+
+// Bite number n is kept in slot n % capacity.
+pub type ToothMarks { slots: gpu.Buffer<Bite>, sent: Size = 0 }
+
+pub fn ToothMarks.new() -> ToothMarks {
+  long_gone = Bite { from: Vec2.zero(), to: Vec2.zero() + 1, tick: -lifetime, is_trim: true }
+  ToothMarks { slots: gpu.Buffer.filled_by(capacity, _ => long_gone) }
+}
+
+pub fn ToothMarks.catch_up(edit self, made: Bites) {
+  if made.count == @sent { return }
+  fresh = gpu.Buffer.of(made.since(@sent))
+  first_slot = (made.count - fresh.size) % capacity
+  @slots.each((slot, edit bite) => {
+    position = if slot < first_slot { slot + capacity - first_slot } else { slot - first_slot }
+    if fresh.items().get(position) is some(newer) { bite = newer }
+  })
+
+  @sent = made.count
+}
+
+pub fn ToothMarks.draw(self, edit pass: RenderPass, maps: Survey, now: F32, blur: F32) {
+  pass.draw_quads(
+    @slots,
+    :premultiplied,
+    bite => Quad.stroke(
+      bite.from,
+      bite.to,
+      if now - bite.tick < lifetime { 2 * half_width + blur } else { 0 },
+    ),
+    (pixel, bite) => {
+      at = pixel.position_2d()
+      scratch(bite, at, maps.read(at), blur) * smoothstep(lifetime, 0, now - bite.tick)
+    },
+  )
+}
+
+// A pale groove with dark edges. Its separate teeth only show when they're wider than a pixel.
+fn scratch(bite: Bite, at: Vec2, here: Reading, blur: F32) -> Rgba {
+  stroke = bite.to - bite.from
+  along = saturate((at - bite.from).dot(stroke) / stroke.length_squared())
+  distance = (at - bite.from - stroke * along).length()
+  teeth =
+    mix(0.7, smoothstep(-0.9, 0, sin(along * stroke.length() * 42)), smoothstep(0.07, 0.03, blur))
+  groove = smoothstep(blur * 0.7, -blur * 0.7, distance - half_width * (0.5 + teeth * 0.5))
+  edge = paint(here.green * 0.16, smoothstep(2 * half_width + blur, half_width, distance) * 0.2)
+
+  // A trim is lost if its lawn is scraped away, and a scrape is lost once the algae grows back.
+  if bite.is_trim {
+    pale = here.green.mix(rgb(0.75, 0.95, 0.4), 0.6)
+    over(paint(pale, groove * 0.8), edge) * smoothstep(0.03, 0.15, here.height)
+  } else {
+    over(paint(rgb(0.8, 0.7, 0.52), groove * 0.75), edge) * smoothstep(0.62, 0.2, here.height)
+  }
+}
