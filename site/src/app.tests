@@ -92,3 +92,13 @@ test "tooth marks are paler than the lawn between them" {
 
   expect contrast > 12 * 8
 }
+
+test "wanderers are drawn in red" {
+  set_time_limit(180s)
+  tab = open_shore()
+  skip(tab, 30s)
+  for limpet in shore_after(30).wanderers[..6] {
+    flank = color_at(tab, limpet.body.at() - limpet.body.pose.heading * 0.3)
+    expect flank.r > flank.g + 25
+  }
+}

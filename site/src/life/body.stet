@@ -15,6 +15,10 @@ pub fn Body.at(self) -> Vec2 { @pose.at }
 
 pub fn Body.distance_to(self, place: Vec2) -> F32 { (place - @pose.at).length() }
 
+pub fn Body.touches(self, other: Body) -> Bool {
+  (other.pose.at - @pose.at).length_squared() < (@radius + other.radius).powi(2)
+}
+
 pub fn Body.begin_tick(edit self, is_open: Bool) {
   @last_pose = @pose
   @openness = saturate(@openness + (if is_open { 0.08 } else { -0.08 }))

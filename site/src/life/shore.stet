@@ -1,15 +1,29 @@
 // The whole world: the rock and all that lives on it. Nothing here knows how it's drawn.
-import shading { random }
+import random { Rng }
+import shading
+import ../rules/grid { patch_count }
 import ./owner { Owner }
+import ./places { center_of }
 import ./plot { plots }
 import ./rock { Rock }
+import ./wanderer { Wanderer }
 
-// There's one owner for each plot, in the plots' order.
-pub type Shore { pub readonly rock: Rock, pub readonly owners: List<Owner> }
+const most_wanderers = 56
+
+// There's one owner for each plot, in the plots' order. The dice have a fixed seed, so the same
+// touches always give the same story.
+pub type Shore {
+  pub readonly rock: Rock,
+  pub readonly owners: List<Owner>,
+  pub readonly wanderers: List<Wanderer> = [],
+  wanderers_ever: Size = 0,
+  dice: Rng = random.new(7),
+}
 
 pub fn Shore.new() -> Shore {
   var ground = Rock()
-  owners = List.filled_by(plots.size, number => Owner(number, 1.7 + random(number + 40) * 0.55))
+  owners =
+    List.filled_by(plots.size, number => Owner(number, 1.7 + shading.random(number + 40) * 0.55))
 
   // The gardens spread a little at a time, so that neighbors meet halfway.
   for round in 1..=20 {
@@ -24,5 +38,30 @@ pub fn Shore.new() -> Shore {
 
 pub fn Shore.step(edit self) {
   for edit limpet in @owners { limpet.step(edit @rock) }
+  for edit limpet in @wanderers { limpet.step(edit @rock, edit @dice) }
+  @jostle()
+  @wanderers.retain(limpet => not limpet.is_gone())
+  @settle_wanderer()
   @rock.step()
+}
+
+fn Shore.jostle(edit self) {
+  bodies = @wanderers.map(limpet => limpet.body) + @owners.map(limpet => limpet.body)
+  for index, edit limpet in @wanderers {
+    for other_index, other in bodies {
+      if other_index != index and limpet.body.touches(other) { limpet.give_way(other, @rock) }
+    }
+  }
+}
+
+// The sea drops a larva on one patch at each tick. The more unowned algae it finds there, the
+// likelier it is to stay.
+fn Shore.settle_wanderer(edit self) {
+  patch = @dice.below(patch_count)
+  is_open = @rock.turf.owners[patch] is none and @rock.water.lasts(patch) > 0
+  vacancies = most_wanderers - @wanderers.size
+  if is_open and @dice.below(40_000) < @rock.turf.heights[patch] * vacancies {
+    @wanderers.push(Wanderer(@wanderers_ever, center_of(patch)))
+    @wanderers_ever += 1
+  }
 }

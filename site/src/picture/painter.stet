@@ -50,5 +50,6 @@ fn Painter.draw_ground(self, edit pass: RenderPass, maps: Survey) {
 }
 
 fn shells_on_rock(world: Shore, between: F32) -> List<Shell> {
-  world.owners.map(limpet => Shell.of_owner(limpet, between))
+  world.wanderers.map(limpet => Shell.of_wanderer(limpet, between))
+    + world.owners.map(limpet => Shell.of_owner(limpet, between))
 }

@@ -6,6 +6,7 @@ import shading {
 }
 import ../life/body { Body, Pose }
 import ../life/owner { Owner }
+import ../life/wanderer { Wanderer }
 import ./patterns { daylight, mottle, over, paint, sunward }
 
 const flesh: Rgb = rgb(0.95, 0.62, 0.3)
@@ -24,6 +25,18 @@ pub fn Shell.of_owner(limpet: Owner, between: F32) -> Shell {
     seed: random(limpet.number),
     tint: owner_tints[limpet.number % owner_tints.size],
     rays: rgb(0.8, 0.68, 0.48),
+  }
+}
+
+pub fn Shell.of_wanderer(limpet: Wanderer, between: F32) -> Shell {
+  seed = random(limpet.number)
+  Shell {
+    pose: pose_between(limpet.body, between),
+    radius: limpet.body.radius,
+    openness: limpet.body.openness,
+    seed,
+    tint: rgb(0.62, 0.05, 0.04).mix(rgb(0.8, 0.16, 0.02), seed),
+    rays: rgb(0.95, 0.34, 0.12),
   }
 }
 
