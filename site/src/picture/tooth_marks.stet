@@ -1,7 +1,7 @@
 // Draws every bite as a row of tiny scratches. They stay on the GPU, so only new ones are sent.
 import gpu
 import graphics { RenderPass }
-import shading { Quad, Rgba, Vec2, mix, rgb, saturate, sin, smoothstep }
+import shading { Quad, Rgba, Vec2, mix, rgb, saturate, sin, smoothstep, vec2 }
 import ../life/bites { Bite, Bites, capacity }
 import ./patterns { over, paint }
 import ./survey { Reading, Survey }
@@ -30,19 +30,30 @@ pub fn ToothMarks.catch_up(edit self, made: Bites) {
   @sent = made.count
 }
 
+// The corners of a quad's two triangles.
+const corners: [Vec2; 6] = [
+  vec2(-1, -1), vec2(1, -1), vec2(-1, 1), vec2(-1, 1), vec2(1, -1), vec2(1, 1),
+]
+
+// The marks are one long list of triangles. A GPU that's drawn in software takes many times longer
+// over the same marks as separate quads.
 pub fn ToothMarks.draw(self, edit pass: RenderPass, maps: Survey, now: F32, blur: F32) {
-  pass.draw_quads(
-    @slots,
+  camera = pass.camera
+  pass.draw(
+    :triangles,
+    corners.size * min(@sent, capacity),
+    1,
     :premultiplied,
-    bite => Quad.stroke(
-      bite.from,
-      bite.to,
-      if now - bite.tick < lifetime { 2 * half_width + blur } else { 0 },
-    ),
-    (pixel, bite) => {
-      at = pixel.position_2d()
-      scratch(bite, at, maps.read(at), blur) * smoothstep(lifetime, 0, now - bite.tick)
+    (number, _) => {
+      bite = try @slots.items().get(number / corners.size)
+      if now - bite.tick > lifetime { return none }
+      (quad, corner) =
+        (Quad.stroke(bite.from, bite.to, 2 * half_width + blur), corners[number % corners.size])
+      at = quad.center + quad.across * corner.x + quad.down * corner.y
+      (camera.project(at), (at, bite))
     },
+    (_, (at, bite), _) => scratch(bite, at, maps.read(at), blur)
+      * smoothstep(lifetime, 0, now - bite.tick),
   )
 }
 
