@@ -8,7 +8,7 @@ import ./plot { plots }
 import ./rock { Rock }
 import ./wanderer { Wanderer }
 
-const most_wanderers = 56
+const most_wanderers = 50
 
 // There's one owner for each plot, in the plots' order. The dice have a fixed seed, so the same
 // touches always give the same story.
@@ -37,7 +37,7 @@ pub fn Shore.new() -> Shore {
 }
 
 pub fn Shore.step(edit self) {
-  for edit limpet in @owners { limpet.step(edit @rock) }
+  for edit limpet in @owners { limpet.step(edit @rock, edit @wanderers) }
   for edit limpet in @wanderers { limpet.step(edit @rock, edit @dice) }
   @jostle()
   @wanderers.retain(limpet => not limpet.is_gone())

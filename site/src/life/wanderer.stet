@@ -13,15 +13,19 @@ import ./terrain
 const speed: F32 = 0.05
 const ticks_per_bite = 6
 const full_belly = 5000
-const hungry_belly = 1200
-const hunger_per_tick = 3
-const lifespan = 420 * ticks_per_second
+const hungry_belly = 2400
+const hunger_per_tick = 4
+const fright_ticks = 4 * ticks_per_second
+
+// Each lives for between one and two times this long.
+const lifespan = 270 * ticks_per_second
 
 // It goes on feeding until the ebb is this far below it, by when the owners have gone home.
 const damp_levels = 50
 
-pub type Mood = roaming | raiding | leaving
+pub type Mood = roaming | raiding | fleeing | leaving
 
+// After a shove, `skid` is how fast it slides, and `fright` counts down the ticks that it runs for.
 pub type Wanderer {
   pub readonly number: Size,
   pub readonly body: Body,
@@ -29,6 +33,8 @@ pub type Wanderer {
   course: Vec2,
   belly: Int,
   age: Size = 0,
+  skid: Vec2 = Vec2.zero(),
+  fright: Size = 0,
 }
 
 // It settles from the water as a speck, and soon grows.
@@ -40,11 +46,18 @@ pub fn Wanderer.new(number: Size, at: Vec2) -> Wanderer {
 
 pub fn Wanderer.is_gone(self) -> Bool { @body.radius < 0.05 }
 
+pub fn Wanderer.is_skidding(self) -> Bool { @skid.length() > 0.03 }
+
+pub fn Wanderer.be_shoved(edit self, way: Vec2) {
+  (@skid, @course, @fright, @mood) = (way * 0.5, way, fright_ticks, :fleeing)
+}
+
 pub fn Wanderer.step(edit self, edit ground: Rock, edit dice: Rng) {
   is_damp = ground.water.lasts(patch_at(@body.at())) > 0 or @is_behind_the_ebb(ground)
   @body.begin_tick(is_damp and @mood != :leaving)
   @age += 1
   @belly -= hunger_per_tick
+  if @is_skidding() { return @slide(ground) }
   if not is_damp { return }
 
   @mood = @next_mood()
@@ -52,9 +65,10 @@ pub fn Wanderer.step(edit self, edit ground: Rock, edit dice: Rng) {
   @body.radius = shading.mix(@body.radius, full_size, 0.05)
   if @mood == :leaving { return }
 
-  @crawl(speed, ground)
+  @fright = max(@fright - 1, 0)
+  @crawl(if @mood == :fleeing { speed * 1.5 } else { speed }, ground)
   if @age % ticks_per_bite == 0 {
-    @scrape(edit ground)
+    if @mood != :fleeing { @scrape(edit ground) }
     @course = @sniff(ground, edit dice)
   }
 }
@@ -71,10 +85,20 @@ fn Wanderer.is_behind_the_ebb(self, ground: Rock) -> Bool {
   not ground.water.tide.is_rising and ground.water.tide.level + damp_levels > elevation
 }
 
-// A starved or aged wanderer lets go of the rock, and the sea takes it.
+// A starved or aged wanderer lets go of the rock, and the sea takes it. Only a shove ends a raid.
 fn Wanderer.next_mood(self) -> Mood {
-  if @belly <= 0 or @age > lifespan { return :leaving }
-  if @mood == :roaming and @belly < hungry_belly { :raiding } else { @mood }
+  if @belly <= 0 or @age > lifespan + @number * 1777 % lifespan { return :leaving }
+  match @mood {
+    :roaming => if @belly < hungry_belly { :raiding } else { :roaming }
+    :fleeing => if @fright > 0 { :fleeing } else { :roaming }
+    :raiding | :leaving => @mood
+  }
+}
+
+fn Wanderer.slide(edit self, ground: Rock) {
+  @move_to(@body.at() + @skid, ground)
+  @body.pose.heading = @body.pose.heading.rotate(direction(@skid.length() * 1.6))
+  @skid = @skid * 0.84
 }
 
 fn Wanderer.crawl(edit self, pace: F32, ground: Rock) {

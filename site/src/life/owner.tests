@@ -1,0 +1,54 @@
+import random
+
+// The owner of plot 7 on its scar, as the first tide nears its peak.
+fn at_high_tide(staked: F32) -> (Owner, Rock) {
+  var ground = Rock()
+  ground.stake_around(7, plot_of(7).center, 12, staked)
+  ground.sow()
+  for _ in 0..400 { ground.water.step() }
+  (Owner(7, 2), ground)
+}
+
+test "an owner shoves a trespasser all the way out of its garden" {
+  var (limpet, ground) = at_high_tide(8)
+  var others: List<Wanderer> = [Wanderer(0, limpet.plot().center + direction(F32(each(0..6))) * 4)]
+  var dice = random.new(1)
+
+  // The trespasser holds still, except for its skids, so it can't just walk out.
+  for _ in 0..300 {
+    limpet.step(edit ground, edit others)
+    if others[0].is_skidding() { others[0].step(edit ground, edit dice) }
+  }
+
+  expect ground.owner_at(others[0].body.at()) is none
+  expect limpet.evictions == 1 and others[0].mood == :fleeing
+}
+
+test "an owner ignores a wanderer that's just outside its border" {
+  var (limpet, ground) = at_high_tide(8)
+  var others: List<Wanderer> = [Wanderer(0, limpet.plot().center + limpet.plot().axis * 9)]
+  for _ in 0..500 {
+    limpet.step(edit ground, edit others)
+    expect limpet.activity != :shoving
+  }
+}
+
+test "an owner patrols, eats, patrols again and then goes home" {
+  var (limpet, ground) = at_high_tide(8)
+  var nobody = List<Wanderer>(), diary = List<Activity>()
+  for _ in 0..800 {
+    limpet.step(edit ground, edit nobody)
+    ground.step()
+    if diary.last() != limpet.activity { diary.push(limpet.activity) }
+  }
+
+  expect diary == [:patrolling, :eating, :patrolling, :eating, :homing, :resting]
+}
+
+test "patrolling spreads a small garden, but never past the owner's reach" {
+  var (limpet, ground) = at_high_tide(3)
+  var nobody = List<Wanderer>()
+  for _ in 0..8000 { limpet.step(edit ground, edit nobody) }
+  expect ground.owner_at(limpet.plot().center + limpet.plot().axis * 7) == 7
+  expect ground.owner_at(limpet.plot().center + limpet.plot().axis * 9) is none
+}
