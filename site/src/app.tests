@@ -4,6 +4,9 @@ import ./life/shore { Shore }
 
 with test_tabs
 
+// A place between the gardens, which the tide has yet to reach when the page opens.
+const bare_rock: Vec2 = vec2(44.5, 38.5)
+
 // In a window of this size a patch is 8 pixels wide, and the grid begins at (24, 40).
 fn open_shore() -> BrowserTab {
   tab = open_blank_tab()
@@ -27,10 +30,10 @@ fn color_at(tab: BrowserTab, at: Vec2) -> TestColor {
   tab.color_at(css("canvas"), F64(at.x) * 8.0 + 24.0, F64(at.y) * 8.0 + 40.0)
 }
 
-// The world has no chance in it, so this one is just like the page's, that many seconds after it
+// The dice have a fixed seed, so this one is just like the page's, that many seconds after it
 // opens.
 fn shore_after(seconds: Int) -> Shore {
-  var world = Shore()
+  var world = Shore.established()
   for _ in 0..seconds * 20 + 15 { world.step() }
   world
 }
@@ -49,7 +52,7 @@ test "a browser with no GPU is told what it needs" {
 test "the gardens are green, and the rock between them is sandstone" {
   set_time_limit(180s)
   tab = open_shore()
-  (garden, stone) = (color_at(tab, vec2(56, 34)), color_at(tab, vec2(79, 38)))
+  (garden, stone) = (color_at(tab, vec2(56, 34)), color_at(tab, bare_rock))
   expect garden.g > garden.r + 30 and garden.g > garden.b + 20
   expect stone.r > stone.g > stone.b > 80
 }
@@ -57,18 +60,19 @@ test "the gardens are green, and the rock between them is sandstone" {
 test "the sea surrounds the rock, and the tide comes in over it" {
   set_time_limit(180s)
   tab = open_shore()
-  (offshore, dry) = (color_at(tab, vec2(0, 0)), color_at(tab, vec2(79, 38)))
+  (offshore, dry) = (color_at(tab, vec2(0, 0)), color_at(tab, bare_rock))
   expect offshore.b > offshore.g > offshore.r + 30
 
-  skip(tab, 30s)
-  expect color_at(tab, vec2(79, 38)).r < dry.r - 20
+  skip(tab, 17s)
+  wet = color_at(tab, bare_rock)
+  expect wet.r - wet.b < dry.r - dry.b - 20
 }
 
 test "each owner is drawn where it is, and leaves a bare scar behind" {
   set_time_limit(180s)
   tab = open_shore()
-  skip(tab, 30s)
-  for limpet in shore_after(30).owners {
+  skip(tab, 17s)
+  for limpet in shore_after(17).owners {
     apex = color_at(tab, limpet.body.at() + limpet.body.pose.heading * 0.4 - 0.2)
     expect apex.r > 185 and apex.b > 170
     if limpet.body.distance_to(limpet.scar.at) > 4 {
@@ -80,8 +84,8 @@ test "each owner is drawn where it is, and leaves a bare scar behind" {
 test "tooth marks are paler than the lawn between them" {
   set_time_limit(180s)
   tab = open_shore()
-  skip(tab, 30s)
-  world = shore_after(30)
+  skip(tab, 17s)
+  world = shore_after(17)
   marks = world.rock.bites.since(world.rock.bites.count - 500)
     .filter(bite => bite.is_trim and is_in_the_open(world, bite.from))
 
@@ -96,8 +100,8 @@ test "tooth marks are paler than the lawn between them" {
 test "wanderers are drawn in red" {
   set_time_limit(180s)
   tab = open_shore()
-  skip(tab, 30s)
-  for limpet in shore_after(30).wanderers[..6] {
+  skip(tab, 17s)
+  for limpet in shore_after(17).wanderers[..6] {
     flank = color_at(tab, limpet.body.at() - limpet.body.pose.heading * 0.3)
     expect flank.r > flank.g + 25
   }

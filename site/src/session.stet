@@ -4,7 +4,7 @@ import ./picture/painter { Shot }
 import ./rules/tide { ticks_per_second }
 import ./viewport { Viewport }
 
-pub var shore = Shore()
+pub var shore = Shore.established()
 pub var viewport = Viewport()
 
 // This is the time for waves and other things that only move in the picture. It starts again every

@@ -1,38 +1,54 @@
 // How an owner eats: row by row, like a lawnmower.
 part of owner
 
-const grazing_speed: F32 = 0.075
-const ticks_per_bite = 6
+const grazing_speed: F32 = 0.085
+const bite_spacing: F32 = 0.5
 
-fn Owner.mow(edit self, edit ground: Rock) {
-  goal = @next_to_mow(ground) else @body.at()
+fn Owner.mow(edit self, goal: Vec2, edit ground: Rock) {
   if @body.distance_to(goal) > 0.8 { return @crawl_to(goal, walking_speed, ground) }
 
-  @mown += grazing_speed
+  bites_before = floor(@mown / bite_spacing)
+  @mown = modulo(@mown + grazing_speed, plot.route_length)
   @crawl_to(goal, grazing_speed, ground)
-  if ground.water.now % ticks_per_bite == 0 { @trim(edit ground) }
+  if floor(@mown / bite_spacing) != bites_before { @trim(edit ground) }
 }
 
-// Skips ahead along the rows to a place that it can visit.
+// Skips ahead along the rows, past whatever is too short to trim or can't be visited.
 fn Owner.next_to_mow(edit self, ground: Rock) -> Vec2? {
-  for _ in 0..80 {
+  for _ in 0..plot.route_length.to_int_clamped() {
     place = @plot().along_rows(@mown)
-    outward = (place - @plot().center).normalize_or_zero()
-    if @can_visit(place + outward * 1.4, ground) { return place }
-    @mown = (@mown + 0.5).floor_mod(plot.route_length)
+    if @can_trim(place, ground) and @can_visit(place, ground) { return place }
+    @mown = modulo(@mown + 1, plot.route_length)
   }
 
   none
 }
 
+// It leaves a hedge around the edge of its garden.
+fn Owner.can_trim(self, place: Vec2, ground: Rock) -> Bool {
+  outward = (place - @plot().center).normalize_or_zero()
+  ground.turf.heights[patch_at(place)] >= ground.turf.set_height
+    and ground.owner_at(place + outward * 1.2) == @number
+}
+
 fn Owner.trim(edit self, edit ground: Rock) {
-  for patch in patches_near(@body.mouth(), 1.3) {
+  (from, to) = @stroke()
+  for patch in patches_near(from.mix(to, 0.5), 1.45) {
     if ground.turf.owners[patch] == @number { _ = ground.turf.scrape(:owner(@number), patch) }
   }
 
-  // Its teeth pass over anything that's shorter than the set height, and leave no mark.
-  (from, to) = @body.swing_mouth(1.6, grazing_speed * F32(ticks_per_bite))
-  if ground.turf.heights[patch_at(@body.mouth())] >= ground.turf.set_height {
-    ground.bites.add(Bite { from, to, tick: F32(ground.water.now), is_trim: true })
-  }
+  // Even a thin mouthful counts, or the owner of a poor garden would never stop to guard it.
+  @hunger = max(@hunger - 16, 0)
+
+  ground.bites.add(Bite { from, to, tick: F32(ground.water.now), is_trim: true })
+}
+
+// The strokes are laid out along the rows, so each mowing retraces the last and the zigzags stay
+// neat.
+fn Owner.stroke(self) -> (Vec2, Vec2) {
+  bite = floor(@mown / bite_spacing)
+  aside = @plot().axis.perpendicular() * (if modulo(bite, 2) < 1 { 0.8 } else { -0.8 })
+  start = @plot().along_rows((bite + 0.01) * bite_spacing)
+  end = @plot().along_rows((bite + 0.99) * bite_spacing)
+  (start - aside, end + aside)
 }

@@ -1,7 +1,7 @@
 // A large limpet with a garden. It chooses where it would like to go, and its Outing has the last
 // word.
 import math { tau }
-import shading { Vec2, direction }
+import shading { Vec2, direction, floor, modulo }
 import ../rules/outing { Outing, margin }
 import ../rules/tide { ticks_per_second }
 import ./bites { Bite }
@@ -18,7 +18,10 @@ const walking_speed: F32 = 0.095
 
 // It patrols for this long when it sets out, and again after each meal.
 const patrol_ticks = 5 * ticks_per_second
-const meal_ticks = 14 * ticks_per_second
+const meal_ticks = 17 * ticks_per_second
+
+// After this much work without food, it eats its fill whatever else is going on.
+const famished_ticks = 11 * ticks_per_second
 
 // It isn't worth leaving the scar for less water than this.
 const shortest_outing = 4 * ticks_per_second
@@ -37,6 +40,8 @@ pub type Owner {
   mown: F32,
   stops_made: Size = 0,
   ticks_out: Size = 0,
+  hunger: Size = 0,
+  is_famished: Bool = false,
 }
 
 pub fn Owner.new(number: Size, radius: F32) -> Owner {
@@ -70,17 +75,23 @@ pub fn Owner.step(edit self, edit ground: Rock, edit wanderers: [Wanderer]) {
   }
 }
 
+// Trespassers come first, and then the patrol, unless the owner has put off eating for too long.
 fn Owner.work(edit self, edit ground: Rock, edit wanderers: [Wanderer]) {
   @ticks_out += 1
-  if @trespasser(wanderers, ground) is some(index) {
+  @is_famished = @hunger == famished_ticks or (@is_famished and @hunger > 0)
+  @hunger = min(@hunger + 1, famished_ticks)
+
+  is_mealtime = @ticks_out % (patrol_ticks + meal_ticks) >= patrol_ticks
+  trespasser = @trespasser(wanderers, ground)
+  if (@is_famished or (is_mealtime and trespasser is none)) and @next_to_mow(ground) is some(goal) {
+    @activity = :eating
+    @mow(goal, edit ground)
+  } else if trespasser is some(index) {
     @activity = :shoving
     @charge(edit wanderers[index], ground)
-  } else if @ticks_out % (patrol_ticks + meal_ticks) < patrol_ticks {
+  } else {
     @activity = :patrolling
     @patrol(edit ground)
-  } else {
-    @activity = :eating
-    @mow(edit ground)
   }
 }
 

@@ -33,7 +33,7 @@ test "an owner ignores a wanderer that's just outside its border" {
   }
 }
 
-test "an owner patrols, eats, patrols again and then goes home" {
+test "an owner takes turns at patrolling and eating, and then goes home" {
   var (limpet, ground) = at_high_tide(8)
   var nobody = List<Wanderer>(), diary = List<Activity>()
   for _ in 0..800 {
@@ -42,7 +42,7 @@ test "an owner patrols, eats, patrols again and then goes home" {
     if diary.last() != limpet.activity { diary.push(limpet.activity) }
   }
 
-  expect diary == [:patrolling, :eating, :patrolling, :eating, :homing, :resting]
+  expect diary == [:patrolling, :eating, :patrolling, :eating, :patrolling, :homing, :resting]
 }
 
 test "patrolling spreads a small garden, but never past the owner's reach" {

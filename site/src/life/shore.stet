@@ -36,6 +36,13 @@ pub fn Shore.new() -> Shore {
   Shore { rock: ground, owners }
 }
 
+// The shore as a visitor finds it: three tides old, with the fourth well up the rock.
+pub fn Shore.established() -> Shore {
+  var shore = Shore()
+  while shore.rock.water.tide.number < 3 or shore.rock.water.tide.level < 265 { shore.step() }
+  shore
+}
+
 pub fn Shore.step(edit self) {
   for edit limpet in @owners { limpet.step(edit @rock, edit @wanderers) }
   for edit limpet in @wanderers { limpet.step(edit @rock, edit @dice) }

@@ -11,7 +11,7 @@ import ./rock { Rock }
 import ./terrain
 
 const speed: F32 = 0.05
-const ticks_per_bite = 6
+const ticks_per_bite = 7
 const full_belly = 5000
 const hungry_belly = 2400
 const hunger_per_tick = 4
@@ -25,13 +25,15 @@ const damp_levels = 50
 
 pub type Mood = roaming | raiding | fleeing | leaving
 
-// After a shove, `skid` is how fast it slides, and `fright` counts down the ticks that it runs for.
+// `mouthful` is what its last few bites have given it. After a shove, `skid` is how fast it slides,
+// and `fright` counts down the ticks that it runs for.
 pub type Wanderer {
   pub readonly number: Size,
   pub readonly body: Body,
   pub readonly mood: Mood = :roaming,
   course: Vec2,
   belly: Int,
+  mouthful: Int = 0,
   age: Size = 0,
   skid: Vec2 = Vec2.zero(),
   fright: Size = 0,
@@ -115,12 +117,19 @@ fn Wanderer.move_to(edit self, next: Vec2, ground: Rock) {
 }
 
 fn Wanderer.scrape(edit self, edit ground: Rock) {
+  var eaten = 0
   for patch in patches_near(@body.mouth(), 0.72) {
-    @belly = min(@belly + ground.turf.scrape(:wanderer(@number), patch), full_belly)
+    eaten += ground.turf.scrape(:wanderer(@number), patch)
   }
 
-  (from, to) = @body.swing_mouth(0.8, speed * F32(ticks_per_bite))
-  ground.bites.add(Bite { from, to, tick: F32(ground.water.now), is_trim: false })
+  @belly = min(@belly + eaten, full_belly)
+  @mouthful = @mouthful * 3 / 4 + eaten
+
+  // Teeth leave no mark on rock that's already bare.
+  (from, to) = @body.swing_mouth(0.9, speed * F32(ticks_per_bite))
+  if @mouthful > 25 {
+    ground.bites.add(Bite { from, to, tick: F32(ground.water.now), is_trim: false })
+  }
 }
 
 // Tries a few directions ahead, and veers toward the most appealing.

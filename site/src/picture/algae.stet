@@ -16,7 +16,7 @@ pub fn cover(stone: Rgb, at: Vec2, here: Reading) -> Rgb {
   lawn = (here.green * (0.85 + grain * 0.3)).mix(shaggy, shagginess)
 
   // The stone's light and shade show through, so that the algae seems to lie on it.
-  lit = lawn * (0.42 + stone.g * 1.35)
+  lit = lawn * (0.2 + stone.g * 1.9)
   coverage = smoothstep(0.03, 0.42, here.height * (0.6 + grain * 0.8))
   stitched(bare.mix(lit, coverage), here)
 }

@@ -35,11 +35,11 @@ fn Sea.swash(self, at: Vec2, elevation: F32) -> F32 {
 // there's most to see.
 fn Sea.through_water(self, floor: Rgb, at: Vec2, depth: F32, elevation: F32) -> Rgb {
   offshore = max(85 - elevation, 0) / 150
-  murk = 0.07 + depth * 0.00006 + smoothstep(0, 90, depth) * offshore
+  murk = 0.08 + depth * 0.0001 + smoothstep(0, 90, depth) * offshore
   caustics = exp(-net(at * 0.3 + vec2(0.13, 0.2) * @time) * 9)
-  glimmer = caustics * smoothstep(0.25, 0.9, noise(at * 0.09 - @time * 0.17))
-  filtered =
-    floor * rgb(exp(-murk * 3), exp(-murk * 1.1), 1.12 * exp(-murk * 0.8)) * (1 + glimmer * 0.55)
+  glimmer = caustics * smoothstep(0.1, 0.8, noise(at * 0.09 - @time * 0.17))
+  filtered = floor * rgb(1.14 * exp(-murk * 3), 1.14 * exp(-murk * 1.1), 1.24 * exp(-murk * 0.8))
+    * (1 + glimmer * 0.9)
   swell = mottle(at * vec2(0.07, 0.11) + @time * 0.06)
   body =
     shallows.mix(open_water, smoothstep(0.3, 2.8, offshore)) * (0.65 + swell * 0.7 + glimmer * 0.3)
@@ -51,9 +51,11 @@ fn Sea.foam(self, at: Vec2, depth: F32, elevation: F32) -> F32 {
   drift = mottle(at * 0.25 - @time * 0.12)
   behind = fract(@time * 0.11 - at.dot(vec2(0.006, 0.008)) + noise(at * 0.05) * 0.16 + drift * 0.03)
   breaker = smoothstep(0, 0.012, behind) * exp(-behind * 13) * smoothstep(480, 40, depth)
+
+  // The top of the rock is so flat that the same depth of surf would hide whole gardens.
+  surf_depth = 4 + 20 * smoothstep(330, 150, elevation) + 70 * smoothstep(130, 40, elevation)
   reef = smoothstep(110, 0, abs(elevation + 40)) * 0.62 * drift
-  amount =
-    saturate(max(exp(-depth / (22 + 60 * smoothstep(130, 40, elevation))), breaker * 0.6) + reef)
+  amount = saturate(max(exp(-depth / surf_depth), breaker * 0.6) + reef)
 
   // Thick foam is solid, and as it thins it opens into lace.
   lace = net(at * 0.7 + wobble(at * 1.1) * 0.6) + drift * 0.5 - 0.05

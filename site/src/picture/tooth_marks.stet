@@ -6,16 +6,14 @@ import ../life/bites { Bite, Bites, capacity }
 import ./patterns { over, paint }
 import ./survey { Reading, Survey }
 
-// A mark fades away over this many ticks.
-const lifetime: F32 = 7000
 const half_width: F32 = 0.095
 
 // Bite number n is kept in slot n % capacity.
 pub type ToothMarks { slots: gpu.Buffer<Bite>, sent: Size = 0 }
 
 pub fn ToothMarks.new() -> ToothMarks {
-  long_gone = Bite { from: Vec2.zero(), to: Vec2.zero() + 1, tick: -lifetime, is_trim: true }
-  ToothMarks { slots: gpu.Buffer.filled_by(capacity, _ => long_gone) }
+  unused = Bite { from: Vec2.zero(), to: Vec2.zero(), tick: 0, is_trim: true }
+  ToothMarks { slots: gpu.Buffer.filled_by(capacity, _ => unused) }
 }
 
 pub fn ToothMarks.catch_up(edit self, made: Bites) {
@@ -46,15 +44,19 @@ pub fn ToothMarks.draw(self, edit pass: RenderPass, maps: Survey, now: F32, blur
     :premultiplied,
     (number, _) => {
       bite = try @slots.items().get(number / corners.size)
-      if now - bite.tick > lifetime { return none }
+      if freshness(bite, now) <= 0 { return none }
       (quad, corner) =
         (Quad.stroke(bite.from, bite.to, 2 * half_width + blur), corners[number % corners.size])
       at = quad.center + quad.across * corner.x + quad.down * corner.y
       (camera.project(at), (at, bite))
     },
-    (_, (at, bite), _) => scratch(bite, at, maps.read(at), blur)
-      * smoothstep(lifetime, 0, now - bite.tick),
+    (_, (at, bite), _) => scratch(bite, at, maps.read(at), blur) * freshness(bite, now),
   )
+}
+
+// Scrapes fade sooner than trims, or they would pile up into a blur on the open rock.
+fn freshness(bite: Bite, now: F32) -> F32 {
+  smoothstep(if bite.is_trim { 6000 } else { 2200 }, 0, now - bite.tick)
 }
 
 // A pale groove with dark edges. Its separate teeth only show when they're wider than a pixel.
@@ -72,6 +74,7 @@ fn scratch(bite: Bite, at: Vec2, here: Reading, blur: F32) -> Rgba {
     pale = here.green.mix(rgb(0.75, 0.95, 0.4), 0.6)
     over(paint(pale, groove * 0.8), edge) * smoothstep(0.03, 0.15, here.height)
   } else {
-    over(paint(rgb(0.8, 0.7, 0.52), groove * 0.75), edge) * smoothstep(0.62, 0.2, here.height)
+    over(paint(rgb(0.9, 0.74, 0.5), groove * 0.85), edge) * smoothstep(0.62, 0.2, here.height)
+      * (0.42 + 0.58 * here.inside)
   }
 }
