@@ -4,8 +4,8 @@ import gpu
 import graphics
 import ./picture/painter { Painter }
 import ./session
+import ./stage { Stage }
 
-var screen: HTMLCanvasElement? = none
 var has_gpu: Bool? = none
 
 // A browser may take its GPU away, as after a long sleep, and then have none for a while.
@@ -22,7 +22,7 @@ task find_gpu {
 }
 
 task play {
-  run while @has_gpu == true and @screen is some(canvas)
+  run while @has_gpu == true and stage.canvas is some(canvas)
 
   var artist = Painter(), last_frame = await Window.next_frame()
   loop {
@@ -39,11 +39,7 @@ task play {
 
 view Page() {
   <main>
-    <canvas
-      role="img"
-      aria-label="A rock in the sea, where limpets tend gardens of algae."
-      on.mount={@screen = element}
-    ></canvas>
+    <Stage/>
     if @has_gpu == false { <p class="no-gpu">"This page needs WebGPU."</p> }
   </main>
 }

@@ -1,4 +1,5 @@
 // The page's state: the shore, the clock that drives it, and the viewer's window on it.
+import extra/gestures { Motion }
 import ./life/shore { Shore }
 import ./picture/painter { Shot }
 import ./rules/tide { ticks_per_second }
@@ -24,6 +25,8 @@ pub fn pass_time(elapsed: F64) {
 }
 
 pub fn resize(width: F64, height: F64) { @viewport.resize(width, height) }
+
+pub fn look(motion: Motion) { @viewport.follow(motion) }
 
 pub fn shot() -> Shot {
   Shot { camera: @viewport.camera(), time: F32(@seconds), between: F32(@part_tick) }
