@@ -1,4 +1,4 @@
-import shading { Vec2, vec2 }
+import shading { Vec2, direction, vec2 }
 import test_tabs { BrowserTab, TestColor, css, open_blank_tab, open_tab, wait }
 import ./life/shore { Shore }
 
@@ -26,6 +26,16 @@ fn skip(tab: BrowserTab, time: Duration) {
   wait(250ms)
 }
 
+fn point_at(tab: BrowserTab, at: Vec2) {
+  tab.point_at(css("canvas"), F64(at.x) * 8.0 + 24.0, F64(at.y) * 8.0 + 40.0)
+}
+
+fn click_at(tab: BrowserTab, at: Vec2) {
+  point_at(tab, at)
+  tab.pointer_down()
+  tab.pointer_up()
+}
+
 fn color_at(tab: BrowserTab, at: Vec2) -> TestColor {
   tab.color_at(css("canvas"), F64(at.x) * 8.0 + 24.0, F64(at.y) * 8.0 + 40.0)
 }
@@ -44,6 +54,13 @@ fn is_in_the_open(world: Shore, at: Vec2) -> Bool {
 }
 
 fn is_green(color: TestColor) -> Bool { color.g > color.r + 5 and color.g > color.b + 10 }
+
+// Of 16 places on a ring that a new splash would cover, how many are white.
+fn white_around(tab: BrowserTab, at: Vec2) -> Int {
+  List
+    .filled_by(16, k => color_at(tab, at + direction(F32(k) * 0.39) * 5.3))
+    .count(color => color.b > 200)
+}
 
 test "a browser with no GPU is told what it needs" {
   expect open_tab("/").is_visible("This page needs WebGPU.")
@@ -105,4 +122,21 @@ test "wanderers are drawn in red" {
     flank = color_at(tab, limpet.body.at() - limpet.body.pose.heading * 0.3)
     expect flank.r > flank.g + 25
   }
+}
+
+test "a click at low tide throws spray, and leaves a puddle just there" {
+  set_time_limit(240s)
+  tab = open_shore()
+  skip(tab, 46s)
+  elsewhere = vec2(70, 58)
+  (dry, dry_elsewhere) = (color_at(tab, bare_rock), color_at(tab, elsewhere))
+  expect white_around(tab, bare_rock) <= 1
+
+  click_at(tab, bare_rock)
+  skip(tab, 250ms)
+  expect white_around(tab, bare_rock) >= 4
+
+  skip(tab, 2s)
+  expect color_at(tab, bare_rock).b > dry.b + 20
+  expect (color_at(tab, elsewhere).b - dry_elsewhere.b).abs() < 10
 }

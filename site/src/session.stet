@@ -1,12 +1,15 @@
 // The page's state: the shore, the clock that drives it, and the viewer's window on it.
+import shading { Vec2 }
 import extra/gestures { Motion }
 import ./life/shore { Shore }
 import ./picture/painter { Shot }
+import ./picture/spray { Burst }
 import ./rules/tide { ticks_per_second }
 import ./viewport { Viewport }
 
 pub var shore = Shore.established()
 pub var viewport = Viewport()
+var bursts = List<Burst>()
 
 // This is the time for waves and other things that only move in the picture. It starts again every
 // hour, since a shader's numbers have few digits.
@@ -17,6 +20,9 @@ var part_tick = 0.0
 
 pub fn pass_time(elapsed: F64) {
   @seconds = (@seconds + elapsed).floor_mod(3600.0)
+  for edit burst in @bursts { burst.progress += F32(elapsed) / spray.seconds }
+  @bursts.retain(burst => burst.progress < 1)
+
   @part_tick += elapsed * F64(ticks_per_second)
   while @part_tick >= 1.0 {
     @shore.step()
@@ -24,10 +30,20 @@ pub fn pass_time(elapsed: F64) {
   }
 }
 
+pub fn splash(at: Vec2) {
+  @shore.splash(at)
+  @bursts.push(Burst { at })
+}
+
 pub fn resize(width: F64, height: F64) { @viewport.resize(width, height) }
 
 pub fn look(motion: Motion) { @viewport.follow(motion) }
 
 pub fn shot() -> Shot {
-  Shot { camera: @viewport.camera(), time: F32(@seconds), between: F32(@part_tick) }
+  Shot {
+    camera: @viewport.camera(),
+    time: F32(@seconds),
+    between: F32(@part_tick),
+    bursts: @bursts,
+  }
 }

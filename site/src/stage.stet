@@ -10,6 +10,12 @@ fn move(event: PointerEvent) {
   if @pointers.move(event) is some(motion) { session.look(motion) }
 }
 
+fn release(event: PointerEvent) {
+  if @pointers.lift(event) {
+    session.splash(session.viewport.place_under(event.x, event.y))
+  }
+}
+
 pub view Stage() {
   <canvas
     role="img"
@@ -17,7 +23,7 @@ pub view Stage() {
     on.mount={@canvas = element}
     on.pointerdown={if event.button == 0 { @pointers.press(event) }}
     on.pointermove={move(event)}
-    on.pointerup={@pointers.lift(event)}
+    on.pointerup={release(event)}
     on.pointercancel={@pointers.cancel(event)}
     on.wheel.prevent={session.look(gestures.wheel(event, always_zooms: true))}
   ></canvas>

@@ -12,6 +12,9 @@ import ./terrain
 // Each patch takes its turn to grow once in this many ticks.
 const growth_interval = 2 * ticks_per_second
 
+// A splash is about wide enough to wet one garden.
+pub const splash_radius: F32 = 9.5
+
 pub data Rock { turf: Turf, water: Water, bites: Bites = Bites() }
 
 pub fn Rock.new() -> Rock {
@@ -42,6 +45,14 @@ pub fn Rock.sow(edit self) {
     if not @has_turf(patch) { continue }
     film = (noise(center_of(patch) * 0.2) * 250).to_int_clamped(0, 250)
     @turf.grow(patch, if @turf.owners[patch] is none { film } else { film + 550 })
+  }
+}
+
+pub fn Rock.splash(edit self, at: Vec2) {
+  for patch in patches_near(at, splash_radius + 2) {
+    place = center_of(patch)
+    ragged_edge = splash_radius + noise(place * 0.22 + at) * 4 - 2
+    if (place - at).length() < ragged_edge { @water.splash(patch) }
   }
 }
 

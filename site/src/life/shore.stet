@@ -43,6 +43,8 @@ pub fn Shore.established() -> Shore {
   shore
 }
 
+pub fn Shore.splash(edit self, at: shading.Vec2) { @rock.splash(at) }
+
 pub fn Shore.step(edit self) {
   for edit limpet in @owners { limpet.step(edit @rock, edit @wanderers) }
   for edit limpet in @wanderers { limpet.step(edit @rock, edit @dice) }

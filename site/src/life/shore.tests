@@ -29,3 +29,14 @@ test "at low water, each owner has turned to fit its scar" {
     expect limpet.body.pose.heading.dot(limpet.scar.heading) > 0.999
   }
 }
+
+test "a splash keeps an owner out for about 15 seconds longer" {
+  var plain = Shore()
+  for _ in 0..700 { plain.step() }
+  var splashed = copy plain
+  splashed.splash(splashed.owners[7].plot().center)
+
+  while plain.owners[7].activity != :resting { plain.step() }
+  while splashed.owners[7].activity != :resting { splashed.step() }
+  expect 260 <= splashed.rock.water.now - plain.rock.water.now <= 340
+}

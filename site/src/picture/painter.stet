@@ -6,13 +6,14 @@ import ../life/shore { Shore }
 import ./algae
 import ./sea { Sea }
 import ./shells { Shell }
+import ./spray { Burst }
 import ./stone
 import ./survey { Survey }
 import ./tooth_marks { ToothMarks }
 
 // How the world is seen in one frame. `time` is in seconds, and `between` is how far the picture
 // has got from the last tick to this one.
-pub data Shot { camera: Camera2d, time: F32, between: F32 }
+pub data Shot { camera: Camera2d, time: F32, between: F32, bursts: List<Burst> }
 
 pub type Painter { stone: Texture, marks: ToothMarks }
 
@@ -37,8 +38,10 @@ pub fn Painter.draw(edit self, canvas: HTMLCanvasElement, world: Shore, shot: Sh
     pass.camera = shot.camera
     pass.fill(pixel => {
       at = pixel.position_2d()
-      water.color_at(at, stone.sample(@stone, at).a, dry)
+      water.color_at(at, stone.sample(@stone, at).a, maps.read(at).puddle, dry)
     })
+
+    spray.draw(edit pass, shot.bursts)
   })
 }
 

@@ -5,24 +5,39 @@ import ./patterns { mottle, net, wobble }
 
 const open_water: Rgb = rgb(0.004, 0.06, 0.12)
 const shallows: Rgb = rgb(0.015, 0.3, 0.34)
-const foam_white: Rgb = rgb(0.92, 0.98, 1)
+pub const foam_white: Rgb = rgb(0.92, 0.98, 1)
 
 // `level` is the tide's, and `time` is in seconds.
 pub data Sea { camera: Camera2d, level: F32, time: F32 }
 
-pub fn Sea.color_at(self, at: Vec2, elevation: F32, dry_picture: Texture) -> Rgb {
+// `puddle` is how much splashed water lies here, from 0 to 1.
+pub fn Sea.color_at(self, at: Vec2, elevation: F32, puddle: F32, dry_picture: Texture) -> Rgb {
   depth = @level + @swash(at, elevation) - elevation
-  cover = smoothstep(-1, 2, depth)
   ripple = wobble(at * 0.33 + vec2(0.5, 0.3) * @time)
   seen_at = at + ripple * (0.1 + 0.9 * smoothstep(60, -100, elevation)) * smoothstep(0, 60, depth)
-  floor = dry_picture.sample((seen_at - @camera.top_left) / @camera.size).rgb()
+  dry = dry_picture.sample((seen_at - @camera.top_left) / @camera.size).rgb()
+  floor = if puddle > 0 and elevation > 0 {
+    @under_puddle(dry, at + ripple * 1.6, puddle * smoothstep(0, 70, elevation) + ripple.x * 0.2)
+  } else {
+    dry
+  }
 
   // The rock is darker where the last wave has wetted it.
-  damp = floor * (1 - 0.3 * smoothstep(-32, -12, @level - elevation))
-  if cover <= 0 { return damp }
+  damp = floor * (1 - 0.25 * smoothstep(-26, -12, @level - elevation))
+  if depth <= -1 { return damp }
 
   water = @through_water(floor, at + ripple * 1.6, depth, elevation)
-  damp.mix(water.mix(foam_white, @foam(at + ripple * 1.2, depth, elevation)), cover)
+  surface = water.mix(foam_white, @foam(at + ripple * 1.2, depth, elevation))
+  damp.mix(surface, smoothstep(-1, 1, depth))
+}
+
+// Splashed water is bright with bubbles, so it shows even while the tide is over it.
+fn Sea.under_puddle(self, floor: Rgb, at: Vec2, puddle: F32) -> Rgb {
+  lace = net(at * 0.6 + vec2(0.2, -0.1) * @time)
+  rim = smoothstep(0.55, 0.25, puddle)
+  froth = smoothstep(0, 0.12, rim * 0.4 + 0.04 - lace)
+  water = (floor * rgb(0.62, 1.08, 1.4) * (1 + exp(-lace * 8) * 0.8)).mix(rgb(0.05, 0.55, 0.75), 0.13)
+  floor.mix(water.mix(foam_white, froth * 0.6), smoothstep(0.2, 0.25, puddle))
 }
 
 // Waves run up the rock and back, a little way on each side of the tide's level.
