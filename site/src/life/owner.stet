@@ -11,7 +11,7 @@ import ./plot { Plot, plot_of }
 import ./rock { Rock }
 import ./wanderer { Wanderer }
 
-part guarding, mowing
+part guarding, mishaps, mowing
 
 // Speeds are in patches for each tick.
 const walking_speed: F32 = 0.095
@@ -26,7 +26,10 @@ const famished_ticks = 11 * ticks_per_second
 // It isn't worth leaving the scar for less water than this.
 const shortest_outing = 4 * ticks_per_second
 
-pub type Activity = resting | eating | patrolling | shoving | homing
+pub const young_radius: F32 = 1.25
+const growth_per_tick: F32 = 0.00012
+
+pub type Activity = resting | eating | patrolling | shoving | homing | lifted | dried_out
 
 // `scar` is the one place and heading at which its shell fits the rock. `mown` is how far it has
 // got along its plot's rows, where it carries on after any interruption.
@@ -37,12 +40,16 @@ pub type Owner {
   pub readonly outing: Outing,
   pub readonly activity: Activity = :resting,
   pub readonly evictions: Size = 0,
+  pub readonly moisture: Size = full_moisture,
+  pub readonly ticks_absent: Size = 0,
   mown: F32,
   stops_made: Size = 0,
   ticks_out: Size = 0,
   hunger: Size = 0,
   is_famished: Bool = false,
 }
+
+pub fn adult_radius(number: Size) -> F32 { 1.7 + shading.random(number + 40) * 0.55 }
 
 pub fn Owner.new(number: Size, radius: F32) -> Owner {
   home = point_at(plot_of(number).center + direction(shading.random(number * 3) * 7) * 2.4)
@@ -62,7 +69,18 @@ pub fn Owner.plot(self) -> Plot { plot_of(@number) }
 pub fn Owner.reach(self) -> F32 { @body.radius * 4 }
 
 pub fn Owner.step(edit self, edit ground: Rock, edit wanderers: [Wanderer]) {
-  @body.begin_tick(@activity != :resting)
+  @body.begin_tick(@is_present() and @activity != :resting)
+  if not @is_present() {
+    @ticks_absent += 1
+    return
+  }
+
+  @act(edit ground, edit wanderers)
+  @soak_or_dry(ground)
+  if @body.radius < adult_radius(@number) { @body.radius += growth_per_tick }
+}
+
+fn Owner.act(edit self, edit ground: Rock, edit wanderers: [Wanderer]) {
   if @outing.is_home() and @outing.expected_water(ground.water) < shortest_outing {
     (@activity, @ticks_out) = (:resting, 0)
     @body.turn(@scar.heading, 0.1)

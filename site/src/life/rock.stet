@@ -15,7 +15,8 @@ const growth_interval = 2 * ticks_per_second
 // A splash is about wide enough to wet one garden.
 pub const splash_radius: F32 = 9.5
 
-pub data Rock { turf: Turf, water: Water, bites: Bites = Bites() }
+// `unguarded` lists the owners that are missing from their gardens, which wanderers can smell.
+pub data Rock { turf: Turf, water: Water, bites: Bites = Bites(), unguarded: List<Int> = [] }
 
 pub fn Rock.new() -> Rock {
   Rock {
@@ -30,6 +31,12 @@ pub fn Rock.has_turf(self, patch: Patch) -> Bool {
 
 pub fn Rock.owner_at(self, at: Vec2) -> Int? { @turf.owners[patch_at(at)] }
 
+// The patch's owner, unless it's missing.
+pub fn Rock.guard_of(self, patch: Patch) -> Int? {
+  owner = try @turf.owners[patch]
+  if @unguarded.has(owner) { none } else { owner }
+}
+
 // Gives an owner the free turf in a circle, so far as it's within `reach` of its plot's center.
 pub fn Rock.stake_around(edit self, owner: Int, at: Vec2, radius: F32, reach: F32) {
   for patch in patches_near(at, radius) {
@@ -37,6 +44,10 @@ pub fn Rock.stake_around(edit self, owner: Int, at: Vec2, radius: F32, reach: F3
       @turf.stake(owner, patch)
     }
   }
+}
+
+pub fn Rock.give_up_garden(edit self, owner: Int) {
+  for patch in 0..patch_count { @turf.give_up(owner, patch) }
 }
 
 // Starts the gardens off thick, and the rest of the rock with a patchy film.

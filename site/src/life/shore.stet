@@ -1,14 +1,19 @@
 // The whole world: the rock and all that lives on it. Nothing here knows how it's drawn.
 import random { Rng }
-import shading
+import shading { Vec2 }
 import ../rules/grid { patch_count }
+import ../rules/tide { ticks_per_second }
 import ./owner { Owner }
-import ./places { center_of }
+import ./places { center_of, patch_at }
 import ./plot { plots }
 import ./rock { Rock }
 import ./wanderer { Wanderer }
 
 const most_wanderers = 50
+
+// A missing owner's garden lapses after this long, and a little later its plot is free for another.
+const lapse_ticks = 120 * ticks_per_second
+const vacancy_ticks = 160 * ticks_per_second
 
 // There's one owner for each plot, in the plots' order. The dice have a fixed seed, so the same
 // touches always give the same story.
@@ -22,8 +27,7 @@ pub type Shore {
 
 pub fn Shore.new() -> Shore {
   var ground = Rock()
-  owners =
-    List.filled_by(plots.size, number => Owner(number, 1.7 + shading.random(number + 40) * 0.55))
+  owners = List.filled_by(plots.size, number => Owner(number, owner.adult_radius(number)))
 
   // The gardens spread a little at a time, so that neighbors meet halfway.
   for round in 1..=20 {
@@ -43,9 +47,37 @@ pub fn Shore.established() -> Shore {
   shore
 }
 
-pub fn Shore.splash(edit self, at: shading.Vec2) { @rock.splash(at) }
+pub fn Shore.splash(edit self, at: Vec2) { @rock.splash(at) }
+
+// This is none once another limpet has taken over the owner's plot.
+pub fn Shore.find_owner(self, number: Int) -> Owner? {
+  @owners.first_where(limpet => limpet.number == number)
+}
+
+// The owner that a finger would pick up here.
+pub fn Shore.owner_under(self, at: Vec2) -> Owner? {
+  @owners
+    .filter(
+      limpet => limpet.is_present() and limpet.body.distance_to(at) < limpet.body.radius + 0.8
+    )
+    .min_by(limpet => limpet.body.distance_to(at))
+}
+
+pub fn Shore.lift(edit self, number: Int) {
+  for edit limpet in @owners {
+    if limpet.number == number { limpet.lift() }
+  }
+}
+
+// A lifted owner can only be put down on the turf. Anywhere else, it stays lifted.
+pub fn Shore.put_down(edit self, number: Int, at: Vec2) {
+  for edit limpet in @owners {
+    if limpet.number == number and @rock.has_turf(patch_at(at)) { limpet.put_down(at) }
+  }
+}
 
 pub fn Shore.step(edit self) {
+  @pass_on_gardens()
   for edit limpet in @owners { limpet.step(edit @rock, edit @wanderers) }
   for edit limpet in @wanderers { limpet.step(edit @rock, edit @dice) }
   @jostle()
@@ -54,8 +86,21 @@ pub fn Shore.step(edit self) {
   @rock.step()
 }
 
+fn Shore.pass_on_gardens(edit self) {
+  @rock.unguarded.clear()
+  for edit limpet in @owners {
+    if limpet.is_present() { continue }
+    if limpet.ticks_absent < lapse_ticks { @rock.unguarded.push(limpet.number) }
+    if limpet.ticks_absent == lapse_ticks { @rock.give_up_garden(limpet.number) }
+    if limpet.ticks_absent >= vacancy_ticks and @rock.water.lasts(limpet.outing.home.patch()) > 0 {
+      limpet = Owner(limpet.number + plots.size, owner.young_radius)
+    }
+  }
+}
+
 fn Shore.jostle(edit self) {
-  bodies = @wanderers.map(limpet => limpet.body) + @owners.map(limpet => limpet.body)
+  bodies = @wanderers.map(limpet => limpet.body)
+    + @owners.filter_map(limpet => if limpet.is_present() { limpet.body } else { none })
   for index, edit limpet in @wanderers {
     for other_index, other in bodies {
       if other_index != index and limpet.body.touches(other) { limpet.give_way(other, @rock) }
@@ -63,11 +108,11 @@ fn Shore.jostle(edit self) {
   }
 }
 
-// The sea drops a larva on one patch at each tick. The more unowned algae it finds there, the
+// The sea drops a larva on one patch at each tick. The more unguarded algae it finds there, the
 // likelier it is to stay.
 fn Shore.settle_wanderer(edit self) {
   patch = @dice.below(patch_count)
-  is_open = @rock.turf.owners[patch] is none and @rock.water.lasts(patch) > 0
+  is_open = @rock.guard_of(patch) is none and @rock.water.lasts(patch) > 0
   vacancies = most_wanderers - @wanderers.size
   if is_open and @dice.below(40_000) < @rock.turf.heights[patch] * vacancies {
     @wanderers.push(Wanderer(@wanderers_ever, center_of(patch)))

@@ -40,3 +40,83 @@ test "a splash keeps an owner out for about 15 seconds longer" {
   while splashed.owners[7].activity != :resting { splashed.step() }
   expect 260 <= splashed.rock.water.now - plain.rock.water.now <= 340
 }
+
+fn run_for(edit shore: Shore, seconds: Int) {
+  for _ in 0..seconds * ticks_per_second { shore.step() }
+}
+
+fn algae_around(shore: Shore, at: Vec2) -> Int {
+  places.patches_near(at, 6).sum(patch => shore.rock.turf.heights[patch])
+}
+
+test "wanderers ruin a garden whose owner is lifted away" {
+  number = each(1, 6, 13)
+  var kept = Shore.established()
+  var robbed = copy kept
+  robbed.lift(number)
+  run_for(edit kept, 90)
+  run_for(edit robbed, 90)
+  expect algae_around(robbed, plots[number].center) < algae_around(kept, plots[number].center) / 3
+}
+
+test "a missing owner's garden lapses, and a youngster starts a new one" {
+  var shore = Shore()
+  shore.lift(7)
+  run_for(edit shore, 119)
+  expect shore.rock.owner_at(plots[7].center) == 7
+  run_for(edit shore, 2)
+  expect not shore.rock.turf.owners.has(7)
+
+  run_for(edit shore, 500)
+  expect shore.find_owner(7) is none and shore.rock.owner_at(plots[7].center) == 22
+  expect shore.rock.turf.eaten_by(:owner(22)) > 0
+}
+
+test "an owner that's put back after its garden has lapsed stakes it out again" {
+  var shore = Shore()
+  shore.lift(7)
+  run_for(edit shore, 130)
+  shore.put_down(7, shore.owners[7].scar.at)
+  run_for(edit shore, 90)
+  expect shore.rock.turf.owners.count(holder => holder == 7) > 100
+}
+
+test "an owner that's left far from home at low water dries out, unless it's splashed" {
+  is_splashed = each(false, true)
+  var shore = Shore()
+  shore.lift(7)
+  shore.put_down(7, shading.vec2(84, 30))
+  run_for(edit shore, 6)
+  if is_splashed { shore.splash(shore.owners[7].body.at()) }
+  run_for(edit shore, 14)
+  expect (shore.owners[7].activity == :dried_out) == not is_splashed
+}
+
+test "an owner can't be put down in the sea" {
+  var shore = Shore()
+  shore.lift(7)
+  shore.put_down(7, each(shading.vec2(1, 1), shading.vec2(-50, 900)))
+  expect shore.owners[7].activity == :lifted
+}
+
+type Meddling = splash(u8, u8) | lift(u8) | put_down(u8, u8, u8)
+
+test "whatever the viewer does, the algae adds up, and gardens aren't stolen" (
+  meddlings: [Meddling; 6],
+) {
+  set_time_limit(120s)
+  var shore = Shore()
+  for meddling in meddlings {
+    match meddling {
+      :splash(x, y) => shore.splash(shading.vec2(F32(x) / 2 - 10, F32(y) / 3 - 10))
+      :lift(number) => shore.lift(number % 3)
+      :put_down(number, x, y) => shore.put_down(number % 3, shading.vec2(F32(x) / 2, F32(y) / 3))
+    }
+
+    before = copy shore.rock.turf
+    run_for(edit shore, 4)
+    after = shore.rock.turf
+    expect after.heights.sum() + after.eaten.values().sum() == after.grown
+    for patch, holder in before.owners { expect holder is none or after.owners[patch] == holder }
+  }
+}

@@ -150,9 +150,15 @@ fn Wanderer.appeal(self, way: Vec2, ground: Rock) -> Int {
   if not ground.has_turf(patch) { return ground.water.elevations[patch] - 5000 }
 
   // If every way leads through a garden, the best is the one that's nearest to its edge.
-  if ground.turf.owners[patch] is some(owner) and @mood != :raiding {
+  if ground.guard_of(patch) is some(owner) and @mood != :raiding {
     return (plot_of(owner).reach_to(place) * 100).to_int_clamped(0, 1500) - 2000
   }
 
-  ground.turf.heights[patch]
+  ground.turf.heights[patch] + ground.unguarded.sum(owner => @lure(plot_of(owner).center, way))
+}
+
+// An unguarded garden draws wanderers from some way off.
+fn Wanderer.lure(self, garden: Vec2, way: Vec2) -> Int {
+  if not 6 < @body.distance_to(garden) < 24 { return 0 }
+  ((garden - @body.at()).normalize_or_zero().dot(way) * 90).to_int_clamped()
 }

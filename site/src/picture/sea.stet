@@ -36,7 +36,8 @@ fn Sea.under_puddle(self, floor: Rgb, at: Vec2, puddle: F32) -> Rgb {
   lace = net(at * 0.6 + vec2(0.2, -0.1) * @time)
   rim = smoothstep(0.55, 0.25, puddle)
   froth = smoothstep(0, 0.12, rim * 0.4 + 0.04 - lace)
-  water = (floor * rgb(0.62, 1.08, 1.4) * (1 + exp(-lace * 8) * 0.8)).mix(rgb(0.05, 0.55, 0.75), 0.13)
+  water =
+    (floor * rgb(0.62, 1.08, 1.4) * (1 + exp(-lace * 8) * 0.8)).mix(rgb(0.05, 0.55, 0.75), 0.13)
   floor.mix(water.mix(foam_white, froth * 0.6), smoothstep(0.2, 0.25, puddle))
 }
 

@@ -1,0 +1,29 @@
+// What can befall an owner once the viewer interferes.
+part of owner
+
+// An owner survives this long on dry rock, unless it's sealed onto its scar.
+pub const full_moisture = 12 * ticks_per_second
+
+// Whether it's on the rock and alive.
+pub fn Owner.is_present(self) -> Bool { @activity is not :lifted | :dried_out }
+
+pub fn Owner.lift(edit self) {
+  if @is_present() { @activity = :lifted }
+}
+
+// From here it has to find its own way home.
+pub fn Owner.put_down(edit self, at: Vec2) {
+  if @activity != :lifted { return }
+  @outing = Outing(@outing.home, point_at(at))
+  @body = Body(Pose { ..@body.pose, at: place_of(@outing.at) }, @body.radius)
+  (@activity, @ticks_absent) = (if @outing.is_home() { :resting } else { :homing }, 0)
+}
+
+fn Owner.soak_or_dry(edit self, ground: Rock) {
+  if ground.water.lasts(@outing.at.patch()) > 0 {
+    @moisture = min(@moisture + 4, full_moisture)
+  } else if not @outing.is_home() {
+    @moisture -= 1
+    if @moisture == 0 { @activity = :dried_out }
+  }
+}
