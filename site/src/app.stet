@@ -1,7 +1,10 @@
-// The page: it finds a GPU, and draws the shore on each frame.
+// The page: it keeps the shore running, and draws it whenever there's a GPU.
 import browser
 import gpu
 import graphics
+import widgets/tooltips { Tooltips }
+import ./panels/masthead { Masthead }
+import ./panels/toolbar { Toolbar }
 import ./picture/painter { Painter }
 import ./session
 import ./stage { Stage }
@@ -21,25 +24,35 @@ task find_gpu {
   }
 }
 
-task play {
-  run while @has_gpu == true and stage.canvas is some(canvas)
-
-  var artist = Painter(), last_frame = await Window.next_frame()
+task keep_time {
+  var last_frame = await Window.next_frame()
   loop {
     now = await Window.next_frame()
 
     // A hidden tab gets no frames, so the gap is limited.
     session.pass_time(min((now - last_frame) / 1000.0, 0.25))
     last_frame = now
-    graphics.resize_to_display(canvas)
+  }
+}
+
+task draw {
+  run while @has_gpu == true and stage.canvas is some(canvas)
+
+  var artist = Painter()
+  loop {
+    _ = await Window.next_frame()
+    graphics.resize_to_display(canvas, most_pixels: 2_500_000)
     session.resize(F64(canvas.client_width), F64(canvas.client_height))
     artist.draw(canvas, session.shore, session.shot())
   }
 }
 
 view Page() {
-  <main>
+  <main class="dark">
     <Stage/>
-    if @has_gpu == false { <p class="no-gpu">"This page needs WebGPU."</p> }
+    <Masthead/>
+    <Toolbar/>
+    if @has_gpu == false { <p class="no-gpu panel">"This page needs WebGPU."</p> }
+    <Tooltips/>
   </main>
 }

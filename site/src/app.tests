@@ -140,3 +140,34 @@ test "a click at low tide throws spray, and leaves a puddle just there" {
   expect color_at(tab, bare_rock).b > dry.b + 20
   expect (color_at(tab, elsewhere).b - dry_elsewhere.b).abs() < 10
 }
+
+// The panels work without a GPU, and are much quicker to test that way.
+fn open_panels() -> BrowserTab {
+  tab = open_blank_tab()
+  tab.set_frame_rate(4)
+  tab.visit("/")
+  wait(250ms)
+  tab
+}
+
+test "the gauge follows the tide, at the speed that's chosen" {
+  set_time_limit(120s)
+  tab = open_panels()
+  expect tab.texts(css(".tide > :is(strong, span)")) == ["Tide 4", "High water in 18 s"]
+
+  tab.click("Pause")
+  wait(5s)
+  expect tab.is_visible("High water in 18 s")
+
+  tab.click("10×")
+  wait(2s)
+  expect tab.is_visible("Low water in 29 s")
+}
+
+test "the slider changes the set height" {
+  set_time_limit(120s)
+  tab = open_panels()
+  expect tab.texts(css("output")) == ["0.5 mm"]
+  tab.type("Set height", "200")
+  expect tab.texts(css("output")) == ["0.2 mm"]
+}

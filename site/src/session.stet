@@ -5,9 +5,18 @@ import ./life/shore { Shore }
 import ./picture/painter { Shot }
 import ./picture/spray { Burst }
 import ./rules/tide { ticks_per_second }
+import ./rules/turf { Height }
 import ./viewport { Viewport }
 
+pub table Pace | label: Str | factor: F64 {
+  paused       | "Pause"    | 0.0
+  normal       | "1×"       | 1.0
+  brisk        | "3×"       | 3.0
+  racing       | "10×"      | 10.0
+}
+
 pub var shore = Shore.established()
+pub var pace = Pace.normal
 pub var viewport = Viewport()
 var bursts = List<Burst>()
 
@@ -23,12 +32,16 @@ pub fn pass_time(elapsed: F64) {
   for edit burst in @bursts { burst.progress += F32(elapsed) / spray.seconds }
   @bursts.retain(burst => burst.progress < 1)
 
-  @part_tick += elapsed * F64(ticks_per_second)
+  @part_tick += elapsed * @pace.factor * F64(ticks_per_second)
   while @part_tick >= 1.0 {
     @shore.step()
     @part_tick -= 1.0
   }
 }
+
+pub fn set_pace(chosen: Pace) { @pace = chosen }
+
+pub fn set_height(height: Height) { @shore.set_height(height) }
 
 pub fn splash(at: Vec2) {
   @shore.splash(at)

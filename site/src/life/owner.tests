@@ -52,3 +52,15 @@ test "patrolling spreads a small garden, but never past the owner's reach" {
   expect ground.owner_at(limpet.plot().center + limpet.plot().axis * 7) == 7
   expect ground.owner_at(limpet.plot().center + limpet.plot().axis * 9) is none
 }
+
+test "an owner mows most of its garden to the set height, and none of it lower" {
+  var (limpet, ground) = at_high_tide(8)
+  ground.turf.set_height = each(100, 500)
+  var nobody = List<Wanderer>()
+  for _ in 0..4000 { limpet.step(edit ground, edit nobody) }
+
+  garden = patches_near(limpet.plot().center, 12).filter(patch => ground.turf.owners[patch] == 7)
+  heights = garden.map(patch => ground.turf.heights[patch])
+  expect heights.min() == ground.turf.set_height
+  expect heights.count(height => height == ground.turf.set_height) > garden.size * 2 / 3
+}

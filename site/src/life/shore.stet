@@ -3,6 +3,7 @@ import random { Rng }
 import shading { Vec2 }
 import ../rules/grid { patch_count }
 import ../rules/tide { ticks_per_second }
+import ../rules/turf { Height }
 import ./owner { Owner }
 import ./places { center_of, patch_at }
 import ./plot { plots }
@@ -48,6 +49,8 @@ pub fn Shore.established() -> Shore {
 }
 
 pub fn Shore.splash(edit self, at: Vec2) { @rock.splash(at) }
+
+pub fn Shore.set_height(edit self, height: Height) { @rock.turf.set_height = height }
 
 // This is none once another limpet has taken over the owner's plot.
 pub fn Shore.find_owner(self, number: Int) -> Owner? {

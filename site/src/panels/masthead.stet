@@ -1,0 +1,25 @@
+// The title, and a gauge of the tide.
+import ../rules/tide { Tide, ticks_per_second }
+import ../session
+
+fn forecast(now: Tide) -> Text {
+  if now.is_rising {
+    "High water in {(now.peak() - now.level).ceil_div(ticks_per_second)} s"
+  } else {
+    "Low water in {now.level.ceil_div(ticks_per_second)} s"
+  }
+}
+
+pub view Masthead() {
+  live now = session.shore.rock.water.tide
+
+  <header class="masthead">
+    <h1>"The Limpet Barbers"</h1>
+    <p>"Tap the rock to splash it. Tap a big limpet to meet it, or drag it away."</p>
+  </header>
+  <div class="tide panel">
+    <strong>"Tide {@now.number + 1}"</strong>
+    <span>{forecast(@now)}</span>
+    <progress aria-label="Height of the tide" max={@now.peak()} value={@now.level}></progress>
+  </div>
+}

@@ -1,0 +1,29 @@
+// The controls along the bottom of the window.
+import ../session { Pace }
+
+pub view Toolbar() {
+  live set_height = session.shore.rock.turf.set_height
+
+  <div class="toolbar panel">
+    <div class="segmented" role="group" aria-label="Speed">
+      for pace in Pace.all {
+        <button aria-pressed={session.pace == pace} on.click={session.set_pace(pace)}>
+          {pace.label}
+        </button>
+      }
+    </div>
+    <label class="set-height" data-tip="No owner trims its garden any shorter than this">
+      "Set height"
+      <input
+        type="range"
+        aria-label="Set height"
+        min="100"
+        max="900"
+        step="100"
+        value={@set_height}
+        on.input={session.set_height(value)}
+      />
+      <output>"{(F64(@set_height) / 1000.0).to_fixed(1)} mm"</output>
+    </label>
+  </div>
+}
