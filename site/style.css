@@ -4,6 +4,8 @@
 :root { --radius: 10px; --font-size: 14px; --font-heading: "Iowan Old Style", Palatino, Georgia, serif; --cream: #fdf3d3; }
 html, body { margin: 0; height: 100%; overflow: hidden; background: #0d4a63; }
 canvas { position: fixed; inset: 0; width: 100%; height: 100%; touch-action: none; }
+canvas.can-grab { cursor: grab; }
+canvas.grabbing { cursor: grabbing; }
 
 .panel { position: fixed; box-sizing: border-box; padding: 0.6rem 0.9rem; border-radius: 14px; background: #072733e6; box-shadow: 0 0 0 1px #ffffff1c, 0 6px 20px #0004; font-variant-numeric: tabular-nums; }
 .panel progress { width: 100%; }
@@ -18,6 +20,9 @@ canvas { position: fixed; inset: 0; width: 100%; height: 100%; touch-action: non
 .toolbar { bottom: 0.7rem; left: 50%; translate: -50%; width: max-content; padding: 0.4rem 0.6rem; display: flex; align-items: center; gap: 0.4rem 1.1rem; }
 .set-height { display: flex; align-items: center; gap: 0.6rem; white-space: nowrap; }
 .set-height input { width: 7rem; }
+
+.bucket { left: 1rem; bottom: 4.4rem; max-width: 15rem; display: flex; flex-wrap: wrap; gap: 0.4rem; }
+.bucket h2 { margin: 0; width: 100%; font-size: 1rem; }
 
 @media (max-width: 700px) {
   .masthead { max-width: calc(100% - 2.4rem); }

@@ -3,6 +3,7 @@ import browser
 import gpu
 import graphics
 import widgets/tooltips { Tooltips }
+import ./panels/bucket { Bucket }
 import ./panels/masthead { Masthead }
 import ./panels/toolbar { Toolbar }
 import ./picture/painter { Painter }
@@ -25,6 +26,8 @@ task find_gpu {
 }
 
 task keep_time {
+  run while stage.canvas is some(canvas)
+
   var last_frame = await Window.next_frame()
   loop {
     now = await Window.next_frame()
@@ -32,6 +35,7 @@ task keep_time {
     // A hidden tab gets no frames, so the gap is limited.
     session.pass_time(min((now - last_frame) / 1000.0, 0.25))
     last_frame = now
+    session.resize(F64(canvas.client_width), F64(canvas.client_height))
   }
 }
 
@@ -42,7 +46,6 @@ task draw {
   loop {
     _ = await Window.next_frame()
     graphics.resize_to_display(canvas, most_pixels: 2_500_000)
-    session.resize(F64(canvas.client_width), F64(canvas.client_height))
     artist.draw(canvas, session.shore, session.shot())
   }
 }
@@ -52,6 +55,7 @@ view Page() {
     <Stage/>
     <Masthead/>
     <Toolbar/>
+    <Bucket/>
     if @has_gpu == false { <p class="no-gpu panel">"This page needs WebGPU."</p> }
     <Tooltips/>
   </main>

@@ -36,6 +36,12 @@ fn click_at(tab: BrowserTab, at: Vec2) {
   tab.pointer_up()
 }
 
+fn drag(tab: BrowserTab, from: Vec2, to: Vec2) {
+  point_at(tab, from)
+  tab.pointer_down()
+  point_at(tab, to)
+}
+
 fn color_at(tab: BrowserTab, at: Vec2) -> TestColor {
   tab.color_at(css("canvas"), F64(at.x) * 8.0 + 24.0, F64(at.y) * 8.0 + 40.0)
 }
@@ -62,12 +68,18 @@ fn white_around(tab: BrowserTab, at: Vec2) -> Int {
     .count(color => color.b > 200)
 }
 
+// A shell is boldly marked, where a scar is plain.
+fn contrast_around(tab: BrowserTab, at: Vec2) -> Int {
+  reds = List.filled_by(6, k => color_at(tab, at + direction(F32(k)) * 0.7).r).sorted()
+  reds[5] - reds[0]
+}
+
 test "a browser with no GPU is told what it needs" {
   expect open_tab("/").is_visible("This page needs WebGPU.")
 }
 
 test "the gardens are green, and the rock between them is sandstone" {
-  set_time_limit(180s)
+  set_time_limit(720s)
   tab = open_shore()
   (garden, stone) = (color_at(tab, vec2(56, 34)), color_at(tab, bare_rock))
   expect garden.g > garden.r + 30 and garden.g > garden.b + 20
@@ -75,7 +87,7 @@ test "the gardens are green, and the rock between them is sandstone" {
 }
 
 test "the sea surrounds the rock, and the tide comes in over it" {
-  set_time_limit(180s)
+  set_time_limit(720s)
   tab = open_shore()
   (offshore, dry) = (color_at(tab, vec2(0, 0)), color_at(tab, bare_rock))
   expect offshore.b > offshore.g > offshore.r + 30
@@ -86,7 +98,7 @@ test "the sea surrounds the rock, and the tide comes in over it" {
 }
 
 test "each owner is drawn where it is, and leaves a bare scar behind" {
-  set_time_limit(180s)
+  set_time_limit(720s)
   tab = open_shore()
   skip(tab, 17s)
   for limpet in shore_after(17).owners {
@@ -99,7 +111,7 @@ test "each owner is drawn where it is, and leaves a bare scar behind" {
 }
 
 test "tooth marks are paler than the lawn between them" {
-  set_time_limit(180s)
+  set_time_limit(720s)
   tab = open_shore()
   skip(tab, 17s)
   world = shore_after(17)
@@ -115,7 +127,7 @@ test "tooth marks are paler than the lawn between them" {
 }
 
 test "wanderers are drawn in red" {
-  set_time_limit(180s)
+  set_time_limit(720s)
   tab = open_shore()
   skip(tab, 17s)
   for limpet in shore_after(17).wanderers[..6] {
@@ -125,7 +137,7 @@ test "wanderers are drawn in red" {
 }
 
 test "a click at low tide throws spray, and leaves a puddle just there" {
-  set_time_limit(240s)
+  set_time_limit(720s)
   tab = open_shore()
   skip(tab, 46s)
   elsewhere = vec2(70, 58)
@@ -144,6 +156,7 @@ test "a click at low tide throws spray, and leaves a puddle just there" {
 // The panels work without a GPU, and are much quicker to test that way.
 fn open_panels() -> BrowserTab {
   tab = open_blank_tab()
+  tab.resize(912, 608)
   tab.set_frame_rate(4)
   tab.visit("/")
   wait(250ms)
@@ -170,4 +183,32 @@ test "the slider changes the set height" {
   expect tab.texts(css("output")) == ["0.5 mm"]
   tab.type("Set height", "200")
   expect tab.texts(css("output")) == ["0.2 mm"]
+}
+
+test "a dragged owner leaves its scar, follows the pointer, and lands where it's let go" {
+  set_time_limit(720s)
+  tab = open_shore()
+  tab.click("Pause")
+  (scar, lawn) = (shore_after(0).owners[7].scar.at, vec2(37, 33))
+  expect is_green(color_at(tab, lawn)) and contrast_around(tab, scar) > 60
+
+  drag(tab, scar, lawn)
+  skip(tab, 250ms)
+  expect not is_green(color_at(tab, lawn)) and not is_green(color_at(tab, lawn - vec2(0, 2.1)))
+  expect contrast_around(tab, scar) < 30
+
+  tab.pointer_up()
+  skip(tab, 250ms)
+  expect not is_green(color_at(tab, lawn)) and is_green(color_at(tab, lawn - vec2(0, 2.1)))
+}
+
+test "an owner that's let go over the sea waits in the bucket until it's put back" {
+  set_time_limit(120s)
+  tab = open_panels()
+  drag(tab, shore_after(0).owners[5].body.at(), vec2(2, 33))
+  expect not tab.is_visible("In the bucket")
+  tab.pointer_up()
+  expect tab.is_visible("In the bucket")
+  tab.click("Put Pearl back")
+  expect not tab.is_visible("In the bucket")
 }

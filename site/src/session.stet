@@ -2,7 +2,7 @@
 import shading { Vec2 }
 import extra/gestures { Motion }
 import ./life/shore { Shore }
-import ./picture/painter { Shot }
+import ./picture/painter { Hand, Shot }
 import ./picture/spray { Burst }
 import ./rules/tide { ticks_per_second }
 import ./rules/turf { Height }
@@ -18,6 +18,7 @@ pub table Pace | label: Str | factor: F64 {
 pub var shore = Shore.established()
 pub var pace = Pace.normal
 pub var viewport = Viewport()
+pub var hand: Hand? = none
 var bursts = List<Burst>()
 
 // This is the time for waves and other things that only move in the picture. It starts again every
@@ -48,6 +49,20 @@ pub fn splash(at: Vec2) {
   @bursts.push(Burst { at })
 }
 
+pub fn carry(owner: Size, to: Vec2) {
+  @shore.lift(owner)
+  @hand = Hand { owner, at: to }
+}
+
+// An owner that's let go over the sea stays lifted, which the page shows as being in the bucket.
+pub fn let_go() {
+  if @hand.take() is some(held) { @shore.put_down(held.owner, held.at) }
+}
+
+pub fn put_back(owner: Size) {
+  if @shore.find_owner(owner) is some(limpet) { @shore.put_down(owner, limpet.scar.at) }
+}
+
 pub fn resize(width: F64, height: F64) { @viewport.resize(width, height) }
 
 pub fn look(motion: Motion) { @viewport.follow(motion) }
@@ -58,5 +73,6 @@ pub fn shot() -> Shot {
     time: F32(@seconds),
     between: F32(@part_tick),
     bursts: @bursts,
+    hand: @hand,
   }
 }

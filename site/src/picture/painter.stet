@@ -1,7 +1,7 @@
 // Draws a frame, layer by layer. A Painter holds all that's kept on the GPU.
 import browser
 import graphics { Frame, RenderPass, Texture }
-import shading { Camera2d, black, transparent }
+import shading { Camera2d, Vec2, black, transparent }
 import ../life/shore { Shore }
 import ./algae
 import ./sea { Sea }
@@ -13,7 +13,10 @@ import ./tooth_marks { ToothMarks }
 
 // How the world is seen in one frame. `time` is in seconds, and `between` is how far the picture
 // has got from the last tick to this one.
-pub data Shot { camera: Camera2d, time: F32, between: F32, bursts: List<Burst> }
+pub data Shot { camera: Camera2d, time: F32, between: F32, bursts: List<Burst>, hand: Hand? }
+
+// The owner that the viewer is holding, and the place that it's held over.
+pub data Hand { owner: Size, at: Vec2 }
 
 pub type Painter { stone: Texture, marks: ToothMarks }
 
@@ -42,6 +45,7 @@ pub fn Painter.draw(edit self, canvas: HTMLCanvasElement, world: Shore, shot: Sh
     })
 
     spray.draw(edit pass, shot.bursts)
+    if shell_in_hand(world, shot) is some(held) { shells.draw(edit pass, [held], shot.time, blur) }
   })
 }
 
@@ -54,5 +58,12 @@ fn Painter.draw_ground(self, edit pass: RenderPass, maps: Survey) {
 
 fn shells_on_rock(world: Shore, between: F32) -> List<Shell> {
   world.wanderers.map(limpet => Shell.of_wanderer(limpet, between))
-    + world.owners.map(limpet => Shell.of_owner(limpet, between))
+    + world.owners
+      .filter(limpet => limpet.activity != :lifted)
+      .map(limpet => Shell.of_owner(limpet, between))
+}
+
+fn shell_in_hand(world: Shore, shot: Shot) -> Shell? {
+  hand = try shot.hand
+  Shell.of_owner(try world.find_owner(hand.owner), 1).held_over(hand.at)
 }

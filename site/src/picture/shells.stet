@@ -2,7 +2,7 @@
 import gpu
 import graphics { RenderPass }
 import shading {
-  Quad, Rgb, Rgba, Vec2, abs, black, cos, noise, random, rgb, saturate, sin, smoothstep, vec2,
+  Quad, Rgb, Rgba, Vec2, abs, black, cos, noise, random, rgb, saturate, sin, smoothstep, sqrt, vec2,
 }
 import ../life/body { Body, Pose }
 import ../life/owner { Owner }
@@ -14,16 +14,26 @@ const worn_shell: Rgb = rgb(0.9, 0.84, 0.7)
 const owner_tints: [Rgb; 3] = [rgb(0.13, 0.055, 0.03), rgb(0.27, 0.1, 0.03), rgb(0.09, 0.06, 0.08)]
 
 // `seed` is from 0 to 1, and gives each shell its own outline and markings.
-pub data Shell { pose: Pose, radius: F32, openness: F32, seed: F32, tint: Rgb, rays: Rgb }
+pub data Shell {
+  pose: Pose,
+  radius: F32,
+  openness: F32,
+  seed: F32,
+  tint: Rgb,
+  rays: Rgb,
+  altitude: F32 = 0,
+}
 
-// `between` is how far the picture has got from the last tick to this one.
+// `between` is how far the picture has got from the last tick to this one. A shell bleaches as its
+// owner dries.
 pub fn Shell.of_owner(limpet: Owner, between: F32) -> Shell {
+  tint = owner_tints[limpet.number % owner_tints.size]
   Shell {
     pose: pose_between(limpet.body, between),
     radius: limpet.body.radius,
     openness: limpet.body.openness,
     seed: random(limpet.number),
-    tint: owner_tints[limpet.number % owner_tints.size],
+    tint: worn_shell.mix(tint, sqrt(F32(limpet.moisture) / F32(owner.full_moisture))),
     rays: rgb(0.8, 0.68, 0.48),
   }
 }
@@ -40,6 +50,11 @@ pub fn Shell.of_wanderer(limpet: Wanderer, between: F32) -> Shell {
   }
 }
 
+// Nearer to the viewer, it looks larger and its shadow falls farther off.
+pub fn Shell.held_over(self, at: Vec2) -> Shell {
+  Shell { ..self, pose: Pose { ..@pose, at }, radius: @radius * 1.6, openness: 1, altitude: 0.7 }
+}
+
 fn pose_between(moving: Body, between: F32) -> Pose {
   Pose {
     at: moving.last_pose.at.mix(moving.pose.at, between),
@@ -52,7 +67,7 @@ pub fn draw(edit pass: RenderPass, shells: List<Shell>, time: F32, blur: F32) {
   pass.draw_quads(
     gpu.Buffer.of(shells),
     :premultiplied,
-    shell => Quad.square(shell.pose.at, shell.radius * 1.8),
+    shell => Quad.square(shell.pose.at, shell.radius * (1.8 + shell.altitude)),
     (pixel, shell) => shell.color_at(pixel.position_2d(), time, blur / shell.radius),
   )
 }
@@ -90,7 +105,7 @@ fn Shell.ribs(self, local: Vec2) -> F32 { cos(@rib_angle(local)) }
 
 fn Shell.color_at(self, at: Vec2, time: F32, blur: F32) -> Rgba {
   local = @local(at)
-  cast_from = @local(at + sunward.xy() * @radius * (0.25 + @openness * 0.14))
+  cast_from = @local(at + sunward.xy() * @radius * (0.25 + @openness * 0.14 + @altitude))
   shadow = paint(black, 0.6 * smoothstep(1.25, 0.75, @outward(cast_from)))
   shell = paint(@surface(local), smoothstep(blur, -blur, @outward(local) - 1))
   over(shell, over(paint(flesh, @soft_parts(local, time, blur)), shadow))
