@@ -24,9 +24,25 @@ canvas.grabbing { cursor: grabbing; }
 .bucket { left: 1rem; bottom: 4.4rem; max-width: 15rem; display: flex; flex-wrap: wrap; gap: 0.4rem; }
 .bucket h2 { margin: 0; width: 100%; font-size: 1rem; }
 
+.owner { right: 1rem; bottom: 4.4rem; width: 18rem; display: grid; gap: 0.45rem; }
+.owner header { display: flex; justify-content: space-between; align-items: center; margin-bottom: -0.45rem; }
+.owner :is(h2, p) { margin: 0; }
+.owner h2 { font-size: 1.4rem; font-style: italic; color: var(--cream); }
+.gauge { display: grid; grid-template-columns: 7.2rem 1fr 2.3rem; align-items: center; }
+.gauge b { text-align: right; font-weight: 500; }
+.shares { display: flex; height: 0.5rem; margin-top: 0.2rem; border-radius: 1rem; overflow: hidden; background: #ffffff1c; }
+.shares i { background: currentColor; }
+.legend { display: flex; justify-content: space-between; margin: 0; padding: 0; list-style: none; font-size: 0.75rem; }
+.legend li { margin: 0; }
+.eating { color: #a5e06a; }
+.patrolling, .shoving { color: #ffab85; }
+.homing { color: #ffe27a; }
+
 @media (max-width: 700px) {
   .masthead { max-width: calc(100% - 2.4rem); }
   .masthead h1 { font-size: 1.4rem; }
   .tide { top: 5.9rem; right: auto; left: 1rem; }
   .toolbar { width: calc(100% - 1.4rem); flex-wrap: wrap; justify-content: center; }
+  .owner { bottom: 6.8rem; right: 0.7rem; width: calc(100% - 1.4rem); }
+  .bucket { top: 9.8rem; bottom: auto; }
 }

@@ -4,6 +4,7 @@ import gpu
 import graphics
 import widgets/tooltips { Tooltips }
 import ./panels/bucket { Bucket }
+import ./panels/card { Card }
 import ./panels/masthead { Masthead }
 import ./panels/toolbar { Toolbar }
 import ./picture/painter { Painter }
@@ -56,6 +57,7 @@ view Page() {
     <Masthead/>
     <Toolbar/>
     <Bucket/>
+    if session.chosen is some(limpet) { <Card limpet={limpet}/> }
     if @has_gpu == false { <p class="no-gpu panel">"This page needs WebGPU."</p> }
     <Tooltips/>
   </main>

@@ -159,22 +159,22 @@ fn open_panels() -> BrowserTab {
   tab.resize(912, 608)
   tab.set_frame_rate(4)
   tab.visit("/")
-  wait(250ms)
+  wait(1s)
   tab
 }
 
 test "the gauge follows the tide, at the speed that's chosen" {
   set_time_limit(120s)
   tab = open_panels()
-  expect tab.texts(css(".tide > :is(strong, span)")) == ["Tide 4", "High water in 18 s"]
+  expect tab.texts(css(".tide > :is(strong, span)")) == ["Tide 4", "High water in 17 s"]
 
   tab.click("Pause")
   wait(5s)
-  expect tab.is_visible("High water in 18 s")
+  expect tab.is_visible("High water in 17 s")
 
   tab.click("10×")
   wait(2s)
-  expect tab.is_visible("Low water in 29 s")
+  expect tab.is_visible("Low water in 28 s")
 }
 
 test "the slider changes the set height" {
@@ -211,4 +211,24 @@ test "an owner that's let go over the sea waits in the bucket until it's put bac
   expect tab.is_visible("In the bucket")
   tab.click("Put Pearl back")
   expect not tab.is_visible("In the bucket")
+}
+
+test "tapping an owner opens its card, from which it can be lifted away" {
+  set_time_limit(120s)
+  tab = open_panels()
+  click_at(tab, shore_after(0).owners[5].body.at())
+  wait(10s)
+  expect tab.texts(css(".owner :is(h2, p, b, li)")) == [
+    "Pearl", "Trimming", "28 s", "3 s", "Ate 14 s", "Guarded 0 s", "Hurried 0 s", "194 patches",
+    "86 mg eaten", "0 evictions",
+  ]
+
+  tab.click("Lift away")
+  expect tab.is_visible("Lifted away") and tab.is_visible("Put Pearl back")
+  tab.click("Put back")
+  expect tab.is_visible("Sealed on its scar")
+  tab.click("Next owner")
+  expect tab.texts(css(".owner h2")) == ["Buzz"]
+  tab.click("Close")
+  expect tab.count(css(".owner")) == 0
 }

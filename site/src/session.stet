@@ -1,6 +1,7 @@
 // The page's state: the shore, the clock that drives it, and the viewer's window on it.
 import shading { Vec2 }
 import extra/gestures { Motion }
+import ./life/plot { plot_number }
 import ./life/shore { Shore }
 import ./picture/painter { Hand, Shot }
 import ./picture/spray { Burst }
@@ -19,6 +20,7 @@ pub var shore = Shore.established()
 pub var pace = Pace.normal
 pub var viewport = Viewport()
 pub var hand: Hand? = none
+var chosen_number: Size? = none
 var bursts = List<Burst>()
 
 // This is the time for waves and other things that only move in the picture. It starts again every
@@ -27,6 +29,8 @@ var seconds = 0.0
 
 // How much of the next tick has already passed.
 var part_tick = 0.0
+
+pub live chosen = if @chosen_number is some(number) { @shore.find_owner(number) } else { none }
 
 pub fn pass_time(elapsed: F64) {
   @seconds = (@seconds + elapsed).floor_mod(3600.0)
@@ -40,7 +44,7 @@ pub fn pass_time(elapsed: F64) {
   }
 }
 
-pub fn set_pace(chosen: Pace) { @pace = chosen }
+pub fn set_pace(wanted: Pace) { @pace = wanted }
 
 pub fn set_height(height: Height) { @shore.set_height(height) }
 
@@ -48,6 +52,15 @@ pub fn splash(at: Vec2) {
   @shore.splash(at)
   @bursts.push(Burst { at })
 }
+
+pub fn choose(owner: Size?) { @chosen_number = owner }
+
+pub fn choose_next() {
+  next = if @chosen_number is some(number) { plot_number(number + 1) } else { 0 }
+  @chosen_number = @shore.owners[next].number
+}
+
+pub fn lift(owner: Size) { @shore.lift(owner) }
 
 pub fn carry(owner: Size, to: Vec2) {
   @shore.lift(owner)

@@ -32,7 +32,10 @@ fn move(event: PointerEvent) {
 }
 
 fn release(event: PointerEvent) {
-  if @pointers.lift(event) { session.splash(place_of(event)) }
+  if @pointers.lift(event) {
+    if @target is none { session.splash(place_of(event)) } else { session.choose(@target) }
+  }
+
   if @pointers.count() == 0 { session.let_go() }
 }
 

@@ -31,6 +31,19 @@ const growth_per_tick: F32 = 0.00012
 
 pub type Activity = resting | eating | patrolling | shoving | homing | lifted | dried_out
 
+// The ticks that an owner has given to each of its jobs, in the latest tide that it was out in.
+pub data Timesheet { tide: Size = 0, eating: Size = 0, guarding: Size = 0, homing: Size = 0 }
+
+fn Timesheet.record(edit self, activity: Activity, tide_number: Size) {
+  if activity != :resting and @tide != tide_number { self = Timesheet { tide: tide_number } }
+  match activity {
+    :eating => @eating += 1
+    :patrolling | :shoving => @guarding += 1
+    :homing => @homing += 1
+    :resting | :lifted | :dried_out => {}
+  }
+}
+
 // `scar` is the one place and heading at which its shell fits the rock. `mown` is how far it has
 // got along its plot's rows, where it carries on after any interruption.
 pub type Owner {
@@ -39,6 +52,7 @@ pub type Owner {
   pub readonly scar: Pose,
   pub readonly outing: Outing,
   pub readonly activity: Activity = :resting,
+  pub readonly spent: Timesheet = Timesheet {},
   pub readonly evictions: Size = 0,
   pub readonly moisture: Size = full_moisture,
   pub readonly ticks_absent: Size = 0,
@@ -76,6 +90,7 @@ pub fn Owner.step(edit self, edit ground: Rock, edit wanderers: [Wanderer]) {
   }
 
   @act(edit ground, edit wanderers)
+  @spent.record(@activity, ground.water.tide.number)
   @soak_or_dry(ground)
   if @body.radius < adult_radius(@number) { @body.radius += growth_per_tick }
 }

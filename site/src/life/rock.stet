@@ -31,6 +31,8 @@ pub fn Rock.has_turf(self, patch: Patch) -> Bool {
 
 pub fn Rock.owner_at(self, at: Vec2) -> Int? { @turf.owners[patch_at(at)] }
 
+pub fn Rock.garden_size(self, owner: Int) -> Size { @turf.owners.count(holder => holder == owner) }
+
 // The patch's owner, unless it's missing.
 pub fn Rock.guard_of(self, patch: Patch) -> Int? {
   owner = try @turf.owners[patch]

@@ -1,12 +1,13 @@
 // The title, and a gauge of the tide.
-import ../rules/tide { Tide, ticks_per_second }
+import ../rules/tide { Tide }
 import ../session
+import ./words { seconds }
 
 fn forecast(now: Tide) -> Text {
   if now.is_rising {
-    "High water in {(now.peak() - now.level).ceil_div(ticks_per_second)} s"
+    "High water in {seconds(now.peak() - now.level)}"
   } else {
-    "Low water in {now.level.ceil_div(ticks_per_second)} s"
+    "Low water in {seconds(now.level)}"
   }
 }
 

@@ -25,5 +25,6 @@ pub view Toolbar() {
       />
       <output>"{(F64(@set_height) / 1000.0).to_fixed(1)} mm"</output>
     </label>
+    <button class="ghost" on.click={session.choose_next()}>"Next owner"</button>
   </div>
 }

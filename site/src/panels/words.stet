@@ -1,0 +1,20 @@
+// How the panels put the world's states and amounts into words.
+import ../life/owner { Activity }
+import ../rules/tide { ticks_per_second }
+
+pub table describe(activity: Activity) -> Str {
+  :resting    => "Sealed on its scar"
+  :eating     => "Trimming"
+  :patrolling => "Patrolling"
+  :shoving    => "Seeing off a trespasser"
+  :homing     => "Hurrying home"
+  :lifted     => "Lifted away"
+  :dried_out  => "Dried out"
+}
+
+pub fn seconds(ticks: Int) -> Text { "{ticks.ceil_div(ticks_per_second)} s" }
+
+// A millimeter of algae on one patch is taken to weigh a milligram.
+pub fn milligrams(amount: Int) -> Int { amount / 1000 }
+
+expect seconds(0) == "0 s" and seconds(20) == "1 s" and seconds(21) == "2 s"
