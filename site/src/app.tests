@@ -232,3 +232,20 @@ test "tapping an owner opens its card, from which it can be lifted away" {
   tab.click("Close")
   expect tab.count(css(".owner")) == 0
 }
+
+test "the chosen owner is ringed, and one that's hurrying home has a gold dot on its scar" {
+  set_time_limit(720s)
+  tab = open_shore()
+  limpet = shore_after(0).owners[7]
+  beside = limpet.scar.at + vec2(limpet.body.radius + 0.9, 0)
+  expect color_at(tab, beside).b < 180
+  click_at(tab, limpet.scar.at)
+  skip(tab, 250ms)
+  expect color_at(tab, beside).b > 230
+
+  drag(tab, limpet.scar.at, vec2(62, 36))
+  tab.pointer_up()
+  skip(tab, 250ms)
+  dot = color_at(tab, limpet.scar.at)
+  expect dot.r > 240 and dot.g > 200 and dot.b < 120
+}

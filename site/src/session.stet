@@ -87,5 +87,6 @@ pub fn shot() -> Shot {
     between: F32(@part_tick),
     bursts: @bursts,
     hand: @hand,
+    chosen: @chosen_number,
   }
 }

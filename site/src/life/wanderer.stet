@@ -35,7 +35,7 @@ pub type Wanderer {
   belly: Int,
   mouthful: Int = 0,
   age: Size = 0,
-  skid: Vec2 = Vec2.zero(),
+  pub readonly skid: Vec2 = Vec2.zero(),
   fright: Size = 0,
 }
 

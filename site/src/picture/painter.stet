@@ -4,6 +4,7 @@ import graphics { Frame, RenderPass, Texture }
 import shading { Camera2d, Vec2, black, transparent }
 import ../life/shore { Shore }
 import ./algae
+import ./cues
 import ./sea { Sea }
 import ./shells { Shell }
 import ./spray { Burst }
@@ -13,7 +14,14 @@ import ./tooth_marks { ToothMarks }
 
 // How the world is seen in one frame. `time` is in seconds, and `between` is how far the picture
 // has got from the last tick to this one.
-pub data Shot { camera: Camera2d, time: F32, between: F32, bursts: List<Burst>, hand: Hand? }
+pub data Shot {
+  camera: Camera2d,
+  time: F32,
+  between: F32,
+  bursts: List<Burst>,
+  hand: Hand?,
+  chosen: Size?,
+}
 
 // The owner that the viewer is holding, and the place that it's held over.
 pub data Hand { owner: Size, at: Vec2 }
@@ -44,6 +52,7 @@ pub fn Painter.draw(edit self, canvas: HTMLCanvasElement, world: Shore, shot: Sh
       water.color_at(at, stone.sample(@stone, at).a, maps.read(at).puddle, dry)
     })
 
+    cues.draw(edit pass, world, shot.chosen, shot.between, blur)
     spray.draw(edit pass, shot.bursts)
     if shell_in_hand(world, shot) is some(held) { shells.draw(edit pass, [held], shot.time, blur) }
   })

@@ -55,7 +55,7 @@ pub fn Shell.held_over(self, at: Vec2) -> Shell {
   Shell { ..self, pose: Pose { ..@pose, at }, radius: @radius * 1.6, openness: 1, altitude: 0.7 }
 }
 
-fn pose_between(moving: Body, between: F32) -> Pose {
+pub fn pose_between(moving: Body, between: F32) -> Pose {
   Pose {
     at: moving.last_pose.at.mix(moving.pose.at, between),
     heading: moving.last_pose.heading.mix(moving.pose.heading, between).normalize_or_zero(),
