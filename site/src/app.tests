@@ -1,6 +1,7 @@
 import shading { Vec2, direction, vec2 }
 import test_tabs { BrowserTab, TestColor, css, open_blank_tab, open_tab, wait }
 import ./life/shore { Shore }
+import ./panels/words
 
 with test_tabs
 
@@ -218,9 +219,19 @@ test "tapping an owner opens its card, from which it can be lifted away" {
   tab = open_panels()
   click_at(tab, shore_after(0).owners[5].body.at())
   wait(10s)
+  world = shore_after(10)
+  pearl = world.owners[5]
   expect tab.texts(css(".owner :is(h2, p, b, li)")) == [
-    "Pearl", "Trimming", "28 s", "3 s", "Ate 14 s", "Guarded 0 s", "Hurried 0 s", "194 patches",
-    "86 mg eaten", "0 evictions",
+    "Pearl",
+    words.describe(pearl.activity),
+    "{(pearl.outing.expected_water(world.rock.water) + 19) / 20} s",
+    "{(pearl.outing.trip() + 19) / 20} s",
+    "Ate {(pearl.spent.eating + 19) / 20} s",
+    "Guarded {(pearl.spent.guarding + 19) / 20} s",
+    "Hurried 0 s",
+    "194 patches",
+    "{world.rock.turf.eaten_by(:owner(5)) / 1000} mg eaten",
+    pearl.evictions.with_noun("eviction"),
   ]
 
   tab.click("Lift away")

@@ -110,10 +110,11 @@ fn Owner.act(edit self, edit ground: Rock, edit wanderers: [Wanderer]) {
 
 // Trespassers come first, and then the patrol, unless the owner has put off eating for too long.
 fn Owner.work(edit self, edit ground: Rock, edit wanderers: [Wanderer]) {
-  @ticks_out += 1
   @is_famished = @hunger == famished_ticks or (@is_famished and @hunger > 0)
   @hunger = min(@hunger + 1, famished_ticks)
 
+  // Hunger only postpones the patrol, so its clock waits.
+  if not @is_famished { @ticks_out += 1 }
   is_mealtime = @ticks_out % (patrol_ticks + meal_ticks) >= patrol_ticks
   trespasser = @trespasser(wanderers, ground)
   if (@is_famished or (is_mealtime and trespasser is none)) and @next_to_mow(ground) is some(goal) {

@@ -43,7 +43,7 @@ test "an owner takes turns at patrolling and eating, and then goes home" {
     if diary.last() != limpet.activity { diary.push(limpet.activity) }
   }
 
-  expect diary == [:patrolling, :eating, :patrolling, :eating, :patrolling, :homing, :resting]
+  expect diary == [:patrolling, :eating, :patrolling, :homing, :resting]
   expect limpet.spent.eating > limpet.spent.guarding > patrol_ticks > limpet.spent.homing > 0
   expect limpet.spent.eating + limpet.spent.guarding + limpet.spent.homing == ticks_out
 }
