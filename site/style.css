@@ -38,6 +38,11 @@ canvas.grabbing { cursor: grabbing; }
 .patrolling, .shoving { color: #ffab85; }
 .homing { color: #ffe27a; }
 
+.ledger { width: 36rem; font-variant-numeric: tabular-nums; }
+.ledger h2 { margin: 0; font-size: 1.4rem; font-style: italic; color: var(--cream); }
+.totals { display: grid; grid-template-columns: repeat(auto-fit, minmax(7.5rem, 1fr)); gap: 0.5rem; }
+.totals dd { margin: 0; font-weight: 600; }
+
 @media (max-width: 700px) {
   .masthead { max-width: calc(100% - 2.4rem); }
   .masthead h1 { font-size: 1.4rem; }

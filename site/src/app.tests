@@ -51,7 +51,7 @@ fn color_at(tab: BrowserTab, at: Vec2) -> TestColor {
 // opens.
 fn shore_after(seconds: Int) -> Shore {
   var world = Shore.established()
-  for _ in 0..seconds * 20 + 15 { world.step() }
+  for _ in 0..(seconds + 1) * 20 { world.step() }
   world
 }
 
@@ -103,7 +103,8 @@ test "each owner is drawn where it is, and leaves a bare scar behind" {
   tab = open_shore()
   skip(tab, 17s)
   for limpet in shore_after(17).owners {
-    apex = color_at(tab, limpet.body.at() + limpet.body.pose.heading * 0.4 - 0.2)
+    // A frame that falls right on a tick shows where the last step began.
+    apex = color_at(tab, limpet.body.last_pose.at + limpet.body.last_pose.heading * 0.38 - 0.08)
     expect apex.r > 185 and apex.b > 170
     if limpet.body.distance_to(limpet.scar.at) > 4 {
       expect not is_green(color_at(tab, limpet.scar.at))
@@ -116,7 +117,7 @@ test "tooth marks are paler than the lawn between them" {
   tab = open_shore()
   skip(tab, 17s)
   world = shore_after(17)
-  marks = world.rock.bites.since(world.rock.bites.count - 500)
+  marks = world.rock.bites.since(world.rock.bites.count - 1500)
     .filter(bite => bite.is_trim and is_in_the_open(world, bite.from))
 
   contrast = marks[..12].sum(bite => {
@@ -132,7 +133,7 @@ test "wanderers are drawn in red" {
   tab = open_shore()
   skip(tab, 17s)
   for limpet in shore_after(17).wanderers[..6] {
-    flank = color_at(tab, limpet.body.at() - limpet.body.pose.heading * 0.3)
+    flank = color_at(tab, limpet.body.last_pose.at - limpet.body.last_pose.heading * 0.3)
     expect flank.r > flank.g + 25
   }
 }
@@ -259,4 +260,19 @@ test "the chosen owner is ringed, and one that's hurrying home has a gold dot on
   skip(tab, 250ms)
   dot = color_at(tab, limpet.scar.at)
   expect dot.r > 240 and dot.g > 200 and dot.b < 120
+}
+
+test "the ledger lists the owners by what they've eaten, and its totals add up" {
+  set_time_limit(120s)
+  tab = open_panels()
+  tab.click("Ledger")
+  turf = shore_after(0).rock.turf
+  eaten = List.filled_by(15, owner => turf.eaten_by(:owner(owner)) / 1000).sorted().reversed()
+  expect tab.texts(css("tbody tr > :nth-child(3)")) == eaten.map(amount => "{amount}")
+
+  totals = tab.texts(css(".totals dd"))
+    .filter_map(text => text.replace(",", "").replace(".", "").replace(" mg", "").to_int())
+  expect totals.size == 4 and totals[0] == turf.grown and totals[1..].sum() == turf.grown
+  tab.click("Done")
+  expect tab.count(css(".totals")) == 0
 }

@@ -1,7 +1,9 @@
 // The controls along the bottom of the window.
 import ../session { Pace }
+import ./ledger { Ledger }
 
 pub view Toolbar() {
+  var shows_ledger = false
   live set_height = session.shore.rock.turf.set_height
 
   <div class="toolbar panel">
@@ -26,5 +28,7 @@ pub view Toolbar() {
       <output>"{(F64(@set_height) / 1000.0).to_fixed(1)} mm"</output>
     </label>
     <button class="ghost" on.click={session.choose_next()}>"Next owner"</button>
+    <button class="ghost" on.click={@shows_ledger = true}>"Ledger"</button>
   </div>
+  if @shows_ledger { <Ledger on.close={@shows_ledger = false}/> }
 }
