@@ -43,6 +43,8 @@ canvas.grabbing { cursor: grabbing; }
 .totals { display: grid; grid-template-columns: repeat(auto-fit, minmax(7.5rem, 1fr)); gap: 0.5rem; }
 .totals dd { margin: 0; font-weight: 600; }
 
+.toasts { --toasts-inset: 5rem 1rem auto auto; }
+
 @media (max-width: 700px) {
   .masthead { max-width: calc(100% - 2.4rem); }
   .masthead h1 { font-size: 1.4rem; }

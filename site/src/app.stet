@@ -2,11 +2,13 @@
 import browser
 import gpu
 import graphics
+import widgets/toasts { ToastList }
 import widgets/tooltips { Tooltips }
 import ./panels/bucket { Bucket }
 import ./panels/card { Card }
 import ./panels/masthead { Masthead }
 import ./panels/toolbar { Toolbar }
+import ./panels/words
 import ./picture/painter { Painter }
 import ./session
 import ./stage { Stage }
@@ -36,6 +38,7 @@ task keep_time {
     // A hidden tab gets no frames, so the gap is limited.
     session.pass_time(min((now - last_frame) / 1000.0, 0.25))
     last_frame = now
+    for news in session.take_news() { toasts.show(words.headline(news)) }
     session.resize(F64(canvas.client_width), F64(canvas.client_height))
   }
 }
@@ -59,6 +62,7 @@ view Page() {
     <Bucket/>
     if session.chosen is some(limpet) { <Card limpet={limpet}/> }
     if @has_gpu == false { <p class="no-gpu panel">"This page needs WebGPU."</p> }
+    <ToastList/>
     <Tooltips/>
   </main>
 }

@@ -1,5 +1,5 @@
 import shading { Vec2, direction, vec2 }
-import test_tabs { BrowserTab, TestColor, css, open_blank_tab, open_tab, wait }
+import test_tabs { BrowserTab, TestColor, becomes_true, css, open_blank_tab, open_tab, wait }
 import ./life/shore { Shore }
 import ./panels/words
 
@@ -275,4 +275,21 @@ test "the ledger lists the owners by what they've eaten, and its totals add up" 
   expect totals.size == 4 and totals[0] == turf.grown and totals[1..].sum() == turf.grown
   tab.click("Done")
   expect tab.count(css(".totals")) == 0
+}
+
+test "the page tells the story of an owner that's stranded, and of its heir" {
+  set_time_limit(120s)
+  tab = open_panels()
+  wait(46s)
+  drag(tab, shore_after(46).owners[5].body.at(), vec2(85, 30))
+  tab.pointer_up()
+  wait(11s)
+  expect not tab.is_visible("Pearl dried out on the way home.")
+  wait(2s)
+  expect tab.is_visible("Pearl dried out on the way home.")
+
+  tab.click("10×")
+  wait(13s)
+  expect tab.is_visible("Pearl's garden is open rock again.")
+  expect becomes_true(10s, () => tab.is_visible("Young June has settled where Pearl lived."))
 }

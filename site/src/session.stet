@@ -2,7 +2,7 @@
 import shading { Vec2 }
 import extra/gestures { Motion }
 import ./life/plot { plot_number }
-import ./life/shore { Shore }
+import ./life/shore { News, Shore }
 import ./picture/painter { Hand, Shot }
 import ./picture/spray { Burst }
 import ./rules/tide { ticks_per_second }
@@ -43,6 +43,8 @@ pub fn pass_time(elapsed: F64) {
     @part_tick -= 1.0
   }
 }
+
+pub fn take_news() -> List<News> { @shore.take_news() }
 
 pub fn set_pace(wanted: Pace) { @pace = wanted }
 

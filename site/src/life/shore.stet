@@ -16,6 +16,9 @@ const most_wanderers = 50
 const lapse_ticks = 120 * ticks_per_second
 const vacancy_ticks = 160 * ticks_per_second
 
+// Turns in the story that a viewer might otherwise miss. Each has an owner's number.
+pub type News = dried_out(Size) | garden_lapsed(Size) | succeeded(Size, heir: Size)
+
 // There's one owner for each plot, in the plots' order. The dice have a fixed seed, so the same
 // touches always give the same story.
 pub type Shore {
@@ -23,6 +26,7 @@ pub type Shore {
   pub readonly owners: List<Owner>,
   pub readonly wanderers: List<Wanderer> = [],
   wanderers_ever: Size = 0,
+  news: List<News> = [],
   dice: Rng = random.new(7),
 }
 
@@ -79,6 +83,8 @@ pub fn Shore.put_down(edit self, number: Int, at: Vec2) {
   }
 }
 
+pub fn Shore.take_news(edit self) -> List<News> { replace(edit @news, []) }
+
 pub fn Shore.step(edit self) {
   @pass_on_gardens()
   for edit limpet in @owners { limpet.step(edit @rock, edit @wanderers) }
@@ -93,10 +99,20 @@ fn Shore.pass_on_gardens(edit self) {
   @rock.unguarded.clear()
   for edit limpet in @owners {
     if limpet.is_present() { continue }
+    if limpet.ticks_absent == 0 and limpet.activity == :dried_out {
+      @news.push(:dried_out(limpet.number))
+    }
+
     if limpet.ticks_absent < lapse_ticks { @rock.unguarded.push(limpet.number) }
-    if limpet.ticks_absent == lapse_ticks { @rock.give_up_garden(limpet.number) }
+    if limpet.ticks_absent == lapse_ticks {
+      @rock.give_up_garden(limpet.number)
+      @news.push(:garden_lapsed(limpet.number))
+    }
+
     if limpet.ticks_absent >= vacancy_ticks and @rock.water.lasts(limpet.outing.home.patch()) > 0 {
-      limpet = Owner(limpet.number + plots.size, owner.young_radius)
+      heir = limpet.number + plots.size
+      @news.push(:succeeded(limpet.number, heir))
+      limpet = Owner(heir, owner.young_radius)
     }
   }
 }

@@ -1,5 +1,7 @@
 // How the panels put the world's states and amounts into words.
+import ../life/names { name_of }
 import ../life/owner { Activity }
+import ../life/shore { News }
 import ../rules/tide { ticks_per_second }
 
 pub table describe(activity: Activity) -> Str {
@@ -10,6 +12,14 @@ pub table describe(activity: Activity) -> Str {
   :homing     => "Hurrying home"
   :lifted     => "Lifted away"
   :dried_out  => "Dried out"
+}
+
+pub fn headline(news: News) -> Text {
+  match news {
+    :dried_out(number) => "{name_of(number)} dried out on the way home."
+    :garden_lapsed(number) => "{name_of(number)}'s garden is open rock again."
+    :succeeded(number, heir) => "Young {name_of(heir)} has settled where {name_of(number)} lived."
+  }
 }
 
 pub fn seconds(ticks: Int) -> Text { "{ticks.ceil_div(ticks_per_second)} s" }
