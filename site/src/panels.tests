@@ -1,0 +1,116 @@
+// Reads the page's text, and works its controls.
+import shading { vec2 }
+import test_tabs { BrowserTab, becomes_true, css, open_blank_tab, open_tab, wait }
+import ./helpers { click_at, drag, shore_after }
+import ./panels/words
+
+with test_tabs
+
+// The panels work without a GPU, and are much quicker to test that way.
+fn open_panels() -> BrowserTab {
+  tab = open_blank_tab()
+  tab.resize(912, 608)
+  tab.set_frame_rate(4)
+  tab.visit("/")
+  wait(1s)
+  tab
+}
+
+test "a browser with no GPU is told what it needs" {
+  expect open_tab("/").is_visible("This page needs WebGPU.")
+}
+
+test "the gauge follows the tide, at the speed that's chosen" {
+  set_time_limit(120s)
+  tab = open_panels()
+  expect tab.texts(css(".tide > :is(strong, span)")) == ["Tide 4", "High water in 17 s"]
+
+  tab.click("Pause")
+  wait(5s)
+  expect tab.is_visible("High water in 17 s")
+
+  tab.click("10×")
+  wait(2s)
+  expect tab.is_visible("Low water in 28 s")
+}
+
+test "the slider changes the set height" {
+  set_time_limit(120s)
+  tab = open_panels()
+  expect tab.texts(css("output")) == ["0.5 mm"]
+  tab.type("Set height", "200")
+  expect tab.texts(css("output")) == ["0.2 mm"]
+}
+
+test "an owner that's let go over the sea waits in the bucket until it's put back" {
+  set_time_limit(120s)
+  tab = open_panels()
+  drag(tab, shore_after(0).owners[5].body.at(), vec2(2, 33))
+  expect not tab.is_visible("In the bucket")
+  tab.pointer_up()
+  expect tab.is_visible("In the bucket")
+  tab.click("Put Pearl back")
+  expect not tab.is_visible("In the bucket")
+}
+
+test "tapping an owner opens its card, from which it can be lifted away" {
+  set_time_limit(120s)
+  tab = open_panels()
+  click_at(tab, shore_after(0).owners[5].body.at())
+  wait(10s)
+  world = shore_after(10)
+  pearl = world.owners[5]
+  expect tab.texts(css(".owner :is(h2, p, b, li)")) == [
+    "Pearl",
+    words.describe(pearl.activity),
+    "{(pearl.outing.expected_water(world.rock.water) + 19) / 20} s",
+    "{(pearl.outing.trip() + 19) / 20} s",
+    "Ate {(pearl.spent.eating + 19) / 20} s",
+    "Guarded {(pearl.spent.guarding + 19) / 20} s",
+    "Hurried 0 s",
+    "194 patches",
+    "{world.rock.turf.eaten_by(:owner(5)) / 1000} mg eaten",
+    pearl.evictions.with_noun("eviction"),
+  ]
+
+  tab.click("Lift away")
+  expect tab.is_visible("Lifted away") and tab.is_visible("Put Pearl back")
+  tab.click("Put back")
+  expect tab.is_visible("Sealed on its scar")
+  tab.click("Next owner")
+  expect tab.texts(css(".owner h2")) == ["Buzz"]
+  tab.click("Close")
+  expect tab.count(css(".owner")) == 0
+}
+
+test "the ledger lists the owners by what they've eaten, and its totals add up" {
+  set_time_limit(120s)
+  tab = open_panels()
+  tab.click("Ledger")
+  turf = shore_after(0).rock.turf
+  eaten = List.filled_by(15, owner => turf.eaten_by(:owner(owner)) / 1000).sorted().reversed()
+  expect tab.texts(css("tbody tr > :nth-child(3)")) == eaten.map(amount => "{amount}")
+
+  totals = tab.texts(css(".totals dd"))
+    .filter_map(text => text.replace(",", "").replace(".", "").replace(" mg", "").to_int())
+  expect totals.size == 4 and totals[0] == turf.grown and totals[1..].sum() == turf.grown
+  tab.click("Done")
+  expect tab.count(css(".totals")) == 0
+}
+
+test "the page tells the story of an owner that's stranded, and of its heir" {
+  set_time_limit(120s)
+  tab = open_panels()
+  wait(46s)
+  drag(tab, shore_after(46).owners[5].body.at(), vec2(85, 30))
+  tab.pointer_up()
+  wait(11s)
+  expect not tab.is_visible("Pearl dried out on the way home.")
+  wait(2s)
+  expect tab.is_visible("Pearl dried out on the way home.")
+
+  tab.click("10×")
+  wait(13s)
+  expect tab.is_visible("Pearl's garden is open rock again.")
+  expect becomes_true(10s, () => tab.is_visible("Young June has settled where Pearl lived."))
+}
