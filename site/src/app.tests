@@ -3,6 +3,7 @@ import shading { Vec2, direction, vec2 }
 import test_tabs { BrowserTab, TestColor, css, open_blank_tab, wait }
 import ./helpers { click_at, drag, shore_after }
 import ./life/shore { Shore }
+import ./picture/fringe
 
 with test_tabs
 
@@ -51,12 +52,15 @@ fn contrast_around(tab: BrowserTab, at: Vec2) -> Int {
   reds[5] - reds[0]
 }
 
-test "the gardens are green, and the rock between them is sandstone" {
+test "the gardens are green, with sandstone between them and starfish around them" {
   set_time_limit(720s)
   tab = open_shore()
   (garden, stone) = (color_at(tab, vec2(56, 34)), color_at(tab, bare_rock))
   expect garden.g > garden.r + 30 and garden.g > garden.b + 20
   expect stone.r > stone.g > stone.b > 80
+
+  // A starfish is purple or gold, and so has far more red in it than the sea has.
+  for at in fringe.starfish_places() { expect color_at(tab, at).r > 150 }
 }
 
 test "the sea surrounds the rock, and the tide comes in over it" {

@@ -3,8 +3,10 @@ import browser
 import graphics { Frame, RenderPass, Texture }
 import shading { Camera2d, Vec2, black, transparent }
 import ../life/shore { Shore }
+import ../rules/tide { Tide }
 import ./algae
 import ./cues
+import ./fringe { Fringe }
 import ./sea { Sea }
 import ./shells { Shell }
 import ./spray { Burst }
@@ -26,25 +28,29 @@ pub data Shot {
 // The owner that the viewer is holding, and the place that it's held over.
 pub data Hand { owner: Size, at: Vec2 }
 
-pub type Painter { stone: Texture, marks: ToothMarks }
+pub type Painter { stone: Texture, fringe: Fringe, marks: ToothMarks }
 
-pub fn Painter.new() -> Painter { Painter { stone: stone.paint(), marks: ToothMarks() } }
+pub fn Painter.new() -> Painter {
+  Painter { stone: stone.paint(), fringe: Fringe(), marks: ToothMarks() }
+}
 
 pub fn Painter.draw(edit self, canvas: HTMLCanvasElement, world: Shore, shot: Shot) {
   @marks.catch_up(world.rock.bites)
   var frame = Frame.new(canvas)
   maps = Survey(edit frame, world.rock)
   blur = shot.camera.size.y / F32(frame.height)
+  level = level_between(world.rock.water.tide, shot.between)
 
   dry = frame.render_to_texture(frame.width, frame.height, transparent, (edit pass) => {
     pass.camera = shot.camera
     @draw_ground(edit pass, maps)
     @marks.draw(edit pass, maps, F32(world.rock.water.now), blur)
+    @fringe.draw(edit pass, level, shot.time, blur)
     shells.draw_scars(edit pass, world.owners)
     shells.draw(edit pass, shells_on_rock(world, shot.between), shot.time, blur)
   })
 
-  water = Sea { camera: shot.camera, level: F32(world.rock.water.tide.level), time: shot.time }
+  water = Sea { camera: shot.camera, level, time: shot.time }
   frame.render_to_screen(black, (edit pass) => {
     pass.camera = shot.camera
     pass.fill(pixel => {
@@ -58,11 +64,16 @@ pub fn Painter.draw(edit self, canvas: HTMLCanvasElement, world: Shore, shot: Sh
   })
 }
 
+// The ground has an alpha of 0, so the sea can tell it from the things that stand on it.
 fn Painter.draw_ground(self, edit pass: RenderPass, maps: Survey) {
-  pass.fill(pixel => {
+  pass.fill_with_alpha(:replace, pixel => {
     at = pixel.position_2d()
-    algae.cover(stone.sample(@stone, at).rgb(), at, maps.read(at))
+    algae.cover(stone.sample(@stone, at).rgb(), at, maps.read(at)).with_alpha(0)
   })
+}
+
+fn level_between(now: Tide, between: F32) -> F32 {
+  F32(now.level) + (if now.is_rising { between } else { -between })
 }
 
 fn shells_on_rock(world: Shore, between: F32) -> List<Shell> {

@@ -15,18 +15,24 @@ pub fn Sea.color_at(self, at: Vec2, elevation: F32, puddle: F32, dry_picture: Te
   depth = @level + @swash(at, elevation) - elevation
   ripple = wobble(at * 0.33 + vec2(0.5, 0.3) * @time)
   seen_at = at + ripple * (0.1 + 0.9 * smoothstep(60, -100, elevation)) * smoothstep(0, 60, depth)
-  dry = dry_picture.sample((seen_at - @camera.top_left) / @camera.size).rgb()
+  dry = dry_picture.sample((seen_at - @camera.top_left) / @camera.size)
   floor = if puddle > 0 and elevation > 0 {
-    @under_puddle(dry, at + ripple * 1.6, puddle * smoothstep(0, 70, elevation) + ripple.x * 0.2)
+    @under_puddle(
+      dry.rgb(),
+      at + ripple * 1.6,
+      puddle * smoothstep(0, 70, elevation) + ripple.x * 0.2,
+    )
   } else {
-    dry
+    dry.rgb()
   }
 
   // The rock is darker where the last wave has wetted it.
   damp = floor * (1 - 0.25 * smoothstep(-26, -12, @level - elevation))
   if depth <= -1 { return damp }
 
-  water = @through_water(floor, at + ripple * 1.6, depth, elevation)
+  // Shells and weed stand up from the floor, so there's less water over them.
+  murk = murk_at(depth, elevation) * (1 - dry.a * 0.72)
+  water = @through_water(floor, at + ripple * 1.6, murk, elevation)
   surface = water.mix(foam_white, @foam(at + ripple * 1.2, depth, elevation))
   damp.mix(surface, smoothstep(-1, 1, depth))
 }
@@ -49,16 +55,18 @@ fn Sea.swash(self, at: Vec2, elevation: F32) -> F32 {
 
 // The water over the gardens is kept much clearer than its depth calls for, since high tide is when
 // there's most to see.
-fn Sea.through_water(self, floor: Rgb, at: Vec2, depth: F32, elevation: F32) -> Rgb {
-  offshore = max(85 - elevation, 0) / 150
-  murk = 0.08 + depth * 0.0001 + smoothstep(0, 90, depth) * offshore
+fn murk_at(depth: F32, elevation: F32) -> F32 {
+  0.1 + depth * 0.00016 + smoothstep(0, 90, depth) * max(85 - elevation, 0) / 150
+}
+
+fn Sea.through_water(self, floor: Rgb, at: Vec2, murk: F32, elevation: F32) -> Rgb {
   caustics = exp(-net(at * 0.3 + vec2(0.13, 0.2) * @time) * 9)
   glimmer = caustics * smoothstep(0.1, 0.8, noise(at * 0.09 - @time * 0.17))
   filtered = floor * rgb(1.14 * exp(-murk * 3), 1.14 * exp(-murk * 1.1), 1.24 * exp(-murk * 0.8))
     * (1 + glimmer * 0.9)
   swell = mottle(at * vec2(0.07, 0.11) + @time * 0.06)
   body =
-    shallows.mix(open_water, smoothstep(0.3, 2.8, offshore)) * (0.65 + swell * 0.7 + glimmer * 0.3)
+    shallows.mix(open_water, smoothstep(40, -335, elevation)) * (0.65 + swell * 0.7 + glimmer * 0.3)
   body.mix(filtered, exp(-murk * 1.1))
 }
 
@@ -69,9 +77,10 @@ fn Sea.foam(self, at: Vec2, depth: F32, elevation: F32) -> F32 {
   breaker = smoothstep(0, 0.012, behind) * exp(-behind * 13) * smoothstep(480, 40, depth)
 
   // The top of the rock is so flat that the same depth of surf would hide whole gardens.
-  surf_depth = 4 + 20 * smoothstep(330, 150, elevation) + 70 * smoothstep(130, 40, elevation)
+  surf_depth = 6 + 28 * smoothstep(330, 150, elevation) + 70 * smoothstep(130, 40, elevation)
+  surf = exp(-depth / surf_depth) * 0.55 + exp(-depth * 8 / surf_depth) * 0.45
   reef = smoothstep(110, 0, abs(elevation + 40)) * 0.62 * drift
-  amount = saturate(max(exp(-depth / surf_depth), breaker * 0.6) + reef)
+  amount = saturate(max(surf + reef * 0.3, breaker * 0.6 + reef))
 
   // Thick foam is solid, and as it thins it opens into lace.
   lace = net(at * 0.7 + wobble(at * 1.1) * 0.6) + drift * 0.5 - 0.05
