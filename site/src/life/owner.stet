@@ -2,7 +2,7 @@
 // word.
 import math { tau }
 import shading { Vec2, direction, floor, modulo }
-import ../rules/outing { Outing, margin }
+import ../rules/outing { Outing }
 import ../rules/tide { ticks_per_second }
 import ./bites { Bite }
 import ./body { Body, Pose }
@@ -111,10 +111,9 @@ fn Owner.act(edit self, edit ground: Rock, edit wanderers: [Wanderer]) {
 // Trespassers come first, and then the patrol, unless the owner has put off eating for too long.
 fn Owner.work(edit self, edit ground: Rock, edit wanderers: [Wanderer]) {
   @is_famished = @hunger == famished_ticks or (@is_famished and @hunger > 0)
-  @hunger = min(@hunger + 1, famished_ticks)
 
-  // Hunger only postpones the patrol, so its clock waits.
-  if not @is_famished { @ticks_out += 1 }
+  // Both clocks wait while it makes up for a missed meal, so that only postpones the patrol.
+  if not @is_famished { (@ticks_out, @hunger) = (@ticks_out + 1, @hunger + 1) }
   is_mealtime = @ticks_out % (patrol_ticks + meal_ticks) >= patrol_ticks
   trespasser = @trespasser(wanderers, ground)
   if (@is_famished or (is_mealtime and trespasser is none)) and @next_to_mow(ground) is some(goal) {
@@ -141,5 +140,5 @@ fn Owner.crawl_to(edit self, goal: Vec2, speed: F32, ground: Rock) {
 
 // Whether a place is in its garden, and wet for long enough to go there.
 fn Owner.can_visit(self, place: Vec2, ground: Rock) -> Bool {
-  ground.owner_at(place) == @number and @outing.spare_at(point_at(place), ground.water) > 2 * margin
+  ground.owner_at(place) == @number and @outing.spare_at(point_at(place), ground.water) > 0
 }

@@ -36,14 +36,17 @@ test "an owner ignores a wanderer that's just outside its border" {
 test "an owner takes turns at patrolling and eating, and then goes home" {
   var (limpet, ground) = at_high_tide(8)
   var nobody = List<Wanderer>(), diary = List<Activity>(), ticks_out = 0
-  for _ in 0..800 {
+
+  // This high on the rock, it takes a splash to leave time for a second round.
+  ground.splash(limpet.plot().center)
+  for _ in 0..950 {
     limpet.step(edit ground, edit nobody)
     ground.step()
     if limpet.activity != :resting { ticks_out += 1 }
     if diary.last() != limpet.activity { diary.push(limpet.activity) }
   }
 
-  expect diary == [:patrolling, :eating, :patrolling, :homing, :resting]
+  expect diary == [:patrolling, :eating, :patrolling, :eating, :homing, :resting]
   expect limpet.spent.eating > limpet.spent.guarding > patrol_ticks > limpet.spent.homing > 0
   expect limpet.spent.eating + limpet.spent.guarding + limpet.spent.homing == ticks_out
 }

@@ -122,3 +122,9 @@ test "whatever the viewer does, the algae adds up, and gardens aren't stolen" (
     for patch, holder in before.owners { expect holder is none or after.owners[patch] == holder }
   }
 }
+
+test "owners work to the last moment, so the average dash home takes over two seconds" {
+  var shore = Shore()
+  run_until_tide(edit shore, 1)
+  expect shore.owners.sum(limpet => limpet.spent.homing) > 15 * 2 * ticks_per_second
+}
