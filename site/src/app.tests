@@ -2,8 +2,10 @@
 import shading { Vec2, direction, vec2 }
 import test_tabs { BrowserTab, TestColor, css, open_blank_tab, wait }
 import ./helpers { click_at, drag, shore_after }
+import ./life/places { center_of, patches_near }
 import ./life/shore { Shore }
 import ./picture/fringe
+import ./rules/grid { patch_count }
 
 with test_tabs
 
@@ -35,9 +37,10 @@ fn color_at(tab: BrowserTab, at: Vec2) -> TestColor {
 // Whether a place is clear of every shell and scar.
 fn is_in_the_open(world: Shore, at: Vec2) -> Bool {
   world.owners.all(limpet => limpet.body.distance_to(at) > 4 and (limpet.scar.at - at).length() > 4)
+    and world.wanderers.all(limpet => limpet.body.distance_to(at) > 2)
 }
 
-fn is_green(color: TestColor) -> Bool { color.g > color.r + 5 and color.g > color.b + 10 }
+fn is_green(color: TestColor) -> Bool { color.g > color.r + 15 and color.g > color.b + 15 }
 
 // Of 16 places on a ring that a new splash would cover, how many are white.
 fn white_around(tab: BrowserTab, at: Vec2) -> Int {
@@ -55,7 +58,7 @@ fn contrast_around(tab: BrowserTab, at: Vec2) -> Int {
 test "the gardens are green, with sandstone between them and starfish around them" {
   set_time_limit(720s)
   tab = open_shore()
-  (garden, stone) = (color_at(tab, vec2(56, 34)), color_at(tab, bare_rock))
+  (garden, stone) = (color_at(tab, vec2(37, 33)), color_at(tab, bare_rock))
   expect garden.g > garden.r + 30 and garden.g > garden.b + 20
   expect stone.r > stone.g > stone.b > 80
 
@@ -79,9 +82,28 @@ test "at high tide, the animals and their marks are drawn where they are" {
   tab = open_shore()
   skip(tab, 17s)
   world = shore_after(17)
+  expect_algae_where_it_stands(tab, world)
   expect_owners_and_scars(tab, world)
   expect_pale_tooth_marks(tab, world)
   expect_red_wanderers(tab, world)
+}
+
+fn expect_algae_where_it_stands(tab: BrowserTab, world: Shore) {
+  var lush = 0, bare = 0
+  for patch in 0..patch_count by 37 {
+    at = center_of(patch)
+    if not world.rock.has_turf(patch) or not is_in_the_open(world, at) { continue }
+    heights = patches_near(at, 1).map(near => world.rock.turf.heights[near])
+    if heights.all(height => height >= 500) {
+      expect is_green(color_at(tab, at))
+      lush += 1
+    } else if heights.all(height => height < 60) {
+      expect not is_green(color_at(tab, at))
+      bare += 1
+    }
+  }
+
+  expect lush >= 10 and bare >= 5
 }
 
 fn expect_owners_and_scars(tab: BrowserTab, world: Shore) {

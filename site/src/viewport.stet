@@ -8,7 +8,7 @@ const whole_shore: Vec2 = terrain.size + vec2(6, 10)
 
 // Scales are in CSS pixels for each patch.
 const readable_scale: F32 = 8
-const closest_scale: F32 = 56
+const closest_scale: F32 = 46
 
 // `window` is in CSS pixels. Until the viewer zooms, the scale follows its size.
 pub type Viewport {

@@ -43,7 +43,7 @@ pub fn Painter.draw(edit self, canvas: HTMLCanvasElement, world: Shore, shot: Sh
 
   dry = frame.render_to_texture(frame.width, frame.height, transparent, (edit pass) => {
     pass.camera = shot.camera
-    @draw_ground(edit pass, maps)
+    @draw_ground(edit pass, maps, blur)
     @marks.draw(edit pass, maps, F32(world.rock.water.now), blur)
     @fringe.draw(edit pass, level, shot.time, blur)
     shells.draw_scars(edit pass, world.owners)
@@ -65,10 +65,10 @@ pub fn Painter.draw(edit self, canvas: HTMLCanvasElement, world: Shore, shot: Sh
 }
 
 // The ground has an alpha of 0, so the sea can tell it from the things that stand on it.
-fn Painter.draw_ground(self, edit pass: RenderPass, maps: Survey) {
+fn Painter.draw_ground(self, edit pass: RenderPass, maps: Survey, blur: F32) {
   pass.fill_with_alpha(:replace, pixel => {
     at = pixel.position_2d()
-    algae.cover(stone.sample(@stone, at).rgb(), at, maps.read(at)).with_alpha(0)
+    algae.cover(stone.sample(@stone, at).rgb(), at, maps.read(at), blur).with_alpha(0)
   })
 }
 

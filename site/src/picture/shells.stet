@@ -140,6 +140,6 @@ fn Shell.scar_at(self, at: Vec2) -> Rgba {
   outward = @outward(@local(at))
   lean = (@pose.at - at).normalize_or_zero() * smoothstep(0.72, 1.02, outward) * 1.1
   groove = 1 - 0.4 * smoothstep(0.09, 0, abs(outward - 1))
-  stone = rgb(0.46, 0.4, 0.34) * (0.8 + mottle(at * 2.5) * 0.4) * daylight(lean) * groove
+  stone = rgb(0.38, 0.3, 0.21) * (0.65 + mottle(at * 3.5) * 0.7) * daylight(lean) * groove
   paint(stone, smoothstep(1.13, 1.05, outward))
 }

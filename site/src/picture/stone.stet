@@ -50,7 +50,7 @@ fn color(at: Vec2, elevation: F32) -> Rgb {
   blotches = mottle(at * 0.45 + 11)
   band = elevation + (blotches - 0.5) * 70
   sandstone =
-    rgb(0.36, 0.26, 0.21).mix(rgb(0.62, 0.43, 0.24), smoothstep(0.25, 0.7, mottle(at * 0.09)))
+    rgb(0.29, 0.21, 0.18).mix(rgb(0.56, 0.38, 0.21), smoothstep(0.25, 0.7, mottle(at * 0.09)))
   crust = rgb(0.1, 0.075, 0.1).mix(rgb(0.42, 0.19, 0.22), smoothstep(0.47, 0.64, mottle(at * 0.8)))
   sand = rgb(0.55, 0.52, 0.38) * (0.9 + 0.1 * sin(elevation * 0.3 + blotches * 9))
   sandstone

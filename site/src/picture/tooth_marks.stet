@@ -74,7 +74,7 @@ fn scratch(bite: Bite, at: Vec2, here: Reading, blur: F32) -> Rgba {
     pale = here.green.mix(rgb(0.75, 0.95, 0.4), 0.6)
     over(paint(pale, groove * 0.8), edge) * smoothstep(0.03, 0.15, here.height)
   } else {
-    over(paint(rgb(0.9, 0.74, 0.5), groove * 0.85), edge) * smoothstep(0.62, 0.2, here.height)
-      * (0.42 + 0.58 * here.inside)
+    over(paint(rgb(0.85, 0.68, 0.44), groove * 0.85), edge) * smoothstep(0.62, 0.2, here.height)
+      * (0.28 + 0.72 * here.inside)
   }
 }
