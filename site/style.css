@@ -11,9 +11,9 @@ canvas.grabbing { cursor: grabbing; }
 .panel progress { width: 100%; }
 .no-gpu { top: 45%; left: 50%; translate: -50%; }
 
-.masthead { position: fixed; top: 0.9rem; left: 1.2rem; max-width: 19rem; pointer-events: none; text-shadow: 0 1px 3px #03202c, 0 0 14px #03202c; }
-.masthead h1 { margin: 0; font-size: 1.75rem; font-style: italic; color: var(--cream); }
-.masthead p { margin: 0.15rem 0 0; color: #e6f6f6; }
+.masthead { top: 1rem; left: 1rem; max-width: 18rem; pointer-events: none; }
+.masthead h1 { margin: 0; font-size: 1.6rem; font-style: italic; color: var(--cream); }
+.masthead p { margin: 0.15rem 0 0; font-size: 0.8rem; }
 
 .tide { top: 1rem; right: 1rem; width: 13.5rem; display: flex; flex-wrap: wrap; justify-content: space-between; gap: 0.4rem; }
 
@@ -38,18 +38,22 @@ canvas.grabbing { cursor: grabbing; }
 .patrolling, .shoving { color: #ffab85; }
 .homing { color: #ffe27a; }
 
-.ledger { width: 36rem; font-variant-numeric: tabular-nums; }
+.ledger { --background: #0a2c38; --card: #0a2c38; --popover: #0a2c38; width: 36rem; font-variant-numeric: tabular-nums; }
 .ledger h2 { margin: 0; font-size: 1.4rem; font-style: italic; color: var(--cream); }
+.ledger tbody :is(td, th) { height: auto; padding-block: 0.3rem; }
 .totals { display: grid; grid-template-columns: repeat(auto-fit, minmax(7.5rem, 1fr)); gap: 0.5rem; }
 .totals dd { margin: 0; font-weight: 600; }
 
 .toasts { --toasts-inset: 5rem 1rem auto auto; }
 
 @media (max-width: 700px) {
-  .masthead { max-width: calc(100% - 2.4rem); }
-  .masthead h1 { font-size: 1.4rem; }
-  .tide { top: 5.9rem; right: auto; left: 1rem; }
-  .toolbar { width: calc(100% - 1.4rem); flex-wrap: wrap; justify-content: center; }
-  .owner { bottom: 6.8rem; right: 0.7rem; width: calc(100% - 1.4rem); }
-  .bucket { top: 9.8rem; bottom: auto; }
+  .masthead { top: 0.7rem; left: 0.7rem; width: calc(100% - 1.4rem); max-width: none; }
+  .masthead h1 { font-size: 1.2rem; }
+  .tide { top: 0.8rem; right: 0.7rem; width: 9.2rem; gap: 0.15rem; font-size: 0.8rem; background: none; box-shadow: none; }
+  .tide strong { display: none; }
+  .toolbar { width: calc(100% - 1.4rem); flex-wrap: wrap; justify-content: center; gap: 0.4rem 0.2rem; }
+  .toolbar button { padding-inline: 0.45rem; }
+  .set-height { order: 1; width: 100%; justify-content: center; }
+  .owner { bottom: 6.2rem; right: 0.7rem; width: calc(100% - 1.4rem); }
+  .bucket { top: 6.6rem; bottom: auto; left: 0.7rem; }
 }

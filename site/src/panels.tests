@@ -114,3 +114,15 @@ test "the page tells the story of an owner that's stranded, and of its heir" {
   expect tab.is_visible("Pearl's garden is open rock again.")
   expect becomes_true(10s, () => tab.is_visible("Young June has settled where Pearl lived."))
 }
+
+test "on a phone, the card sits above the toolbar" {
+  set_time_limit(120s)
+  tab = open_blank_tab()
+  tab.add_touch_screen()
+  tab.resize(390, 800)
+  tab.visit("/")
+  tab.click("Next owner")
+  (card, toolbar) = (tab.bounding_box(css(".owner")), tab.bounding_box(css(".toolbar")))
+  expect card.y + card.height < toolbar.y
+  expect card.x >= 0.0 and toolbar.x + toolbar.width <= 390.0
+}

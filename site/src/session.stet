@@ -60,6 +60,7 @@ pub fn choose(owner: Size?) { @chosen_number = owner }
 pub fn choose_next() {
   next = if @chosen_number is some(number) { plot_number(number + 1) } else { 0 }
   @chosen_number = @shore.owners[next].number
+  @viewport.center_on(@shore.owners[next].scar.at)
 }
 
 pub fn lift(owner: Size) { @shore.lift(owner) }

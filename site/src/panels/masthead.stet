@@ -14,7 +14,7 @@ fn forecast(now: Tide) -> Text {
 pub view Masthead() {
   live now = session.shore.rock.water.tide
 
-  <header class="masthead">
+  <header class="masthead panel">
     <h1>"The Limpet Barbers"</h1>
     <p>"Tap the rock to splash it. Tap a big limpet to meet it, or drag it away."</p>
   </header>
