@@ -186,3 +186,18 @@ test "the chosen owner is ringed, and one that's hurrying home has a gold dot on
   dot = color_at(tab, limpet.scar.at)
   expect dot.r > 240 and dot.g > 200 and dot.b < 120
 }
+
+test "the shore goes on while the GPU is away, and is drawn again by night" {
+  set_time_limit(720s)
+  tab = open_shore()
+  by_day = color_at(tab, bare_rock)
+  tab.click("10×")
+  skip(tab, 24s)
+
+  // The stone is painted once when the GPU comes back, so drawing has to stay on for that.
+  tab.lose_gpu(missing_for: 1s)
+  wait(2500ms)
+  by_night = color_at(tab, bare_rock)
+  expect 20 < by_night.r < by_day.r - 30 and by_night.b > by_night.r
+  expect tab.is_visible("Tide 8") and not tab.is_visible("This page needs WebGPU.")
+}

@@ -9,6 +9,7 @@ import ./cues
 import ./fringe { Fringe }
 import ./sea { Sea }
 import ./shells { Shell }
+import ./sky { Sky }
 import ./spray { Burst }
 import ./stone
 import ./survey { Survey }
@@ -50,7 +51,7 @@ pub fn Painter.draw(edit self, canvas: HTMLCanvasElement, world: Shore, shot: Sh
     shells.draw(edit pass, shells_on_rock(world, shot.between), shot.time, blur)
   })
 
-  water = Sea { camera: shot.camera, level, time: shot.time }
+  water = Sea { camera: shot.camera, level, time: shot.time, sky: Sky.at(world.rock.water.now) }
   frame.render_to_screen(black, (edit pass) => {
     pass.camera = shot.camera
     pass.fill(pixel => {

@@ -2,13 +2,14 @@
 import graphics { Texture }
 import shading { Camera2d, Rgb, Vec2, abs, exp, fract, noise, rgb, saturate, sin, smoothstep, vec2 }
 import ./patterns { mottle, net, wobble }
+import ./sky { Sky }
 
 const open_water: Rgb = rgb(0.004, 0.06, 0.12)
 const shallows: Rgb = rgb(0.015, 0.3, 0.34)
 pub const foam_white: Rgb = rgb(0.92, 0.98, 1)
 
 // `level` is the tide's, and `time` is in seconds.
-pub data Sea { camera: Camera2d, level: F32, time: F32 }
+pub data Sea { camera: Camera2d, level: F32, time: F32, sky: Sky }
 
 // `puddle` is how much splashed water lies here, from 0 to 1.
 pub fn Sea.color_at(self, at: Vec2, elevation: F32, puddle: F32, dry_picture: Texture) -> Rgb {
@@ -26,14 +27,19 @@ pub fn Sea.color_at(self, at: Vec2, elevation: F32, puddle: F32, dry_picture: Te
     dry.rgb()
   }
 
+  light = @sky.light.mix(@sky.highlight, dry.a)
+
   // The rock is darker where the last wave has wetted it.
-  damp = floor * (1 - 0.25 * smoothstep(-26, -12, @level - elevation))
+  damp = floor * light * (1 - 0.25 * smoothstep(-26, -12, @level - elevation))
   if depth <= -1 { return damp }
 
   // Shells and weed stand up from the floor, so there's less water over them.
   murk = murk_at(depth, elevation) * (1 - dry.a * 0.72)
   water = @through_water(floor, at + ripple * 1.6, murk, elevation)
-  surface = water.mix(foam_white, @foam(at + ripple * 1.2, depth, elevation))
+  surface = (water * light).mix(
+    foam_white * @sky.light + @sky.glow,
+    @foam(at + ripple * 1.2, depth, elevation),
+  )
   damp.mix(surface, smoothstep(-1, 1, depth))
 }
 
