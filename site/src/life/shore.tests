@@ -128,3 +128,24 @@ test "owners work to the last moment, so the average dash home takes over two se
   run_until_tide(edit shore, 1)
   expect shore.owners.sum(limpet => limpet.spent.homing) > 15 * 2 * ticks_per_second
 }
+
+test "an owner that's moved across the rock at high tide finds its way home" {
+  var shore = Shore()
+  run_for(edit shore, 20)
+  shore.lift(5)
+  shore.put_down(5, each(shading.vec2(60, 20), shading.vec2(70, 57), shading.vec2(12, 14)))
+  run_until_tide(edit shore, 1)
+  expect shore.owners[5].activity == :resting and shore.owners[5].outing.is_home()
+}
+
+test "the quilt comes back after every owner has been lifted away" {
+  set_time_limit(120s)
+  var shore = Shore()
+  for number in 0..15 { shore.lift(number) }
+  run_until_tide(edit shore, 16)
+  for limpet in shore.owners {
+    expect limpet.is_present() and shore.rock.garden_size(limpet.number) > 120
+  }
+
+  expect 20 <= shore.wanderers.size <= 50
+}

@@ -18,16 +18,14 @@ pub fn elevation_at(at: Vec2) -> F32 {
   cliff + dome + (noise(at * 0.13 + 20) - 0.5) * 34
 }
 
-pub fn has_turf(at: Vec2) -> Bool { elevation_at(at) >= turf_line }
-
-expect has_turf(middle)
+expect elevation_at(middle) > turf_line
 
 test "the turf ends before the grid does" {
   for x in 0..=columns {
-    expect not has_turf(vec2(F32(x), 0)) and not has_turf(vec2(F32(x), size.y))
+    expect max(elevation_at(vec2(F32(x), 0)), elevation_at(vec2(F32(x), size.y))) < turf_line
   }
 
   for y in 0..=rows {
-    expect not has_turf(vec2(0, F32(y))) and not has_turf(vec2(size.x, F32(y)))
+    expect max(elevation_at(vec2(0, F32(y))), elevation_at(vec2(size.x, F32(y)))) < turf_line
   }
 }

@@ -43,3 +43,15 @@ test "the length of a trip is close to the straight line" (a: Point, b: Point) {
   straight = F64(a.x - b.x).hypot(F64(a.y - b.y)) / 100.0
   expect straight - 0.001 <= F64(ticks_between(a, b)) <= straight * 1.09 + 1.0
 }
+
+test "an owner goes by whichever end of its trip will dry first" {
+  away = Point { x: 56_000, y: 30_000 }
+  higher = each(home, away).patch()
+  var sea = Water(patch => if patch == higher { 300 } else { 200 })
+  for _ in 0..980 { sea.step() }
+
+  var outing = Outing(home, away)
+  expect outing.expected_water(sea) == 80
+  outing.advance(away, sea)
+  expect outing.is_returning()
+}
