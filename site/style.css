@@ -48,7 +48,7 @@ canvas.grabbing { cursor: grabbing; }
 
 @media (max-width: 700px) {
   .masthead { top: 0.7rem; left: 0.7rem; width: calc(100% - 1.4rem); max-width: none; }
-  .masthead h1 { font-size: 1.2rem; }
+  .masthead h1 { margin-bottom: 0.45rem; font-size: 1.2rem; }
   .tide { top: 0.8rem; right: 0.7rem; width: 9.2rem; gap: 0.15rem; font-size: 0.8rem; background: none; box-shadow: none; }
   .tide strong { display: none; }
   .toolbar { width: calc(100% - 1.4rem); flex-wrap: wrap; justify-content: center; gap: 0.4rem 0.2rem; }
