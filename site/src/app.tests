@@ -83,6 +83,7 @@ test "at high tide, the animals and their marks are drawn where they are" {
   skip(tab, 17s)
   world = shore_after(17)
   expect_algae_where_it_stands(tab, world)
+  expect_stitches(tab, world)
   expect_owners_and_scars(tab, world)
   expect_pale_tooth_marks(tab, world)
   expect_red_wanderers(tab, world)
@@ -106,6 +107,14 @@ fn expect_algae_where_it_stands(tab: BrowserTab, world: Shore) {
   expect lush >= 10 and bare >= 5
 }
 
+// The thread runs about half a patch inside the border, and is paler than anything near it.
+fn expect_stitches(tab: BrowserTab, world: Shore) {
+  var edge = vec2(70.5, 48.5)
+  while world.rock.owner_at(edge + vec2(0, 1)) == 13 { edge.y += 1 }
+  colors = List.filled_by(15, k => color_at(tab, edge + vec2(F32(k / 5) * 0.4, F32(k % 5 - 2) / 8)))
+  expect colors.any(color => color.g > 205 and color.b > 190)
+}
+
 fn expect_owners_and_scars(tab: BrowserTab, world: Shore) {
   for limpet in world.owners {
     // A frame that falls right on a tick shows where the last step began.
@@ -126,7 +135,8 @@ fn expect_pale_tooth_marks(tab: BrowserTab, world: Shore) {
     color_at(tab, middle).r - color_at(tab, middle + aside).r
   })
 
-  expect contrast > 12 * 8
+  // The faded marks of the last mowing lie in the same places, but are far fainter than this.
+  expect contrast > 12 * 50
 }
 
 fn expect_red_wanderers(tab: BrowserTab, world: Shore) {
