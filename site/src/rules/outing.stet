@@ -18,6 +18,20 @@ spec fn is_within(a: Point, b: Point, reach: Int) -> Bool {
   -reach <= a.x - b.x <= reach and -reach <= a.y - b.y <= reach
 }
 
+spec fn squared(n: Int) -> Int { n * n }
+
+// Whether this many ticks are enough to hurry along the straight line from `a` to `b`.
+spec fn is_enough(ticks: Int, a: Point, b: Point) -> Bool {
+  ticks >= 0 and squared(ticks * stride) >= squared(a.x - b.x) + squared(a.y - b.y)
+}
+
+// Whether they're more than that line needs, by over 9% and a tick.
+spec fn is_ample(ticks: Int, a: Point, b: Point) -> Bool {
+  ticks > 1
+    and squared(100 * (ticks - 1) * stride)
+      > squared(109) * (squared(a.x - b.x) + squared(a.y - b.y))
+}
+
 pub fn Outing.new(home: Point, at: Point) -> Outing { Outing { home, at } }
 
 pub fn Outing.is_home(self) -> Bool { @at == @home and @arrives_in == 0 }
@@ -30,22 +44,55 @@ pub fn Outing.trip(self) -> Int {
   claim is_within(@at, @home, result * stride)
   claim (result == 0) == @is_home()
 
+  // Until it sets off, and the countdown takes over, that's close to the straight line's time.
+  claim if not @is_returning() {
+    is_enough(result, @at, @home) and not is_ample(result, @at, @home)
+  }
+
   if @is_returning() { @arrives_in } else { ticks_between(@at, @home) }
 }
 
 // The longer side plus 5/12 of the shorter is at most 9% over the true distance.
 fn ticks_between(a: Point, b: Point) -> Size {
+  claim is_enough(result, a, b)
+  claim not is_ample(result, a, b)
+
   (across, down) = ((a.x - b.x).abs(), (a.y - b.y).abs())
-  (12 * max(across, down) + 5 * min(across, down)).ceil_div(12 * stride)
+  (long, short) = (max(across, down), min(across, down))
+  ticks = (12 * long + 5 * short).ceil_div(12 * stride)
+  prove squared(long) + squared(short) == squared(a.x - b.x) + squared(a.y - b.y)
+  proof is_near_the_diagonal(long, short, ticks)
+  ticks
+}
+
+proof fn is_near_the_diagonal(long: Int, short: Int, ticks: Int) {
+  require 0 <= short <= long
+  require 12 * (ticks - 1) * stride < 12 * long + 5 * short <= 12 * ticks * stride
+  claim squared(ticks * stride) >= squared(long) + squared(short)
+  claim ticks <= 1
+    or squared(100 * (ticks - 1) * stride) <= squared(109) * (squared(long) + squared(short))
+
+  // The estimate is from 12/12 to 13/12 of the diagonal.
+  prove squared(12 * long + 5 * short) >= 144 * (squared(long) + squared(short))
+  prove squared(12 * long + 5 * short) + squared(5 * long - 12 * short)
+    == 169 * (squared(long) + squared(short))
+  prove squared(12 * long + 5 * short) <= squared(12 * ticks * stride)
+  prove ticks <= 1 or squared(12 * (ticks - 1) * stride) <= squared(12 * long + 5 * short)
 }
 
 // An owner counts on the water at whichever end of its trip will dry first.
 pub fn Outing.expected_water(self, water: Water) -> Int {
+  claim result <= water.lasts(@at.patch()) and result <= water.lasts(@home.patch())
+  claim result == water.lasts(@at.patch()) or result == water.lasts(@home.patch())
+
   min(water.lasts(@at.patch()), water.lasts(@home.patch()))
 }
 
 // How much of that water would be left over, if it started home from `place` now.
 pub fn Outing.spare_at(self, place: Point, water: Water) -> Int {
+  spec set_aside = min(water.lasts(place.patch()), water.lasts(@home.patch())) - result
+  claim is_enough(set_aside, place, @home) and not is_ample(set_aside, place, @home)
+
   there = Outing(@home, place)
   there.expected_water(water) - there.trip()
 }
@@ -65,6 +112,15 @@ pub fn Outing.advance(edit self, wish: Point, water: Water) {
   // Until then it goes where it wishes, unless it couldn't get back from there.
   claim if not is_time and not before.is_returning() {
     not @is_returning() and @at == (if before.spare_at(wish, water) > 0 { wish } else { before.at })
+  }
+
+  // Going by the straight line, and not by the owner's own reckoning: it isn't sent home while it
+  // has ample water and a second more, nor kept from a place that has ample water.
+  spec water_here = min(water.lasts(before.at.patch()), water.lasts(before.home.patch()))
+  spec water_there = min(water.lasts(wish.patch()), water.lasts(before.home.patch()))
+  claim if not before.is_returning()
+      and is_ample(water_here - ticks_per_second, before.at, before.home) {
+    not @is_returning() and (@at == wish or not is_ample(water_there, wish, before.home))
   }
 
   // Whatever it wishes, an owner that can get home before its scar dries can still do so a tick

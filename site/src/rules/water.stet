@@ -11,7 +11,7 @@ pub type Water {
   pub readonly tide: Tide,
   pub readonly now: Size,
   pub readonly elevations: List<Level>,
-  splashed_until: List<Int>,
+  splashed_until: List<Size>,
 } where elevations.size == patch_count and splashed_until.size == patch_count
 
 pub fn Water.new(elevation_of: fn(Patch) -> Level) -> Water {
@@ -23,8 +23,11 @@ pub fn Water.new(elevation_of: fn(Patch) -> Level) -> Water {
   }
 }
 
-// How many more ticks the patch stays wet, unless it's splashed again.
+// How many more ticks the patch stays wet, unless it's splashed again or the tide comes up to it.
 pub fn Water.lasts(self, patch: Patch) -> Int {
+  claim result >= 0
+  claim (result > 0) == (@tide.level > @elevations[patch] or @now < @splashed_until[patch])
+
   max(@tide.covers_for(@elevations[patch]), @splash_lasts(patch))
 }
 
@@ -33,6 +36,12 @@ pub fn Water.splash_lasts(self, patch: Patch) -> Int { max(@splashed_until[patch
 pub fn Water.step(edit self) {
   // No patch dries sooner than it was expected to.
   claim every patch: Patch { @lasts(patch) >= (old self).lasts(patch) - 1 }
+
+  // Nor later, unless the rising tide has just reached it.
+  claim every patch: Patch {
+    @lasts(patch) == max((old self).lasts(patch) - 1, 0)
+      or old @tide.level <= @elevations[patch] < @tide.level
+  }
 
   @tide.step()
   @now += 1
