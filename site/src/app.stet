@@ -10,8 +10,12 @@ import ./panels/masthead { Masthead }
 import ./panels/toolbar { Toolbar }
 import ./panels/words
 import ./picture/painter { Painter }
+import ./rules/turf { Turf }
 import ./session
 import ./stage { Stage }
+
+// Only the toolbar changes the set height, even for a moment.
+claim never uses Turf.change_set_height except [Toolbar]
 
 var has_gpu: Bool? = none
 

@@ -61,12 +61,16 @@ test "patrolling spreads a small garden, but never past the owner's reach" {
 
 test "an owner mows most of its garden to the set height, and none of it lower" {
   var (limpet, ground) = at_high_tide(8)
-  ground.turf.set_height = each(100, 500)
+  set_height = each(100, 500, 900)
+  ground.turf.change_set_height(set_height)
+
+  // A second sowing takes all of the garden above the tallest setting.
+  if set_height > 500 { ground.sow() }
   var nobody = List<Wanderer>()
   for _ in 0..4000 { limpet.step(edit ground, edit nobody) }
 
   garden = patches_near(limpet.plot().center, 12).filter(patch => ground.turf.owners[patch] == 7)
   heights = garden.map(patch => ground.turf.heights[patch])
-  expect heights.min() == ground.turf.set_height
-  expect heights.count(height => height == ground.turf.set_height) > garden.size * 2 / 3
+  expect heights.min() == set_height and ground.turf.set_height == set_height
+  expect heights.count(height => height == set_height) > garden.size * 2 / 3
 }

@@ -54,7 +54,11 @@ pub fn Shore.established() -> Shore {
 
 pub fn Shore.splash(edit self, at: Vec2) { @rock.splash(at) }
 
-pub fn Shore.set_height(edit self, height: Height) { @rock.turf.set_height = height }
+pub fn Shore.set_height(edit self, height: Height) {
+  claim @rock.turf.set_height == height
+
+  @rock.turf.change_set_height(height)
+}
 
 // This is none once another limpet has taken over the owner's plot.
 pub fn Shore.find_owner(self, number: Int) -> Owner? {
@@ -86,6 +90,9 @@ pub fn Shore.put_down(edit self, number: Int, at: Vec2) {
 pub fn Shore.take_news(edit self) -> List<News> { replace(edit @news, []) }
 
 pub fn Shore.step(edit self) {
+  // The set height is the viewer's, and nothing on the shore can change it.
+  claim @rock.turf.set_height == old @rock.turf.set_height
+
   @pass_on_gardens()
   for edit limpet in @owners { limpet.step(edit @rock, edit @wanderers) }
   for edit limpet in @wanderers { limpet.step(edit @rock, edit @dice) }

@@ -15,7 +15,7 @@ pub type Turf {
   pub readonly owners: List<Int?>,
   pub readonly eaten: Map<Animal, Int>,
   pub readonly grown: Int,
-  pub set_height: Height,
+  pub readonly set_height: Height,
 } where heights.size == patch_count and owners.size == patch_count
   // All the algae that ever grew is either still standing or credited to an animal.
   claim @grown == @heights.sum() + @eaten.values().sum()
@@ -31,6 +31,12 @@ pub fn Turf.new() -> Turf {
 }
 
 pub fn Turf.eaten_by(self, animal: Animal) -> Int { @eaten.get(animal) else 0 }
+
+pub fn Turf.change_set_height(edit self, height: Height) {
+  claim identical(self, Turf { ..old self, set_height: height })
+
+  @set_height = height
+}
 
 pub fn Turf.grow(edit self, patch: Patch, amount: Height) {
   claim @heights[patch] == min(old @heights[patch] + amount, full_height)

@@ -14,7 +14,7 @@ test "an owner trims its garden to the set height, and a second bite gets nothin
 
 test "an owner leaves a patch alone if the set height is raised above it" {
   var turf = garden_with_height(600)
-  turf.set_height = 700
+  turf.change_set_height(700)
   expect turf.scrape(:owner(1), 7) == 0
   expect turf.heights[7] == 600
 }
