@@ -4,6 +4,8 @@ import gpu
 import graphics
 import widgets/toasts { ToastList }
 import widgets/tooltips { Tooltips }
+import ./life/owner { Owner }
+import ./life/wanderer { Wanderer }
 import ./panels/bucket { Bucket }
 import ./panels/card { Card }
 import ./panels/masthead { Masthead }
@@ -16,6 +18,9 @@ import ./stage { Stage }
 
 // Only the toolbar changes the set height, even for a moment.
 claim never uses Turf.change_set_height except [Toolbar]
+
+// Algae only comes off during an animal's own turn, so the claims on those cover every bite.
+claim never uses Turf.scrape except [Owner.step, Wanderer.step]
 
 var has_gpu: Bool? = none
 

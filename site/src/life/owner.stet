@@ -83,6 +83,11 @@ pub fn Owner.plot(self) -> Plot { plot_of(@number) }
 pub fn Owner.reach(self) -> F32 { @body.radius * 4 }
 
 pub fn Owner.step(edit self, edit ground: Rock, edit wanderers: [Wanderer]) {
+  claim ground.turf.is_only_trimmed(@number, old ground.turf)
+  claim ground.turf.is_only_staked(@number, old ground.turf)
+  claim ground.turf.has_fed_only(:owner(@number), old ground.turf)
+  claim @number == old @number and identical(ground.water, old ground.water)
+
   @body.begin_tick(@is_present() and @activity != :resting)
   if not @is_present() {
     @ticks_absent += 1

@@ -55,6 +55,11 @@ pub fn Wanderer.be_shoved(edit self, way: Vec2) {
 }
 
 pub fn Wanderer.step(edit self, edit ground: Rock, edit dice: Rng) {
+  claim ground.turf.has_fed_only(:wanderer(@number), old ground.turf)
+  claim ground.turf.owners == old ground.turf.owners
+  claim ground.turf.set_height == old ground.turf.set_height
+  claim @number == old @number and identical(ground.water, old ground.water)
+
   is_damp = ground.water.lasts(patch_at(@body.at())) > 0 or @is_behind_the_ebb(ground)
   @body.begin_tick(is_damp and @mood != :leaving)
   @age += 1

@@ -32,6 +32,32 @@ pub fn Turf.new() -> Turf {
 
 pub fn Turf.eaten_by(self, animal: Animal) -> Int { @eaten.get(animal) else 0 }
 
+// Since `before`, this animal has been credited with all that's gone, and no other with anything.
+pub spec fn Turf.has_fed_only(self, animal: Animal, before: Turf) -> Bool {
+  @eaten_by(animal) - before.eaten_by(animal) == before.heights.sum() - @heights.sum()
+    and every other: Animal {
+      other == animal or @eaten_by(other) == before.eaten_by(other)
+    }
+}
+
+// Since `before`, only this owner's garden has been cut, and only down to the set height.
+pub spec fn Turf.is_only_trimmed(self, owner: Int, before: Turf) -> Bool {
+  @set_height == before.set_height and every patch: Patch {
+    @heights[patch] == before.heights[patch]
+      or (before.owners[patch] == owner
+        and before.heights[patch] > @heights[patch]
+        and @heights[patch] == @set_height)
+  }
+}
+
+// Since `before`, the only patches to change hands are free ones that this owner has taken.
+pub spec fn Turf.is_only_staked(self, owner: Int, before: Turf) -> Bool {
+  every patch: Patch {
+    @owners[patch] == before.owners[patch]
+      or (before.owners[patch] is none and @owners[patch] == owner)
+  }
+}
+
 pub fn Turf.change_set_height(edit self, height: Height) {
   claim identical(self, Turf { ..old self, set_height: height })
 
