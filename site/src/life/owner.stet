@@ -87,6 +87,7 @@ pub fn Owner.step(edit self, edit ground: Rock, edit wanderers: [Wanderer]) {
   claim ground.turf.is_only_staked(@number, old ground.turf)
   claim ground.turf.has_fed_only(:owner(@number), old ground.turf)
   claim @number == old @number and identical(ground.water, old ground.water)
+  claim every index, other in wanderers { other.number == (old wanderers)[index].number }
 
   @body.begin_tick(@is_present() and @activity != :resting)
   if not @is_present() {

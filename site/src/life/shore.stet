@@ -29,6 +29,20 @@ pub type Shore {
   news: List<News> = [],
   dice: Rng = random.new(7),
 }
+  // Meals are credited by number, so no two owners share one, and no two wanderers.
+  claim @owners.size == plots.size
+  claim every index, limpet in @owners { limpet.number % plots.size == index }
+  claim every later in 0..@wanderers.size {
+    every earlier in 0..later { @wanderers[earlier].number < @wanderers[later].number }
+  }
+  claim every limpet in @wanderers { limpet.number < @wanderers_ever }
+  // Nothing is credited to the numbers that are still to be given out.
+  claim every number: Int {
+    number < @wanderers_ever or @rock.turf.eaten_by(:wanderer(number)) == 0
+  }
+  claim every number: Size {
+    number <= @owners[number % plots.size].number or @rock.turf.eaten_by(:owner(number)) == 0
+  }
 
 pub fn Shore.new() -> Shore {
   var ground = Rock()
@@ -103,6 +117,11 @@ pub fn Shore.step(edit self) {
 }
 
 fn Shore.pass_on_gardens(edit self) {
+  // An heir doesn't inherit any credit.
+  claim every index, limpet in @owners {
+    identical(limpet, (old @owners)[index]) or @rock.turf.eaten_by(:owner(limpet.number)) == 0
+  }
+
   @rock.unguarded.clear()
   for edit limpet in @owners {
     if limpet.is_present() { continue }
@@ -137,6 +156,11 @@ fn Shore.jostle(edit self) {
 // The sea drops a larva on one patch at each tick. The more unguarded algae it finds there, the
 // likelier it is to stay.
 fn Shore.settle_wanderer(edit self) {
+  // A newcomer doesn't inherit the credit of a wanderer that has gone.
+  claim every index in old @wanderers.size..@wanderers.size {
+    @rock.turf.eaten_by(:wanderer(@wanderers[index].number)) == 0
+  }
+
   patch = @dice.below(patch_count)
   is_open = @rock.guard_of(patch) is none and @rock.water.lasts(patch) > 0
   vacancies = most_wanderers - @wanderers.size

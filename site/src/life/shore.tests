@@ -149,3 +149,20 @@ test "the quilt comes back after every owner has been lifted away" {
 
   expect 20 <= shore.wanderers.size <= 50
 }
+
+test "each wanderer that settles has a number of its own, and no credit yet" {
+  var shore = Shore(), ever_seen = Set<Int>()
+
+  // That's three times as many as the rock can hold at once.
+  while ever_seen.size < 150 {
+    expect shore.rock.water.tide.number < 40
+    before = shore.wanderers.map(limpet => limpet.number)
+    shore.step()
+    numbers = shore.wanderers.map(limpet => limpet.number)
+    expect Set.of(numbers).size == numbers.size
+    for number in numbers.filter(number => not before.has(number)) {
+      expect not ever_seen.has(number) and shore.rock.turf.eaten_by(:wanderer(number)) == 0
+      ever_seen.add(number)
+    }
+  }
+}
