@@ -62,6 +62,7 @@ pub type Owner {
   hunger: Size = 0,
   is_famished: Bool = false,
 }
+  claim @ticks_absent == 0 or @activity is :lifted | :dried_out
 
 pub fn adult_radius(number: Size) -> F32 { 1.7 + shading.random(number + 40) * 0.55 }
 
@@ -86,6 +87,8 @@ pub fn Owner.step(edit self, edit ground: Rock, edit wanderers: [Wanderer]) {
   claim ground.turf.is_only_trimmed(@number, old ground.turf)
   claim ground.turf.is_only_staked(@number, old ground.turf)
   claim ground.turf.has_fed_only(:owner(@number), old ground.turf)
+  claim @ticks_absent == (if old @is_present() { 0 } else { old @ticks_absent + 1 })
+  claim old @is_present() or identical(ground.turf, old ground.turf)
   claim @number == old @number and identical(ground.water, old ground.water)
   claim every index, other in wanderers { other.number == (old wanderers)[index].number }
 
@@ -102,6 +105,8 @@ pub fn Owner.step(edit self, edit ground: Rock, edit wanderers: [Wanderer]) {
 }
 
 fn Owner.act(edit self, edit ground: Rock, edit wanderers: [Wanderer]) {
+  proved require @is_present()
+
   if @outing.is_home() and @outing.expected_water(ground.water) < shortest_outing {
     (@activity, @ticks_out) = (:resting, 0)
     @body.turn(@scar.heading, 0.1)
@@ -116,6 +121,8 @@ fn Owner.act(edit self, edit ground: Rock, edit wanderers: [Wanderer]) {
 
 // Trespassers come first, and then the patrol, unless the owner has put off eating for too long.
 fn Owner.work(edit self, edit ground: Rock, edit wanderers: [Wanderer]) {
+  proved require @is_present()
+
   @is_famished = @hunger == famished_ticks or (@is_famished and @hunger > 0)
 
   // Both clocks wait while it makes up for a missed meal, so that only postpones the patrol.

@@ -49,6 +49,10 @@ pub fn Rock.stake_around(edit self, owner: Int, at: Vec2, radius: F32, reach: F3
 }
 
 pub fn Rock.give_up_garden(edit self, owner: Int) {
+  claim every patch, holder in old @turf.owners {
+    @turf.owners[patch] == (if holder == owner { none } else { holder })
+  }
+
   for patch in 0..patch_count { @turf.give_up(owner, patch) }
 }
 

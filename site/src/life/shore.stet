@@ -43,6 +43,14 @@ pub type Shore {
   claim every number: Size {
     number <= @owners[number % plots.size].number or @rock.turf.eaten_by(:owner(number)) == 0
   }
+  // No patch is left to an owner that has been succeeded, or whose garden has lapsed.
+  claim every holder in @rock.turf.owners {
+    if holder is some(number) {
+      number >= 0
+        and @owners[number % plots.size].number == number
+        and @owners[number % plots.size].ticks_absent <= lapse_ticks
+    }
+  }
 
 pub fn Shore.new() -> Shore {
   var ground = Rock()
@@ -107,13 +115,42 @@ pub fn Shore.step(edit self) {
   // The set height is the viewer's, and nothing on the shore can change it.
   claim @rock.turf.set_height == old @rock.turf.set_height
 
+  // An owner keeps every patch that it has until it's been missing for two minutes.
+  claim every patch, holder in old @rock.turf.owners {
+    if holder is some(number) and @rock.turf.owners[patch] != holder {
+      (old @owners)[number % plots.size].ticks_absent == 120 * ticks_per_second
+    }
+  }
+
   @pass_on_gardens()
-  for edit limpet in @owners { limpet.step(edit @rock, edit @wanderers) }
+  @step_owners()
   for edit limpet in @wanderers { limpet.step(edit @rock, edit @dice) }
   @jostle()
   @wanderers.retain(limpet => not limpet.is_gone())
   @settle_wanderer()
   @rock.step()
+}
+
+fn Shore.step_owners(edit self) {
+  proved require every holder in @rock.turf.owners {
+    if holder is some(number) { @owners[number % plots.size].ticks_absent < lapse_ticks }
+  }
+
+  claim every patch, holder in old @rock.turf.owners {
+    holder is none or @rock.turf.owners[patch] == holder
+  }
+
+  for edit limpet in @owners {
+    invariant every holder in @rock.turf.owners {
+      if holder is some(number) {
+        number >= 0
+          and (old @owners)[number % plots.size].number == number
+          and (old @owners)[number % plots.size].ticks_absent < lapse_ticks
+      }
+    }
+
+    limpet.step(edit @rock, edit @wanderers)
+  }
 }
 
 fn Shore.pass_on_gardens(edit self) {
@@ -122,8 +159,22 @@ fn Shore.pass_on_gardens(edit self) {
     identical(limpet, (old @owners)[index]) or @rock.turf.eaten_by(:owner(limpet.number)) == 0
   }
 
+  // A garden lapses all at once, and only when its time is up.
+  claim every patch, holder in old @rock.turf.owners {
+    has_lapsed =
+      holder is some(number) and (old @owners)[number % plots.size].ticks_absent == lapse_ticks
+    @rock.turf.owners[patch] == (if has_lapsed { none } else { holder })
+  }
+
   @rock.unguarded.clear()
-  for edit limpet in @owners {
+  for index, edit limpet in @owners {
+    invariant every patch, holder in old @rock.turf.owners {
+      has_lapsed = holder is some(number)
+        and number % plots.size < index
+        and (old @owners)[number % plots.size].ticks_absent == lapse_ticks
+      @rock.turf.owners[patch] == (if has_lapsed { none } else { holder })
+    }
+
     if limpet.is_present() { continue }
     if limpet.ticks_absent == 0 and limpet.activity == :dried_out {
       @news.push(:dried_out(limpet.number))
