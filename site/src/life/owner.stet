@@ -84,6 +84,7 @@ pub fn Owner.plot(self) -> Plot { plot_of(@number) }
 pub fn Owner.reach(self) -> F32 { @body.radius * 4 }
 
 pub fn Owner.step(edit self, edit ground: Rock, edit wanderers: [Wanderer]) {
+  claim if old @is_present() { @outing.obeys_homing_rule(old @outing, old ground.water) }
   claim ground.turf.is_only_trimmed(@number, old ground.turf)
   claim ground.turf.is_only_staked(@number, old ground.turf)
   claim ground.turf.has_fed_only(:owner(@number), old ground.turf)

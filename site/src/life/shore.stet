@@ -115,6 +115,14 @@ pub fn Shore.step(edit self) {
   // The set height is the viewer's, and nothing on the shore can change it.
   claim @rock.turf.set_height == old @rock.turf.set_height
 
+  // Every owner that's on the rock takes one step of the homing rule for each tick of the water.
+  claim @rock.water.now == old @rock.water.now + 1
+  claim every index, limpet in old @owners {
+    if limpet.is_present() {
+      @owners[index].outing.obeys_homing_rule(limpet.outing, old @rock.water)
+    }
+  }
+
   // An owner keeps every patch that it has until it's been missing for two minutes.
   claim every patch, holder in old @rock.turf.owners {
     if holder is some(number) and @rock.turf.owners[patch] != holder {
@@ -124,10 +132,7 @@ pub fn Shore.step(edit self) {
 
   @pass_on_gardens()
   @step_owners()
-  for edit limpet in @wanderers { limpet.step(edit @rock, edit @dice) }
-  @jostle()
-  @wanderers.retain(limpet => not limpet.is_gone())
-  @settle_wanderer()
+  @step_wanderers()
   @rock.step()
 }
 
@@ -138,6 +143,13 @@ fn Shore.step_owners(edit self) {
 
   claim every patch, holder in old @rock.turf.owners {
     holder is none or @rock.turf.owners[patch] == holder
+  }
+
+  claim identical(@rock.water, old @rock.water)
+  claim every index, limpet in old @owners {
+    if limpet.is_present() {
+      @owners[index].outing.obeys_homing_rule(limpet.outing, old @rock.water)
+    }
   }
 
   for edit limpet in @owners {
@@ -153,10 +165,23 @@ fn Shore.step_owners(edit self) {
   }
 }
 
+fn Shore.step_wanderers(edit self) {
+  claim identical(@owners, old @owners) and identical(@rock.water, old @rock.water)
+  claim @rock.turf.owners == old @rock.turf.owners
+
+  for edit limpet in @wanderers { limpet.step(edit @rock, edit @dice) }
+  @jostle()
+  @wanderers.retain(limpet => not limpet.is_gone())
+  @settle_wanderer()
+}
+
 fn Shore.pass_on_gardens(edit self) {
-  // An heir doesn't inherit any credit.
-  claim every index, limpet in @owners {
-    identical(limpet, (old @owners)[index]) or @rock.turf.eaten_by(:owner(limpet.number)) == 0
+  claim identical(@rock.water, old @rock.water)
+
+  // Only a missing owner is succeeded, and its heir doesn't inherit any credit.
+  claim every index, limpet in old @owners {
+    identical(@owners[index], limpet)
+      or (not limpet.is_present() and @rock.turf.eaten_by(:owner(@owners[index].number)) == 0)
   }
 
   // A garden lapses all at once, and only when its time is up.

@@ -97,19 +97,29 @@ pub fn Outing.spare_at(self, place: Point, water: Water) -> Int {
   there.expected_water(water) - there.trip()
 }
 
+// The homing rule, for a tick that began with `before` and `water`. An owner heads home as soon as
+// the water only just covers the trip, and no sooner. Then it gets a tick nearer, and can't turn
+// back.
+pub spec fn Outing.obeys_homing_rule(self, before: Outing, water: Water) -> Bool {
+  is_time = before.expected_water(water) <= before.trip() + ticks_per_second
+  @home == before.home
+    and if is_time or before.is_returning() {
+      @trip() == max(before.trip() - 1, 0)
+        and (@is_returning() or @is_home())
+        and is_within(@at, before.at, stride)
+    } else {
+      not @is_returning()
+    }
+}
+
 // Spends one tick, either on a step to `wish` or on the way home.
 pub fn Outing.advance(edit self, wish: Point, water: Water) {
   spec before = old self
   spec is_time = before.expected_water(water) <= before.trip() + margin
 
-  // It heads home as soon as the water only just covers the trip, and doesn't turn back.
-  claim if is_time or before.is_returning() {
-    @trip() == max(before.trip() - 1, 0)
-      and (@is_returning() or @is_home())
-      and is_within(@at, before.at, stride)
-  }
+  claim @obeys_homing_rule(before, water)
 
-  // Until then it goes where it wishes, unless it couldn't get back from there.
+  // Until it's time, it goes where it wishes, unless it couldn't get back from there.
   claim if not is_time and not before.is_returning() {
     not @is_returning() and @at == (if before.spare_at(wish, water) > 0 { wish } else { before.at })
   }
