@@ -19,7 +19,15 @@ pub fn Owner.put_down(edit self, at: Vec2) {
   (@activity, @ticks_absent) = (if @outing.is_home() { :resting } else { :homing }, 0)
 }
 
+// Water restores moisture four times as fast as dry rock takes it, and a scar holds it in.
+spec fn moisture_after(moisture: Int, outing: Outing, ground: Rock) -> Int {
+  if ground.water.lasts(outing.at.patch()) > 0 { return min(moisture + 4, 12 * ticks_per_second) }
+  if outing.is_home() { moisture } else { moisture - 1 }
+}
+
 fn Owner.soak_or_dry(edit self, ground: Rock) {
+  proved require @is_present()
+
   if ground.water.lasts(@outing.at.patch()) > 0 {
     @moisture = min(@moisture + 4, full_moisture)
   } else if not @outing.is_home() {

@@ -63,6 +63,8 @@ pub type Owner {
   is_famished: Bool = false,
 }
   claim @ticks_absent == 0 or @activity is :lifted | :dried_out
+  // Running out of moisture kills an owner, and nothing else does.
+  claim @moisture <= full_moisture and (@activity == :dried_out) == (@moisture == 0)
 
 pub fn adult_radius(number: Size) -> F32 { 1.7 + shading.random(number + 40) * 0.55 }
 
@@ -88,6 +90,13 @@ pub fn Owner.step(edit self, edit ground: Rock, edit wanderers: [Wanderer]) {
   claim ground.turf.is_only_trimmed(@number, old ground.turf)
   claim ground.turf.is_only_staked(@number, old ground.turf)
   claim ground.turf.has_fed_only(:owner(@number), old ground.turf)
+  claim @moisture
+    == (if old @is_present() {
+      moisture_after(old @moisture, @outing, ground)
+    } else {
+      old @moisture
+    })
+
   claim @ticks_absent == (if old @is_present() { 0 } else { old @ticks_absent + 1 })
   claim old @is_present() or identical(ground.turf, old ground.turf)
   claim @number == old @number and identical(ground.water, old ground.water)

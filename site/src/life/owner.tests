@@ -74,3 +74,43 @@ test "an owner mows most of its garden to the set height, and none of it lower" 
   expect heights.min() == set_height and ground.turf.set_height == set_height
   expect heights.count(height => height == set_height) > garden.size * 2 / 3
 }
+
+fn run_alone(edit limpet: Owner, edit ground: Rock, ticks: Int) {
+  var nobody = List<Wanderer>()
+  for _ in 0..ticks { limpet.step(edit ground, edit nobody) }
+}
+
+fn carry(edit limpet: Owner, to: Vec2) {
+  limpet.lift()
+  limpet.put_down(to)
+}
+
+test "an owner dies after just 12 seconds on dry rock, and water doesn't bring it back" {
+  var limpet = Owner(7, 2), ground = Rock()
+  carry(edit limpet, plot_of(9).center)
+  run_alone(edit limpet, edit ground, 239)
+  expect limpet.activity == :homing
+  run_alone(edit limpet, edit ground, 1)
+  expect limpet.activity == :dried_out
+
+  ground.splash(limpet.body.at())
+  carry(edit limpet, limpet.body.at())
+  run_alone(edit limpet, edit ground, 100)
+  expect limpet.activity == :dried_out and limpet.moisture == 0
+}
+
+test "a parched owner holds its moisture on a dry scar, and gets it back in the water" {
+  var limpet = Owner(7, 2), ground = Rock()
+  carry(edit limpet, plot_of(9).center)
+  run_alone(edit limpet, edit ground, 201)
+  carry(edit limpet, limpet.scar.at)
+  run_alone(edit limpet, edit ground, 500)
+  expect limpet.moisture == 39
+
+  carry(edit limpet, each(limpet.scar.at, plot_of(9).center))
+  ground.splash(limpet.body.at())
+  run_alone(edit limpet, edit ground, 50)
+  expect limpet.moisture == 239
+  run_alone(edit limpet, edit ground, 1)
+  expect limpet.moisture == 240
+}
