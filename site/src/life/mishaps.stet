@@ -7,8 +7,16 @@ pub const full_moisture = 12 * ticks_per_second
 // Whether it's on the rock and alive.
 pub fn Owner.is_present(self) -> Bool { @activity is not :lifted | :dried_out }
 
+// It's alive, and it could still reach its scar before that dries if it waited for `delay` ticks.
+// It would survive the trip even if all of the way were dry.
+pub spec fn Owner.is_safe(self, water: Water, delay: Int) -> Bool {
+  @is_present()
+    and (@outing.is_home() or @outing.trip() + delay <= water.lasts(@outing.home.patch()))
+    and @outing.trip() < @moisture
+}
+
 pub fn Owner.lift(edit self) {
-  if @is_present() { @activity = :lifted }
+  if @is_present() { (@activity, @was_ever_lifted) = (:lifted, proof_only(true)) }
 }
 
 // From here it has to find its own way home.

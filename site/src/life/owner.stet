@@ -4,6 +4,7 @@ import math { tau }
 import shading { Vec2, direction, floor, modulo }
 import ../rules/outing { Outing }
 import ../rules/tide { ticks_per_second }
+import ../rules/water { Water }
 import ./bites { Bite }
 import ./body { Body, Pose }
 import ./places { patch_at, patches_near, place_of, point_at }
@@ -61,6 +62,7 @@ pub type Owner {
   ticks_out: Size = 0,
   hunger: Size = 0,
   is_famished: Bool = false,
+  pub readonly was_ever_lifted: ProofOnly<Bool> = proof_only(false),
 }
   claim @ticks_absent == 0 or @activity is :lifted | :dried_out
   // Running out of moisture kills an owner, and nothing else does.
@@ -87,6 +89,8 @@ pub fn Owner.reach(self) -> F32 { @body.radius * 4 }
 
 pub fn Owner.step(edit self, edit ground: Rock, edit wanderers: [Wanderer]) {
   claim if old @is_present() { @outing.obeys_homing_rule(old @outing, old ground.water) }
+  claim if (old self).is_safe(old ground.water, 0) { @is_safe(ground.water, 1) }
+  claim @was_ever_lifted == old @was_ever_lifted
   claim ground.turf.is_only_trimmed(@number, old ground.turf)
   claim ground.turf.is_only_staked(@number, old ground.turf)
   claim ground.turf.has_fed_only(:owner(@number), old ground.turf)
@@ -151,8 +155,11 @@ fn Owner.work(edit self, edit ground: Rock, edit wanderers: [Wanderer]) {
   }
 }
 
+// The way home may dry before its ends do, so it won't stray farther than its moisture would last.
 fn Owner.move(edit self, wish: Vec2, ground: Rock) {
-  @outing.advance(point_at(wish), ground.water)
+  there = point_at(wish)
+  is_too_far = @outing.trip() < @moisture <= Outing(@outing.home, there).trip()
+  @outing.advance(if is_too_far { @outing.at } else { there }, ground.water)
   @body.pose.at = place_of(@outing.at)
 }
 

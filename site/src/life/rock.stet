@@ -66,6 +66,8 @@ pub fn Rock.sow(edit self) {
 }
 
 pub fn Rock.splash(edit self, at: Vec2) {
+  claim every patch: Patch { @water.lasts(patch) >= (old @water).lasts(patch) }
+
   for patch in patches_near(at, splash_radius + 2) {
     place = center_of(patch)
     ragged_edge = splash_radius + noise(place * 0.22 + at) * 4 - 2

@@ -51,8 +51,12 @@ pub type Shore {
         and @owners[number % plots.size].ticks_absent <= lapse_ticks
     }
   }
+  // Until an owner is lifted, no tide and no splash can kill it, or make it late for its scar.
+  claim every limpet in @owners { limpet.was_ever_lifted or limpet.is_safe(@rock.water, 0) }
 
 pub fn Shore.new() -> Shore {
+  claim every limpet in result.owners { not limpet.was_ever_lifted }
+
   var ground = Rock()
   owners = List.filled_by(plots.size, number => Owner(number, owner.adult_radius(number)))
 
@@ -74,10 +78,14 @@ pub fn Shore.established() -> Shore {
   shore
 }
 
-pub fn Shore.splash(edit self, at: Vec2) { @rock.splash(at) }
+pub fn Shore.splash(edit self, at: Vec2) {
+  claim identical(@owners, old @owners) and identical(@rock.turf, old @rock.turf)
+
+  @rock.splash(at)
+}
 
 pub fn Shore.set_height(edit self, height: Height) {
-  claim @rock.turf.set_height == height
+  claim @rock.turf.set_height == height and identical(@owners, old @owners)
 
   @rock.turf.change_set_height(height)
 }
@@ -96,7 +104,15 @@ pub fn Shore.owner_under(self, at: Vec2) -> Owner? {
     .min_by(limpet => limpet.body.distance_to(at))
 }
 
+spec fn Shore.differs_only_in(self, number: Int, before: Shore) -> Bool {
+  identical(@rock, before.rock) and every index, limpet in before.owners {
+    limpet.number == number or identical(@owners[index], limpet)
+  }
+}
+
 pub fn Shore.lift(edit self, number: Int) {
+  claim @differs_only_in(number, old self)
+
   for edit limpet in @owners {
     if limpet.number == number { limpet.lift() }
   }
@@ -104,6 +120,8 @@ pub fn Shore.lift(edit self, number: Int) {
 
 // A lifted owner can only be put down on the turf. Anywhere else, it stays lifted.
 pub fn Shore.put_down(edit self, number: Int, at: Vec2) {
+  claim @differs_only_in(number, old self)
+
   for edit limpet in @owners {
     if limpet.number == number and @rock.has_turf(patch_at(at)) { limpet.put_down(at) }
   }
@@ -130,6 +148,10 @@ pub fn Shore.step(edit self) {
     }
   }
 
+  claim every index, limpet in old @owners {
+    limpet.was_ever_lifted or not @owners[index].was_ever_lifted
+  }
+
   @pass_on_gardens()
   @step_owners()
   @step_wanderers()
@@ -150,6 +172,11 @@ fn Shore.step_owners(edit self) {
     if limpet.is_present() {
       @owners[index].outing.obeys_homing_rule(limpet.outing, old @rock.water)
     }
+  }
+
+  claim every index, limpet in @owners {
+    limpet.was_ever_lifted == (old @owners)[index].was_ever_lifted
+      and (limpet.was_ever_lifted or limpet.is_safe(@rock.water, 1))
   }
 
   for edit limpet in @owners {
@@ -181,7 +208,9 @@ fn Shore.pass_on_gardens(edit self) {
   // Only a missing owner is succeeded, and its heir doesn't inherit any credit.
   claim every index, limpet in old @owners {
     identical(@owners[index], limpet)
-      or (not limpet.is_present() and @rock.turf.eaten_by(:owner(@owners[index].number)) == 0)
+      or (not limpet.is_present()
+        and not @owners[index].was_ever_lifted
+        and @rock.turf.eaten_by(:owner(@owners[index].number)) == 0)
   }
 
   // A garden lapses all at once, and only when its time is up.

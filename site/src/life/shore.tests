@@ -166,3 +166,25 @@ test "each wanderer that settles has a number of its own, and no credit yet" {
     }
   }
 }
+
+test "splashes can send owners home over dry rock, but never kill one" {
+  set_time_limit(120s)
+  var shore = Shore(), dice = random.new(each(1, 2, 3)), dry_ticks = 0
+  for _ in 0..12_000 {
+    // A splash that lands beside an owner wets only part of its garden.
+    if dice.below(30) == 0 {
+      aside = shading.direction(F32(dice.below(44))) * F32(dice.below(13))
+      shore.splash(shore.owners[dice.below(15)].body.at() + aside)
+    }
+
+    shore.step()
+    for limpet in shore.owners {
+      expect limpet.is_present()
+      if limpet.outing.is_home() { continue }
+      expect shore.rock.water.lasts(limpet.outing.home.patch()) > 0
+      if shore.rock.water.lasts(limpet.outing.at.patch()) == 0 { dry_ticks += 1 }
+    }
+  }
+
+  expect dry_ticks > 0
+}
