@@ -1,0 +1,164 @@
+// Meddles with the shore for several tides, and checks the spec's rules after every tick. The
+// checks go by what can be seen from outside, and by their own numbers.
+import shading { Vec2, vec2 }
+import ../rules/grid { patch_count }
+import ../rules/turf { Animal }
+import ./places { center_of, patch_at }
+import ./shore { Shore }
+
+// Few plots are meddled with, so that the steps often meet the same owner.
+type PlotNumber = Int where 6 <= it <= 8
+type Notch = Int where 1 <= it <= 9
+type Offset = Int where -8 <= it <= 8
+
+// A splash is aimed from the plot's owner, and a drag from its scar.
+type Meddling =
+  | splash(PlotNumber, Offset, Offset)
+  | drag(PlotNumber, Offset, Offset)
+  | lift(PlotNumber)
+  | slide(Notch)
+
+// `set_height` is what the viewer last asked for.
+type Visit { shore: Shore = Shore(), set_height: Int = 500 }
+
+fn Visit.meddle(edit self, meddling: Meddling) {
+  match meddling {
+    :splash(plot, x, y) => @shore.splash(@shore.owners[plot].body.at() + vec2(F32(x), F32(y)) * 1.5)
+    :drag(plot, x, y) => {
+      (number, scar) = (@shore.owners[plot].number, @shore.owners[plot].scar.at)
+      @shore.lift(number)
+      @shore.put_down(number, scar + vec2(F32(x) * 6, F32(y) * 4))
+    }
+    :lift(plot) => @shore.lift(@shore.owners[plot].number)
+    :slide(notch) => {
+      @set_height = notch * 100
+      @shore.set_height(notch * 100)
+    }
+  }
+}
+
+fn Visit.watch(edit self, seconds: Int) {
+  for _ in 0..seconds * 20 {
+    before = copy @shore
+    @shore.step()
+    expect_grazing_rule(before, @shore, @set_height)
+    expect_homing_rule(before, @shore)
+    expect_gardens_kept(before, @shore)
+    expect_all_credited(before, @shore)
+  }
+}
+
+fn meal(animal: Animal, before: Shore, after: Shore) -> Int {
+  after.rock.turf.eaten_by(animal) - before.rock.turf.eaten_by(animal)
+}
+
+// A patch gets shorter only if its owner trims it or a wanderer scrapes it. Either way, that animal
+// is close by, and is credited.
+fn expect_grazing_rule(before: Shore, after: Shore, set_height: Int) {
+  expect after.rock.turf.set_height == set_height
+  heights_before = before.rock.turf.heights
+  for patch, height in after.rock.turf.heights {
+    if height >= heights_before[patch] { continue }
+    (lost, place) = (heights_before[patch] - height, center_of(patch))
+    is_trimmed = height >= set_height
+      and after.owners.any(
+        limpet => before.rock.turf.owners[patch] == limpet.number
+          and limpet.body.distance_to(place) < 4
+          and meal(:owner(limpet.number), before, after) >= lost
+      )
+    is_scraped = height < 10
+      and before.wanderers.any(
+        limpet => limpet.body.distance_to(place) < 1.3
+          and meal(:wanderer(limpet.number), before, after) >= min(lost, set_height)
+      )
+    expect is_trimmed or is_scraped
+  }
+}
+
+fn expect_homing_rule(before: Shore, after: Shore) {
+  for plot, was in before.owners {
+    if not was.is_present() { continue }
+    now = after.owners[plot]
+    expect now.scar == was.scar and now.body.distance_to(was.body.at()) < 0.102
+
+    straight_trip = was.body.distance_to(was.scar.at) * 10
+    water = min(
+      before.rock.water.lasts(patch_at(was.body.at())),
+      before.rock.water.lasts(patch_at(was.scar.at)),
+    )
+    if was.outing.is_returning() or F32(water) <= straight_trip + 20 {
+      expect now.body.at() == now.scar.at
+        or (now.outing.is_returning() and now.body.distance_to(now.scar.at) * 10 < straight_trip)
+    } else if F32(water) > straight_trip * 1.09 + 21 {
+      expect not now.outing.is_returning()
+
+      // It's at work, too, unless it's on its scar with under four seconds of water.
+      expect now.activity is :eating | :patrolling | :shoving
+        or (was.outing.is_home() and water < 80)
+    }
+  }
+}
+
+fn expect_gardens_kept(before: Shore, after: Shore) {
+  if after.rock.turf.owners == before.rock.turf.owners { return }
+  for patch in 0..patch_count {
+    (was, now) = (before.rock.turf.owners[patch], after.rock.turf.owners[patch])
+    if now == was { continue }
+    if was is some(loser) { expect before.find_owner(loser)?.ticks_absent == 120 * 20 }
+    if now is some(taker) {
+      expect after.owners.any(
+        limpet => limpet.number == taker and limpet.body.distance_to(center_of(patch)) < 4
+      )
+    }
+  }
+}
+
+// What has gone was credited, and to animals that were on the rock.
+fn expect_all_credited(before: Shore, after: Shore) {
+  owners_ate = before.owners.sum(limpet => if limpet.is_present() {
+    meal(:owner(limpet.number), before, after)
+  } else {
+    0
+  })
+
+  wanderers_ate = before.wanderers.sum(limpet => meal(:wanderer(limpet.number), before, after))
+  grown = after.rock.turf.grown - before.rock.turf.grown
+  expect owners_ate + wanderers_ate
+    == before.rock.turf.heights.sum() + grown - after.rock.turf.heights.sum()
+}
+
+test "the rules hold through a death, a lapse, a late return and an heir" {
+  set_time_limit(120s)
+  var visit = Visit {}
+  visit.meddle(:drag(6, 8, 0))
+  visit.meddle(:lift(7))
+  visit.watch(30)
+  visit.meddle(:slide(9))
+  visit.meddle(:splash(8, 5, 0))
+  visit.watch(65)
+  visit.meddle(:slide(1))
+  visit.watch(40)
+  visit.meddle(:drag(7, 0, 0))
+  visit.watch(30)
+  visit.meddle(:slide(7))
+  visit.watch(100)
+  expect visit.shore.take_news()
+    == [:dried_out(6), :garden_lapsed(7), :garden_lapsed(6), :succeeded(6, 21)]
+  expect visit.shore.rock.garden_size(7) > 0 and visit.shore.rock.garden_size(21) > 0
+}
+
+test "whatever the viewer does for three tides, the rules hold at every tick" (
+  meddlings: [Meddling; 16],
+) {
+  set_time_limit(600s)
+  var visit = Visit {}
+
+  // This neighbor is never put back, so that every run has a lapse and an heir.
+  visit.shore.lift(12)
+  for meddling in meddlings {
+    visit.meddle(meddling)
+    visit.watch(12)
+  }
+
+  expect visit.shore.rock.water.tide.number == 3 and visit.shore.rock.garden_size(27) > 0
+}
