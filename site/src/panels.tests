@@ -2,6 +2,7 @@
 import shading { vec2 }
 import test_tabs { BrowserTab, becomes_true, css, open_blank_tab, open_tab, wait }
 import ./helpers { click_at, drag, shore_after }
+import ./life/names { name_of }
 import ./panels/words
 
 with test_tabs
@@ -90,6 +91,12 @@ test "the ledger lists the owners by what they've eaten, and its totals add up" 
   turf = shore_after(0).rock.turf
   eaten = List.filled_by(15, owner => turf.eaten_by(:owner(owner)) / 1000).sorted().reversed()
   expect tab.texts(css("tbody tr > :nth-child(3)")) == eaten.map(amount => "{amount}")
+
+  // Each amount stands beside the name of the owner that ate it.
+  names = tab.texts(css("tbody tr > :nth-child(1)"))
+  for owner in 0..15 {
+    expect names.find(name_of(owner)).map(row => eaten[row]) == turf.eaten_by(:owner(owner)) / 1000
+  }
 
   totals = tab.texts(css(".totals dd"))
     .filter_map(text => text.replace(",", "").replace(".", "").replace(" mg", "").to_int())
