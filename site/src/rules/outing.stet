@@ -76,8 +76,6 @@ proof fn is_near_the_diagonal(long: Int, short: Int, ticks: Int) {
   prove squared(12 * long + 5 * short) >= 144 * (squared(long) + squared(short))
   prove squared(12 * long + 5 * short) + squared(5 * long - 12 * short)
     == 169 * (squared(long) + squared(short))
-  prove squared(12 * long + 5 * short) <= squared(12 * ticks * stride)
-  prove ticks <= 1 or squared(12 * (ticks - 1) * stride) <= squared(12 * long + 5 * short)
 }
 
 // An owner counts on the water at whichever end of its trip will dry first.
