@@ -72,6 +72,11 @@ test "a missing owner's garden lapses, and a youngster starts a new one" {
   run_for(edit shore, 500)
   expect shore.find_owner(7) is none and shore.rock.owner_at(plots[7].center) == 22
   expect shore.rock.turf.eaten_by(:owner(22)) > 0
+
+  // The youngster's garden can lapse in its turn.
+  shore.lift(22)
+  run_for(edit shore, 121)
+  expect not shore.rock.turf.owners.has(22)
 }
 
 test "an owner that's put back after its garden has lapsed stakes it out again" {
