@@ -88,22 +88,23 @@ pub fn Owner.plot(self) -> Plot { plot_of(@number) }
 pub fn Owner.reach(self) -> F32 { @body.radius * 4 }
 
 pub fn Owner.step(edit self, edit ground: Rock, edit wanderers: [Wanderer]) {
-  claim if old @is_present() { @outing.obeys_homing_rule(old @outing, old ground.water) }
-  claim if (old self).is_safe(old ground.water, 0) { @is_safe(ground.water, 1) }
-  claim @was_ever_lifted == old @was_ever_lifted
+  // Whatever it chooses to do, it keeps the spec's four rules.
   claim ground.turf.is_only_trimmed(@number, old ground.turf)
+  claim if old @is_present() { @outing.obeys_homing_rule(old @outing, old ground.water) }
   claim ground.turf.is_only_staked(@number, old ground.turf)
   claim ground.turf.has_fed_only(:owner(@number), old ground.turf)
-  claim @moisture
-    == (if old @is_present() {
-      moisture_after(old @moisture, @outing, ground)
-    } else {
-      old @moisture
-    })
 
+  // It soaks or dries while it's on the rock, and never puts itself in danger.
+  claim if old @is_present() { @moisture == moisture_after(old @moisture, @outing, ground) }
+  claim if (old self).is_safe(old ground.water, 0) { @is_safe(ground.water, 1) }
+
+  // For a missing owner, only time passes.
   claim @ticks_absent == (if old @is_present() { 0 } else { old @ticks_absent + 1 })
-  claim old @is_present() or identical(ground.turf, old ground.turf)
-  claim @number == old @number and identical(ground.water, old ground.water)
+  claim old @is_present()
+    or (identical(ground.turf, old ground.turf) and @moisture == old @moisture)
+
+  claim @number == old @number and @was_ever_lifted == old @was_ever_lifted
+  claim identical(ground.water, old ground.water)
   claim every index, other in wanderers { other.number == (old wanderers)[index].number }
 
   @body.begin_tick(@is_present() and @activity != :resting)

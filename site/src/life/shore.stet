@@ -73,6 +73,8 @@ pub fn Shore.new() -> Shore {
 
 // The shore as a visitor finds it: three tides old, with the fourth well up the rock.
 pub fn Shore.established() -> Shore {
+  claim every limpet in result.owners { not limpet.was_ever_lifted }
+
   var shore = Shore()
   while shore.rock.water.tide.number < 3 or shore.rock.water.tide.level < 265 { shore.step() }
   shore
@@ -148,6 +150,7 @@ pub fn Shore.step(edit self) {
     }
   }
 
+  // Only the viewer lifts an owner.
   claim every index, limpet in old @owners {
     limpet.was_ever_lifted or not @owners[index].was_ever_lifted
   }
