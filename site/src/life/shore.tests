@@ -172,9 +172,9 @@ test "each wanderer that settles has a number of its own, and no credit yet" {
   }
 }
 
-test "splashes can send owners home over dry rock, but never kill one" {
+test "splashes never lure an owner to where its way home will dry" {
   set_time_limit(120s)
-  var shore = Shore(), dice = random.new(each(1, 2, 3)), dry_ticks = 0
+  var shore = Shore(), dice = random.new(each(1, 2, 3))
   for _ in 0..12_000 {
     // A splash that lands beside an owner wets only part of its garden.
     if dice.below(30) == 0 {
@@ -187,9 +187,21 @@ test "splashes can send owners home over dry rock, but never kill one" {
       expect limpet.is_present()
       if limpet.outing.is_home() { continue }
       expect shore.rock.water.lasts(limpet.outing.home.patch()) > 0
-      if shore.rock.water.lasts(limpet.outing.at.patch()) == 0 { dry_ticks += 1 }
+      expect shore.rock.water.lasts(limpet.outing.at.patch()) > 0
     }
   }
+}
 
-  expect dry_ticks > 0
+test "a dragged owner doesn't linger in a splash while the rock between it and its scar dries" {
+  var shore = Shore()
+  run_for(edit shore, 32)
+  shore.lift(10)
+  shore.put_down(10, plots[3].center)
+  for _ in 0..each(0, 1, 2) {
+    shore.splash(shore.owners[10].body.at())
+    shore.splash(shore.owners[10].scar.at)
+  }
+
+  run_for(edit shore, 75)
+  expect shore.owners[10].is_present()
 }
