@@ -98,6 +98,9 @@ pub fn Owner.step(edit self, edit ground: Rock, edit wanderers: [Wanderer]) {
   claim if old @is_present() { @moisture == moisture_after(old @moisture, @outing, ground) }
   claim if (old self).is_safe(old ground.water, 0) { @is_safe(ground.water, 1) }
 
+  // Wherever it has been dragged to, it only puts off going home if that's safe.
+  claim if old @is_present() { @outing.is_returning() or @is_safe(ground.water, 1) }
+
   // For a missing owner, only time passes.
   claim @ticks_absent == (if old @is_present() { 0 } else { old @ticks_absent + 1 })
   claim old @is_present()

@@ -123,3 +123,32 @@ test "however much water there is, an owner goes no farther than it could crawl 
 
   expect limpet.outing.trip() == 239 and not limpet.outing.is_returning()
 }
+
+type PlotNumber = Int where 0 <= it < 15
+type Second = Int where 0 <= it < 68
+
+// Whether an owner that's carried to `place` is alive a tide later.
+fn survives(number: Size, place: Vec2, second: Int, splashes: [Vec2]) -> Bool {
+  var limpet = Owner(number, 2), ground = Rock()
+  for _ in 0..second * 20 { ground.water.step() }
+  carry(edit limpet, place)
+  for at in splashes { ground.splash(at) }
+  for _ in 0..1500 {
+    run_alone(edit limpet, edit ground, 1)
+    ground.water.step()
+  }
+
+  limpet.is_present()
+}
+
+test "an owner that would survive a drag survives it with splashes too" (
+  number: PlotNumber,
+  to: PlotNumber,
+  second: Second,
+  elsewhere: PlotNumber,
+) {
+  set_time_limit(120s)
+  (place, scar) = (plot_of(to).center, Owner(number, 2).scar.at)
+  expect survives(number, place, second, [place, place, scar, scar, plot_of(elsewhere).center])
+    or not survives(number, place, second, [])
+}

@@ -53,6 +53,12 @@ pub type Shore {
   }
   // Until an owner is lifted, no tide and no splash can kill it, or make it late for its scar.
   claim every limpet in @owners { limpet.was_ever_lifted or limpet.is_safe(@rock.water, 0) }
+  // Nor is it ever on dry rock away from its scar.
+  claim every limpet in @owners {
+    limpet.was_ever_lifted
+      or limpet.outing.is_home()
+      or @rock.water.lasts(limpet.outing.at.patch()) > 0
+  }
 
 pub fn Shore.new() -> Shore {
   claim every limpet in result.owners { not limpet.was_ever_lifted }
