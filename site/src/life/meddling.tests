@@ -3,6 +3,7 @@
 import shading { Vec2, vec2 }
 import ../rules/grid { patch_count }
 import ../rules/turf { Animal }
+import ../rules/water { Water }
 import ./places { center_of, patch_at }
 import ./shore { Shore }
 
@@ -75,6 +76,27 @@ fn expect_grazing_rule(before: Shore, after: Shore, set_height: Int) {
   }
 }
 
+// The least and the most that the driest patch on the way could have. They differ where the
+// straight line grazes a patch, since a crawl in whole steps may or may not set foot on that.
+fn water_between(from: Vec2, to: Vec2, sea: Water) -> (Int, Int) {
+  at_ends = min(sea.lasts(patch_at(from)), sea.lasts(patch_at(to)))
+  steps = ((to - from).length() * 10).ceil()
+  slack = 0.052 + steps * 0.0003
+  var least = at_ends, most = at_ends
+  for step in 0..steps.to_int_clamped() {
+    at = from.mix(to, (F32(step) + 0.5) / steps)
+    var wettest = 0
+    for corner in [vec2(-1, -1), vec2(1, -1), vec2(-1, 1), vec2(1, 1)] {
+      lasts = sea.lasts(patch_at(at + corner * slack))
+      (least, wettest) = (min(least, lasts), max(wettest, lasts))
+    }
+
+    most = min(most, wettest)
+  }
+
+  (least, most)
+}
+
 fn expect_homing_rule(before: Shore, after: Shore) {
   for plot, was in before.owners {
     if not was.is_present() { continue }
@@ -82,19 +104,16 @@ fn expect_homing_rule(before: Shore, after: Shore) {
     expect now.scar == was.scar and now.body.distance_to(was.body.at()) < 0.102
 
     straight_trip = was.body.distance_to(was.scar.at) * 10
-    water = min(
-      before.rock.water.lasts(patch_at(was.body.at())),
-      before.rock.water.lasts(patch_at(was.scar.at)),
-    )
-    if was.outing.is_returning() or F32(water) <= straight_trip + 20 {
+    (least_water, most_water) = water_between(was.body.at(), was.scar.at, before.rock.water)
+    if was.outing.is_returning() or F32(most_water) <= straight_trip + 20 {
       expect now.body.at() == now.scar.at
         or (now.outing.is_returning() and now.body.distance_to(now.scar.at) * 10 < straight_trip)
-    } else if F32(water) > straight_trip * 1.09 + 21 {
+    } else if F32(least_water) > straight_trip * 1.09 + 21 {
       expect not now.outing.is_returning()
 
       // It's at work, too, unless it's on its scar with under four seconds of water.
       expect now.activity is :eating | :patrolling | :shoving
-        or (was.outing.is_home() and water < 80)
+        or (was.outing.is_home() and most_water < 80)
     }
   }
 }

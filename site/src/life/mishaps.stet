@@ -7,12 +7,10 @@ pub const full_moisture = 12 * ticks_per_second
 // Whether it's on the rock and alive.
 pub fn Owner.is_present(self) -> Bool { @activity is not :lifted | :dried_out }
 
-// It's alive, and it could still reach its scar before that dries if it waited for `delay` ticks.
-// It would survive the trip even if all of the way were dry.
+// It's alive, and even if it waited for `delay` ticks it could get home before any of the way
+// dries.
 pub spec fn Owner.is_safe(self, water: Water, delay: Int) -> Bool {
-  @is_present()
-    and (@outing.is_home() or @outing.trip() + delay <= water.lasts(@outing.home.patch()))
-    and @outing.trip() < @moisture
+  @is_present() and (@outing.is_home() or @outing.has_water_for(@outing.trip() + delay, water))
 }
 
 pub fn Owner.lift(edit self) {

@@ -159,11 +159,8 @@ fn Owner.work(edit self, edit ground: Rock, edit wanderers: [Wanderer]) {
   }
 }
 
-// The way home may dry before its ends do, so it won't stray farther than its moisture would last.
 fn Owner.move(edit self, wish: Vec2, ground: Rock) {
-  there = point_at(wish)
-  is_too_far = @outing.trip() < @moisture <= Outing(@outing.home, there).trip()
-  @outing.advance(if is_too_far { @outing.at } else { there }, ground.water)
+  @outing.advance(point_at(wish), ground.water)
   @body.pose.at = place_of(@outing.at)
 }
 

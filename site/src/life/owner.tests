@@ -115,15 +115,6 @@ test "a parched owner holds its moisture on a dry scar, and gets it back in the 
   expect limpet.moisture == 240
 }
 
-test "however much water there is, an owner goes no farther than it could crawl back dry" {
-  var (limpet, ground) = at_high_tide(8)
-  for _ in 0..400 {
-    limpet.move(limpet.body.at() + direction(0) * walking_speed, ground)
-  }
-
-  expect limpet.outing.trip() == 239 and not limpet.outing.is_returning()
-}
-
 type PlotNumber = Int where 0 <= it < 15
 type Second = Int where 0 <= it < 68
 

@@ -1,6 +1,6 @@
 // Where an owner is, and when it has to start home. The owner only proposes each step, and this
 // module decides whether there's water enough to take it.
-import ./grid { Point }
+import ./grid { Patch, Point }
 import ./tide { ticks_per_second }
 import ./water { Water }
 
@@ -78,17 +78,62 @@ proof fn is_near_the_diagonal(long: Int, short: Int, ticks: Int) {
     == 169 * (squared(long) + squared(short))
 }
 
-// An owner counts on the water at whichever end of its trip will dry first.
-pub fn Outing.expected_water(self, water: Water) -> Int {
-  claim result <= water.lasts(@at.patch()) and result <= water.lasts(@home.patch())
-  claim result == water.lasts(@at.patch()) or result == water.lasts(@home.patch())
+// Where one tick of hurrying home would leave it.
+fn Outing.nearer(self) -> Outing {
+  claim result.home == @home and result.trip() == max(@trip() - 1, 0)
+  claim (result.is_returning() or result.is_home()) and is_within(result.at, @at, stride)
 
-  min(water.lasts(@at.patch()), water.lasts(@home.patch()))
+  if @is_home() { return self }
+  ticks = @trip()
+  at = Point { x: approach(@at.x, @home.x, ticks), y: approach(@at.y, @home.y, ticks) }
+  Outing { home: @home, at, arrives_in: ticks - 1 }
+}
+
+// Whether it would stand on this patch, now or later, if it hurried home from here.
+spec fn Outing.crosses(self, patch: Patch) -> Bool {
+  decreases @trip()
+
+  @at.patch() == patch or (not @is_home() and @nearer().crosses(patch))
+}
+
+// Whether all of the way home has at least this many ticks of water.
+pub spec fn Outing.has_water_for(self, ticks: Int, water: Water) -> Bool {
+  every patch: Patch {
+    if @crosses(patch) { water.lasts(patch) >= ticks }
+  }
+}
+
+// An owner counts on the water at whichever patch of its way home will dry first.
+pub fn Outing.expected_water(self, water: Water) -> Int {
+  claim @has_water_for(result, water)
+  claim any patch: Patch { @crosses(patch) and water.lasts(patch) == result }
+  claim result <= water.lasts(@at.patch()) and result <= water.lasts(@home.patch())
+
+  var rest = self, driest = @at.patch()
+  while not rest.is_home() {
+    decreases rest.trip()
+    invariant rest.home == @home and @crosses(driest)
+    invariant water.lasts(driest) <= water.lasts(rest.at.patch())
+    invariant every patch: Patch {
+      if rest.crosses(patch) { @crosses(patch) }
+    }
+
+    invariant every patch: Patch {
+      if @crosses(patch) {
+        rest.crosses(patch) or water.lasts(patch) >= water.lasts(driest)
+      }
+    }
+
+    rest = rest.nearer()
+    if water.lasts(rest.at.patch()) < water.lasts(driest) { driest = rest.at.patch() }
+  }
+
+  water.lasts(driest)
 }
 
 // How much of that water would be left over, if it started home from `place` now.
 pub fn Outing.spare_at(self, place: Point, water: Water) -> Int {
-  spec set_aside = min(water.lasts(place.patch()), water.lasts(@home.patch())) - result
+  spec set_aside = Outing(@home, place).expected_water(water) - result
   claim is_enough(set_aside, place, @home) and not is_ample(set_aside, place, @home)
 
   there = Outing(@home, place)
@@ -124,27 +169,25 @@ pub fn Outing.advance(edit self, wish: Point, water: Water) {
 
   // Going by the straight line, and not by the owner's own reckoning: it isn't sent home while it
   // has ample water and a second more, nor kept from a place that has ample water.
-  spec water_here = min(water.lasts(before.at.patch()), water.lasts(before.home.patch()))
-  spec water_there = min(water.lasts(wish.patch()), water.lasts(before.home.patch()))
+  spec water_here = before.expected_water(water)
+  spec water_there = Outing(before.home, wish).expected_water(water)
   claim if not before.is_returning()
       and is_ample(water_here - ticks_per_second, before.at, before.home) {
     not @is_returning() and (@at == wish or not is_ample(water_there, wish, before.home))
   }
 
-  // Whatever it wishes, an owner that can get home before its scar dries can still do so a tick
-  // later.
-  claim if before.trip() <= water.lasts(@home.patch()) {
-    @is_home() or @trip() <= water.lasts(@home.patch()) - 1
+  // Whatever it wishes, an owner that can get home before any of the way dries can still do so a
+  // tick later.
+  claim if before.has_water_for(before.trip(), water) or not @is_returning() {
+    @is_home() or @has_water_for(@trip() + 1, water)
   }
 
   claim @home == before.home
 
   if not @is_returning() and @spare_at(@at, water) > margin {
     if @spare_at(wish, water) > 0 { @at = wish }
-  } else if not @is_home() {
-    ticks = @trip()
-    @at = Point { x: approach(@at.x, @home.x, ticks), y: approach(@at.y, @home.y, ticks) }
-    @arrives_in = ticks - 1
+  } else {
+    self = @nearer()
   }
 }
 

@@ -44,9 +44,9 @@ test "the length of a trip is close to the straight line" (a: Point, b: Point) {
   expect straight - 0.001 <= F64(ticks_between(a, b)) <= straight * 1.09 + 1.0
 }
 
-test "an owner goes by whichever end of its trip will dry first" {
+test "an owner goes by whichever patch of its way home will dry first" {
   away = Point { x: 56_000, y: 30_000 }
-  higher = each(home, away).patch()
+  higher = each(home, Point { x: 53_000, y: 30_000 }, away).patch()
   var sea = Water(patch => if patch == higher { 300 } else { 200 })
   for _ in 0..980 { sea.step() }
 
@@ -54,4 +54,11 @@ test "an owner goes by whichever end of its trip will dry first" {
   expect outing.expected_water(sea) == 80
   outing.advance(away, sea)
   expect outing.is_returning()
+}
+
+test "dry rock beside the way home, or beyond either end of it, doesn't count" {
+  away = Point { x: 56_000, y: 30_000 }
+  var sea = Water(patch => if home.patch() <= patch <= away.patch() { 200 } else { 1000 })
+  for _ in 0..980 { sea.step() }
+  expect Outing(home, away).expected_water(sea) == 180
 }
