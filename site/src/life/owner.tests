@@ -24,6 +24,25 @@ test "an owner shoves a trespasser all the way out of its garden" {
   expect limpet.evictions == 1 and others[0].mood == :fleeing
 }
 
+// Whether a trespasser that holds still, except for its skids, is out of the garden in 30 seconds.
+fn is_evicted(number: Size, offset: Vec2) -> Bool {
+  var limpet = Owner(number, 2.25), ground = Rock(), dice = random.new(1)
+  ground.stake_around(number, limpet.plot().center, 12, limpet.reach())
+  for _ in 0..400 { ground.water.step() }
+
+  var others: List<Wanderer> = [Wanderer(0, limpet.plot().center + offset)]
+  for _ in 0..600 {
+    limpet.step(edit ground, edit others)
+    if others[0].is_skidding() { others[0].step(edit ground, edit dice) }
+  }
+
+  ground.owner_at(others[0].body.at()) is none
+}
+
+test "a trespasser is shoved out even where the garden runs to the edge of the turf" {
+  expect is_evicted(10, shading.vec2(0, 7))
+}
+
 test "an owner ignores a wanderer that's just outside its border" {
   var (limpet, ground) = at_high_tide(8)
   var others: List<Wanderer> = [Wanderer(0, limpet.plot().center + limpet.plot().axis * 9)]
