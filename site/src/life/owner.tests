@@ -1,5 +1,9 @@
 import random
 
+type PlotNumber = Int where 0 <= it < 15
+type Offset = Int where -10 <= it <= 10
+type Second = Int where 0 <= it < 68
+
 // The owner of plot 7 on its scar, as the first tide nears its peak.
 fn at_high_tide(staked: F32) -> (Owner, Rock) {
   var ground = Rock()
@@ -41,6 +45,15 @@ fn is_evicted(number: Size, offset: Vec2) -> Bool {
 
 test "a trespasser is shoved out even where the garden runs to the edge of the turf" {
   expect is_evicted(10, shading.vec2(0, 7))
+}
+
+test "a trespasser is shoved out of any part of any garden" (
+  number: PlotNumber,
+  x: Offset,
+  y: Offset,
+) {
+  set_time_limit(120s)
+  expect is_evicted(number, shading.vec2(F32(x), F32(y)))
 }
 
 test "an owner ignores a wanderer that's just outside its border" {
@@ -133,9 +146,6 @@ test "a parched owner holds its moisture on a dry scar, and gets it back in the 
   run_alone(edit limpet, edit ground, 1)
   expect limpet.moisture == 240
 }
-
-type PlotNumber = Int where 0 <= it < 15
-type Second = Int where 0 <= it < 68
 
 // Whether an owner that's carried to `place` is alive a tide later.
 fn survives(number: Size, place: Vec2, second: Int, splashes: [Vec2]) -> Bool {
