@@ -102,8 +102,10 @@ fn Wanderer.next_mood(self) -> Mood {
   }
 }
 
+// Nothing stops a skid. Over the edge of the turf, a wanderer loses its grip and the sea takes it.
 fn Wanderer.slide(edit self, ground: Rock) {
-  @move_to(@body.at() + @skid, ground)
+  @body.pose.at += @skid
+  if not ground.has_turf(patch_at(@body.at())) { @mood = :leaving }
   @body.pose.heading = @body.pose.heading.rotate(direction(@skid.length() * 1.6))
   @skid = @skid * 0.84
 }

@@ -47,3 +47,14 @@ test "a starved wanderer is washed away" {
   run(edit limpet, edit ground, 100)
   expect limpet.is_gone()
 }
+
+test "a shoved wanderer is washed away only if it skids off the turf" {
+  var ground = rock_with_garden(600), edge = vec2(19, 51)
+  while ground.has_turf(patch_at(edge + vec2(0, 1))) { edge.y += 1 }
+
+  is_seaward = each(false, true)
+  var limpet = Wanderer(0, edge)
+  limpet.be_shoved(vec2(0, if is_seaward { 1 } else { -1 }))
+  run(edit limpet, edit ground, 100)
+  expect limpet.is_gone() == is_seaward
+}
