@@ -1,4 +1,5 @@
 import random
+import shading { vec2 }
 
 type PlotNumber = Int where 0 <= it < 15
 type Offset = Int where -10 <= it <= 10
@@ -44,7 +45,7 @@ fn is_evicted(number: Size, offset: Vec2) -> Bool {
 }
 
 test "a trespasser is shoved out even where the garden runs to the edge of the turf" {
-  expect is_evicted(10, shading.vec2(0, 7))
+  expect is_evicted(10, vec2(0, 7))
 }
 
 test "a trespasser is shoved out of any part of any garden" (
@@ -53,7 +54,7 @@ test "a trespasser is shoved out of any part of any garden" (
   y: Offset,
 ) {
   set_time_limit(120s)
-  expect is_evicted(number, shading.vec2(F32(x), F32(y)))
+  expect is_evicted(number, vec2(F32(x), F32(y)))
 }
 
 test "an owner ignores a wanderer that's just outside its border" {
@@ -171,4 +172,32 @@ test "an owner that would survive a drag survives it with splashes too" (
   (place, scar) = (plot_of(to).center, Owner(number, 2).scar.at)
   expect survives(number, place, second, [place, place, scar, scar, plot_of(elsewhere).center])
     or not survives(number, place, second, [])
+}
+
+// The most ticks that an owner spends at work without getting half a patch from where it was.
+fn longest_stall(number: Size, splashes: [Vec2]) -> Int {
+  var limpet = Owner(number, 2), ground = Rock()
+  ground.stake_around(number, limpet.plot().center, 12, limpet.reach())
+  ground.sow()
+  for offset in splashes {
+    for _ in 0..2 { ground.splash(limpet.scar.at + offset) }
+  }
+
+  var mark = limpet.body.at(), stall = 0, longest = 0
+  for _ in 0..600 {
+    run_alone(edit limpet, edit ground, 1)
+    ground.step()
+    stall += 1
+    if limpet.activity == :resting or limpet.body.distance_to(mark) > 0.5 {
+      (mark, stall) = (limpet.body.at(), 0)
+    }
+
+    longest = max(longest, stall)
+  }
+
+  longest
+}
+
+test "an owner doesn't freeze at the edge of a puddle" {
+  expect longest_stall(12, [vec2(9, -4)]) < 3 * ticks_per_second
 }
