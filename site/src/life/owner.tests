@@ -201,3 +201,14 @@ fn longest_stall(number: Size, splashes: [Vec2]) -> Int {
 test "an owner doesn't freeze at the edge of a puddle" {
   expect longest_stall(12, [vec2(9, -4)]) < 3 * ticks_per_second
 }
+
+test "whatever the shape of the water, an owner at work keeps moving" (
+  number: PlotNumber,
+  splashes: [(Offset, Offset); 2],
+) {
+  set_time_limit(120s)
+  offsets = splashes.map(((x, y)) => vec2(F32(x), F32(y)))
+  for count in 1..=2 {
+    expect longest_stall(number, offsets[..count]) < 3 * ticks_per_second
+  }
+}
