@@ -35,15 +35,16 @@ fn Owner.charge(edit self, edit trespasser: Wanderer, ground: Rock) {
 // On its rounds it also takes over any free turf that's within its reach.
 fn Owner.patrol(edit self, edit ground: Rock) {
   goal = @border_stop(ground)
-  if @body.distance_to(goal) < 1 { @stops_made += 1 }
-  @crawl_to(goal, walking_speed, ground)
+  is_clear = @crawl_to(goal, walking_speed, ground)
+  if @body.distance_to(goal) < 1 or not is_clear { @stops_made += 1 }
   if ground.water.now % 5 == 0 { ground.stake_around(@number, @body.at(), 3.6, @reach()) }
 }
 
-// The stops go around the plot like the hours on a clock, each a little inside the border.
+// The stops go around the scar like the hours on a clock, each a little inside the border, or
+// inside the edge of the water.
 fn Owner.border_stop(self, ground: Rock) -> Vec2 {
   outward = direction(F32((@stops_made + @number * 5) % patrol_stops) * tau / F32(patrol_stops))
-  var stop = @plot().center
+  var stop = @scar.at
   while @can_visit(stop + outward * 2.2, ground) { stop += outward * 0.5 }
   stop
 }

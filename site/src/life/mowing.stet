@@ -5,20 +5,25 @@ const grazing_speed: F32 = 0.085
 const bite_spacing: F32 = 0.5
 
 fn Owner.mow(edit self, goal: Vec2, edit ground: Rock) {
-  if @body.distance_to(goal) > 0.8 { return @crawl_to(goal, walking_speed, ground) }
+  if @body.distance_to(goal) > 0.8 {
+    if not @crawl_to(goal, walking_speed, ground) { @move_on(1) }
+    return
+  }
 
   bites_before = floor(@mown / bite_spacing)
-  @mown = modulo(@mown + grazing_speed, plot.route_length)
+  @move_on(grazing_speed)
   @crawl_to(goal, grazing_speed, ground)
   if floor(@mown / bite_spacing) != bites_before { @trim(edit ground) }
 }
+
+fn Owner.move_on(edit self, distance: F32) { @mown = modulo(@mown + distance, plot.route_length) }
 
 // Skips ahead along the rows, past whatever is too short to trim or can't be visited.
 fn Owner.next_to_mow(edit self, ground: Rock) -> Vec2? {
   for _ in 0..plot.route_length.to_int_clamped() {
     place = @plot().along_rows(@mown)
     if @can_trim(place, ground) and @can_visit(place, ground) { return place }
-    @mown = modulo(@mown + 1, plot.route_length)
+    @move_on(1)
   }
 
   none

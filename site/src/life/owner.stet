@@ -164,12 +164,20 @@ fn Owner.move(edit self, wish: Vec2, ground: Rock) {
   @body.pose.at = place_of(@outing.at)
 }
 
-fn Owner.crawl_to(edit self, goal: Vec2, speed: F32, ground: Rock) {
-  wish = @body.steer(goal, speed)
-  @move(wish, ground)
+// Returns false if dry rock bars the way. Then it edges homeward, since there's a wet way from its
+// scar to any place that it can visit.
+fn Owner.crawl_to(edit self, goal: Vec2, speed: F32, ground: Rock) -> ignorable Bool {
+  ahead = @body.steer(goal, speed)
+  is_clear = @can_return_from(ahead, ground)
+  @move(if is_clear { ahead } else { place_of(@outing.nearer().at) }, ground)
+  is_clear
+}
+
+fn Owner.can_return_from(self, place: Vec2, ground: Rock) -> Bool {
+  @outing.spare_at(point_at(place), ground.water) > 0
 }
 
 // Whether a place is in its garden, and wet for long enough to go there.
 fn Owner.can_visit(self, place: Vec2, ground: Rock) -> Bool {
-  ground.owner_at(place) == @number and @outing.spare_at(point_at(place), ground.water) > 0
+  ground.owner_at(place) == @number and @can_return_from(place, ground)
 }

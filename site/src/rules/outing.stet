@@ -79,7 +79,7 @@ proof fn is_near_the_diagonal(long: Int, short: Int, ticks: Int) {
 }
 
 // Where one tick of hurrying home would leave it.
-fn Outing.nearer(self) -> Outing {
+pub fn Outing.nearer(self) -> Outing {
   claim result.home == @home and result.trip() == max(@trip() - 1, 0)
   claim (result.is_returning() or result.is_home()) and is_within(result.at, @at, stride)
 
