@@ -84,6 +84,22 @@ test "tapping an owner opens its card, from which it can be lifted away" {
   expect tab.count(css(".owner")) == 0
 }
 
+test "the card's Splash gives an owner 15 seconds more, even when it's far from its scar" {
+  set_time_limit(120s)
+  tab = open_panels()
+  wait(12s)
+  tab.click("Pause")
+  world = shore_after(12)
+  sweeney = world.owners[2]
+  expect sweeney.body.distance_to(sweeney.scar.at) > 8
+
+  for _ in 0..=sweeney.number { tab.click("Next owner") }
+  seconds = (sweeney.outing.expected_water(world.rock.water) + 19) / 20
+  expect tab.texts(css(".gauge b"))[0] == "{seconds} s"
+  tab.click("Splash")
+  expect tab.texts(css(".gauge b"))[0] == "{seconds + 15} s"
+}
+
 test "the ledger lists the owners by what they've eaten, and its totals add up" {
   set_time_limit(120s)
   tab = open_panels()
