@@ -13,6 +13,9 @@ pub spec fn Owner.is_safe(self, water: Water, delay: Int) -> Bool {
   @is_present() and (@outing.is_home() or @outing.has_water_for(@outing.trip() + delay, water))
 }
 
+// Where to aim a splash that's meant for this owner.
+pub fn Owner.splash_target(self) -> Vec2 { @body.at() }
+
 pub fn Owner.lift(edit self) {
   if @is_present() { (@activity, @was_ever_lifted) = (:lifted, proof_only(true)) }
 }

@@ -212,3 +212,20 @@ test "whatever the shape of the water, an owner at work keeps moving" (
     expect longest_stall(number, offsets[..count]) < 3 * ticks_per_second
   }
 }
+
+test "a splash that's meant for an owner wets it, and in its garden is worth 15 seconds" (
+  number: PlotNumber,
+  x: Offset,
+  y: Offset,
+  is_far: Bool,
+) {
+  var limpet = Owner(number, 2.25), ground = Rock()
+  ground.stake_around(number, limpet.plot().center, 12, limpet.reach())
+  carry(edit limpet, limpet.plot().center + vec2(F32(x), F32(y)) * (if is_far { 5 } else { 1 }))
+  ground.splash(limpet.splash_target())
+
+  expect ground.water.lasts(patch_at(limpet.body.at())) == 15 * 20
+  if ground.owner_at(limpet.body.at()) == number {
+    expect limpet.outing.expected_water(ground.water) == 15 * 20
+  }
+}

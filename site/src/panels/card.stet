@@ -71,7 +71,7 @@ view Choices(limpet: Owner) {
     if limpet.activity == :lifted {
       <button class="small" on.click={session.put_back(limpet.number)}>"Put back"</button>
     } else if limpet.is_present() {
-      <button class="small" on.click={session.splash(limpet.body.at())}>"Splash"</button>
+      <button class="small" on.click={session.splash(limpet.splash_target())}>"Splash"</button>
       <button class="small" on.click={session.lift(limpet.number)}>"Lift away"</button>
     }
   </div>
