@@ -13,8 +13,12 @@ pub spec fn Owner.is_safe(self, water: Water, delay: Int) -> Bool {
   @is_present() and (@outing.is_home() or @outing.has_water_for(@outing.trip() + delay, water))
 }
 
-// Where to aim a splash that's meant for this owner.
-pub fn Owner.splash_target(self) -> Vec2 { @body.at() }
+// A splash only gives an owner more time if it wets all of the way home, so it's aimed halfway.
+// From farther off than one splash can span, it's kept near enough to wet the owner.
+pub fn Owner.splash_target(self) -> Vec2 {
+  homeward = @scar.at - @body.at()
+  @body.at() + homeward.normalize_or_zero() * min(homeward.length() / 2, rock.splash_radius - 3)
+}
 
 pub fn Owner.lift(edit self) {
   if @is_present() { (@activity, @was_ever_lifted) = (:lifted, proof_only(true)) }
