@@ -1,7 +1,7 @@
 // Reads the page's text, and works its controls.
 import shading { vec2 }
 import test_tabs { BrowserTab, becomes_true, css, open_blank_tab, open_tab, wait }
-import ./helpers { click_at, drag, shore_after }
+import ./helpers { click_at, drag, point_at, shore_after }
 import ./life/names { name_of }
 import ./panels/words
 
@@ -136,6 +136,38 @@ test "the page tells the story of an owner that's stranded, and of its heir" {
   wait(13s)
   expect tab.is_visible("Pearl's garden is open rock again.")
   expect becomes_true(10s, () => tab.is_visible("Young June has settled where Pearl lived."))
+}
+
+test "an owner that dies under the pointer isn't picked up" {
+  set_time_limit(120s)
+  tab = open_panels()
+  wait(46s)
+  var world = shore_after(46)
+  drag(tab, world.owners[5].body.at(), vec2(80, 15))
+  expect tab.count(css(".grabbing")) == 1
+  tab.pointer_up()
+  wait(11s)
+
+  world.lift(5)
+  world.put_down(5, vec2(80, 15))
+  for _ in 0..11 * 20 { world.step() }
+  point_at(tab, world.owners[5].body.at())
+  tab.pointer_down()
+  expect tab.count(css(".can-grab")) == 1
+  wait(2s)
+  expect tab.is_visible("Pearl dried out on the way home.")
+  point_at(tab, world.owners[5].scar.at)
+  expect tab.count(css(".grabbing")) == 0
+}
+
+test "an owner that's put back in the middle of a drag leaves the hand" {
+  set_time_limit(120s)
+  tab = open_panels()
+  tab.click("Next owner")
+  drag(tab, shore_after(0).owners[0].body.at(), vec2(30, 20))
+  expect tab.count(css(".grabbing")) == 1
+  tab.press_in("Put back", "enter")
+  expect tab.count(css(".grabbing")) == 0
 }
 
 test "on a phone, the card sits above the toolbar" {
