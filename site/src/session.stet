@@ -32,6 +32,9 @@ var part_tick = 0.0
 
 pub live chosen = if @chosen_number is some(number) { @shore.find_owner(number) } else { none }
 
+// No owner is in the hand and on the rock at once.
+tested claim if @hand is some(held) { @shore.find_owner(held.owner)?.activity == :lifted }
+
 pub fn pass_time(elapsed: F64) {
   @seconds = (@seconds + elapsed).floor_mod(3600.0)
   for edit burst in @bursts { burst.progress += F32(elapsed) / spray.seconds }
