@@ -45,6 +45,8 @@ pub fn pass_time(elapsed: F64) {
     @shore.step()
     @part_tick -= 1.0
   }
+
+  hold(@hand)
 }
 
 pub fn take_news() -> List<News> { @shore.take_news() }
@@ -70,7 +72,13 @@ pub fn lift(owner: Size) { @shore.lift(owner) }
 
 pub fn carry(owner: Size, to: Vec2) {
   @shore.lift(owner)
-  @hand = Hand { owner, at: to }
+  hold(Hand { owner, at: to })
+}
+
+// The hand is left empty if its owner has died, been put back or been succeeded.
+fn hold(wanted: Hand?) {
+  is_lifted = wanted is some(held) and @shore.find_owner(held.owner)?.activity == :lifted
+  @hand = if is_lifted { wanted } else { none }
 }
 
 // An owner that's let go over the sea stays lifted, which the page shows as being in the bucket.
@@ -80,6 +88,7 @@ pub fn let_go() {
 
 pub fn put_back(owner: Size) {
   if @shore.find_owner(owner) is some(limpet) { @shore.put_down(owner, limpet.scar.at) }
+  hold(@hand)
 }
 
 pub fn resize(width: F64, height: F64) { @viewport.resize(width, height) }
