@@ -181,3 +181,13 @@ test "on a phone, the card sits above the toolbar" {
   expect card.y + card.height < toolbar.y
   expect card.x >= 0.0 and toolbar.x + toolbar.width <= 390.0
 }
+
+test "on a small phone, the card doesn't cover the speed buttons" {
+  set_time_limit(120s)
+  tab = open_blank_tab()
+  tab.add_touch_screen()
+  tab.resize(360, 740)
+  tab.visit("/")
+  tab.click("Next owner")
+  expect not tab.bounding_box(css(".owner")).overlaps(tab.bounding_box("Pause"))
+}
