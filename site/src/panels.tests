@@ -170,24 +170,21 @@ test "an owner that's put back in the middle of a drag leaves the hand" {
   expect tab.count(css(".grabbing")) == 0
 }
 
-test "on a phone, the card sits above the toolbar" {
+test "on any screen, the card, the bucket and the toolbar fit without overlapping" {
   set_time_limit(120s)
   tab = open_blank_tab()
   tab.add_touch_screen()
-  tab.resize(390, 800)
   tab.visit("/")
-  tab.click("Next owner")
-  (card, toolbar) = (tab.bounding_box(css(".owner")), tab.bounding_box(css(".toolbar")))
-  expect card.y + card.height < toolbar.y
-  expect card.x >= 0.0 and toolbar.x + toolbar.width <= 390.0
-}
+  for label in ["Next owner", "Lift away", "Next owner"] { tab.click(label) }
 
-test "on a small phone, the card doesn't cover the speed buttons" {
-  set_time_limit(120s)
-  tab = open_blank_tab()
-  tab.add_touch_screen()
-  tab.resize(360, 740)
-  tab.visit("/")
-  tab.click("Next owner")
-  expect not tab.bounding_box(css(".owner")).overlaps(tab.bounding_box("Pause"))
+  for (width, height) in [(320, 640), (360, 740), (390, 800), (667, 375), (720, 400), (1280, 720)] {
+    tab.resize(width, height)
+    boxes = tab.bounding_boxes(css(".owner, .bucket, .toolbar"))
+    expect boxes.size == 3
+    for index, box in boxes {
+      expect box.x >= 0.0 and box.x + box.width <= F64(width)
+      expect box.y >= 0.0 and box.y + box.height <= F64(height)
+      expect not boxes[..index].any(other => box.overlaps(other))
+    }
+  }
 }
