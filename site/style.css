@@ -17,14 +17,18 @@ canvas.grabbing { cursor: grabbing; }
 
 .tide { top: 1rem; right: 1rem; width: 13.5rem; display: flex; flex-wrap: wrap; justify-content: space-between; gap: 0.4rem; }
 
-.toolbar { bottom: 0.7rem; left: 50%; translate: -50%; width: max-content; padding: 0.4rem 0.6rem; display: flex; align-items: center; gap: 0.4rem 1.1rem; }
+.dock { position: fixed; inset: auto 0.7rem 0.7rem; display: grid; grid-template: "bucket owner" "toolbar toolbar" / minmax(0, 1fr) auto; align-items: end; row-gap: 0.5rem; pointer-events: none; }
+.dock > * { pointer-events: auto; }
+.dock > .panel { position: static; }
+
+.toolbar { grid-area: toolbar; justify-self: center; padding: 0.4rem 0.6rem; display: flex; flex-wrap: wrap; justify-content: center; align-items: center; gap: 0.4rem 1.1rem; }
 .set-height { display: flex; align-items: center; gap: 0.6rem; white-space: nowrap; }
 .set-height input { width: 7rem; }
 
-.bucket { left: 1rem; bottom: 4.4rem; max-width: 15rem; display: flex; flex-wrap: wrap; gap: 0.4rem; }
+.bucket { grid-area: bucket; max-width: 15rem; display: flex; flex-wrap: wrap; gap: 0.4rem; }
 .bucket h2 { margin: 0; width: 100%; font-size: 1rem; }
 
-.owner { right: 1rem; bottom: 4.4rem; width: 18rem; display: grid; gap: 0.45rem; }
+.owner { grid-area: owner; width: 18rem; display: grid; gap: 0.45rem; }
 .owner header { display: flex; justify-content: space-between; align-items: center; margin-bottom: -0.45rem; }
 .owner :is(h2, p) { margin: 0; }
 .owner h2 { font-size: 1.4rem; font-style: italic; color: var(--cream); }
@@ -51,9 +55,12 @@ canvas.grabbing { cursor: grabbing; }
   .masthead h1 { margin-bottom: 0.45rem; font-size: 1.2rem; }
   .tide { top: 0.8rem; right: 0.7rem; width: 9.2rem; gap: 0.15rem; font-size: 0.8rem; background: none; box-shadow: none; }
   .tide strong { display: none; }
-  .toolbar { width: calc(100% - 1.4rem); flex-wrap: wrap; justify-content: center; gap: 0.4rem 0.2rem; }
+  .toolbar { width: 100%; gap: 0.4rem 0.2rem; }
   .toolbar button { padding-inline: 0.45rem; }
   .set-height { order: 1; width: 100%; justify-content: center; }
-  .owner { bottom: 6.2rem; right: 0.7rem; width: calc(100% - 1.4rem); }
-  .bucket { top: 6.6rem; bottom: auto; left: 0.7rem; }
+}
+
+@media (max-width: 500px) {
+  .owner { grid-column: 1 / -1; width: auto; }
+  .dock > .bucket { position: fixed; top: 6.6rem; left: 0.7rem; }
 }

@@ -67,9 +67,11 @@ view Page() {
   <main class="dark">
     <Stage/>
     <Masthead/>
-    <Toolbar/>
-    <Bucket/>
-    if session.chosen is some(limpet) { <Card limpet={limpet}/> }
+    <div class="dock">
+      <Toolbar/>
+      <Bucket/>
+      if session.chosen is some(limpet) { <Card limpet={limpet}/> }
+    </div>
     if @has_gpu == false { <p class="no-gpu panel">"This page needs WebGPU."</p> }
     <ToastList/>
     <Tooltips/>
