@@ -1,21 +1,11 @@
 // Reads the page's text, and works its controls.
 import shading { vec2 }
 import test_tabs { BrowserTab, becomes_true, css, open_blank_tab, open_tab, wait }
-import ./helpers { click_at, drag, point_at, shore_after }
+import ./helpers { click_at, drag, open_panels, point_at, shore_after }
 import ./life/names { name_of }
 import ./panels/words
 
 with test_tabs
-
-// The panels work without a GPU, and are much quicker to test that way.
-fn open_panels() -> BrowserTab {
-  tab = open_blank_tab()
-  tab.resize(912, 608)
-  tab.set_frame_rate(4)
-  tab.visit("/")
-  wait(1s)
-  tab
-}
 
 test "a browser with no GPU is told what it needs" {
   expect open_tab("/").is_visible("This page needs WebGPU.")

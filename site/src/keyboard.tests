@@ -1,0 +1,89 @@
+// Does with the keys each thing that a pointer can do on the rock.
+import shading { Vec2, vec2 }
+import test_tabs { BrowserTab, css }
+import ./helpers { click_at, open_panels, shore_after }
+import ./life/terrain { middle }
+
+with test_tabs
+
+fn open_paused() -> BrowserTab {
+  tab = open_panels()
+  tab.press_in("Pause", "enter")
+  tab.press("shift+tab")
+  expect tab.is_focused(css("canvas"))
+  tab
+}
+
+// The sight begins in the middle of the rock, and each press moves it two patches.
+fn steer(tab: BrowserTab, from: Vec2, to: Vec2) {
+  presses = ((to - middle) / 2).map(x => x.round()) - ((from - middle) / 2).map(x => x.round())
+  for _ in 0..presses.x.abs().to_int_clamped() {
+    tab.press(if presses.x < 0 { "left" } else { "right" })
+  }
+
+  for _ in 0..presses.y.abs().to_int_clamped() {
+    tab.press(if presses.y < 0 { "up" } else { "down" })
+  }
+}
+
+test "the arrows move a sight, which shows only while the keys are on the rock" {
+  set_time_limit(120s)
+  tab = open_paused()
+  steer(tab, middle, vec2(60, 29))
+  sight = tab.bounding_box(css(".sight"))
+  expect (sight.x + sight.width / 2.0, sight.y + sight.height / 2.0) == (504.0, 272.0)
+  expect tab.is_visible(css(".sight"))
+  tab.press("tab")
+  expect not tab.is_visible(css(".sight"))
+}
+
+test "Enter meets the owner that's in the sight, or else splashes there" {
+  set_time_limit(120s)
+  tab = open_paused()
+  world = shore_after(0)
+  pearl = world.owners[5]
+  steer(tab, middle, pearl.body.at())
+  tab.press("enter")
+  expect tab.texts(css(".owner h2")) == ["Pearl"]
+
+  steer(tab, pearl.body.at(), pearl.body.at() + vec2(4, 0))
+  tab.press("enter")
+  seconds = (pearl.outing.expected_water(world.rock.water) + 19) / 20
+  expect tab.texts(css(".gauge b"))[0] == "{seconds + 15} s"
+}
+
+test "Space picks an owner up, and lets it go on the rock or over the sea" {
+  set_time_limit(120s)
+  tab = open_paused()
+  start = shore_after(0).owners[5].body.at()
+  steer(tab, middle, start)
+  tab.press("enter")
+  tab.press("space")
+  steer(tab, start, middle)
+  expect tab.is_visible("Lifted away") and not tab.is_visible("In the bucket")
+  tab.press("space")
+  expect tab.texts(css(".gauge b")) == ["0 s", "19 s"]
+
+  tab.press("space")
+  steer(tab, middle, vec2(54, -10))
+  tab.press("space")
+  expect tab.is_visible("Put Pearl back")
+}
+
+test "the keys zoom in on the sight, and out again" {
+  set_time_limit(120s)
+  tab = open_paused()
+  world = shore_after(0)
+  steer(tab, middle, world.owners[5].body.at())
+  for _ in 0..12 { tab.press("+") }
+
+  // Pearl now fills the middle of the window.
+  tab.point_at(css("canvas"), 456.0, 340.0)
+  tab.pointer_down()
+  tab.pointer_up()
+  expect tab.texts(css(".owner h2")) == ["Pearl"]
+
+  tab.press("0")
+  click_at(tab, world.owners[3].body.at())
+  expect tab.texts(css(".owner h2")) == ["Mabel"]
+}
