@@ -11,6 +11,11 @@ canvas.grabbing { cursor: grabbing; }
 .panel progress { width: 100%; }
 .no-gpu { top: 45%; left: 50%; translate: -50%; }
 
+.sight { position: fixed; width: 18px; height: 18px; translate: -50% -50%; border: 3px solid white; border-radius: 50%; box-shadow: 0 0 0 2px #072733, inset 0 0 0 2px #072733; }
+.keys { top: 7rem; left: 1rem; max-width: 14rem; margin: 0; font-size: 0.8rem; }
+.sight, .keys { pointer-events: none; }
+canvas:not(:focus-visible) ~ :is(.sight, .keys) { display: none; }
+
 .masthead { top: 1rem; left: 1rem; max-width: 18rem; pointer-events: none; }
 .masthead h1 { margin: 0; font-size: 1.6rem; font-style: italic; color: var(--cream); }
 .masthead p { margin: 0.15rem 0 0; font-size: 0.8rem; }

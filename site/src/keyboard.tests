@@ -55,14 +55,17 @@ test "Enter meets the owner that's in the sight, or else splashes there" {
 test "Space picks an owner up, and lets it go on the rock or over the sea" {
   set_time_limit(120s)
   tab = open_paused()
-  start = shore_after(0).owners[5].body.at()
+  var world = shore_after(0)
+  start = world.owners[5].body.at()
   steer(tab, middle, start)
   tab.press("enter")
   tab.press("space")
   steer(tab, start, middle)
   expect tab.is_visible("Lifted away") and not tab.is_visible("In the bucket")
   tab.press("space")
-  expect tab.texts(css(".gauge b")) == ["0 s", "19 s"]
+  world.lift(5)
+  world.put_down(5, middle)
+  expect tab.texts(css(".gauge b")) == ["0 s", "{(world.owners[5].outing.trip() + 19) / 20} s"]
 
   tab.press("space")
   steer(tab, middle, vec2(54, -10))

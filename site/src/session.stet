@@ -95,6 +95,8 @@ pub fn resize(width: F64, height: F64) { @viewport.resize(width, height) }
 
 pub fn look(motion: Motion) { @viewport.follow(motion) }
 
+pub fn center_on(at: Vec2) { @viewport.center_on(at) }
+
 pub fn shot() -> Shot {
   Shot {
     camera: @viewport.camera(),

@@ -1,7 +1,8 @@
-// The canvas, and what a pointer does on it.
+// The canvas, and what a pointer or the keys do on it.
 import browser
-import shading { Vec2 }
+import shading { Vec2, vec2 }
 import extra/gestures { Pointers }
+import ./life/terrain
 import ./session
 
 pub var canvas: HTMLCanvasElement? = none
@@ -9,6 +10,10 @@ var pointers = Pointers()
 
 // The owner that's under the pointer. During a drag, it's the one that the drag began on.
 var target: Size? = none
+
+// The place that the keys point at. Its steps are too short to skip over an owner.
+var sight = terrain.middle
+const sight_step: F32 = 2
 
 fn place_of(event: PointerEvent) -> Vec2 { session.viewport.place_under(event.x, event.y) }
 
@@ -31,11 +36,12 @@ fn move(event: PointerEvent) {
   if @target is some(owner) { session.carry(owner, place_of(event)) } else { session.look(motion) }
 }
 
-fn release(event: PointerEvent) {
-  if @pointers.lift(event) {
-    if @target is none { session.splash(place_of(event)) } else { session.choose(@target) }
-  }
+fn tap(at: Vec2, owner: Size?) {
+  if owner is none { session.splash(at) } else { session.choose(owner) }
+}
 
+fn release(event: PointerEvent) {
+  if @pointers.lift(event) { tap(place_of(event), @target) }
   if @pointers.count() == 0 { session.let_go() }
 }
 
@@ -44,9 +50,43 @@ fn cancel(event: PointerEvent) {
   if @pointers.count() == 0 { session.let_go() }
 }
 
+fn press_key(event: KeyEvent) {
+  if event.ctrl or event.alt or event.meta { return }
+  match event.key {
+    "ArrowLeft" => move_sight(vec2(-1, 0))
+    "ArrowRight" => move_sight(vec2(1, 0))
+    "ArrowUp" => move_sight(vec2(0, -1))
+    "ArrowDown" => move_sight(vec2(0, 1))
+    "Enter" => if not event.repeat { tap(@sight, session.shore.owner_under(@sight)?.number) }
+    " " => if not event.repeat { pick_up_or_let_go() }
+    else => session.look(gestures.key(event, 0.0, 0.0) else return)
+  }
+
+  // The picture follows the sight, so it doesn't matter what point a key zoomed about.
+  session.center_on(@sight)
+  event.prevent_default()
+}
+
+fn move_sight(way: Vec2) {
+  @sight = (@sight + way * sight_step).max(Vec2.zero()).min(terrain.size)
+  if session.hand is some(held) { session.carry(held.owner, @sight) }
+}
+
+fn pick_up_or_let_go() {
+  if session.hand is not none {
+    session.let_go()
+  } else if session.shore.owner_under(@sight) is some(limpet) {
+    session.carry(limpet.number, @sight)
+  }
+}
+
 pub view Stage() {
+  live pixel = session.viewport.pixel_of(@sight)
+
   <canvas
-    role="img"
+    role="application"
+    tabindex="0"
+    aria-describedby="keys"
     aria-label="A rock in the sea, where limpets tend gardens of algae."
     class.can-grab={@target is not none}
     class.grabbing={session.hand is not none}
@@ -56,5 +96,10 @@ pub view Stage() {
     on.pointerup={release(event)}
     on.pointercancel={cancel(event)}
     on.wheel.prevent={session.look(gestures.wheel(event, always_zooms: true))}
+    on.keydown={press_key(event)}
   ></canvas>
+  <div class="sight" style.left="{@pixel.x}px" style.top="{@pixel.y}px"></div>
+  <p id="keys" class="keys panel">
+    "Arrows aim. Enter taps. Space lifts or lets go. + and − zoom."
+  </p>
 }

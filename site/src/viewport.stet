@@ -40,6 +40,8 @@ pub fn Viewport.place_under(self, x: F64, y: F64) -> Vec2 {
   @camera().top_left + vec2(F32(x), F32(y)) / @scale()
 }
 
+pub fn Viewport.pixel_of(self, at: Vec2) -> Vec2 { (at - @camera().top_left) * @scale() }
+
 pub fn Viewport.center_on(edit self, at: Vec2) { @center = at }
 
 // Pans and zooms, so that what was under the gesture stays under it.
