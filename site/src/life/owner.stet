@@ -65,6 +65,9 @@ pub type Owner {
   pub readonly was_ever_lifted: ProofOnly<Bool> = proof_only(false),
 }
   claim @ticks_absent == 0 or @activity is :lifted | :dried_out
+  // Its shell and its scar are where the homing rule has them.
+  claim identical(@body.pose.at, place_of(@outing.at))
+  claim identical(@scar.at, place_of(@outing.home))
   // Running out of moisture kills an owner, and nothing else does.
   claim @moisture <= full_moisture and (@activity == :dried_out) == (@moisture == 0)
 

@@ -112,14 +112,19 @@ pub fn Shore.owner_under(self, at: Vec2) -> Owner? {
     .min_by(limpet => limpet.body.distance_to(at))
 }
 
+// Nothing has changed since `before` but this owner, and even that has the same scar.
 spec fn Shore.differs_only_in(self, number: Int, before: Shore) -> Bool {
   identical(@rock, before.rock) and every index, limpet in before.owners {
-    limpet.number == number or identical(@owners[index], limpet)
+    (limpet.number == number and @owners[index].outing.home == limpet.outing.home)
+      or identical(@owners[index], limpet)
   }
 }
 
 pub fn Shore.lift(edit self, number: Int) {
   claim @differs_only_in(number, old self)
+  claim every index, limpet in old @owners {
+    if limpet.number == number and limpet.is_present() { @owners[index].activity == :lifted }
+  }
 
   for edit limpet in @owners {
     if limpet.number == number { limpet.lift() }
