@@ -94,6 +94,8 @@ pub fn Shore.splash(edit self, at: Vec2) {
 
 pub fn Shore.set_height(edit self, height: Height) {
   claim @rock.turf.set_height == height and identical(@owners, old @owners)
+  claim @rock.turf.heights == old @rock.turf.heights and @rock.turf.owners == old @rock.turf.owners
+  claim identical(@rock.turf.eaten, old @rock.turf.eaten)
 
   @rock.turf.change_set_height(height)
 }
@@ -161,6 +163,8 @@ pub fn Shore.step(edit self) {
     }
   }
 
+  claim @rock.turf.has_kept_credits(old @rock.turf)
+
   // Only the viewer lifts an owner.
   claim every index, limpet in old @owners {
     limpet.was_ever_lifted or not @owners[index].was_ever_lifted
@@ -181,6 +185,7 @@ fn Shore.step_owners(edit self) {
     holder is none or @rock.turf.owners[patch] == holder
   }
 
+  claim @rock.turf.has_kept_credits(old @rock.turf)
   claim identical(@rock.water, old @rock.water)
   claim every index, limpet in old @owners {
     if limpet.is_present() {
@@ -209,6 +214,7 @@ fn Shore.step_owners(edit self) {
 fn Shore.step_wanderers(edit self) {
   claim identical(@owners, old @owners) and identical(@rock.water, old @rock.water)
   claim @rock.turf.owners == old @rock.turf.owners
+  claim @rock.turf.has_kept_credits(old @rock.turf)
 
   for edit limpet in @wanderers { limpet.step(edit @rock, edit @dice) }
   @jostle()

@@ -35,9 +35,15 @@ pub fn Turf.eaten_by(self, animal: Animal) -> Int { @eaten.get(animal) else 0 }
 // Since `before`, this animal has been credited with all that's gone, and no other with anything.
 pub spec fn Turf.has_fed_only(self, animal: Animal, before: Turf) -> Bool {
   @eaten_by(animal) - before.eaten_by(animal) == before.heights.sum() - @heights.sum()
+    and @eaten_by(animal) >= before.eaten_by(animal)
     and every other: Animal {
       other == animal or @eaten_by(other) == before.eaten_by(other)
     }
+}
+
+// Since `before`, no animal has lost any credit, even if it has left the shore.
+pub spec fn Turf.has_kept_credits(self, before: Turf) -> Bool {
+  every animal: Animal { @eaten_by(animal) >= before.eaten_by(animal) }
 }
 
 // Since `before`, only this owner's garden has been cut, and only down to the set height.
