@@ -104,6 +104,11 @@ pub fn Owner.step(edit self, edit ground: Rock, edit wanderers: [Wanderer]) {
   // Wherever it has been dragged to, it only puts off going home if that's safe.
   claim if old @is_present() { @outing.is_returning() or @is_safe(ground.water, 1) }
 
+  // It only rests on its scar, and only while that has under four seconds of water.
+  claim if @activity == :resting {
+    @outing.is_home() and ground.water.lasts(@outing.home.patch()) < 4 * ticks_per_second
+  }
+
   // For a missing owner, only time passes.
   claim @ticks_absent == (if old @is_present() { 0 } else { old @ticks_absent + 1 })
   claim old @is_present()
