@@ -37,6 +37,8 @@ fn Owner.can_trim(self, place: Vec2, ground: Rock) -> Bool {
 }
 
 fn Owner.trim(edit self, edit ground: Rock) {
+  claim ground.turf.has_fed_only(:owner(@number), old ground.turf)
+
   (from, to) = @stroke()
   for patch in patches_near(from.mix(to, 0.5), 1.45) {
     if ground.turf.owners[patch] == @number { _ = ground.turf.scrape(:owner(@number), patch) }

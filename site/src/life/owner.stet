@@ -132,6 +132,7 @@ pub fn Owner.step(edit self, edit ground: Rock, edit wanderers: [Wanderer]) {
 
 fn Owner.act(edit self, edit ground: Rock, edit wanderers: [Wanderer]) {
   proved require @is_present()
+  claim ground.turf.has_fed_only(:owner(@number), old ground.turf)
 
   if @outing.is_home() and @outing.expected_water(ground.water) < shortest_outing {
     (@activity, @ticks_out) = (:resting, 0)

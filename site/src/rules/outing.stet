@@ -112,7 +112,6 @@ pub fn Outing.expected_water(self, water: Water) -> Int {
   var rest = self, driest = @at.patch()
   while not rest.is_home() {
     decreases rest.trip()
-    invariant rest.home == @home and @crosses(driest)
     invariant water.lasts(driest) <= water.lasts(rest.at.patch())
     invariant every patch: Patch {
       if rest.crosses(patch) { @crosses(patch) }
