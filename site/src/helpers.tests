@@ -1,8 +1,9 @@
-// What the page's tests share. They use a window of 912 by 608 pixels, in which a patch is 8 pixels
+// What the page's tests share. Most use a window of 912 by 608 pixels, in which a patch is 8 pixels
 // wide and the grid begins at (24, 40).
-import shading { Vec2 }
+import shading { Vec2, vec2 }
 import test_tabs { BrowserTab, css, open_blank_tab, wait }
 import ./life/shore { Shore }
+import ./life/terrain { middle }
 
 // The controls work without a GPU, and are much quicker to test that way.
 pub fn open_panels() -> BrowserTab {
@@ -12,6 +13,57 @@ pub fn open_panels() -> BrowserTab {
   tab.visit("/")
   wait(1s)
   tab
+}
+
+// Opens the page and pauses it. Its GPU draws nothing, but saves it from showing a notice.
+pub fn open_window(width: Int, height: Int, has_touch: Bool = false) -> BrowserTab {
+  tab = open_blank_tab()
+  if has_touch { tab.add_touch_screen() }
+  tab.add_gpu()
+  tab.set_gpu_drawing(false)
+  tab.resize(width, height)
+  tab.set_frame_rate(4)
+  tab.visit("/")
+  wait(1s)
+  tab.click("Pause")
+  tab
+}
+
+// Lets a paused shore run for a while.
+pub fn play(tab: BrowserTab, time: Duration) {
+  tab.click("1×")
+  wait(time)
+  tab.click("Pause")
+}
+
+// Where a window shows the grid's corner, and how many pixels wide it shows a patch.
+pub data Framing { window: Vec2, corner: Vec2, scale: F32 }
+
+pub fn Framing.pixel_of(self, at: Vec2) -> Vec2 { @corner + at * @scale }
+
+// The page places the keys' sight even while that's hidden, which tells how the view has shifted.
+// The scale is the one that the page opens with, unless the test has zoomed and gives another.
+pub fn framing(tab: BrowserTab, sight: Vec2 = middle, scale: F32? = none) -> Framing {
+  canvas = tab.bounding_box(css("canvas"))
+  window = vec2(F32(canvas.width), F32(canvas.height))
+  patch = scale else min(window.y / 76, max(window.x / 114, 8))
+  style = tab.attribute(css(".sight"), "style") else ""
+  corner = vec2(pixels_in(style, "left: "), pixels_in(style, "top: ")) - sight * patch
+  Framing { window, corner, scale: patch }
+}
+
+fn pixels_in(style: Str, property: Str) -> F32 {
+  F32(style.cut_text(property).1?.cut('p').0.to_float() else panic("no {property}in {style}"))
+}
+
+pub fn Framing.point_at(self, tab: BrowserTab, at: Vec2) {
+  tab.point_at(css("canvas"), F64(@pixel_of(at).x), F64(@pixel_of(at).y))
+}
+
+pub fn Framing.drag(self, tab: BrowserTab, from: Vec2, to: Vec2) {
+  @point_at(tab, from)
+  tab.pointer_down()
+  @point_at(tab, to)
 }
 
 pub fn point_at(tab: BrowserTab, at: Vec2) {
