@@ -15,6 +15,14 @@ pub fn open_panels() -> BrowserTab {
   tab
 }
 
+// The smallest windows that the page is for, some common ones, and those on each side of the widths
+// and heights at which its styles change.
+pub const windows: List<(Int, Int)> = [
+  (320, 640), (360, 740), (500, 640), (501, 640), (640, 360), (640, 500), (640, 501), (700, 360),
+  (701, 360), (701, 501), (800, 501), (801, 360), (801, 501), (844, 390), (768, 1024), (1100, 700),
+  (1920, 1080), (2400, 360), (320, 1400),
+]
+
 // Opens the page and pauses it. Its GPU draws nothing, but saves it from showing a notice.
 pub fn open_window(width: Int, height: Int, has_touch: Bool = false) -> BrowserTab {
   tab = open_blank_tab()

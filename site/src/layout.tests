@@ -1,13 +1,12 @@
 // Measures the panels in windows of many shapes.
 import shading { vec2 }
-import test_tabs { css }
-import ./helpers { framing, open_window, play, shore_after }
+import test_tabs { BoundingBox, BrowserTab, css }
+import ./helpers { framing, open_window, play, shore_after, windows }
 
 with test_tabs
 
-test "on a sideways phone, the card leaves the tide gauge clear, even with Moisture left" {
-  set_time_limit(120s)
-  tab = open_window(640, 360)
+// At low water, chooses Pearl and drags her onto dry rock, which gives her the tallest of cards.
+fn strand_pearl(tab: BrowserTab) {
   play(tab, 46s)
   for _ in 0..6 { tab.click("Next owner") }
   framing(tab).drag(tab, shore_after(46).owners[5].body.at(), vec2(30, 30))
@@ -15,9 +14,61 @@ test "on a sideways phone, the card leaves the tide gauge clear, even with Moist
   play(tab, 1s)
   expect tab.texts(css(".owner h2, .gauge span"))
     == ["Pearl", "Water expected", "Trip home", "Moisture left"]
+}
+
+test "on a sideways phone, the card leaves the tide gauge clear, even with Moisture left" {
+  set_time_limit(120s)
+  tab = open_window(640, 360)
+  strand_pearl(tab)
   expect not tab.bounding_box(css(".owner")).overlaps(tab.bounding_box(css(".tide")))
 
   expect tab.texts(css(".gauge b"))[0] == "0 s"
   tab.click("Splash")
   expect tab.texts(css(".gauge b"))[0] == "15 s"
+}
+
+fn is_inside(inner: BoundingBox, outer: BoundingBox) -> Bool {
+  outer.x <= inner.x <= outer.x + outer.width - inner.width
+    and outer.y <= inner.y <= outer.y + outer.height - inner.height
+}
+
+fn expect_nothing_covered(tab: BrowserTab) {
+  (window, gauge) = (tab.bounding_box(css("canvas")), tab.bounding_box(css(".tide")))
+  panels = tab.bounding_boxes(css(".panel:not(.tide)"))
+  for index, panel in panels {
+    expect is_inside(panel, window) and not panels[..index].any(other => panel.overlaps(other))
+  }
+
+  // In a narrow window the gauge lies on top of the masthead.
+  for panel in tab.bounding_boxes(css(".panel:not(.tide, .masthead)")) {
+    expect not panel.overlaps(gauge)
+  }
+
+  card = tab.bounding_box(css(".owner"))
+  contents = tab.bounding_boxes(css(".owner :is(h2, p, span, progress, b, li, button)"))
+  expect contents.size == 20
+  for index, box in contents {
+    expect is_inside(box, card) and not contents[..index].any(other => box.overlaps(other))
+  }
+}
+
+test "in any window, no panel covers another, and the card shows all that's on it" {
+  set_time_limit(240s)
+  tab = open_window(1100, 700, has_touch: each(false, true))
+  strand_pearl(tab)
+
+  // Everyone else may be in the bucket.
+  if each(false, true) {
+    for _ in 0..14 {
+      tab.click("Next owner")
+      tab.click("Lift away")
+    }
+
+    tab.click("Next owner")
+  }
+
+  for (width, height) in windows {
+    tab.resize(width, height)
+    expect_nothing_covered(tab)
+  }
 }
