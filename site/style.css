@@ -22,7 +22,8 @@ canvas:not(:focus-visible) ~ :is(.sight, .keys) { display: none; }
 
 .tide { top: 1rem; right: 1rem; width: 13.5rem; display: flex; flex-wrap: wrap; justify-content: space-between; gap: 0.4rem; }
 
-.dock { position: fixed; inset: auto 0.7rem 0.7rem; display: grid; grid-template: "bucket owner" "toolbar toolbar" / minmax(0, 1fr) auto; align-items: end; row-gap: 0.5rem; pointer-events: none; }
+/* The dock begins below the tide gauge, and whatever is too tall for it scrolls. */
+.dock { position: fixed; inset: 4.6rem 0.7rem 0.7rem; display: grid; grid-template: "bucket owner" minmax(0, 1fr) "toolbar toolbar" auto / minmax(0, 1fr) auto; align-items: end; row-gap: 0.5rem; pointer-events: none; }
 .dock > * { pointer-events: auto; }
 .dock > .panel { position: static; }
 
@@ -30,10 +31,10 @@ canvas:not(:focus-visible) ~ :is(.sight, .keys) { display: none; }
 .set-height { display: flex; align-items: center; gap: 0.6rem; white-space: nowrap; }
 .set-height input { width: 7rem; }
 
-.bucket { grid-area: bucket; max-width: 15rem; display: flex; flex-wrap: wrap; gap: 0.4rem; }
+.bucket { grid-area: bucket; max-width: 15rem; max-height: calc(100% - 2.4rem); overflow: auto; display: flex; flex-wrap: wrap; gap: 0.4rem; }
 .bucket h2 { margin: 0; width: 100%; font-size: 1rem; }
 
-.owner { grid-area: owner; width: 18rem; display: grid; gap: 0.45rem; }
+.owner { grid-area: owner; width: 18rem; max-height: 100%; overflow: auto; display: grid; gap: 0.45rem; }
 .owner header { display: flex; justify-content: space-between; align-items: center; margin-bottom: -0.45rem; }
 .owner :is(h2, p) { margin: 0; }
 .owner h2 { font-size: 1.4rem; font-style: italic; color: var(--cream); }
@@ -65,7 +66,29 @@ canvas:not(:focus-visible) ~ :is(.sight, .keys) { display: none; }
   .set-height { order: 1; width: 100%; justify-content: center; }
 }
 
+/* In a small window the card is compact, and the hints and the bucket make room for it. */
+@media (max-width: 800px), (max-height: 500px) {
+  .owner { width: 17rem; padding-block: 0.3rem 0.5rem; gap: 0.15rem; font-size: 0.8rem; line-height: 1.25; }
+  .owner header { margin-bottom: -0.15rem; }
+  .owner h2 { font-size: 1.2rem; }
+  main:has(.owner) :is(.masthead p, .keys) { display: none; }
+  .bucket:has(~ .owner) { max-width: 7.5rem; padding: 0.4rem; }
+  .bucket:has(~ .owner) h2 { font-size: 0.8rem; white-space: nowrap; }
+}
+
+/* On a phone, the toolbar keeps to one row sideways and two upright. */
+@media (max-width: 800px) and (max-height: 500px), (max-width: 500px) {
+  .toolbar { padding-inline: 0.4rem; gap: 0.2rem; }
+  .toolbar :is(button, label) { padding-inline: 0.35rem; font-size: 0.8rem; }
+}
+
+@media (max-height: 500px) {
+  .set-height { order: 0; width: auto; }
+}
+
 @media (max-width: 500px) {
   .owner { grid-column: 1 / -1; width: auto; }
   .dock > .bucket { position: fixed; top: 6.6rem; left: 0.7rem; }
+  .dock > .bucket:has(~ .owner) { top: 4.1rem; max-width: calc(100% - 1.4rem); flex-wrap: nowrap; align-items: center; }
+  .bucket:has(~ .owner) > * { flex: none; width: auto; }
 }
