@@ -9,7 +9,7 @@ canvas.grabbing { cursor: grabbing; }
 
 .panel { position: fixed; box-sizing: border-box; padding: 0.6rem 0.9rem; border-radius: 14px; background: #072733e6; box-shadow: 0 0 0 1px #ffffff1c, 0 6px 20px #0004; font-variant-numeric: tabular-nums; }
 .panel progress { width: 100%; }
-.no-gpu { top: 45%; left: 50%; translate: -50%; }
+.no-gpu { top: 45%; left: 50%; translate: -50%; pointer-events: none; }
 
 .sight { position: fixed; width: 18px; height: 18px; translate: -50% -50%; border: 3px solid white; border-radius: 50%; box-shadow: 0 0 0 2px #072733, inset 0 0 0 2px #072733; }
 .keys { top: 7rem; left: 1rem; max-width: 14rem; margin: 0; font-size: 0.8rem; }

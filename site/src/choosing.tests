@@ -1,12 +1,18 @@
 // Chooses owners, and checks that they can be seen. Each check goes by the panels' own boxes.
 import shading { Vec2, vec2 }
 import test_tabs { BoundingBox, BrowserTab, css }
-import ./helpers { Framing, framing, open_window, shore_after }
+import ./helpers { Framing, framing, open_window, shore_after, steer, windows }
 import ./life/names { name_of }
 import ./life/places { center_of }
 import ./life/shore { Shore }
+import ./life/terrain { middle }
 
 with test_tabs
+
+// The notice about WebGPU only shows when there's no picture to hide.
+fn panels_of(tab: BrowserTab) -> List<BoundingBox> {
+  tab.bounding_boxes(css(".panel:not(.no-gpu)"))
+}
 
 // Whether all of a circle on the rock is in the window and under none of these panels.
 fn shows(seen: Framing, panels: [BoundingBox], at: Vec2, radius: F32) -> Bool {
@@ -24,12 +30,12 @@ fn expect_owner_shown(tab: BrowserTab, seen: Framing, world: Shore, number: Size
   limpet = world.owners[number]
   at = if limpet.activity == :lifted { limpet.scar.at } else { limpet.body.at() }
   expect tab.texts(css(".owner h2")) == [name_of(number)]
-  expect shows(seen, tab.bounding_boxes(css(".panel")), at, limpet.body.radius)
+  expect shows(seen, panels_of(tab), at, limpet.body.radius)
 }
 
 fn expect_owner_and_garden_shown(tab: BrowserTab, seen: Framing, world: Shore, number: Size) {
   expect_owner_shown(tab, seen, world, number)
-  panels = tab.bounding_boxes(css(".panel"))
+  panels = panels_of(tab)
   for patch, holder in world.rock.turf.owners {
     if holder == number { expect shows(seen, panels, center_of(patch), 0.7) }
   }
@@ -42,4 +48,101 @@ test "Coral's card doesn't hide her or her garden, and she can be dragged from w
   expect_owner_and_garden_shown(tab, framing(tab), world, 14)
   framing(tab).drag(tab, world.owners[14].body.at(), vec2(60, 30))
   expect tab.texts(css(".owner :is(h2, p)")) == ["Coral", "Lifted away"]
+}
+
+test "in any window, Next owner shows each owner and all of its garden" {
+  set_time_limit(600s)
+  (tab, world) = (open_window(1100, 700, has_touch: true), shore_after(0))
+  for (width, height) in windows {
+    tab.resize(width, height)
+    for number in 0..15 {
+      tab.click("Next owner")
+      expect_owner_and_garden_shown(tab, framing(tab), world, number)
+    }
+  }
+}
+
+test "a lifted owner's scar is shown, and so is an owner that's far from its garden" {
+  set_time_limit(120s)
+  tab = open_window(360, 740)
+  var world = shore_after(0)
+  for _ in 0..=10 { tab.click("Next owner") }
+  tab.click("Lift away")
+  world.lift(10)
+
+  tab.click("Next owner")
+  framing(tab).drag(tab, world.owners[11].body.at(), vec2(55, 50))
+  tab.pointer_up()
+  world.lift(11)
+  world.put_down(11, vec2(55, 50))
+
+  for _ in 0..14 { tab.click("Next owner") }
+  expect tab.is_visible("Lifted away")
+  expect_owner_shown(tab, framing(tab), world, 10)
+  tab.click("Next owner")
+  expect tab.is_visible("Hurrying home")
+  expect_owner_shown(tab, framing(tab), world, 11)
+}
+
+test "at the closest zoom, each owner is shown while the bucket fills" {
+  set_time_limit(240s)
+  (width, height) = each((320, 640), (501, 640), (640, 360), (801, 501))
+  tab = open_window(width, height, has_touch: true)
+  var world = shore_after(0)
+  tab.focus(css("canvas"))
+  for _ in 0..20 { tab.press("+") }
+  for number in 0..15 {
+    tab.click("Next owner")
+    expect_owner_shown(tab, framing(tab, scale: 46), world, number)
+    tab.click("Lift away")
+    world.lift(number)
+  }
+
+  tab.click("Next owner")
+  expect_owner_shown(tab, framing(tab, scale: 46), world, 0)
+}
+
+test "a finger's tap shows an owner and its garden, and presses nothing on the card" {
+  set_time_limit(240s)
+  (width, height) = each((360, 740), (640, 360), (1100, 700))
+  (tab, world) = (open_window(width, height, has_touch: true), shore_after(0))
+  var tapped = 0
+  for limpet in world.owners {
+    seen = framing(tab)
+    if not shows(seen, panels_of(tab), limpet.body.at(), 2) { continue }
+    pixel = seen.pixel_of(limpet.body.at())
+    tab.finger_down(css("canvas"), F64(pixel.x), F64(pixel.y))
+    tab.finger_up()
+    expect_owner_and_garden_shown(tab, framing(tab), world, limpet.number)
+    expect tab.texts(css(".gauge b"))[0]
+      == "{(limpet.outing.expected_water(world.rock.water) + 19) / 20} s"
+    tab.click("Close")
+    tapped += 1
+  }
+
+  expect tapped >= 5
+}
+
+test "Enter shows the owner that's in the sight, and its garden" {
+  set_time_limit(240s)
+  (width, height) = each((320, 640), (640, 360), (1100, 700))
+  (tab, world) = (open_window(width, height), shore_after(0))
+  tab.press_in("Pause", "shift+tab")
+  var sight = middle
+  for number in [0, 14] {
+    sight = steer(tab, sight, world.owners[number].body.at())
+    tab.press("enter")
+    expect_owner_and_garden_shown(tab, framing(tab, sight), world, number)
+  }
+}
+
+test "a tap on an owner where nothing would be hidden doesn't move the view" {
+  set_time_limit(120s)
+  (tab, world) = (open_window(1100, 700), shore_after(0))
+  seen = framing(tab)
+  seen.point_at(tab, world.owners[7].body.at())
+  tab.pointer_down()
+  tab.pointer_up()
+  expect tab.texts(css(".owner h2")) == ["Odette"]
+  expect framing(tab) == seen
 }

@@ -23,12 +23,10 @@ pub const windows: List<(Int, Int)> = [
   (1920, 1080), (2400, 360), (320, 1400),
 ]
 
-// Opens the page and pauses it. Its GPU draws nothing, but saves it from showing a notice.
+// Opens the page and pauses it.
 pub fn open_window(width: Int, height: Int, has_touch: Bool = false) -> BrowserTab {
   tab = open_blank_tab()
   if has_touch { tab.add_touch_screen() }
-  tab.add_gpu()
-  tab.set_gpu_drawing(false)
   tab.resize(width, height)
   tab.set_frame_rate(4)
   tab.visit("/")
@@ -88,6 +86,21 @@ pub fn drag(tab: BrowserTab, from: Vec2, to: Vec2) {
   point_at(tab, from)
   tab.pointer_down()
   point_at(tab, to)
+}
+
+// The sight begins in the middle of the rock, and each press moves it two patches. Returns where
+// it ends up.
+pub fn steer(tab: BrowserTab, from: Vec2, to: Vec2) -> ignorable Vec2 {
+  presses = ((to - middle) / 2).map(x => x.round()) - ((from - middle) / 2).map(x => x.round())
+  for _ in 0..presses.x.abs().to_int_clamped() {
+    tab.press(if presses.x < 0 { "left" } else { "right" })
+  }
+
+  for _ in 0..presses.y.abs().to_int_clamped() {
+    tab.press(if presses.y < 0 { "up" } else { "down" })
+  }
+
+  middle + ((to - middle) / 2).map(x => x.round()) * 2
 }
 
 // The dice have a fixed seed, so this one is just like the page's, that many seconds after it

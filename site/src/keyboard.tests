@@ -1,7 +1,7 @@
 // Does with the keys each thing that a pointer can do on the rock.
-import shading { Vec2, vec2 }
+import shading { vec2 }
 import test_tabs { BrowserTab, css }
-import ./helpers { click_at, open_panels, shore_after }
+import ./helpers { click_at, open_panels, shore_after, steer }
 import ./life/terrain { middle }
 
 with test_tabs
@@ -12,18 +12,6 @@ fn open_paused() -> BrowserTab {
   tab.press("shift+tab")
   expect tab.is_focused(css("canvas"))
   tab
-}
-
-// The sight begins in the middle of the rock, and each press moves it two patches.
-fn steer(tab: BrowserTab, from: Vec2, to: Vec2) {
-  presses = ((to - middle) / 2).map(x => x.round()) - ((from - middle) / 2).map(x => x.round())
-  for _ in 0..presses.x.abs().to_int_clamped() {
-    tab.press(if presses.x < 0 { "left" } else { "right" })
-  }
-
-  for _ in 0..presses.y.abs().to_int_clamped() {
-    tab.press(if presses.y < 0 { "up" } else { "down" })
-  }
 }
 
 test "the arrows move a sight, which shows only while the keys are on the rock" {

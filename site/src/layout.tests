@@ -34,13 +34,13 @@ fn is_inside(inner: BoundingBox, outer: BoundingBox) -> Bool {
 
 fn expect_nothing_covered(tab: BrowserTab) {
   (window, gauge) = (tab.bounding_box(css("canvas")), tab.bounding_box(css(".tide")))
-  panels = tab.bounding_boxes(css(".panel:not(.tide)"))
+  panels = tab.bounding_boxes(css(".panel:not(.no-gpu, .tide)"))
   for index, panel in panels {
     expect is_inside(panel, window) and not panels[..index].any(other => panel.overlaps(other))
   }
 
   // In a narrow window the gauge lies on top of the masthead.
-  for panel in tab.bounding_boxes(css(".panel:not(.tide, .masthead)")) {
+  for panel in tab.bounding_boxes(css(".panel:not(.no-gpu, .tide, .masthead)")) {
     expect not panel.overlaps(gauge)
   }
 
