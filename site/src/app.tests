@@ -1,7 +1,7 @@
 // Looks in the picture for each kind of thing that the viewer watches.
 import shading { Vec2, direction, vec2 }
 import test_tabs { BrowserTab, TestColor, css, open_blank_tab, wait }
-import ./helpers { click_at, drag, shore_after }
+import ./helpers { click_at, drag, framing, shore_after }
 import ./life/places { center_of, patches_near }
 import ./life/shore { Shore }
 import ./picture/fringe
@@ -195,6 +195,25 @@ test "the chosen owner is ringed, and one that's hurrying home has a gold dot on
   skip(tab, 250ms)
   dot = color_at(tab, limpet.scar.at)
   expect dot.r > 240 and dot.g > 200 and dot.b < 120
+}
+
+test "when the view shifts for a card, the owner is drawn where a pointer finds it" {
+  set_time_limit(720s)
+  tab = open_shore()
+  tab.click("Pause")
+  tab.set_gpu_drawing(false)
+  for _ in 0..15 { tab.click("Next owner") }
+  skip(tab, 250ms)
+
+  (seen, coral) = (framing(tab), shore_after(0).owners[14].body)
+  expect seen.corner != vec2(24, 40)
+  for way in [vec2(1, 0), vec2(0, 1), vec2(-1, 0), vec2(0, -1)] {
+    ring = seen.pixel_of(coral.last_pose.at + way * (coral.radius + 0.9))
+    expect tab.color_at(css("canvas"), F64(ring.x), F64(ring.y)).b > 200
+  }
+
+  seen.drag(tab, coral.at(), vec2(60, 30))
+  expect tab.texts(css(".owner :is(h2, p)")) == ["Coral", "Lifted away"]
 }
 
 test "the shore goes on while the GPU is away, and is drawn again by night" {

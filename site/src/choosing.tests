@@ -1,9 +1,10 @@
 // Chooses owners, and checks that they can be seen. Each check goes by the panels' own boxes.
 import shading { Vec2, vec2 }
-import test_tabs { BoundingBox, BrowserTab, css }
+import test_tabs { BoundingBox, BrowserTab, becomes_true, css }
 import ./helpers { Framing, framing, open_window, shore_after, steer, windows }
 import ./life/names { name_of }
 import ./life/places { center_of }
+import ./life/plot { plots }
 import ./life/shore { Shore }
 import ./life/terrain { middle }
 
@@ -102,7 +103,12 @@ test "at the closest zoom, each owner is shown while the bucket fills" {
   expect_owner_shown(tab, framing(tab, scale: 46), world, 0)
 }
 
-test "a finger's tap shows an owner and its garden, and presses nothing on the card" {
+fn touch(tab: BrowserTab, pixel: Vec2) {
+  tab.finger_down(css("canvas"), F64(pixel.x), F64(pixel.y))
+  tab.finger_up()
+}
+
+test "a finger's tap shows an owner and its garden" {
   set_time_limit(240s)
   (width, height) = each((360, 740), (640, 360), (1100, 700))
   (tab, world) = (open_window(width, height, has_touch: true), shore_after(0))
@@ -110,12 +116,8 @@ test "a finger's tap shows an owner and its garden, and presses nothing on the c
   for limpet in world.owners {
     seen = framing(tab)
     if not shows(seen, panels_of(tab), limpet.body.at(), 2) { continue }
-    pixel = seen.pixel_of(limpet.body.at())
-    tab.finger_down(css("canvas"), F64(pixel.x), F64(pixel.y))
-    tab.finger_up()
+    touch(tab, seen.pixel_of(limpet.body.at()))
     expect_owner_and_garden_shown(tab, framing(tab), world, limpet.number)
-    expect tab.texts(css(".gauge b"))[0]
-      == "{(limpet.outing.expected_water(world.rock.water) + 19) / 20} s"
     tab.click("Close")
     tapped += 1
   }
@@ -123,7 +125,22 @@ test "a finger's tap shows an owner and its garden, and presses nothing on the c
   expect tapped >= 5
 }
 
-test "Enter shows the owner that's in the sight, and its garden" {
+test "a finger's tap on an owner doesn't press the button that appears under it" {
+  set_time_limit(120s)
+  tab = open_window(360, 740, has_touch: true)
+  for _ in 0..8 { tab.click("Next owner") }
+  button = tab.bounding_box("Close")
+  pixel = vec2(F32(button.x + button.width / 2.0), F32(button.y + button.height / 2.0))
+  tab.click("Close")
+
+  seen = framing(tab)
+  seen.drag(tab, shore_after(0).owners[7].body.at(), (pixel - seen.corner) / seen.scale)
+  tab.pointer_up()
+  touch(tab, pixel)
+  expect tab.texts(css(".owner h2")) == ["Odette"]
+}
+
+test "Enter shows the owner that's in the sight, and its garden, even if it's held down" {
   set_time_limit(240s)
   (width, height) = each((320, 640), (640, 360), (1100, 700))
   (tab, world) = (open_window(width, height), shore_after(0))
@@ -131,7 +148,9 @@ test "Enter shows the owner that's in the sight, and its garden" {
   var sight = middle
   for number in [0, 14] {
     sight = steer(tab, sight, world.owners[number].body.at())
-    tab.press("enter")
+    tab.key_down("enter")
+    tab.key_repeat("enter")
+    tab.key_up("enter")
     expect_owner_and_garden_shown(tab, framing(tab, sight), world, number)
   }
 }
@@ -145,4 +164,29 @@ test "a tap on an owner where nothing would be hidden doesn't move the view" {
   tab.pointer_up()
   expect tab.texts(css(".owner h2")) == ["Odette"]
   expect framing(tab) == seen
+}
+
+test "once the viewer has zoomed in, a tap leaves the view alone though the garden is cut off" {
+  set_time_limit(120s)
+  (tab, world) = (open_window(1100, 700), shore_after(0))
+  tab.focus(css("canvas"))
+  for _ in 0..20 { tab.press("+") }
+  seen = framing(tab, scale: 46)
+  expect not shows(seen, [], world.owners[7].plot().center - vec2(0, 6), 0.7)
+  touch(tab, seen.pixel_of(world.owners[7].body.at()))
+  expect tab.texts(css(".owner h2")) == ["Odette"]
+  expect framing(tab, scale: 46) == seen
+}
+
+test "an owner isn't shown under a toast" {
+  set_time_limit(120s)
+  tab = open_window(320, 640)
+  tab.click("Next owner")
+  tab.click("Lift away")
+  tab.click("10×")
+  expect becomes_true(15s, () => tab.is_visible("Figaro's garden is open rock again."))
+  tab.click("Pause")
+  tab.click("Next owner")
+  covers = panels_of(tab) + tab.bounding_boxes(css(".toast"))
+  expect shows(framing(tab), covers, plots[1].center, 7)
 }

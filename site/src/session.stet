@@ -1,13 +1,16 @@
 // The page's state: the shore, the clock that drives it, and the viewer's window on it.
+import page
 import shading { Vec2 }
 import extra/gestures { Motion }
+import ./life/owner { Owner }
+import ./life/places { center_of }
 import ./life/plot { plot_number }
 import ./life/shore { News, Shore }
 import ./picture/painter { Hand, Shot }
 import ./picture/spray { Burst }
 import ./rules/tide { ticks_per_second }
 import ./rules/turf { Height }
-import ./viewport { Viewport }
+import ./viewport { Spot, Viewport }
 
 pub table Pace | label: Str | factor: F64 {
   paused       | "Pause"    | 0.0
@@ -60,12 +63,40 @@ pub fn splash(at: Vec2) {
   @bursts.push(Burst { at })
 }
 
-pub fn choose(owner: Size?) { @chosen_number = owner }
+pub fn choose(owner: Size?) {
+  @chosen_number = owner
+  show_chosen()
+}
 
 pub fn choose_next() {
   next = if @chosen_number is some(number) { plot_number(number + 1) } else { 0 }
-  @chosen_number = @shore.owners[next].number
   @viewport.center_on(@shore.owners[next].scar.at)
+  choose(@shore.owners[next].number)
+}
+
+// The panels are measured once the owner's card is among them. If there's too little room, the view
+// first gives up on avoiding the toasts, and then on the garden.
+action show_chosen() {
+  restart if running
+
+  await next_draw()
+  limpet = @chosen else return
+  if page.rect("canvas") is some(window) { resize(window.width, window.height) }
+  panels = [".masthead", ".tide", ".keys", ".toolbar", ".bucket", ".owner"].filter_map(page.rect)
+  with_toasts = panels + [".toasts"].filter_map(page.rect)
+
+  shell = Spot { at: limpet.whereabouts(), radius: limpet.body.radius }
+  garden = if @viewport.is_zoomed_in() { [] } else { garden_under(shell, limpet) }
+  for spots in [garden + [shell], [shell]] {
+    if @viewport.reveal(spots, with_toasts) or @viewport.reveal(spots, panels) { return }
+  }
+}
+
+// It's empty unless the shell is on the owner's garden. Each spot takes in its patch's corners.
+fn garden_under(shell: Spot, limpet: Owner) -> List<Spot> {
+  garden =
+    @shore.rock.garden(limpet.number).map(patch => Spot { at: center_of(patch), radius: 0.71 })
+  if garden.any(patch => (patch.at - shell.at).length() < shell.radius) { garden } else { [] }
 }
 
 pub fn lift(owner: Size) { @shore.lift(owner) }

@@ -57,8 +57,9 @@ fn press_key(event: KeyEvent) {
     "ArrowRight" => move_sight(vec2(1, 0))
     "ArrowUp" => move_sight(vec2(0, -1))
     "ArrowDown" => move_sight(vec2(0, 1))
-    "Enter" => if not event.repeat { tap(@sight, session.shore.owner_under(@sight)?.number) }
-    " " => if not event.repeat { pick_up_or_let_go() }
+    "Enter" | " " if event.repeat => return event.prevent_default()
+    "Enter" => tap(@sight, session.shore.owner_under(@sight)?.number)
+    " " => pick_up_or_let_go()
     else => session.look(gestures.key(event, 0.0, 0.0) else return)
   }
 

@@ -7,6 +7,11 @@ pub const full_moisture = 12 * ticks_per_second
 // Whether it's on the rock and alive.
 pub fn Owner.is_present(self) -> Bool { @activity is not :lifted | :dried_out }
 
+// Where to look for it. All that's left of a lifted owner is its scar.
+pub fn Owner.whereabouts(self) -> Vec2 {
+  if @activity == :lifted { @scar.at } else { @body.at() }
+}
+
 // It's alive, and even if it waited for `delay` ticks it could get home before any of the way
 // dries.
 pub spec fn Owner.is_safe(self, water: Water, delay: Int) -> Bool {

@@ -33,6 +33,15 @@ pub fn Rock.owner_at(self, at: Vec2) -> Int? { @turf.owners[patch_at(at)] }
 
 pub fn Rock.garden_size(self, owner: Int) -> Size { @turf.owners.count(holder => holder == owner) }
 
+pub fn Rock.garden(self, owner: Int) -> List<Patch> {
+  var found = List<Patch>()
+  for patch in 0..patch_count {
+    if @turf.owners[patch] == owner { found.push(patch) }
+  }
+
+  found
+}
+
 // The patch's owner, unless it's missing.
 pub fn Rock.guard_of(self, patch: Patch) -> Int? {
   owner = try @turf.owners[patch]
