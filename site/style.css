@@ -91,4 +91,5 @@ canvas:not(:focus-visible) ~ :is(.sight, .keys) { display: none; }
   .dock > .bucket { position: fixed; top: 6.6rem; left: 0.7rem; }
   .dock > .bucket:has(~ .owner) { top: 4.1rem; max-width: calc(100% - 1.4rem); flex-wrap: nowrap; align-items: center; }
   .bucket:has(~ .owner) > * { flex: none; width: auto; }
+  .ledger .gone { display: block; }
 }

@@ -111,6 +111,77 @@ test "the ledger lists the owners by what they've eaten, and its totals add up" 
   expect tab.count(css(".totals")) == 0
 }
 
+// Opens the ledger, checks that its rows add up, and returns them.
+fn read_ledger(tab: BrowserTab) -> List<Text> {
+  tab.click("Ledger")
+  rows = tab.texts(css("tbody tr"))
+  eaten = tab.texts(css("tbody tr > :nth-child(3)")).filter_map(text => text.to_int())
+  expect eaten.size == rows.size and eaten == eaten.sorted().reversed()
+
+  total = tab.texts(css(".totals dd"))[2].replace(",", "").replace(" mg", "").to_float() else 0.0
+  expect 0.0 <= total - F64(eaten.sum()) < F64(rows.size)
+  tab.click("Done")
+  rows
+}
+
+// The card's patches, milligrams and evictions.
+fn card_figures(tab: BrowserTab) -> List<Text> {
+  tab.texts(css(".owner .muted li")).map(text => Text(text.cut(' ').0))
+}
+
+fn race_until(tab: BrowserTab, condition: fn() -> Bool) {
+  tab.click("10×")
+  expect becomes_true(60s, condition)
+  tab.click("Pause")
+}
+
+test "an owner that has been succeeded keeps its row in the ledger, and its heir starts afresh" {
+  set_time_limit(240s)
+  tab = open_blank_tab()
+  tab.set_frame_rate(4)
+  tab.visit("/")
+  tab.click("Pause")
+  for _ in 0..6 { tab.click("Next owner") }
+  tab.click("Lift away")
+  expect read_ledger(tab).has("Pearl 194 71 0")
+
+  race_until(tab, () => tab.is_visible("Young June has settled where Pearl lived."))
+  rows = read_ledger(tab)
+  expect rows.size == 16 and rows.filter(row => row.contains("gone")) == ["Pearl (gone) 0 71 0"]
+
+  for _ in 0..15 { tab.click("Next owner") }
+  expect tab.texts(css(".owner h2")) == ["June"]
+  settled = card_figures(tab)
+  expect rows[15] == "June {settled[0]} 0 {settled[2]}"
+
+  race_until(tab, () => not tab.is_visible("0 evictions") and not tab.is_visible("0 mg eaten"))
+  tab.click("Lift away")
+  figures = card_figures(tab)
+
+  race_until(tab, () => tab.is_visible("Young Pearl 2 has settled where June lived."))
+  later_rows = read_ledger(tab)
+  expect later_rows.size == 17 and later_rows[16].starts_with("Pearl 2 ")
+  expect later_rows.filter(row => row.contains("gone"))
+    == ["Pearl (gone) 0 71 0", "June (gone) 0 {figures[1]} {figures[2]}"]
+}
+
+test "the ledger shows all of its rows when there are many, however it's sorted" {
+  set_time_limit(240s)
+  tab = open_panels()
+  for _ in 0..15 {
+    tab.click("Next owner")
+    tab.click("Lift away")
+  }
+
+  race_until(tab, () => not tab.is_visible("In the bucket"))
+  expect read_ledger(tab).size == 30
+
+  tab.click("Ledger")
+  tab.click("Owner")
+  names = List.filled_by(30, number => name_of(number) + (if number < 15 { " (gone)" } else { "" }))
+  expect tab.texts(css("tbody tr > :nth-child(1)")) == names.sorted()
+}
+
 test "the page tells the story of an owner that's stranded, and of its heir" {
   set_time_limit(120s)
   tab = open_panels()

@@ -19,11 +19,13 @@ const vacancy_ticks = 160 * ticks_per_second
 // Turns in the story that a viewer might otherwise miss. Each has an owner's number.
 pub type News = dried_out(Size) | garden_lapsed(Size) | succeeded(Size, heir: Size)
 
-// There's one owner for each plot, in the plots' order. The dice have a fixed seed, so the same
-// touches always give the same story.
+// There's one owner for each plot, in the plots' order, and `past_evictions` has the final count of
+// each that has been succeeded. The dice have a fixed seed, so the same touches always give the
+// same story.
 pub type Shore {
   pub readonly rock: Rock,
   pub readonly owners: List<Owner>,
+  pub readonly past_evictions: Map<Size, Size> = Map(),
   pub readonly wanderers: List<Wanderer> = [],
   wanderers_ever: Size = 0,
   news: List<News> = [],
@@ -36,6 +38,10 @@ pub type Shore {
     every earlier in 0..later { @wanderers[earlier].number < @wanderers[later].number }
   }
   claim every limpet in @wanderers { limpet.number < @wanderers_ever }
+  // Every earlier owner of a plot is remembered, and nobody else.
+  claim every number: Size {
+    @past_evictions.has(number) == (number < @owners[number % plots.size].number)
+  }
   // Nothing is credited to the numbers that are still to be given out.
   claim every number: Int {
     number < @wanderers_ever or @rock.turf.eaten_by(:wanderer(number)) == 0
@@ -144,6 +150,16 @@ pub fn Shore.put_down(edit self, number: Int, at: Vec2) {
 
 pub fn Shore.take_news(edit self) -> List<News> { replace(edit @news, []) }
 
+// Since `before`, any owner that has been succeeded is remembered with all its evictions, and those
+// of earlier owners are as they were.
+spec fn Shore.remembers(self, before: Shore) -> Bool {
+  (every number, count in before.past_evictions { @past_evictions.get(number) == count })
+    and every index, limpet in before.owners {
+      @owners[index].number == limpet.number
+        or @past_evictions.get(limpet.number) == limpet.evictions
+    }
+}
+
 pub fn Shore.step(edit self) {
   // The set height is the viewer's, and nothing on the shore can change it.
   claim @rock.turf.set_height == old @rock.turf.set_height
@@ -164,6 +180,7 @@ pub fn Shore.step(edit self) {
   }
 
   claim @rock.turf.has_kept_credits(old @rock.turf)
+  claim @remembers(old self)
 
   // Only the viewer lifts an owner.
   claim every index, limpet in old @owners {
@@ -223,13 +240,14 @@ fn Shore.step_wanderers(edit self) {
 }
 
 fn Shore.pass_on_gardens(edit self) {
-  claim identical(@rock.water, old @rock.water)
+  claim identical(@rock.water, old @rock.water) and @remembers(old self)
 
-  // Only a missing owner is succeeded, and its heir doesn't inherit any credit.
+  // Only a missing owner is succeeded, and its heir doesn't inherit any credit or evictions.
   claim every index, limpet in old @owners {
     identical(@owners[index], limpet)
       or (not limpet.is_present()
         and not @owners[index].was_ever_lifted
+        and @owners[index].evictions == 0
         and @rock.turf.eaten_by(:owner(@owners[index].number)) == 0)
   }
 
@@ -263,6 +281,7 @@ fn Shore.pass_on_gardens(edit self) {
     if limpet.ticks_absent >= vacancy_ticks and @rock.water.lasts(limpet.outing.home.patch()) > 0 {
       heir = limpet.number + plots.size
       @news.push(:succeeded(limpet.number, heir))
+      @past_evictions[limpet.number] = limpet.evictions
       limpet = Owner(heir, owner.young_radius)
     }
   }

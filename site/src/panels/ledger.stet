@@ -3,23 +3,62 @@ import fields { Fields }
 import extra/data_table
 import widgets/dialog { Dialog }
 import ../life/names { name_of }
+import ../life/plot { plots }
 import ../life/shore { Shore }
 import ../rules/turf { Turf }
 import ../session
 import ./words { milligrams }
 
-data Entry { name: Text, patches: Int, eaten: Int, evictions: Int }
+// An owner is gone once it has been succeeded.
+data Entry { number: Int, name: Text, is_gone: Bool, patches: Int, eaten: Int, evictions: Int }
 Entry is Fields
 
 data Totals { grown: Int, standing: Int, owners: Int = 0, wanderers: Int = 0 }
 
+// A plot's owners are numbered upward, so this is today's or one that came before it.
+spec fn has_lived(world: Shore, number: Int) -> Bool {
+  0 <= number <= world.owners[number % plots.size].number
+}
+
 fn entries(world: Shore) -> List<Entry> {
-  world.owners.map(limpet => Entry {
-    name: name_of(limpet.number),
-    patches: world.rock.garden_size(limpet.number),
-    eaten: milligrams(world.rock.turf.eaten_by(:owner(limpet.number))),
-    evictions: limpet.evictions,
-  })
+  // Every owner that has ever lived has exactly one row, and nobody else has any.
+  claim every number: Size {
+    not has_lived(world, number) or result.any(row => row.number == number)
+  }
+
+  claim every row in result { has_lived(world, row.number) }
+  claim every later in 0..result.size {
+    every earlier in 0..later { result[earlier].number != result[later].number }
+  }
+
+  // A row has all that its owner ate.
+  claim every row in result {
+    row.eaten == world.rock.turf.eaten_by(:owner(row.number)) / 1000
+  }
+
+  // Just those that have been succeeded are marked as gone, with no patches and their last count.
+  claim every row in result {
+    latest = world.owners[row.number % plots.size]
+    if latest.number == row.number {
+      not row.is_gone and row.evictions == latest.evictions
+    } else {
+      row.is_gone and row.patches == 0 and world.past_evictions.get(row.number) == row.evictions
+    }
+  }
+
+  world.owners.map(limpet => entry_for(world, limpet.number, limpet.evictions))
+    + world.past_evictions.map((number, evictions) => entry_for(world, number, evictions))
+}
+
+fn entry_for(world: Shore, number: Size, evictions: Size) -> Entry {
+  Entry {
+    number,
+    name: name_of(number),
+    is_gone: world.past_evictions.has(number),
+    patches: world.rock.garden_size(number),
+    eaten: milligrams(world.rock.turf.eaten_by(:owner(number))),
+    evictions,
+  }
 }
 
 // These count the animals that have gone, too.
@@ -45,7 +84,17 @@ pub view Ledger(on.close) {
     data_table.column("eaten", "Eaten (mg)", numeric: true),
     data_table.column("evictions", "Evictions", numeric: true),
   ]
-  live table = data_table.table(@rows, entry => entry.name, @columns, default_sort: "-eaten")
+
+  // The one page holds every row, where the usual one would stop at 25.
+  var query = data_table.Query { page_size: @rows.size }
+  live table = data_table.table(
+    @rows,
+    entry => entry.name,
+    @columns,
+    @query,
+    default_sort: "-eaten",
+    on.query: @query = value,
+  )
 
   <Dialog aria-label="Ledger" class="ledger" on.close={on.close()}>
     <header class="row">
@@ -58,7 +107,12 @@ pub view Ledger(on.close) {
       <Total label="Owners ate" amount={@sums.owners}/>
       <Total label="Wanderers ate" amount={@sums.wanderers}/>
     </dl>
-    <data_table.Table table={@table} label="Owners" cards={false}/>
+    <data_table.Table table={@table} label="Owners" cards={false}>
+      view cell(entry, field) {
+        {@table.cell_text(entry, field)}
+        if field == "name" and entry.is_gone { <span class="gone muted">" (gone)"</span> }
+      }
+    </data_table.Table>
   </Dialog>
 }
 
