@@ -1,9 +1,10 @@
 // Looks in the picture for each kind of thing that the viewer watches.
 import shading { Vec2, direction, vec2 }
 import test_tabs { BrowserTab, TestColor, css, open_blank_tab, wait }
-import ./helpers { click_at, drag, framing, shore_after }
+import ./helpers { Framing, click_at, drag, framing, shore_after, steer }
 import ./life/places { center_of, patches_near }
 import ./life/shore { Shore }
+import ./life/terrain
 import ./picture/fringe
 import ./rules/grid { patch_count }
 
@@ -32,6 +33,11 @@ fn skip(tab: BrowserTab, time: Duration) {
 
 fn color_at(tab: BrowserTab, at: Vec2) -> TestColor {
   tab.color_at(css("canvas"), F64(at.x) * 8.0 + 24.0, F64(at.y) * 8.0 + 40.0)
+}
+
+// The same, once the view has moved.
+fn color_in(tab: BrowserTab, seen: Framing, at: Vec2) -> TestColor {
+  tab.color_at(css("canvas"), F64(seen.pixel_of(at).x), F64(seen.pixel_of(at).y))
 }
 
 // Whether a place is clear of every shell and scar.
@@ -146,6 +152,39 @@ fn expect_red_wanderers(tab: BrowserTab, world: Shore) {
   }
 }
 
+test "a wanderer's scratches in Mabel's garden are paler than the ground beside them" {
+  set_time_limit(720s)
+  tab = open_shore()
+  skip(tab, 14s)
+  world = shore_after(14)
+  marks = world.rock.bites.since(0).filter(
+    bite => not bite.is_trim
+      and F32(world.rock.water.now) - bite.tick < 60 * 20
+      and world.rock.owner_at(bite.from) == 3
+      and bite.from.y < 10
+      and bite.from.x < 68
+      and is_in_the_open(world, bite.from)
+  )
+  expect marks.size >= 10
+
+  // The scratches are too close together to tell apart without zooming in.
+  tab.set_gpu_drawing(false)
+  tab.press_in("Pause", "enter")
+  tab.press("shift+tab")
+  sight = steer(tab, terrain.middle, vec2(64, 9))
+  for _ in 0..20 { tab.press("+") }
+  skip(tab, 250ms)
+
+  seen = framing(tab, sight, scale: 46)
+  contrasts = marks.map(bite => {
+    (middle, aside) = (bite.from.mix(bite.to, 0.5), (bite.to - bite.from).perpendicular() * 0.17)
+    reds = [middle, middle + aside, middle - aside].map(at => color_in(tab, seen, at).r)
+    reds[0] - (reds[1] + reds[2]) / 2
+  })
+
+  expect contrasts.count(contrast => contrast > 25) > marks.size * 2 / 3
+}
+
 test "a click at low tide throws spray, and leaves a puddle just there" {
   set_time_limit(720s)
   tab = open_shore()
@@ -208,8 +247,7 @@ test "when the view shifts for a card, the owner is drawn where a pointer finds 
   (seen, coral) = (framing(tab), shore_after(0).owners[14].body)
   expect seen.corner != vec2(24, 40)
   for way in [vec2(1, 0), vec2(0, 1), vec2(-1, 0), vec2(0, -1)] {
-    ring = seen.pixel_of(coral.last_pose.at + way * (coral.radius + 0.9))
-    expect tab.color_at(css("canvas"), F64(ring.x), F64(ring.y)).b > 200
+    expect color_in(tab, seen, coral.last_pose.at + way * (coral.radius + 0.9)).b > 200
   }
 
   seen.drag(tab, coral.at(), vec2(60, 30))
