@@ -2,6 +2,7 @@
 import shading { Vec2, direction, vec2 }
 import test_tabs { BrowserTab, TestColor, css, open_blank_tab, wait }
 import ./helpers { Framing, click_at, drag, framing, shore_after, steer }
+import ./life/owner { Owner }
 import ./life/places { center_of, patches_near }
 import ./life/shore { Shore }
 import ./life/terrain
@@ -183,6 +184,53 @@ test "a wanderer's scratches in Mabel's garden are paler than the ground beside 
   })
 
   expect contrasts.count(contrast => contrast > 25) > marks.size * 2 / 3
+}
+
+fn colors_on_ring(tab: BrowserTab, at: Vec2, radius: F32) -> List<TestColor> {
+  List.filled_by(12, k => color_at(tab, at + direction(F32(k) * 0.52) * radius))
+}
+
+// A few places on a ring may just be a red wanderer, or white foam.
+fn has_red_ring(tab: BrowserTab, limpet: Owner) -> Bool {
+  colors_on_ring(tab, limpet.body.last_pose.at, limpet.body.radius + 0.35)
+      .count(color => color.r > 150 and color.r > color.g + 40)
+    >= 8
+}
+
+// The radius of the white ring around a wanderer, if it has one.
+fn ripple_around(tab: BrowserTab, world: Shore, number: Size) -> F32? {
+  limpet = world.wanderers.first_where(other => other.number == number) else panic("it has gone")
+  List
+    .filled_by(16, k => 1.1 + F32(k) * 0.1)
+    .first_where(
+      radius => colors_on_ring(tab, limpet.body.last_pose.at, radius)
+          .count(color => min(color.r, min(color.g, color.b)) > 170)
+        >= 8
+    )
+}
+
+test "a charging owner has a red ring, and a white ripple spreads from the wanderer that it rams" {
+  set_time_limit(720s)
+  tab = open_shore()
+  skip(tab, 4500ms)
+  var world = shore_after(4)
+  for _ in 0..10 { world.step() }
+  (figaro, odette, floyd, rammed) = (0, 7, 8, 1)
+  expect world.owners[floyd].activity == :shoving and has_red_ring(tab, world.owners[floyd])
+  expect world.owners[odette].activity == :shoving and has_red_ring(tab, world.owners[odette])
+  expect world.owners[figaro].activity == :eating and not has_red_ring(tab, world.owners[figaro])
+  expect ripple_around(tab, world, rammed) is none
+
+  evictions = world.owners[floyd].evictions
+  skip(tab, 500ms)
+  for _ in 0..10 { world.step() }
+  expect world.owners[floyd].evictions == evictions + 1
+  first = ripple_around(tab, world, rammed)
+
+  skip(tab, 250ms)
+  for _ in 0..5 { world.step() }
+  second = ripple_around(tab, world, rammed)
+  expect first is some(inner) and second is some(outer) and outer > inner + 0.4
 }
 
 test "a click at low tide throws spray, and leaves a puddle just there" {
