@@ -1,6 +1,6 @@
 // Chooses owners, and checks that they can be seen. Each check goes by the panels' own boxes.
 import shading { Vec2, vec2 }
-import test_tabs { BoundingBox, BrowserTab, becomes_true, css }
+import test_tabs { BoundingBox, BrowserTab, becomes_true, css, wait }
 import ./helpers { Framing, framing, open_window, shore_after, steer, windows }
 import ./life/names { name_of }
 import ./life/places { center_of }
@@ -136,6 +136,9 @@ test "a finger's tap on an owner doesn't press the button that appears under it"
   seen = framing(tab)
   seen.drag(tab, shore_after(0).owners[7].body.at(), (pixel - seen.corner) / seen.scale)
   tab.pointer_up()
+
+  // Any sooner, the page would ignore a press on the button as the second half of a double one.
+  wait(2s)
   touch(tab, pixel)
   expect tab.texts(css(".owner h2")) == ["Odette"]
 }
