@@ -125,22 +125,30 @@ test "a finger's tap shows an owner and its garden" {
   expect tapped >= 5
 }
 
-test "a finger's tap on an owner doesn't press the button that appears under it" {
-  set_time_limit(120s)
+test "a finger's tap on an owner doesn't press any button that appears under it" {
+  set_time_limit(240s)
   tab = open_window(360, 740, has_touch: true)
+  odette = shore_after(0).owners[7]
   for _ in 0..8 { tab.click("Next owner") }
-  button = tab.bounding_box("Close")
-  pixel = vec2(F32(button.x + button.width / 2.0), F32(button.y + button.height / 2.0))
-  tab.click("Close")
+  card = tab.texts(css(".owner"))
+  tab.focus(css("canvas"))
+  sight = steer(tab, middle, odette.body.at())
 
-  seen = framing(tab)
-  seen.drag(tab, shore_after(0).owners[7].body.at(), (pixel - seen.corner) / seen.scale)
-  tab.pointer_up()
+  for button in tab.bounding_boxes(css(".owner button")) {
+    // Once the view is zoomed in, it can be panned until she's where the button will be.
+    tab.click("Close")
+    for _ in 0..20 { tab.press_in(css("canvas"), "+") }
+    seen = framing(tab, sight, scale: 46)
+    pixel = vec2(F32(button.x + button.width / 2.0), F32(button.y + button.height / 2.0))
+    grip = odette.body.at() - vec2(0, 4)
+    seen.drag(tab, grip, grip + (pixel - seen.pixel_of(odette.body.at())) / 46)
+    tab.pointer_up()
 
-  // Any sooner, the page would ignore a press on the button as the second half of a double one.
-  wait(2s)
-  touch(tab, pixel)
-  expect tab.texts(css(".owner h2")) == ["Odette"]
+    // Any sooner, the page would ignore a press on the button as the second half of a double one.
+    wait(2s)
+    touch(tab, pixel)
+    expect tab.texts(css(".owner")) == card
+  }
 }
 
 test "Enter shows the owner that's in the sight, and its garden, even if it's held down" {
