@@ -96,6 +96,8 @@ pub view Stage() {
     on.pointermove={move(event)}
     on.pointerup={release(event)}
     on.pointercancel={cancel(event)}
+    // A touch is otherwise followed by a click, which would land on a card that it has just opened.
+    on.touchend.prevent={}
     on.wheel.prevent={session.look(gestures.wheel(event, always_zooms: true))}
     on.keydown={press_key(event)}
   ></canvas>
