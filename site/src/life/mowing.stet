@@ -45,7 +45,7 @@ fn Owner.trim(edit self, edit ground: Rock) {
   }
 
   // Even a thin mouthful counts, or the owner of a poor garden would never stop to guard it.
-  @hunger = max(@hunger - 16, 0)
+  @ticks_unfed = max(@ticks_unfed - 16, 0)
 
   ground.bites.add(Bite { from, to, tick: F32(ground.water.now), is_trim: true })
 }

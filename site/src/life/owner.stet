@@ -3,6 +3,7 @@
 import math { tau }
 import shading { Vec2, direction, floor, modulo }
 import ../rules/outing { Outing }
+import ../rules/reserve { Reserve }
 import ../rules/tide { ticks_per_second }
 import ../rules/water { Water }
 import ./bites { Bite }
@@ -12,7 +13,7 @@ import ./plot { Plot, plot_of }
 import ./rock { Rock }
 import ./wanderer { Wanderer }
 
-part guarding, mishaps, mowing
+part guarding, living, mishaps, mowing
 
 // Speeds are in patches for each tick.
 const walking_speed: F32 = 0.095
@@ -56,11 +57,12 @@ pub type Owner {
   pub readonly spent: Timesheet = Timesheet {},
   pub readonly evictions: Size = 0,
   pub readonly moisture: Size = full_moisture,
+  pub readonly reserve: Reserve = Reserve(),
   pub readonly ticks_absent: Size = 0,
   mown: F32,
   stops_made: Size = 0,
   ticks_out: Size = 0,
-  hunger: Size = 0,
+  ticks_unfed: Size = 0,
   is_famished: Bool = false,
   pub readonly was_ever_lifted: ProofOnly<Bool> = proof_only(false),
 }
@@ -90,6 +92,8 @@ pub fn Owner.plot(self) -> Plot { plot_of(@number) }
 // A larger limpet keeps a larger garden.
 pub fn Owner.reach(self) -> F32 { @body.radius * 4 }
 
+pub fn Owner.is_young(self) -> Bool { @body.radius < adult_radius(@number) }
+
 pub fn Owner.step(edit self, edit ground: Rock, edit wanderers: [Wanderer]) {
   // Whatever it chooses to do, it keeps the spec's four rules.
   claim ground.turf.is_only_trimmed(@number, old ground.turf)
@@ -100,6 +104,9 @@ pub fn Owner.step(edit self, edit ground: Rock, edit wanderers: [Wanderer]) {
   // It soaks or dries while it's on the rock, and never puts itself in danger.
   claim if old @is_present() { @moisture == moisture_after(old @moisture, @outing, ground) }
   claim if (old self).is_safe(old ground.water, 0) { @is_safe(ground.water, 1) }
+
+  // Its reserve changes only by what it eats and burns.
+  claim @has_lived_on(old self, ground.turf.meal_since(:owner(@number), old ground.turf))
 
   // Wherever it has been dragged to, it only puts off going home if that's safe.
   claim if old @is_present() { @outing.is_returning() or @is_safe(ground.water, 1) }
@@ -124,10 +131,12 @@ pub fn Owner.step(edit self, edit ground: Rock, edit wanderers: [Wanderer]) {
     return
   }
 
+  eaten_before = ground.turf.eaten_by(:owner(@number))
   @act(edit ground, edit wanderers)
   @spent.record(@activity, ground.water.tide.number)
   @soak_or_dry(ground)
-  if @body.radius < adult_radius(@number) { @body.radius += growth_per_tick }
+  @digest(ground.turf.eaten_by(:owner(@number)) - eaten_before)
+  if @is_young() { @body.radius += growth_per_tick }
 }
 
 fn Owner.act(edit self, edit ground: Rock, edit wanderers: [Wanderer]) {
@@ -150,10 +159,10 @@ fn Owner.act(edit self, edit ground: Rock, edit wanderers: [Wanderer]) {
 fn Owner.work(edit self, edit ground: Rock, edit wanderers: [Wanderer]) {
   proved require @is_present()
 
-  @is_famished = @hunger == famished_ticks or (@is_famished and @hunger > 0)
+  @is_famished = @ticks_unfed == famished_ticks or (@is_famished and @ticks_unfed > 0)
 
   // Both clocks wait while it makes up for a missed meal, so that only postpones the patrol.
-  if not @is_famished { (@ticks_out, @hunger) = (@ticks_out + 1, @hunger + 1) }
+  if not @is_famished { (@ticks_out, @ticks_unfed) = (@ticks_out + 1, @ticks_unfed + 1) }
   is_mealtime = @ticks_out % (patrol_ticks + meal_ticks) >= patrol_ticks
   trespasser = @trespasser(wanderers, ground)
   if (@is_famished or (is_mealtime and trespasser is none)) and @next_to_mow(ground) is some(goal) {

@@ -229,3 +229,11 @@ test "a splash that's meant for an owner wets it, and in its garden is worth 15 
     expect limpet.outing.expected_water(ground.water) == 15 * 20
   }
 }
+
+test "a youngster burns 0.12 mg a second until it's full-grown, and then 0.36" {
+  var limpet = Owner(7, adult_radius(7) - 99.5 * growth_per_tick), ground = Rock()
+  run_alone(edit limpet, edit ground, 100)
+  expect limpet.reserve.amount == 60_000 - 5 * 120
+  run_alone(edit limpet, edit ground, 100)
+  expect limpet.reserve.amount == 60_000 - 5 * 120 - 5 * 360
+}

@@ -32,6 +32,10 @@ pub fn Turf.new() -> Turf {
 
 pub fn Turf.eaten_by(self, animal: Animal) -> Int { @eaten.get(animal) else 0 }
 
+pub spec fn Turf.meal_since(self, animal: Animal, before: Turf) -> Int {
+  @eaten_by(animal) - before.eaten_by(animal)
+}
+
 // Since `before`, this animal has been credited with all that's gone, and no other with anything.
 pub spec fn Turf.has_fed_only(self, animal: Animal, before: Turf) -> Bool {
   @eaten_by(animal) - before.eaten_by(animal) == before.heights.sum() - @heights.sum()
