@@ -38,7 +38,8 @@ canvas:not(:focus-visible) ~ :is(.sight, .keys) { display: none; }
 .owner header { display: flex; justify-content: space-between; align-items: center; margin-bottom: -0.45rem; }
 .owner :is(h2, p) { margin: 0; }
 .owner h2 { font-size: 1.4rem; font-style: italic; color: var(--cream); }
-.gauge { display: grid; grid-template-columns: 7.2rem 1fr 2.3rem; align-items: center; }
+.hungry { margin: 0 auto 0 0.6rem; padding: 0 0.5rem; border-radius: 1rem; background: #e9a3ff; color: #2a0b36; font-size: 0.8rem; }
+.gauge { display: grid; grid-template-columns: 7.2rem 1fr 3.2rem; align-items: center; }
 .gauge b { text-align: right; font-weight: 500; }
 .shares { display: flex; height: 0.5rem; margin-top: 0.2rem; border-radius: 1rem; overflow: hidden; background: #ffffff1c; }
 .shares i { background: currentColor; }
@@ -68,8 +69,9 @@ canvas:not(:focus-visible) ~ :is(.sight, .keys) { display: none; }
 
 /* In a small window the card is compact, and the hints and the bucket make room for it. */
 @media (max-width: 800px), (max-height: 500px) {
-  .owner { width: 17rem; padding-block: 0.3rem 0.5rem; gap: 0.15rem; font-size: 0.8rem; line-height: 1.25; }
-  .owner header { margin-bottom: -0.15rem; }
+  .owner { width: 17rem; padding-block: 0.15rem 0.35rem; gap: 0.1rem; font-size: 0.8rem; line-height: 1.2; }
+  .owner header { margin-bottom: -0.1rem; }
+  .shares { margin-top: 0; }
   .owner h2 { font-size: 1.2rem; }
   main:has(.owner) :is(.masthead p, .keys) { display: none; }
   .bucket:has(~ .owner) { max-width: 7.5rem; padding: 0.4rem; }

@@ -1,7 +1,9 @@
 // Chooses owners, and checks that they can be seen. Each check goes by the panels' own boxes.
 import shading { Vec2, vec2 }
 import test_tabs { BoundingBox, BrowserTab, becomes_true, css, wait }
-import ./helpers { Framing, framing, open_window, shore_after, steer, windows }
+import ./helpers {
+  Framing, choose, framing, open_fresh, open_window, play, shore_after, steer, windows,
+}
 import ./life/names { name_of }
 import ./life/places { center_of }
 import ./life/plot { plots }
@@ -83,6 +85,46 @@ test "a lifted owner's scar is shown, and so is an owner that's far from its gar
   tab.click("Next owner")
   expect tab.is_visible("Hurrying home")
   expect_owner_shown(tab, framing(tab), world, 11)
+}
+
+test "on a phone, a hungry and stranded owner's card hides neither her nor the tide gauge" {
+  set_time_limit(240s)
+  (width, height) = each((320, 640), (640, 360))
+  tab = open_fresh(width, height, has_touch: true)
+  tab.type("Set height", "900")
+  choose(tab, "Odette")
+  play(tab, 16250ms)
+  expect tab.is_visible("Hungry")
+  for label in ["Lift away", "Close"] { tab.click(label) }
+  play(tab, 32500ms)
+  tab.click("Put Odette back")
+
+  // Only Odette is compared with the page, and on dry rock nothing else sways her.
+  var world = Shore()
+  framing(tab).drag(tab, world.owners[7].scar.at, vec2(62, 36))
+  tab.pointer_up()
+  play(tab, 1s)
+  world.lift(7)
+  world.put_down(7, vec2(62, 36))
+  for _ in 0..20 { world.step() }
+
+  touch(tab, framing(tab).pixel_of(world.owners[7].body.at()))
+  expect_owner_shown(tab, framing(tab), world, 7)
+  choose(tab, "Odette")
+  expect_owner_shown(tab, framing(tab), world, 7)
+  expect ["Reserve", "Hungry", "Moisture left"].all(words => tab.is_visible(words))
+  card = tab.bounding_box(css(".owner"))
+  expect not card.overlaps(tab.bounding_box(css(".tide")))
+  for box in tab.bounding_boxes(css(".owner :is(strong, .gauge, button)")) {
+    expect card.y <= box.y and box.y + box.height <= card.y + card.height
+  }
+
+  wait(2s)
+  tab.click("Splash")
+  expect tab.texts(css(".gauge b"))[0] == "15 s"
+  tab.click("Lift away")
+  expect tab.is_visible("Lifted away") and tab.is_visible("Hungry")
+  tab.click("Close")
 }
 
 test "at the closest zoom, each owner is shown while the bucket fills" {

@@ -1,7 +1,7 @@
 // What the page's tests share. Most use a window of 912 by 608 pixels, in which a patch is 8 pixels
 // wide and the grid begins at (24, 40).
 import shading { Vec2, vec2 }
-import test_tabs { BrowserTab, css, open_blank_tab, wait }
+import test_tabs { BrowserTab, becomes_true, css, open_blank_tab, wait }
 import ./life/shore { Shore }
 import ./life/terrain { middle }
 
@@ -25,14 +25,36 @@ pub const windows: List<(Int, Int)> = [
 
 // Opens the page and pauses it.
 pub fn open_window(width: Int, height: Int, has_touch: Bool = false) -> BrowserTab {
+  tab = open_fresh(width, height, has_touch)
+  play(tab, 1s)
+  tab
+}
+
+// The same, but it's paused before its first tick.
+pub fn open_fresh(width: Int = 912, height: Int = 608, has_touch: Bool = false) -> BrowserTab {
   tab = open_blank_tab()
   if has_touch { tab.add_touch_screen() }
   tab.resize(width, height)
   tab.set_frame_rate(4)
   tab.visit("/")
-  wait(1s)
   tab.click("Pause")
   tab
+}
+
+// Opens an owner's card.
+pub fn choose(tab: BrowserTab, name: Str) {
+  for _ in 0..15 {
+    tab.click("Next owner")
+    if tab.texts(css(".owner h2")) == [name] { return }
+  }
+
+  panic("{name} isn't on the shore")
+}
+
+pub fn race_until(tab: BrowserTab, condition: fn() -> Bool) {
+  tab.click("10×")
+  expect becomes_true(60s, condition)
+  tab.click("Pause")
 }
 
 // Lets a paused shore run for a while.

@@ -13,7 +13,7 @@ fn strand_pearl(tab: BrowserTab) {
   tab.pointer_up()
   play(tab, 1s)
   expect tab.texts(css(".owner h2, .gauge span"))
-    == ["Pearl", "Water expected", "Trip home", "Moisture left"]
+    == ["Pearl", "Water expected", "Trip home", "Moisture left", "Reserve"]
 }
 
 test "on a sideways phone, the card leaves the tide gauge clear, even with Moisture left" {
@@ -46,7 +46,7 @@ fn expect_nothing_covered(tab: BrowserTab) {
 
   card = tab.bounding_box(css(".owner"))
   contents = tab.bounding_boxes(css(".owner :is(h2, p, span, progress, b, li, button)"))
-  expect contents.size == 20
+  expect contents.size == 23
   for index, box in contents {
     expect is_inside(box, card) and not contents[..index].any(other => box.overlaps(other))
   }

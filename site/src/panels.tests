@@ -1,7 +1,7 @@
 // Reads the page's text, and works its controls.
 import shading { vec2 }
 import test_tabs { BrowserTab, becomes_true, css, open_blank_tab, open_tab, wait }
-import ./helpers { click_at, drag, open_panels, point_at, shore_after }
+import ./helpers { click_at, drag, open_panels, point_at, race_until, shore_after }
 import ./life/names { name_of }
 import ./panels/words
 
@@ -56,6 +56,7 @@ test "tapping an owner opens its card, from which it can be lifted away" {
     words.describe(pearl.activity),
     "{(pearl.outing.expected_water(world.rock.water) + 19) / 20} s",
     "{(pearl.outing.trip() + 19) / 20} s",
+    "{pearl.reserve.amount / 1000} mg",
     "Ate {(pearl.spent.eating + 19) / 20} s",
     "Guarded {(pearl.spent.guarding + 19) / 20} s",
     "Hurried 0 s",
@@ -127,12 +128,6 @@ fn read_ledger(tab: BrowserTab) -> List<Text> {
 // The card's patches, milligrams and evictions.
 fn card_figures(tab: BrowserTab) -> List<Text> {
   tab.texts(css(".owner .muted li")).map(text => Text(text.cut(' ').0))
-}
-
-fn race_until(tab: BrowserTab, condition: fn() -> Bool) {
-  tab.click("10×")
-  expect becomes_true(60s, condition)
-  tab.click("Pause")
 }
 
 test "an owner that has been succeeded keeps its row in the ledger, and its heir starts afresh" {

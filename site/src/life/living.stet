@@ -5,11 +5,15 @@ part of owner
 const adult_burn = 360
 const young_burn = 120
 
-// Since `before`, its reserve has changed by just this meal and one tick's burning. It burns nothing
-// while it's lifted, or once it has dried out.
+// Since `before`, its reserve has changed by just this meal and one tick's burning. It burns
+// nothing while it's lifted, or once it has dried out.
 pub spec fn Owner.has_lived_on(self, before: Owner, meal: Int) -> Bool {
   burns = before.is_present() and @activity != :dried_out
-  @reserve.follows(before.reserve, meal, if not burns { 0 } else if before.is_young() { 6 } else { 18 })
+  @reserve.follows(
+    before.reserve,
+    meal,
+    if not burns { 0 } else if before.is_young() { 6 } else { 18 },
+  )
 }
 
 fn Owner.digest(edit self, eaten: Size) {

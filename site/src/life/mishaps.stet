@@ -4,6 +4,8 @@ part of owner
 // An owner survives this long on dry rock, unless it's sealed onto its scar.
 pub const full_moisture = 12 * ticks_per_second
 
+pub fn Owner.is_alive(self) -> Bool { @activity != :dried_out }
+
 // Whether it's on the rock and alive.
 pub fn Owner.is_present(self) -> Bool { @activity is not :lifted | :dried_out }
 

@@ -162,7 +162,10 @@ fn Owner.work(edit self, edit ground: Rock, edit wanderers: [Wanderer]) {
   @is_famished = @ticks_unfed == famished_ticks or (@is_famished and @ticks_unfed > 0)
 
   // Both clocks wait while it makes up for a missed meal, so that only postpones the patrol.
-  if not @is_famished { (@ticks_out, @ticks_unfed) = (@ticks_out + 1, @ticks_unfed + 1) }
+  if not @is_famished {
+    (@ticks_out, @ticks_unfed) = (@ticks_out + 1, @ticks_unfed + 1)
+  }
+
   is_mealtime = @ticks_out % (patrol_ticks + meal_ticks) >= patrol_ticks
   trespasser = @trespasser(wanderers, ground)
   if (@is_famished or (is_mealtime and trespasser is none)) and @next_to_mow(ground) is some(goal) {

@@ -2,6 +2,7 @@
 import icons { Icon }
 import ../life/names { name_of }
 import ../life/owner { Owner, Timesheet, full_moisture }
+import ../rules/reserve { full_reserve }
 import ../session
 import ./words { describe, milligrams, seconds }
 
@@ -12,33 +13,40 @@ pub view Card(limpet: Owner) {
   <section class="owner panel" aria-label="Chosen owner">
     <header>
       <h2>{name_of(limpet.number)}</h2>
+      if limpet.is_alive() and limpet.reserve.is_hungry { <strong class="hungry">"Hungry"</strong> }
       <button class="ghost icon small" aria-label="Close" on.click={session.choose(none)}>
         <Icon name={icons.x}/>
       </button>
     </header>
     <p class="doing {limpet.activity.name}">{describe(limpet.activity)}</p>
-    if limpet.is_present() {
-      <Reckoning limpet={limpet}/>
-      <TimeSplit spent={limpet.spent}/>
+    if limpet.is_present() { <Reckoning limpet={limpet}/> }
+    if limpet.is_alive() {
+      amount = limpet.reserve.amount
+      <Gauge label="Reserve" value={amount} most={full_reserve} figure="{milligrams(amount)} mg"/>
     }
+    if limpet.is_present() { <TimeSplit spent={limpet.spent}/> }
     <Record limpet={limpet}/>
     <Choices limpet={limpet}/>
   </section>
 }
 
 view Reckoning(limpet: Owner) {
-  <Gauge label="Water expected" ticks={limpet.outing.expected_water(session.shore.rock.water)}/>
-  <Gauge label="Trip home" ticks={limpet.outing.trip()}/>
+  <TimeGauge label="Water expected" ticks={limpet.outing.expected_water(session.shore.rock.water)}/>
+  <TimeGauge label="Trip home" ticks={limpet.outing.trip()}/>
   if limpet.moisture < full_moisture and not limpet.outing.is_home() {
-    <Gauge label="Moisture left" ticks={limpet.moisture}/>
+    <TimeGauge label="Moisture left" ticks={limpet.moisture}/>
   }
 }
 
-view Gauge(label: Str, ticks: Int) {
+view TimeGauge(label: Str, ticks: Int) {
+  <Gauge label={label} value={ticks} most={bar_ticks} figure={seconds(ticks)}/>
+}
+
+view Gauge(label: Str, value: Int, most: Int, figure: Str) {
   <div class="gauge">
     <span>{label}</span>
-    <progress aria-label={label} max={bar_ticks} value={ticks}></progress>
-    <b>{seconds(ticks)}</b>
+    <progress aria-label={label} max={most} value={value}></progress>
+    <b>{figure}</b>
   </div>
 }
 

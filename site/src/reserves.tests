@@ -1,0 +1,56 @@
+// Reads what the panels say about the owners' reserves, from a page that has yet to tick.
+import test_tabs { BrowserTab, css }
+import ./helpers { choose, open_fresh, play, race_until }
+
+with test_tabs
+
+// The figure beside the card's Reserve gauge, if it has one.
+fn reserve(tab: BrowserTab) -> Text? {
+  row = try tab.texts(css(".gauge span")).find("Reserve")
+  tab.texts(css(".gauge b"))[row]
+}
+
+test "when the page opens, each card gives a reserve, and nobody is hungry" {
+  set_time_limit(120s)
+  tab = open_fresh()
+  var figures = List<Text?>()
+  for _ in 0..15 {
+    tab.click("Next owner")
+    figures.push(reserve(tab))
+    expect not tab.is_visible("Hungry")
+  }
+
+  (pearl, buzz, odette, bob) = (figures[5], figures[6], figures[7], figures[11])
+  expect pearl == "48 mg" and buzz == "35 mg" and odette == "35 mg" and bob == "51 mg"
+
+  choose(tab, "Pearl")
+  bar = css(`progress[aria-label="Reserve"]`)
+  expect tab.attribute(bar, "value") == "48262" and tab.attribute(bar, "max") == "60000"
+}
+
+test "at 0.9 mm, Odette's card says Hungry once her reserve is under 30 mg" {
+  set_time_limit(120s)
+  tab = open_fresh()
+  tab.type("Set height", "900")
+  choose(tab, "Odette")
+  play(tab, 16s)
+  expect reserve(tab) == "30 mg" and not tab.is_visible("Hungry")
+  play(tab, 250ms)
+  expect reserve(tab) == "29 mg" and tab.is_visible("Hungry")
+}
+
+test "Pearl's reserve keeps in the bucket, and June's starts full" {
+  set_time_limit(240s)
+  tab = open_fresh()
+  choose(tab, "Pearl")
+  tab.click("Lift away")
+  race_until(tab, () => tab.is_visible("Pearl's garden is open rock again."))
+  expect reserve(tab) == "48 mg"
+
+  // A frame at this speed is 2.5 seconds long.
+  race_until(tab, () => tab.is_visible("Young June has settled where Pearl lived."))
+  choose(tab, "June")
+  expect reserve(tab) == "59 mg"
+  play(tab, 10s)
+  expect reserve(tab) == "58 mg" and tab.is_visible("0 mg eaten")
+}
