@@ -1,5 +1,8 @@
 // Follows the owners' reserves on the shore that a visitor finds.
+import ../rules/turf { Animal }
+import ./places { patch_at }
 import ./shore { Shore }
+import ./wanderer { Wanderer }
 
 const pearl = 5
 const buzz = 6
@@ -49,11 +52,83 @@ test "left alone, Floyd is the first to turn hungry, and until then hunger chang
   expect hungry(shore) == [floyd] and shore.rock.water.tide.number + 1 == 7
 }
 
+test "Floyd poaches in the tide in which he turns hungry, and is home before his scar dries" {
+  var shore = Shore.established()
+  run_until(edit shore, now => now.owners[floyd].reserve.is_hungry)
+  shore.step()
+  expect shore.owners[floyd].activity == :poaching
+
+  var scraped = 0
+  while shore.rock.water.lasts(shore.owners[floyd].outing.home.patch()) > 0 {
+    (haul, bites_before) = (shore.rock.turf.poached_by(floyd), shore.rock.bites.count)
+    shore.step()
+    if shore.rock.turf.poached_by(floyd) == haul { continue }
+    at = shore.owners[floyd].body.at()
+    expect shore.rock.bites.since(bites_before)
+      .any(bite => not bite.is_trim and (bite.from.mix(bite.to, 0.5) - at).length() < 0.01)
+    if shore.rock.owner_at(at) != floyd {
+      expect shore.rock.turf.heights[patch_at(at)] < 10
+      scraped += 1
+    }
+  }
+
+  expect scraped >= 5 and shore.owners[floyd].outing.is_home()
+}
+
 test "at 0.9 mm, Odette is the first to turn hungry, after 16.15 s" {
   var shore = Shore.established()
   shore.set_height(900)
   expect run_until(edit shore, now => not hungry(now).is_empty()) == 323
   expect hungry(shore) == [odette] and shore.owners[odette].reserve.amount / 1000 == 29
+}
+
+// Gives an owner its next turn on a copy of the rock, so that whatever is cut there is its doing.
+// Checks how that's cut and credited, and returns how much of it was the owner's own.
+fn check_turn(shore: Shore, plot: Size, set_height: Int) -> Int {
+  var (limpet, ground) = (copy shore.owners[plot], copy shore.rock)
+  var nobody = List<Wanderer>(), trimmed = 0, poached = 0
+  limpet.step(edit ground, edit nobody)
+  for patch, was in shore.rock.turf.heights {
+    left = ground.turf.heights[patch]
+    if left == was { continue }
+    if ground.turf.owners[patch] == limpet.number {
+      expect left == set_height
+      trimmed += was - left
+    } else {
+      expect left == 0
+      poached += was
+    }
+  }
+
+  (before, eater) = (shore.rock.turf, Animal.owner(limpet.number))
+  expect ground.turf.poached_by(limpet.number) == before.poached_by(limpet.number) + poached
+  expect ground.turf.eaten_by(eater) == before.eaten_by(eater) + trimmed + poached
+  trimmed
+}
+
+test "Odette poaches until she has 45 mg, and cuts none of her own garden below 0.9 mm" {
+  set_time_limit(120s)
+  var shore = Shore.established(), trimmed = 0
+  shore.set_height(900)
+  run_until(edit shore, now => now.owners[odette].reserve.is_hungry)
+  while shore.owners[odette].reserve.amount < 45_000 {
+    expect shore.owners[odette].reserve.is_hungry and shore.rock.water.tide.number < 8
+    expect shore.rock.water.tide.number == 3 or shore.rock.turf.poached_by(odette) > 0
+    trimmed += check_turn(shore, odette, 900)
+    shore.step()
+  }
+
+  expect not shore.owners[odette].reserve.is_hungry
+  haul = shore.rock.turf.poached_by(odette)
+  run_until(edit shore, now => now.rock.owner_at(now.owners[odette].body.at()) == odette)
+  expect shore.rock.turf.poached_by(odette) == haul
+
+  while shore.rock.water.tide.number < 9 {
+    trimmed += check_turn(shore, odette, 900)
+    shore.step()
+  }
+
+  expect trimmed > 0
 }
 
 test "a lifted owner burns nothing, and its heir starts full and burns a third as fast" {

@@ -1,9 +1,11 @@
 // Meddles with the shore for several tides, and checks the spec's rules after every tick. The
 // checks go by what can be seen from outside, and by their own numbers.
+import random
 import shading { Vec2, vec2 }
 import ../rules/grid { patch_count }
 import ../rules/turf { Animal }
 import ../rules/water { Water }
+import ./owner { adult_radius }
 import ./places { center_of, patch_at }
 import ./shore { Shore }
 
@@ -46,6 +48,7 @@ fn Visit.watch(edit self, seconds: Int) {
     expect_homing_rule(before, @shore)
     expect_gardens_kept(before, @shore)
     expect_all_credited(before, @shore)
+    expect_reserves_kept(before, @shore)
   }
 }
 
@@ -53,8 +56,12 @@ fn meal(animal: Animal, before: Shore, after: Shore) -> Int {
   after.rock.turf.eaten_by(animal) - before.rock.turf.eaten_by(animal)
 }
 
-// A patch gets shorter only if its owner trims it or a wanderer scrapes it. Either way, that animal
-// is close by, and is credited.
+fn haul(owner: Int, before: Shore, after: Shore) -> Int {
+  after.rock.turf.poached_by(owner) - before.rock.turf.poached_by(owner)
+}
+
+// A patch gets shorter only if its owner trims it, or a wanderer or some other hungry owner scrapes
+// it. Whichever it is, that animal is close by, and is credited.
 fn expect_grazing_rule(before: Shore, after: Shore, set_height: Int) {
   expect after.rock.turf.set_height == set_height
   heights_before = before.rock.turf.heights
@@ -72,7 +79,14 @@ fn expect_grazing_rule(before: Shore, after: Shore, set_height: Int) {
         limpet => limpet.body.distance_to(place) < 1.3
           and meal(:wanderer(limpet.number), before, after) >= min(lost, set_height)
       )
-    expect is_trimmed or is_scraped
+    is_poached = height < 10
+      and before.owners.any(
+        limpet => limpet.reserve.is_hungry
+          and before.rock.turf.owners[patch] != limpet.number
+          and limpet.body.distance_to(place) < 2.6
+          and haul(limpet.number, before, after) >= min(lost, set_height)
+      )
+    expect is_trimmed or is_scraped or is_poached
   }
 }
 
@@ -112,7 +126,7 @@ fn expect_homing_rule(before: Shore, after: Shore) {
       expect not now.outing.is_returning()
 
       // It's at work, too, unless it's on its scar with under four seconds of water.
-      expect now.activity is :eating | :patrolling | :shoving
+      expect now.activity is :eating | :poaching | :patrolling | :shoving
         or (was.outing.is_home() and most_water < 80)
     }
   }
@@ -144,6 +158,27 @@ fn expect_all_credited(before: Shore, after: Shore) {
   grown = after.rock.turf.grown - before.rock.turf.grown
   expect owners_ate + wanderers_ate
     == before.rock.turf.heights.sum() + grown - after.rock.turf.heights.sum()
+}
+
+fn expect_reserves_kept(before: Shore, after: Shore) {
+  for plot, was in before.owners {
+    now = after.owners[plot]
+    if now.number != was.number { continue }
+    eaten = meal(:owner(was.number), before, after)
+    burned = if not was.is_present() or now.activity == :dried_out {
+      0
+    } else if was.body.radius < adult_radius(was.number) {
+      120 / 20
+    } else {
+      360 / 20
+    }
+
+    left = now.reserve.amount
+    expect left == (was.reserve.amount + eaten - burned).clamp(0, 60_000)
+    expect now.reserve.is_hungry == (left < 30_000 or (was.reserve.is_hungry and left < 45_000))
+    expect haul(was.number, before, after) == 0
+      or (was.reserve.is_hungry and haul(was.number, before, after) == eaten)
+  }
 }
 
 test "the rules hold through a death, a lapse, a late return and an heir" {
@@ -180,4 +215,24 @@ test "whatever the viewer does for three tides, the rules hold at every tick" (
   }
 
   expect visit.shore.rock.water.tide.number == 3 and visit.shore.rock.garden_size(27) > 0
+}
+
+test "whatever the viewer does among hungry owners, the rules hold at every tick" {
+  set_time_limit(240s)
+  var visit = Visit { shore: Shore.established() }, dice = random.new(each(1, 2, 3, 4))
+  visit.meddle(:slide(9))
+  for _ in 0..130 {
+    (plot, x, y) = (6 + dice.below(3), dice.below(17) - 8, dice.below(17) - 8)
+    visit.meddle(match dice.below(24) {
+      0 => :lift(plot)
+      1..=3 => :drag(plot, x / 2, y / 2)
+      4 => :slide(7 + dice.below(3))
+      else => :splash(plot, x, y)
+    })
+
+    visit.watch(3)
+  }
+
+  expect visit.shore.owners.count(limpet => visit.shore.rock.turf.poached_by(limpet.number) > 0)
+    >= 8
 }

@@ -3,6 +3,7 @@ part of owner
 
 const grazing_speed: F32 = 0.085
 const bite_spacing: F32 = 0.5
+const bite_radius: F32 = 1.45
 
 fn Owner.mow(edit self, goal: Vec2, edit ground: Rock) {
   if @body.distance_to(goal) > 0.8 {
@@ -40,7 +41,7 @@ fn Owner.trim(edit self, edit ground: Rock) {
   claim ground.turf.has_fed_only(:owner(@number), old ground.turf)
 
   (from, to) = @stroke()
-  for patch in patches_near(from.mix(to, 0.5), 1.45) {
+  for patch in patches_near(from.mix(to, 0.5), bite_radius) {
     if ground.turf.owners[patch] == @number { _ = ground.turf.scrape(:owner(@number), patch) }
   }
 

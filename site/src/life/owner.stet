@@ -8,12 +8,12 @@ import ../rules/tide { ticks_per_second }
 import ../rules/water { Water }
 import ./bites { Bite }
 import ./body { Body, Pose }
-import ./places { patch_at, patches_near, place_of, point_at }
+import ./places { center_of, patch_at, patches_near, place_of, point_at }
 import ./plot { Plot, plot_of }
 import ./rock { Rock }
 import ./wanderer { Wanderer }
 
-part guarding, living, mishaps, mowing
+part guarding, living, mishaps, mowing, poaching
 
 // Speeds are in patches for each tick.
 const walking_speed: F32 = 0.095
@@ -31,7 +31,7 @@ const shortest_outing = 4 * ticks_per_second
 pub const young_radius: F32 = 1.25
 const growth_per_tick: F32 = 0.00012
 
-pub type Activity = resting | eating | patrolling | shoving | homing | lifted | dried_out
+pub type Activity = resting | eating | poaching | patrolling | shoving | homing | lifted | dried_out
 
 // The ticks that an owner has given to each of its jobs, in the latest tide that it was out in.
 pub data Timesheet { tide: Size = 0, eating: Size = 0, guarding: Size = 0, homing: Size = 0 }
@@ -39,7 +39,7 @@ pub data Timesheet { tide: Size = 0, eating: Size = 0, guarding: Size = 0, homin
 fn Timesheet.record(edit self, activity: Activity, tide_number: Size) {
   if activity != :resting and @tide != tide_number { self = Timesheet { tide: tide_number } }
   match activity {
-    :eating => @eating += 1
+    :eating | :poaching => @eating += 1
     :patrolling | :shoving => @guarding += 1
     :homing => @homing += 1
     :resting | :lifted | :dried_out => {}
@@ -63,6 +63,7 @@ pub type Owner {
   stops_made: Size = 0,
   ticks_out: Size = 0,
   ticks_unfed: Size = 0,
+  ticks_scraping: Size = 0,
   is_famished: Bool = false,
   pub readonly was_ever_lifted: ProofOnly<Bool> = proof_only(false),
 }
@@ -96,10 +97,14 @@ pub fn Owner.is_young(self) -> Bool { @body.radius < adult_radius(@number) }
 
 pub fn Owner.step(edit self, edit ground: Rock, edit wanderers: [Wanderer]) {
   // Whatever it chooses to do, it keeps the spec's four rules.
-  claim ground.turf.is_only_trimmed(@number, old ground.turf)
+  claim ground.turf.has_spared_garden(@number, old ground.turf)
   claim if old @is_present() { @outing.obeys_homing_rule(old @outing, old ground.water) }
   claim ground.turf.is_only_staked(@number, old ground.turf)
   claim ground.turf.has_fed_only(:owner(@number), old ground.turf)
+
+  // Only a hungry owner eats outside its garden. All of that counts as poached, and nothing else.
+  claim ground.turf.is_only_trimmed(@number, old ground.turf)
+    or (old @reserve.is_hungry and ground.turf.is_only_poached(@number, old ground.turf))
 
   // It soaks or dries while it's on the rock, and never puts itself in danger.
   claim if old @is_present() { @moisture == moisture_after(old @moisture, @outing, ground) }
@@ -150,6 +155,9 @@ fn Owner.act(edit self, edit ground: Rock, edit wanderers: [Wanderer]) {
     @activity = :homing
     @body.turn(@scar.at - @body.at(), 0.3)
     @move(@body.at(), ground)
+  } else if @next_to_poach(ground) is some(goal) {
+    @activity = :poaching
+    @poach(goal, edit ground)
   } else {
     @work(edit ground, edit wanderers)
   }

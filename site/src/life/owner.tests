@@ -175,10 +175,16 @@ test "an owner that would survive a drag survives it with splashes too" (
 }
 
 // The most ticks that an owner spends at work without getting half a patch from where it was.
-fn longest_stall(number: Size, splashes: [Vec2]) -> Int {
+fn longest_stall(number: Size, splashes: [Vec2], is_hungry: Bool = false) -> Int {
   var limpet = Owner(number, 2), ground = Rock()
   ground.stake_around(number, limpet.plot().center, 12, limpet.reach())
   ground.sow()
+  if is_hungry {
+    // A second sowing makes about a third of the open rock worth poaching.
+    ground.sow()
+    limpet.reserve.step(0, 45_000)
+  }
+
   for offset in splashes {
     for _ in 0..2 { ground.splash(limpet.scar.at + offset) }
   }
@@ -213,6 +219,15 @@ test "whatever the shape of the water, an owner at work keeps moving" (
   }
 }
 
+test "whatever the shape of the water, a hungry owner keeps moving too" (
+  number: PlotNumber,
+  splashes: [(Offset, Offset); 3],
+) {
+  set_time_limit(120s)
+  offsets = splashes.map(((x, y)) => vec2(F32(x), F32(y)))
+  expect longest_stall(number, offsets, is_hungry: true) < 3 * ticks_per_second
+}
+
 test "a splash that's meant for an owner wets it, and in its garden is worth 15 seconds" (
   number: PlotNumber,
   x: Offset,
@@ -236,4 +251,85 @@ test "a youngster burns 0.12 mg a second until it's full-grown, and then 0.36" {
   expect limpet.reserve.amount == 60_000 - 5 * 120
   run_alone(edit limpet, edit ground, 100)
   expect limpet.reserve.amount == 60_000 - 5 * 120 - 5 * 360
+}
+
+// The owner of plot 7, hungry and on its scar, on a rock that has no algae yet.
+fn hungry_after(ticks: Int) -> (Owner, Rock) {
+  var limpet = Owner(7, 2.25), ground = Rock()
+  ground.stake_around(7, limpet.plot().center, 12, 5)
+  for _ in 0..ticks { ground.water.step() }
+  limpet.reserve.step(0, 40_000)
+  (limpet, ground)
+}
+
+test "a hungry owner poaches algae of 0.3 mm or more, within 12 patches and outside its garden" {
+  var (limpet, ground) = hungry_after(500)
+  (distance, height) = (each(1, 11, 13), each(299, 300))
+  patch = patch_at(limpet.scar.at + vec2(F32(distance), 0))
+  ground.turf.grow(patch, height)
+  if each(false, true) { ground.turf.stake(8, patch) }
+  owners = copy ground.turf.owners
+
+  run_alone(edit limpet, edit ground, 1)
+  is_wanted = distance == 11 and height == 300
+  expect limpet.activity == (if is_wanted { :poaching } else { :patrolling })
+  if not is_wanted { return }
+
+  while limpet.activity == :poaching {
+    expect ground.turf.owners == owners and limpet.spent.eating < 160 and limpet.spent.guarding == 0
+    run_alone(edit limpet, edit ground, 1)
+  }
+
+  expect ground.turf.heights[patch] == 0 and ground.turf.poached_by(7) == 300
+  expect limpet.spent.eating > 80
+}
+
+test "a poacher makes for the nearest algae, even if that's behind it and there's better ahead" {
+  var (limpet, ground) = hungry_after(500)
+  (near, far) =
+    (limpet.scar.at - limpet.scar.heading * 9, limpet.scar.at + limpet.scar.heading * 11)
+  ground.turf.grow(patch_at(near), 300)
+  ground.turf.grow(patch_at(far), 1000)
+  run_alone(edit limpet, edit ground, 140)
+  expect ground.turf.heights[patch_at(near)] == 0 and ground.turf.heights[patch_at(far)] == 1000
+}
+
+test "a hungry owner only sets out for algae if it has the water to get there and back" {
+  var (limpet, ground) = hungry_after(700)
+  patch = patch_at(limpet.scar.at + vec2(10, 0))
+  ground.turf.grow(patch, 900)
+
+  // The walk there and the dash home take about 210 ticks, and it turns back with 20 to spare.
+  water = each(200, 270)
+  while Outing(limpet.outing.home, point_at(center_of(patch))).expected_water(ground.water)
+      > water {
+    ground.water.step()
+  }
+
+  for _ in 0..400 {
+    run_alone(edit limpet, edit ground, 1)
+    ground.water.step()
+    expect limpet.moisture == full_moisture and (water == 270 or limpet.activity != :poaching)
+  }
+
+  expect ground.turf.poached_by(7) == (if water == 270 { 900 } else { 0 })
+}
+
+test "a poacher clears about as many patches a second as a mower trims" {
+  var (poacher, ground) = hungry_after(500)
+  ground.stake_around(7, poacher.plot().center, 12, 9)
+  ground.turf.change_set_height(100)
+  for patch in patches_near(poacher.plot().center, 30) { ground.turf.grow(patch, 300) }
+  var mower = Owner(7, 2.25), lawn = copy ground
+
+  // By these times, each has got to where it eats.
+  run_alone(edit mower, edit lawn, 300)
+  run_alone(edit poacher, edit ground, 100)
+
+  (trimmed, poached) = (lawn.turf.eaten_by(:owner(7)) / 200, ground.turf.poached_by(7) / 300)
+  run_alone(edit mower, edit lawn, 140)
+  run_alone(edit poacher, edit ground, 140)
+  (mown, cleared) =
+    (lawn.turf.eaten_by(:owner(7)) / 200 - trimmed, ground.turf.poached_by(7) / 300 - poached)
+  expect 25 <= mown <= 42 and 25 <= cleared <= 42
 }

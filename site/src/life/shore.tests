@@ -2,21 +2,23 @@ fn run_until_tide(edit shore: Shore, number: Int) {
   while shore.rock.water.tide.number < number { shore.step() }
 }
 
-test "left alone, every owner eats and guards at each tide, and is never caught out dry" {
+test "left alone, every owner eats at each tide, guards unless it's hungry, and is never out dry" {
   var shore = Shore()
   for tide in 0..24 {
     before = copy shore.rock.turf
+    var hungry = Set<Int>()
     while shore.rock.water.tide.number == tide {
       shore.step()
       for limpet in shore.owners {
         expect limpet.outing.is_home() or shore.rock.water.lasts(limpet.outing.home.patch()) > 0
+        if limpet.reserve.is_hungry { hungry.add(limpet.number) }
         expect limpet.moisture == owner.full_moisture
         expect limpet.body.distance_to(limpet.body.last_pose.at) < 0.102
       }
     }
 
     for limpet in shore.owners {
-      expect limpet.spent.tide == tide and limpet.spent.guarding > 0
+      expect limpet.spent.tide == tide and (limpet.spent.guarding > 0 or hungry.has(limpet.number))
       expect shore.rock.turf.eaten_by(:owner(limpet.number))
         > before.eaten_by(:owner(limpet.number))
     }

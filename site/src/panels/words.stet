@@ -7,6 +7,7 @@ import ../rules/tide { ticks_per_second }
 pub table describe(activity: Activity) -> Str {
   :resting    => "Sealed on its scar"
   :eating     => "Trimming"
+  :poaching   => "Poaching"
   :patrolling => "Patrolling"
   :shoving    => "Seeing off a trespasser"
   :homing     => "Hurrying home"

@@ -36,3 +36,12 @@ test "a patch changes hands only after its owner gives it up" {
   turf.stake(2, 7)
   expect turf.owners[7] == 2
 }
+
+test "what an owner takes from open rock or a neighbor is poached, and is eaten too" {
+  var turf = garden_with_height(820)
+  for patch in 8..=9 { turf.grow(patch, 400) }
+  turf.stake(2, 9)
+  for patch in 7..=9 { _ = turf.scrape(:owner(1), patch) }
+  expect turf.heights[7..=9] == [500, 0, 0] and turf.owners[9] == 2
+  expect turf.poached_by(1) == 800 and turf.eaten_by(:owner(1)) == 1120 and turf.poached_by(2) == 0
+}
