@@ -4,6 +4,12 @@ part of owner
 const patrol_stops = 14
 const charging_speed: F32 = 0.1
 
+// What an owner can see of another that's poaching.
+pub data Poacher { number: Size, at: Vec2 }
+
+// Where and when an owner's shell touched a poacher's.
+pub data Catch { at: Vec2, tick: Size }
+
 // With its head down to eat, an owner only notices what's close by.
 fn Owner.sight(self) -> F32 {
   if @activity == :eating { 5 } else { 12 }
@@ -30,6 +36,41 @@ fn Owner.charge(edit self, edit trespasser: Wanderer, ground: Rock) {
   ahead = (trespasser.body.at() - @body.at()).normalize_or_zero()
   outward = (trespasser.body.at() - @plot().center).normalize_or_zero()
   trespasser.be_shoved((ahead + outward * 0.8).normalize_or_zero())
+}
+
+// The nearest poacher that it can see and has time to reach.
+fn Owner.poacher_in_sight(self, poachers: [Poacher], ground: Rock) -> Poacher? {
+  poachers
+    .filter(other => @body.distance_to(other.at) < @sight() and @can_visit(other.at, ground))
+    .min_by(other => @body.distance_to(other.at))
+}
+
+pub fn Owner.has_reached(self, other: Owner, tide_number: Size) -> Bool {
+  @activity == :shoving
+    and @quarry == other.number
+    and other.is_poaching(tide_number)
+    and @body.touches(other.body)
+}
+
+pub fn Owner.evict(edit self, poacher_at: Vec2, tick: Size) {
+  claim identical(self, Owner {
+    ..old self,
+    evictions: old @evictions + 1,
+    last_catch: @last_catch,
+  })
+
+  @evictions += 1
+  rim = @body.at() + (poacher_at - @body.at()).normalize_or_zero() * @body.radius
+  @last_catch = Catch { at: rim, tick }
+}
+
+pub spec fn Owner.differs_only_in_catches(self, before: Owner) -> Bool {
+  identical(self, Owner {
+    ..before,
+    evictions: @evictions,
+    last_catch: @last_catch,
+    caught_in: @caught_in,
+  })
 }
 
 // On its rounds it also takes over any free turf that's within its reach.

@@ -131,6 +131,63 @@ test "Odette poaches until she has 45 mg, and cuts none of her own garden below 
   expect trimmed > 0
 }
 
+test "in ten tides at 0.9 mm, each poacher that's caught goes back, and stops until the next tide" {
+  set_time_limit(120s)
+  var shore = Shore.established(), catches = 0, relapses = 0
+  shore.set_height(900)
+
+  // For each owner that has been caught: the tide and the tick, and what it had poached by then.
+  var caught = Map<Size, (Size, Size, Int)>(), on_way_back = Set<Size>()
+  while shore.rock.water.tide.number < 13 {
+    (before, tide, tick) = (copy shore.owners, shore.rock.water.tide.number, shore.rock.water.now)
+    shore.step()
+    for plot, limpet in shore.owners {
+      expect limpet.body.distance_to(before[plot].body.at()) < 0.102
+      haul = shore.rock.turf.poached_by(limpet.number)
+      if caught.get(limpet.number) is some((then, since, had)) {
+        expect tide > then or (haul == had and limpet.activity != :poaching)
+        if tide == then + 1 and haul > had { relapses += 1 }
+        if shore.rock.owner_at(limpet.body.at()) == limpet.number or limpet.outing.is_home() {
+          _ = on_way_back.swap_remove(limpet.number)
+        }
+
+        expect tick - since < 20 * 20 or not on_way_back.has(limpet.number)
+      }
+    }
+
+    for plot, charger in shore.owners {
+      poacher = shore.owners[(charger.quarry else continue) % 15]
+      was = before[poacher.number % 15]
+      expect was.activity == :poaching and shore.rock.owner_at(was.body.at()) == charger.number
+      is_caught = poacher.activity == :poaching
+        and poacher.reserve.is_hungry
+        and charger.body.distance_to(poacher.body.at()) < charger.body.radius + poacher.body.radius
+      expect charger.activity == :shoving
+      expect charger.evictions == before[plot].evictions + (if is_caught { 1 } else { 0 })
+      expect (poacher.caught_in == tide) == is_caught
+      if is_caught {
+        caught[poacher.number] = (tide, tick, shore.rock.turf.poached_by(poacher.number))
+        on_way_back.add(poacher.number)
+        catches += 1
+      }
+    }
+  }
+
+  expect catches >= 1 and relapses >= 1
+}
+
+test "a fed owner that's put down in a neighbor's garden crawls through it in peace" {
+  var shore = Shore.established()
+  run_for(edit shore, 200)
+  shore.lift(pearl)
+  shore.put_down(pearl, shore.owners[buzz].body.at())
+  expect shore.rock.owner_at(shore.owners[pearl].body.at()) == buzz
+  while shore.rock.owner_at(shore.owners[pearl].body.at()) != pearl {
+    shore.step()
+    expect shore.owners[buzz].quarry is none and shore.rock.turf.poached_by(pearl) == 0
+  }
+}
+
 test "a lifted owner burns nothing, and its heir starts full and burns a third as fast" {
   var shore = Shore.established()
   kept = shore.owners[pearl].reserve

@@ -47,7 +47,8 @@ fn Timesheet.record(edit self, activity: Activity, tide_number: Size) {
 }
 
 // `scar` is the one place and heading at which its shell fits the rock. `mown` is how far it has
-// got along its plot's rows, where it carries on after any interruption.
+// got along its plot's rows, where it carries on after any interruption. `quarry` is the poacher
+// that it charged in its last turn, and `caught_in` is the last tide in which it was caught itself.
 pub type Owner {
   pub readonly number: Size,
   pub readonly body: Body,
@@ -59,6 +60,9 @@ pub type Owner {
   pub readonly moisture: Size = full_moisture,
   pub readonly reserve: Reserve = Reserve(),
   pub readonly ticks_absent: Size = 0,
+  pub readonly quarry: Size? = none,
+  pub readonly last_catch: Catch? = none,
+  pub readonly caught_in: Size? = none,
   mown: F32,
   stops_made: Size = 0,
   ticks_out: Size = 0,
@@ -95,16 +99,24 @@ pub fn Owner.reach(self) -> F32 { @body.radius * 4 }
 
 pub fn Owner.is_young(self) -> Bool { @body.radius < adult_radius(@number) }
 
-pub fn Owner.step(edit self, edit ground: Rock, edit wanderers: [Wanderer]) {
+pub fn Owner.step(
+  edit self,
+  edit ground: Rock,
+  edit wanderers: [Wanderer],
+  poachers: [Poacher] = [],
+) {
   // Whatever it chooses to do, it keeps the spec's four rules.
   claim ground.turf.has_spared_garden(@number, old ground.turf)
   claim if old @is_present() { @outing.obeys_homing_rule(old @outing, old ground.water) }
   claim ground.turf.is_only_staked(@number, old ground.turf)
   claim ground.turf.has_fed_only(:owner(@number), old ground.turf)
 
-  // Only a hungry owner eats outside its garden. All of that counts as poached, and nothing else.
+  // Only a hungry owner eats outside its garden, and not in a tide in which it has been caught. All
+  // of that counts as poached, and nothing else.
   claim ground.turf.is_only_trimmed(@number, old ground.turf)
-    or (old @reserve.is_hungry and ground.turf.is_only_poached(@number, old ground.turf))
+    or (old @reserve.is_hungry
+      and @caught_in != ground.water.tide.number
+      and ground.turf.is_only_poached(@number, old ground.turf))
 
   // It soaks or dries while it's on the rock, and never puts itself in danger.
   claim if old @is_present() { @moisture == moisture_after(old @moisture, @outing, ground) }
@@ -127,24 +139,25 @@ pub fn Owner.step(edit self, edit ground: Rock, edit wanderers: [Wanderer]) {
     or (identical(ground.turf, old ground.turf) and @moisture == old @moisture)
 
   claim @number == old @number and @was_ever_lifted == old @was_ever_lifted
-  claim identical(ground.water, old ground.water)
+  claim @caught_in == old @caught_in and identical(ground.water, old ground.water)
   claim every index, other in wanderers { other.number == (old wanderers)[index].number }
 
   @body.begin_tick(@is_present() and @activity != :resting)
+  @quarry = none
   if not @is_present() {
     @ticks_absent += 1
     return
   }
 
   eaten_before = ground.turf.eaten_by(:owner(@number))
-  @act(edit ground, edit wanderers)
+  @act(edit ground, edit wanderers, poachers)
   @spent.record(@activity, ground.water.tide.number)
   @soak_or_dry(ground)
   @digest(ground.turf.eaten_by(:owner(@number)) - eaten_before)
   if @is_young() { @body.radius += growth_per_tick }
 }
 
-fn Owner.act(edit self, edit ground: Rock, edit wanderers: [Wanderer]) {
+fn Owner.act(edit self, edit ground: Rock, edit wanderers: [Wanderer], poachers: [Poacher]) {
   proved require @is_present()
   claim ground.turf.has_fed_only(:owner(@number), old ground.turf)
 
@@ -158,6 +171,9 @@ fn Owner.act(edit self, edit ground: Rock, edit wanderers: [Wanderer]) {
   } else if @next_to_poach(ground) is some(goal) {
     @activity = :poaching
     @poach(goal, edit ground)
+  } else if @poacher_in_sight(poachers, ground) is some(poacher) {
+    (@activity, @quarry) = (:shoving, poacher.number)
+    @crawl_to(poacher.at, charging_speed, ground)
   } else {
     @work(edit ground, edit wanderers)
   }

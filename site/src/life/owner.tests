@@ -333,3 +333,46 @@ test "a poacher clears about as many patches a second as a mower trims" {
     (lawn.turf.eaten_by(:owner(7)) / 200 - trimmed, ground.turf.poached_by(7) / 300 - poached)
   expect 25 <= mown <= 42 and 25 <= cleared <= 42
 }
+
+test "an owner charges a poacher in its garden before any meal or wanderer" {
+  var (limpet, ground) = at_high_tide(8)
+  inward = (limpet.plot().center - limpet.scar.at).normalize_or_zero()
+  var others: List<Wanderer> = [Wanderer(0, limpet.scar.at - inward * 3)]
+  (limpet.ticks_out, limpet.ticks_unfed) = (patrol_ticks, each(0, famished_ticks))
+  poachers =
+    [8, 9].map(number => Poacher { number, at: limpet.scar.at + inward * F32(16 - number) })
+
+  for _ in 0..40 {
+    limpet.step(edit ground, edit others, poachers)
+    expect limpet.activity == :shoving and limpet.quarry == 9
+  }
+
+  expect limpet.body.distance_to(poachers[1].at) < 5 and others[0].mood == :roaming
+}
+
+test "an owner notices a poacher just where it would notice a wanderer" {
+  var (limpet, ground) = at_high_tide(8)
+  limpet.activity = each(Activity.eating, Activity.patrolling)
+  var noticed = 0, nobody = List<Wanderer>()
+  for patch in patches_near(limpet.scar.at, 14) {
+    at = center_of(patch)
+    var guard = copy limpet
+    guard.step(edit ground, edit nobody, [Poacher { number: 8, at }])
+    expect (guard.quarry == 8) == (limpet.trespasser([Wanderer(0, at)], ground) == 0)
+    if guard.quarry == 8 { noticed += 1 }
+  }
+
+  expect noticed > 50
+}
+
+test "an owner that's poaching itself lets a poacher be" {
+  var (limpet, ground) = hungry_after(500)
+  var nobody = List<Wanderer>()
+  has_prospects = each(false, true)
+  if has_prospects {
+    ground.turf.grow(patch_at(limpet.scar.at + vec2(11, 0)), 300)
+  }
+
+  limpet.step(edit ground, edit nobody, [Poacher { number: 8, at: limpet.plot().center }])
+  expect limpet.activity == (if has_prospects { :poaching } else { :shoving })
+}

@@ -10,10 +10,25 @@ const ticks_per_scrape = 6
 // Algae that's this near is as good as under its shell, and it scrapes as it goes.
 const underfoot: F32 = 2.5
 
-// The nearest algae that it would poach, if it's hungry. Of what's underfoot, it takes whatever is
+fn Owner.may_poach(self, tide_number: Size) -> Bool {
+  @reserve.is_hungry and @caught_in != tide_number
+}
+
+// This ends as soon as it's fed or caught, though its activity only changes at its next turn.
+pub fn Owner.is_poaching(self, tide_number: Size) -> Bool {
+  @activity == :poaching and @may_poach(tide_number)
+}
+
+pub fn Owner.be_caught(edit self, tide_number: Size) {
+  claim identical(self, Owner { ..old self, caught_in: tide_number })
+
+  @caught_in = tide_number
+}
+
+// The nearest algae that it would poach, if it may. Of what's underfoot, it takes whatever is
 // most nearly ahead, or it would do little but turn on the spot.
 fn Owner.next_to_poach(self, ground: Rock) -> Vec2? {
-  if not @reserve.is_hungry { return none }
+  if not @may_poach(ground.water.tide.number) { return none }
   ahead = @body.at() + @body.pose.heading * underfoot
   patches_near(@body.at(), poaching_sight)
     .filter(

@@ -4,9 +4,9 @@ import shading { Vec2 }
 import ../rules/grid { patch_count }
 import ../rules/tide { ticks_per_second }
 import ../rules/turf { Height }
-import ./owner { Owner }
+import ./owner { Owner, Poacher }
 import ./places { center_of, patch_at }
-import ./plot { plots }
+import ./plot { plot_number, plots }
 import ./rock { Rock }
 import ./wanderer { Wanderer }
 
@@ -189,6 +189,7 @@ pub fn Shore.step(edit self) {
 
   @pass_on_gardens()
   @step_owners()
+  @catch_poachers()
   @step_wanderers()
   @rock.step()
 }
@@ -215,6 +216,9 @@ fn Shore.step_owners(edit self) {
       and (limpet.was_ever_lifted or limpet.is_safe(@rock.water, 1))
   }
 
+  poachers = @owners
+    .filter(limpet => limpet.is_poaching(@rock.water.tide.number))
+    .map(limpet => Poacher { number: limpet.number, at: limpet.body.at() })
   for edit limpet in @owners {
     invariant every holder in @rock.turf.owners {
       if holder is some(number) {
@@ -224,7 +228,24 @@ fn Shore.step_owners(edit self) {
       }
     }
 
-    limpet.step(edit @rock, edit @wanderers)
+    limpet.step(edit @rock, edit @wanderers, poachers)
+  }
+}
+
+// This waits until every owner has moved, so it doesn't matter which of the two moves first.
+fn Shore.catch_poachers(edit self) {
+  // Nobody is pushed, and nothing is eaten or taken.
+  claim identical(@rock, old @rock)
+  claim every index, limpet in old @owners { @owners[index].differs_only_in_catches(limpet) }
+
+  (tide_number, now) = (@rock.water.tide.number, @rock.water.now)
+  for charger in 0..plots.size {
+    poacher = plot_number(@owners[charger].quarry else continue)
+    if @owners[charger].has_reached(@owners[poacher], tide_number) {
+      at = @owners[poacher].body.at()
+      @owners[charger].evict(at, now)
+      @owners[poacher].be_caught(tide_number)
+    }
   }
 }
 
