@@ -1,5 +1,5 @@
 // Reads what the panels say about the owners' reserves, from a page that has yet to tick.
-import test_tabs { BrowserTab, css }
+import test_tabs { BrowserTab, css, wait }
 import ./helpers { choose, open_fresh, play, race_until }
 
 with test_tabs
@@ -53,4 +53,38 @@ test "Pearl's reserve keeps in the bucket, and June's starts full" {
   expect reserve(tab) == "59 mg"
   play(tab, 10s)
   expect reserve(tab) == "58 mg" and tab.is_visible("0 mg eaten")
+}
+
+// Lets a paused shore run at top speed, for a whole number of its frames of 2.5 seconds.
+fn race(tab: BrowserTab, time: Duration) {
+  tab.click("10×")
+  wait(time / 10)
+  tab.click("Pause")
+}
+
+test "Buzz starves after 97.75 s on a dry scar, and his garden passes to Kip" {
+  set_time_limit(240s)
+  tab = open_fresh()
+  choose(tab, "Buzz")
+
+  // He's in the bucket for the first of each pair, which takes in all the time that his scar is
+  // wet.
+  for (away, home) in [(35s, 27.5s), (40s, 27.5s), (47.5s, 27.5s), (40s, 15s)] {
+    tab.click("Lift away")
+    race(tab, away)
+    tab.click("Put back")
+    race(tab, home)
+    expect tab.is_visible("Hungry") and tab.is_visible("Sealed on its scar")
+  }
+
+  expect reserve(tab) == "0 mg" and not tab.is_visible("Buzz starved.")
+  play(tab, 500ms)
+  expect tab.texts(css(".owner p")) == ["Starved"] and tab.is_visible("Buzz starved.")
+  expect reserve(tab) is none and not tab.is_visible("Hungry") and not tab.is_visible("Lift away")
+
+  race(tab, 117.5s)
+  expect not tab.is_visible("0 patches")
+  race(tab, 2.5s)
+  expect tab.is_visible("0 patches") and tab.is_visible("Buzz's garden is open rock again.")
+  race_until(tab, () => tab.is_visible("Young Kip has settled where Buzz lived."))
 }

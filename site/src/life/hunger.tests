@@ -1,5 +1,5 @@
 // Follows the owners' reserves on the shore that a visitor finds.
-import ../rules/turf { Animal }
+import ../rules/turf { Animal, Height }
 import ./places { patch_at }
 import ./shore { Shore }
 import ./wanderer { Wanderer }
@@ -142,6 +142,7 @@ test "in ten tides at 0.9 mm, each poacher that's caught goes back, and stops un
     (before, tide, tick) = (copy shore.owners, shore.rock.water.tide.number, shore.rock.water.now)
     shore.step()
     for plot, limpet in shore.owners {
+      if limpet.number != before[plot].number or not limpet.is_alive() { continue }
       expect limpet.body.distance_to(before[plot].body.at()) < 0.102
       haul = shore.rock.turf.poached_by(limpet.number)
       if caught.get(limpet.number) is some((then, since, had)) {
@@ -201,4 +202,56 @@ test "a lifted owner burns nothing, and its heir starts full and burns a third a
   run_for(edit shore, 199)
   expect shore.rock.turf.eaten_by(:owner(20)) == 0
   expect shore.owners[pearl].reserve.amount == 58_800
+}
+
+test "Buzz starves if he's only on the rock while his scar is dry, and Kip takes his plot" {
+  set_time_limit(120s)
+  var shore = Shore.established(), on_rock = 0, fed = 0
+  scar = shore.owners[buzz].scar.at
+  while shore.owners[buzz].is_alive() {
+    if shore.rock.water.lasts(patch_at(scar)) > 0 {
+      shore.lift(buzz)
+    } else {
+      shore.put_down(buzz, scar)
+      on_rock += 1
+      if not shore.owners[buzz].reserve.is_hungry { fed += 1 }
+    }
+
+    shore.step()
+  }
+
+  // That's 14.45 and 97.75 seconds.
+  expect (fed, on_rock) == (289, 1955)
+  shore.lift(buzz)
+  expect shore.owners[buzz].activity == :starved and shore.owner_under(scar) is none
+
+  expect run_until(edit shore, now => now.rock.garden_size(buzz) == 0) == 120 * 20 + 1
+  expect shore.owners[buzz].body.at() == scar
+  run_until(edit shore, now => now.owners[buzz].number != buzz)
+  expect shore.take_news() == [:starved(buzz), :garden_lapsed(buzz), :succeeded(buzz, 21)]
+  expect shore.rock.turf.eaten_by(:owner(buzz)) / 1000 == 58
+  expect shore.rock.turf.poached_by(buzz) == 0
+}
+
+test "over 40 tides, a set height of 0.9 mm brings far more poaching and ruin than 0.3 mm" {
+  set_time_limit(600s)
+  ((low_haul, low_ruins), (high_haul, high_ruins)) = (forty_tides(300), forty_tides(900))
+  expect high_haul >= 5 * low_haul and high_haul > 0
+  expect low_ruins < 30 and high_ruins >= 2 * 30
+}
+
+// Returns all that's poached, and the ruined gardens at the last 30 low waters, added up.
+fn forty_tides(set_height: Height) -> (Int, Int) {
+  var shore = Shore.established(), ruins = 0
+  shore.set_height(set_height)
+  for tide in 0..40 {
+    run_until(edit shore, now => now.rock.water.tide.number == 4 + tide)
+    if tide < 10 { continue }
+    ruins += shore.owners.count(limpet => {
+      garden = shore.rock.garden(limpet.number)
+      3 * garden.count(patch => shore.rock.turf.heights[patch] < 150) > garden.size
+    })
+  }
+
+  (List.filled_by(1000, number => shore.rock.turf.poached_by(number)).sum(), ruins)
 }

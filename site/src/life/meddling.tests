@@ -126,7 +126,7 @@ fn expect_homing_rule(before: Shore, after: Shore) {
       expect not now.outing.is_returning()
 
       // It's at work, too, unless it's on its scar with under four seconds of water.
-      expect now.activity is :eating | :poaching | :patrolling | :shoving
+      expect now.activity is :eating | :poaching | :patrolling | :shoving | :starved
         or (was.outing.is_home() and most_water < 80)
     }
   }
@@ -175,6 +175,7 @@ fn expect_reserves_kept(before: Shore, after: Shore) {
 
     left = now.reserve.amount
     expect left == (was.reserve.amount + eaten - burned).clamp(0, 60_000)
+    expect (now.activity == :starved) == (left == 0)
     expect now.reserve.is_hungry == (left < 30_000 or (was.reserve.is_hungry and left < 45_000))
     expect haul(was.number, before, after) == 0
       or (was.reserve.is_hungry and haul(was.number, before, after) == eaten)

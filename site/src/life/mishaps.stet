@@ -4,20 +4,22 @@ part of owner
 // An owner survives this long on dry rock, unless it's sealed onto its scar.
 pub const full_moisture = 12 * ticks_per_second
 
-pub fn Owner.is_alive(self) -> Bool { @activity != :dried_out }
+pub fn Owner.is_alive(self) -> Bool { @activity is not :dried_out | :starved }
 
 // Whether it's on the rock and alive.
-pub fn Owner.is_present(self) -> Bool { @activity is not :lifted | :dried_out }
+pub fn Owner.is_present(self) -> Bool { @activity is not :lifted | :dried_out | :starved }
 
 // Where to look for it. All that's left of a lifted owner is its scar.
 pub fn Owner.whereabouts(self) -> Vec2 {
   if @activity == :lifted { @scar.at } else { @body.at() }
 }
 
-// It's alive, and even if it waited for `delay` ticks it could get home before any of the way
-// dries.
+// It's safe from drying out. Either it's on the rock, and even if it waited for `delay` ticks it
+// could get home before any of the way dries, or else it has starved.
 pub spec fn Owner.is_safe(self, water: Water, delay: Int) -> Bool {
-  @is_present() and (@outing.is_home() or @outing.has_water_for(@outing.trip() + delay, water))
+  @activity == :starved
+    or (@is_present()
+      and (@outing.is_home() or @outing.has_water_for(@outing.trip() + delay, water)))
 }
 
 // A splash only gives an owner more time if it wets all of the way home, so it's aimed halfway.

@@ -31,7 +31,16 @@ const shortest_outing = 4 * ticks_per_second
 pub const young_radius: F32 = 1.25
 const growth_per_tick: F32 = 0.00012
 
-pub type Activity = resting | eating | poaching | patrolling | shoving | homing | lifted | dried_out
+pub type Activity =
+  | resting
+  | eating
+  | poaching
+  | patrolling
+  | shoving
+  | homing
+  | lifted
+  | dried_out
+  | starved
 
 // The ticks that an owner has given to each of its jobs, in the latest tide that it was out in.
 pub data Timesheet { tide: Size = 0, eating: Size = 0, guarding: Size = 0, homing: Size = 0 }
@@ -42,7 +51,7 @@ fn Timesheet.record(edit self, activity: Activity, tide_number: Size) {
     :eating | :poaching => @eating += 1
     :patrolling | :shoving => @guarding += 1
     :homing => @homing += 1
-    :resting | :lifted | :dried_out => {}
+    :resting | :lifted | :dried_out | :starved => {}
   }
 }
 
@@ -71,12 +80,13 @@ pub type Owner {
   is_famished: Bool = false,
   pub readonly was_ever_lifted: ProofOnly<Bool> = proof_only(false),
 }
-  claim @ticks_absent == 0 or @activity is :lifted | :dried_out
+  claim @ticks_absent == 0 or @activity is :lifted | :dried_out | :starved
   // Its shell and its scar are where the homing rule has them.
   claim identical(@body.pose.at, place_of(@outing.at))
   claim identical(@scar.at, place_of(@outing.home))
-  // Running out of moisture kills an owner, and nothing else does.
+  // Running out of moisture or of food kills an owner, and nothing else does.
   claim @moisture <= full_moisture and (@activity == :dried_out) == (@moisture == 0)
+  claim (@activity == :starved) == (@reserve.amount == 0)
 
 pub fn adult_radius(number: Size) -> F32 { 1.7 + shading.random(number + 40) * 0.55 }
 
@@ -118,7 +128,7 @@ pub fn Owner.step(
       and @caught_in != ground.water.tide.number
       and ground.turf.is_only_poached(@number, old ground.turf))
 
-  // It soaks or dries while it's on the rock, and never puts itself in danger.
+  // It soaks or dries while it's on the rock, and never puts itself in danger of drying.
   claim if old @is_present() { @moisture == moisture_after(old @moisture, @outing, ground) }
   claim if (old self).is_safe(old ground.water, 0) { @is_safe(ground.water, 1) }
 
@@ -137,6 +147,7 @@ pub fn Owner.step(
   claim @ticks_absent == (if old @is_present() { 0 } else { old @ticks_absent + 1 })
   claim old @is_present()
     or (identical(ground.turf, old ground.turf) and @moisture == old @moisture)
+  claim old @is_present() or (@activity == old @activity and identical(@outing, old @outing))
 
   claim @number == old @number and @was_ever_lifted == old @was_ever_lifted
   claim @caught_in == old @caught_in and identical(ground.water, old ground.water)

@@ -87,7 +87,12 @@ test "an owner takes turns at patrolling and eating, and then goes home" {
 test "patrolling spreads a small garden, but never past the owner's reach" {
   var (limpet, ground) = at_high_tide(3)
   var nobody = List<Wanderer>()
-  for _ in 0..8000 { limpet.step(edit ground, edit nobody) }
+  for _ in 0..8000 {
+    // Nothing grows here, so it has to be fed if it's to last this long.
+    limpet.reserve = Reserve()
+    limpet.step(edit ground, edit nobody)
+  }
+
   expect ground.owner_at(limpet.plot().center + limpet.plot().axis * 7) == 7
   expect ground.owner_at(limpet.plot().center + limpet.plot().axis * 9) is none
 }
@@ -375,4 +380,27 @@ test "an owner that's poaching itself lets a poacher be" {
 
   limpet.step(edit ground, edit nobody, [Poacher { number: 8, at: limpet.plot().center }])
   expect limpet.activity == (if has_prospects { :poaching } else { :shoving })
+}
+
+test "an owner starves where it is, in the very tick that its reserve runs out" {
+  var (limpet, ground) = hungry_after(500)
+  limpet.reserve.step(0, 20_000 - 100 * 18)
+  run_alone(edit limpet, edit ground, 99)
+  expect limpet.activity == :patrolling
+  run_alone(edit limpet, edit ground, 1)
+  expect limpet.activity == :starved and not limpet.outing.is_home()
+
+  at = limpet.body.at()
+  ground.sow()
+  carry(edit limpet, limpet.scar.at)
+  run_alone(edit limpet, edit ground, 100)
+  expect limpet.activity == :starved and limpet.body.at() == at and limpet.reserve.amount == 0
+}
+
+test "an owner that would starve and dry out in the same tick dries out" {
+  var (limpet, ground) = hungry_after(0)
+  limpet.reserve.step(0, 20_000 - 240 * 18)
+  carry(edit limpet, plot_of(9).center)
+  run_alone(edit limpet, edit ground, 300)
+  expect limpet.activity == :dried_out and limpet.reserve.amount == 18
 }

@@ -17,7 +17,7 @@ const lapse_ticks = 120 * ticks_per_second
 const vacancy_ticks = 160 * ticks_per_second
 
 // Turns in the story that a viewer might otherwise miss. Each has an owner's number.
-pub type News = dried_out(Size) | garden_lapsed(Size) | succeeded(Size, heir: Size)
+pub type News = dried_out(Size) | starved(Size) | garden_lapsed(Size) | succeeded(Size, heir: Size)
 
 // There's one owner for each plot, in the plots' order, and `past_evictions` has the final count of
 // each that has been succeeded. The dice have a fixed seed, so the same touches always give the
@@ -57,11 +57,12 @@ pub type Shore {
         and @owners[number % plots.size].ticks_absent <= lapse_ticks
     }
   }
-  // Until an owner is lifted, no tide and no splash can kill it, or make it late for its scar.
+  // Until an owner is lifted, no tide and no splash can dry it out, or make it late for its scar.
   claim every limpet in @owners { limpet.was_ever_lifted or limpet.is_safe(@rock.water, 0) }
-  // Nor is it ever on dry rock away from its scar.
+  // Nor, while it lives, is it ever on dry rock away from its scar.
   claim every limpet in @owners {
     limpet.was_ever_lifted
+      or limpet.activity == :starved
       or limpet.outing.is_home()
       or @rock.water.lasts(limpet.outing.at.patch()) > 0
   }
@@ -291,6 +292,10 @@ fn Shore.pass_on_gardens(edit self) {
     if limpet.is_present() { continue }
     if limpet.ticks_absent == 0 and limpet.activity == :dried_out {
       @news.push(:dried_out(limpet.number))
+    }
+
+    if limpet.ticks_absent == 0 and limpet.activity == :starved {
+      @news.push(:starved(limpet.number))
     }
 
     if limpet.ticks_absent < lapse_ticks { @rock.unguarded.push(limpet.number) }

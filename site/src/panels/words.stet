@@ -13,11 +13,13 @@ pub table describe(activity: Activity) -> Str {
   :homing     => "Hurrying home"
   :lifted     => "Lifted away"
   :dried_out  => "Dried out"
+  :starved    => "Starved"
 }
 
 pub fn headline(news: News) -> Text {
   match news {
     :dried_out(number) => "{name_of(number)} dried out on the way home."
+    :starved(number) => "{name_of(number)} starved."
     :garden_lapsed(number) => "{name_of(number)}'s garden is open rock again."
     :succeeded(number, heir) => "Young {name_of(heir)} has settled where {name_of(number)} lived."
   }

@@ -25,15 +25,16 @@ pub data Shell {
 }
 
 // `between` is how far the picture has got from the last tick to this one. A shell bleaches as its
-// owner dries.
+// owner dries, or once it has starved.
 pub fn Shell.of_owner(limpet: Owner, between: F32) -> Shell {
   tint = owner_tints[limpet.number % owner_tints.size]
+  moisture = if limpet.is_alive() { limpet.moisture } else { 0 }
   Shell {
     pose: pose_between(limpet.body, between),
     radius: limpet.body.radius,
     openness: limpet.body.openness,
     seed: random(limpet.number),
-    tint: worn_shell.mix(tint, sqrt(F32(limpet.moisture) / F32(owner.full_moisture))),
+    tint: worn_shell.mix(tint, sqrt(F32(moisture) / F32(owner.full_moisture))),
     rays: rgb(0.8, 0.68, 0.48),
   }
 }
