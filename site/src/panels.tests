@@ -138,16 +138,16 @@ test "an owner that has been succeeded keeps its row in the ledger, and its heir
   tab.click("Pause")
   for _ in 0..6 { tab.click("Next owner") }
   tab.click("Lift away")
-  expect read_ledger(tab).has("Pearl 194 71 0")
+  expect read_ledger(tab).has("Pearl 194 71 0 0")
 
   race_until(tab, () => tab.is_visible("Young June has settled where Pearl lived."))
   rows = read_ledger(tab)
-  expect rows.size == 16 and rows.filter(row => row.contains("gone")) == ["Pearl (gone) 0 71 0"]
+  expect rows.size == 16 and rows.filter(row => row.contains("gone")) == ["Pearl (gone) 0 71 0 0"]
 
   for _ in 0..15 { tab.click("Next owner") }
   expect tab.texts(css(".owner h2")) == ["June"]
   settled = card_figures(tab)
-  expect rows[15] == "June {settled[0]} 0 {settled[2]}"
+  expect rows[15] == "June {settled[0]} 0 0 {settled[2]}"
 
   race_until(tab, () => not tab.is_visible("0 evictions") and not tab.is_visible("0 mg eaten"))
   tab.click("Lift away")
@@ -157,7 +157,7 @@ test "an owner that has been succeeded keeps its row in the ledger, and its heir
   later_rows = read_ledger(tab)
   expect later_rows.size == 17 and later_rows[16].starts_with("Pearl 2 ")
   expect later_rows.filter(row => row.contains("gone"))
-    == ["Pearl (gone) 0 71 0", "June (gone) 0 {figures[1]} {figures[2]}"]
+    == ["Pearl (gone) 0 71 0 0", "June (gone) 0 {figures[1]} 0 {figures[2]}"]
 }
 
 test "the ledger shows all of its rows when there are many, however it's sorted" {

@@ -1,6 +1,8 @@
 // Reads what the panels say about the owners' reserves, from a page that has yet to tick.
 import test_tabs { BrowserTab, css, wait }
 import ./helpers { choose, open_fresh, play, race_until }
+import ./life/names { name_of }
+import ./life/shore { Shore }
 
 with test_tabs
 
@@ -10,7 +12,13 @@ fn reserve(tab: BrowserTab) -> Text? {
   tab.texts(css(".gauge b"))[row]
 }
 
-test "when the page opens, each card gives a reserve, and nobody is hungry" {
+// The ledger's Poached column.
+fn poached(tab: BrowserTab) -> List<Int> {
+  expect tab.texts(css("thead th"))[3] == "Poached (mg)"
+  tab.texts(css("tbody tr > :nth-child(4)")).filter_map(text => text.to_int())
+}
+
+test "when the page opens, each card gives a reserve, and nobody is hungry or has poached" {
   set_time_limit(120s)
   tab = open_fresh()
   var figures = List<Text?>()
@@ -26,6 +34,9 @@ test "when the page opens, each card gives a reserve, and nobody is hungry" {
   choose(tab, "Pearl")
   bar = css(`progress[aria-label="Reserve"]`)
   expect tab.attribute(bar, "value") == "48262" and tab.attribute(bar, "max") == "60000"
+
+  tab.click("Ledger")
+  expect poached(tab) == List.filled(15, 0)
 }
 
 test "at 0.9 mm, Odette's card says Hungry once her reserve is under 30 mg" {
@@ -87,4 +98,36 @@ test "Buzz starves after 97.75 s on a dry scar, and his garden passes to Kip" {
   race(tab, 2.5s)
   expect tab.is_visible("0 patches") and tab.is_visible("Buzz's garden is open rock again.")
   race_until(tab, () => tab.is_visible("Young Kip has settled where Buzz lived."))
+  tab.click("Ledger")
+  expect tab.texts(css("tbody tr")).any(row => row.starts_with("Buzz (gone) 0 58 0 "))
+}
+
+test "the ledger sorts by what each owner has poached, and a gone owner keeps its figure" {
+  set_time_limit(240s)
+  tab = open_fresh()
+  tab.type("Set height", "900")
+  choose(tab, "Odette")
+  race(tab, 100s)
+  tab.click("Lift away")
+  race(tab, 225s)
+
+  var world = Shore.established()
+  world.set_height(900)
+  for _ in 0..100 * 20 { world.step() }
+  haul = world.rock.turf.poached_by(7) / 1000
+  world.lift(7)
+  for _ in 0..225 * 20 { world.step() }
+
+  tab.click("Ledger")
+  tab.click("Poached (mg)")
+  (names, figures) = (tab.texts(css("tbody tr > :nth-child(1)")), poached(tab))
+  expect figures == figures.sorted() or figures == figures.sorted().reversed()
+  expect haul > 0 and names.find("Odette (gone)").map(row => figures[row]) == haul
+  for limpet in world.owners {
+    expect names.find(name_of(limpet.number)).map(row => figures[row])
+      == world.rock.turf.poached_by(limpet.number) / 1000
+  }
+
+  tab.click("Poached (mg)")
+  expect poached(tab) == figures.reversed()
 }

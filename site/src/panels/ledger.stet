@@ -10,7 +10,16 @@ import ../session
 import ./words { milligrams }
 
 // An owner is gone once it has been succeeded.
-data Entry { number: Int, name: Text, is_gone: Bool, patches: Int, eaten: Int, evictions: Int }
+data Entry {
+  number: Int,
+  name: Text,
+  is_gone: Bool,
+  patches: Int,
+  eaten: Int,
+  poached: Int,
+  evictions: Int,
+}
+
 Entry is Fields
 
 data Totals { grown: Int, standing: Int, owners: Int = 0, wanderers: Int = 0 }
@@ -36,6 +45,11 @@ fn entries(world: Shore) -> List<Entry> {
     row.eaten == world.rock.turf.eaten_by(:owner(row.number)) / 1000
   }
 
+  // It has all that its owner poached too, which is never more than it ate.
+  claim every row in result {
+    row.poached == world.rock.turf.poached_by(row.number) / 1000 and 0 <= row.poached <= row.eaten
+  }
+
   // Just those that have been succeeded are marked as gone, with no patches and their last count.
   claim every row in result {
     latest = world.owners[row.number % plots.size]
@@ -57,6 +71,7 @@ fn entry_for(world: Shore, number: Size, evictions: Size) -> Entry {
     is_gone: world.past_evictions.has(number),
     patches: world.rock.garden_size(number),
     eaten: milligrams(world.rock.turf.eaten_by(:owner(number))),
+    poached: milligrams(world.rock.turf.poached_by(number)),
     evictions,
   }
 }
@@ -82,6 +97,7 @@ pub view Ledger(on.close) {
     data_table.column("name", "Owner"),
     data_table.column("patches", "Patches", numeric: true),
     data_table.column("eaten", "Eaten (mg)", numeric: true),
+    data_table.column("poached", "Poached (mg)", numeric: true),
     data_table.column("evictions", "Evictions", numeric: true),
   ]
 
