@@ -135,7 +135,7 @@ fn expect_owners_and_scars(tab: BrowserTab, world: Shore) {
 
 fn expect_pale_tooth_marks(tab: BrowserTab, world: Shore) {
   marks = world.rock.bites.since(world.rock.bites.count - 1500)
-    .filter(bite => bite.is_trim and is_in_the_open(world, bite.from))
+    .filter(bite => bite.kind == :trim and is_in_the_open(world, bite.from))
 
   contrast = marks[..12].sum(bite => {
     (middle, aside) = (bite.from.mix(bite.to, 0.5), (bite.to - bite.from).perpendicular() * 0.13)
@@ -159,7 +159,7 @@ test "a wanderer's scratches in Mabel's garden are paler than the ground beside 
   skip(tab, 14s)
   world = shore_after(14)
   marks = world.rock.bites.since(0).filter(
-    bite => not bite.is_trim
+    bite => bite.kind == :scrape
       and F32(world.rock.water.now) - bite.tick < 60 * 20
       and world.rock.owner_at(bite.from) == 3
       and bite.from.y < 10
@@ -200,10 +200,14 @@ fn has_red_ring(tab: BrowserTab, limpet: Owner) -> Bool {
 // The radius of the white ring around a wanderer, if it has one.
 fn ripple_around(tab: BrowserTab, world: Shore, number: Size) -> F32? {
   limpet = world.wanderers.first_where(other => other.number == number) else panic("it has gone")
+  ripple_at(tab, limpet.body.last_pose.at)
+}
+
+fn ripple_at(tab: BrowserTab, at: Vec2) -> F32? {
   List
     .filled_by(16, k => 1.1 + F32(k) * 0.1)
     .first_where(
-      radius => colors_on_ring(tab, limpet.body.last_pose.at, radius)
+      radius => colors_on_ring(tab, at, radius)
           .count(color => min(color.r, min(color.g, color.b)) > 170)
         >= 8
     )
@@ -231,6 +235,76 @@ test "a charging owner has a red ring, and a white ripple spreads from the wande
   for _ in 0..5 { world.step() }
   second = ripple_around(tab, world, rammed)
   expect first is some(inner) and second is some(outer) and outer > inner + 0.4
+}
+
+fn expect_violet_on_the_hungry(tab: BrowserTab, world: Shore) {
+  expect 0 < world.owners.count(limpet => limpet.reserve.is_hungry) < 15
+  for limpet in world.owners {
+    violet = [0, 2, 4]
+      .map(k => limpet.body.last_pose.at + direction(F32(k)) * limpet.body.radius * 0.55)
+      .map(at => color_at(tab, at))
+      .count(color => color.b > 200 and color.r > color.g + 50)
+    expect if limpet.reserve.is_hungry { violet >= 2 } else { violet == 0 }
+  }
+}
+
+fn expect_poachers_scratches(tab: BrowserTab, world: Shore) {
+  marks = world.rock.bites.since(world.rock.bites.count - 3000).filter(
+    bite => bite.kind == :poach
+      and world.owners.all(limpet => limpet.body.distance_to(bite.from.mix(bite.to, 0.5)) > 3)
+  )
+  expect marks.size >= 4
+
+  contrasts = marks.map(bite => {
+    (middle, aside) = (
+      bite.from.mix(bite.to, 0.5),
+      (bite.to - bite.from).normalize_or_zero().perpendicular() * 0.27,
+    )
+    reds = [middle, middle + aside, middle - aside].map(at => color_at(tab, at).r)
+    reds[0] - min(reds[1], reds[2])
+  })
+
+  expect contrasts.count(contrast => contrast > 25) > marks.size * 2 / 3
+}
+
+test "by day, a hungry owner is marked in violet, and catching it gives a red ring and a ripple" {
+  set_time_limit(720s)
+  tab = open_shore()
+  tab.type("Set height", "900")
+  var world = shore_after(0), frames = 0
+  world.set_height(900)
+  while world.owners.all(limpet => limpet.last_catch is none) {
+    for _ in 0..5 { world.step() }
+    frames += 1
+  }
+
+  skip(tab, 250ms * frames)
+  charger = world.owners.first_where(limpet => limpet.last_catch is not none) else panic("no catch")
+  touch = charger.last_catch else panic("no catch")
+  expect has_red_ring(tab, charger)
+  first = ripple_at(tab, touch.at)
+  expect_violet_on_the_hungry(tab, world)
+  expect_poachers_scratches(tab, world)
+
+  skip(tab, 250ms)
+  expect first is some(inner) and ripple_at(tab, touch.at) is some(outer) and outer > inner + 0.4
+}
+
+test "by night, Floyd is marked in violet, and his card says that he's hungry and poaching" {
+  set_time_limit(720s)
+  tab = open_shore()
+  tab.set_gpu_drawing(false)
+  tab.click("10×")
+  wait(22s)
+  tab.click("Pause")
+  skip(tab, 250ms)
+  world = shore_after(220)
+  expect color_at(tab, bare_rock).b > color_at(tab, bare_rock).r
+  expect_violet_on_the_hungry(tab, world)
+
+  tab.set_gpu_drawing(false)
+  click_at(tab, world.owners[8].body.at())
+  expect tab.texts(css(".owner :is(h2, strong, p)")) == ["Floyd", "Hungry", "Poaching"]
 }
 
 test "a click at low tide throws spray, and leaves a puddle just there" {

@@ -3,8 +3,11 @@ import shading { Vec2 }
 
 pub const capacity = 20_000
 
-// One stroke of a limpet's tongue. An owner's is a trim, and a wanderer's goes down to the rock.
-pub data Bite { from: Vec2, to: Vec2, tick: F32, is_trim: Bool }
+// An owner trims its garden. A wanderer's scrape goes down to the rock, and so does a poacher's.
+pub type Kind = trim | scrape | poach
+
+// One stroke of a limpet's tongue.
+pub data Bite { from: Vec2, to: Vec2, tick: F32, kind: Kind }
 
 // `count` includes the bites that have been forgotten.
 pub type Bites { latest: List<Bite> = [], pub readonly count: Size = 0 }
@@ -26,7 +29,7 @@ pub fn Bites.since(self, seen: Size) -> List<Bite> {
 test "the newest bites replace the oldest, and come back in order" {
   var bites = Bites()
   for tick in 0..20_002 {
-    bites.add(Bite { from: Vec2.zero(), to: Vec2.zero(), tick: F32(tick), is_trim: true })
+    bites.add(Bite { from: Vec2.zero(), to: Vec2.zero(), tick: F32(tick), kind: :trim })
   }
 
   expect bites.since(19_999).map(bite => bite.tick) == [19_999, 20_000, 20_001]

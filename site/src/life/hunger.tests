@@ -65,7 +65,7 @@ test "Floyd poaches in the tide in which he turns hungry, and is home before his
     if shore.rock.turf.poached_by(floyd) == haul { continue }
     at = shore.owners[floyd].body.at()
     expect shore.rock.bites.since(bites_before)
-      .any(bite => not bite.is_trim and (bite.from.mix(bite.to, 0.5) - at).length() < 0.01)
+      .any(bite => bite.kind == :poach and (bite.from.mix(bite.to, 0.5) - at).length() < 0.01)
     if shore.rock.owner_at(at) != floyd {
       expect shore.rock.turf.heights[patch_at(at)] < 10
       scraped += 1

@@ -48,7 +48,7 @@ fn Owner.trim(edit self, edit ground: Rock) {
   // Even a thin mouthful counts, or the owner of a poor garden would never stop to guard it.
   @ticks_unfed = max(@ticks_unfed - 16, 0)
 
-  ground.bites.add(Bite { from, to, tick: F32(ground.water.now), is_trim: true })
+  ground.bites.add(Bite { from, to, tick: F32(ground.water.now), kind: :trim })
 }
 
 // The strokes are laid out along the rows, so each mowing retraces the last and the zigzags stay

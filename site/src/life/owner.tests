@@ -404,3 +404,17 @@ test "an owner that would starve and dry out in the same tick dries out" {
   run_alone(edit limpet, edit ground, 300)
   expect limpet.activity == :dried_out and limpet.reserve.amount == 18
 }
+
+test "a poacher's strokes cross from side to side, raggedly, and are broader than a wanderer's" {
+  var (limpet, ground) = hungry_after(500)
+  for patch in patches_near(limpet.plot().center, 30) { ground.turf.grow(patch, 300) }
+  run_alone(edit limpet, edit ground, 200)
+  strokes = ground.bites.since(0).map(bite => bite.to - bite.from)
+  expect strokes.size > 20 and ground.bites.since(0).all(bite => bite.kind == :poach)
+  for k in 1..strokes.size { expect strokes[k].dot(strokes[k - 1]) < 0 }
+
+  // A wanderer's are just under one patch long.
+  lengths = strokes.map(stroke => stroke.length())
+  expect lengths.all(length => length > 1.4)
+  expect lengths.any(length => length < 1.7) and lengths.any(length => length > 2.2)
+}

@@ -91,6 +91,6 @@ fn Owner.scrape_bare(edit self, edit ground: Rock) {
     from: from + back,
     to: to + back,
     tick: F32(ground.water.now),
-    is_trim: false,
+    kind: :poach,
   })
 }

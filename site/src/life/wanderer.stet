@@ -135,7 +135,7 @@ fn Wanderer.scrape(edit self, edit ground: Rock) {
   // Teeth leave no mark on rock that's already bare.
   (from, to) = @body.swing_mouth(0.9, speed * F32(ticks_per_bite))
   if @mouthful > 25 {
-    ground.bites.add(Bite { from, to, tick: F32(ground.water.now), is_trim: false })
+    ground.bites.add(Bite { from, to, tick: F32(ground.water.now), kind: :scrape })
   }
 }
 

@@ -9,13 +9,18 @@ import ./shells { pose_between }
 
 const gold: Rgb = rgb(1, 0.76, 0.12)
 const anger: Rgb = rgb(1, 0.2, 0.08)
+const hunger: Rgb = rgb(0.72, 0.12, 1)
+
+// The ripple from a catch spreads for this long.
+const ripple_ticks = 20
 
 // A dot is a ring whose radius is 0.
 data Ring { at: Vec2, radius: F32, half_width: F32, color: Rgb, strength: F32 = 1 }
 
 pub fn draw(edit pass: RenderPass, world: Shore, chosen: Size?, between: F32, blur: F32) {
+  now = world.rock.water.now
   rings = impacts(world, between)
-    + world.owners.flat_map(limpet => around(limpet, limpet.number == chosen, between))
+    + world.owners.flat_map(limpet => around(limpet, limpet.number == chosen, now, between))
   pass.draw_quads(
     gpu.Buffer.of(rings),
     :premultiplied,
@@ -24,11 +29,18 @@ pub fn draw(edit pass: RenderPass, world: Shore, chosen: Size?, between: F32, bl
   )
 }
 
-fn around(limpet: Owner, is_chosen: Bool, between: F32) -> List<Ring> {
+fn around(limpet: Owner, is_chosen: Bool, now: Int, between: F32) -> List<Ring> {
   (at, radius) = (pose_between(limpet.body, between).at, limpet.body.radius)
   var rings = List<Ring>()
   if limpet.activity == :homing { rings.append(way_home(limpet, at)) }
-  if limpet.activity == :shoving {
+  if limpet.is_present() and limpet.reserve.is_hungry {
+    rings.push(Ring { at, radius: radius * 0.55, half_width: radius * 0.12, color: hunger })
+  }
+
+  // A charge that begins from close by is over in a tick, so its ring stays while the ripple lasts.
+  ripple = catch_ripple(limpet, now, between)
+  if ripple is some(ring) { rings.push(ring) }
+  if limpet.activity == :shoving or (ripple is not none and limpet.is_present()) {
     rings.push(Ring { at, radius: radius + 0.35, half_width: 0.1, color: anger })
   }
 
@@ -65,6 +77,19 @@ fn impacts(world: Shore, between: F32) -> List<Ring> {
       strength,
     }
   })
+}
+
+fn catch_ripple(limpet: Owner, now: Int, between: F32) -> Ring? {
+  touch = try limpet.last_catch
+  if now - touch.tick > ripple_ticks { return none }
+  progress = (F32(now - touch.tick - 1) + between) / F32(ripple_ticks)
+  Ring {
+    at: touch.at,
+    radius: 0.9 + progress * 3.2,
+    half_width: 0.12,
+    color: white,
+    strength: smoothstep(1, 0.6, progress),
+  }
 }
 
 fn Ring.color_at(self, at: Vec2, blur: F32) -> Rgba {
