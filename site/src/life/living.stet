@@ -17,6 +17,8 @@ pub spec fn Owner.has_lived_on(self, before: Owner, meal: Int) -> Bool {
 }
 
 fn Owner.digest(edit self, eaten: Size) {
+  proved require @activity != :starved
+
   burn = if not @is_present() { 0 } else if @is_young() { young_burn } else { adult_burn }
   @reserve.step(eaten, burn / ticks_per_second)
   if @reserve.amount == 0 { @activity = :starved }

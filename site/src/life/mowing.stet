@@ -6,6 +6,11 @@ const bite_spacing: F32 = 0.5
 const bite_radius: F32 = 1.45
 
 fn Owner.mow(edit self, goal: Vec2, edit ground: Rock) {
+  proved require @is_present()
+  claim ground.turf.has_fed_only(:owner(@number), old ground.turf)
+  claim ground.turf.is_only_trimmed(@number, old ground.turf)
+  claim @has_moved_safely(old self, ground.water) and identical(ground.water, old ground.water)
+
   if @body.distance_to(goal) > 0.8 {
     if not @crawl_to(goal, walking_speed, ground) { @move_on(1) }
     return
@@ -21,6 +26,8 @@ fn Owner.move_on(edit self, distance: F32) { @mown = modulo(@mown + distance, pl
 
 // Skips ahead along the rows, past whatever is too short to trim or can't be visited.
 fn Owner.next_to_mow(edit self, ground: Rock) -> Vec2? {
+  claim identical(self, Owner { ..old self, mown: @mown })
+
   for _ in 0..plot.route_length.to_int_clamped() {
     place = @plot().along_rows(@mown)
     if @can_trim(place, ground) and @can_visit(place, ground) { return place }
@@ -39,6 +46,7 @@ fn Owner.can_trim(self, place: Vec2, ground: Rock) -> Bool {
 
 fn Owner.trim(edit self, edit ground: Rock) {
   claim ground.turf.has_fed_only(:owner(@number), old ground.turf)
+  claim ground.turf.is_only_trimmed(@number, old ground.turf)
 
   (from, to) = @stroke()
   for patch in patches_near(from.mix(to, 0.5), bite_radius) {

@@ -168,9 +168,32 @@ pub fn Owner.step(
   if @is_young() { @body.radius += growth_per_tick }
 }
 
+// Since `before`, it has taken one step of the homing rule, and kept all that it lives on.
+spec fn Owner.has_moved_safely(self, before: Owner, water: Water) -> Bool {
+  @outing.obeys_homing_rule(before.outing, water)
+    and @is_present()
+    and (@is_safe(water, 1) or (@outing.is_returning() and not before.is_safe(water, 0)))
+    and (@number, @moisture, @reserve, @caught_in)
+      == (before.number, before.moisture, before.reserve, before.caught_in)
+    and identical(@body.radius, before.body.radius)
+}
+
 fn Owner.act(edit self, edit ground: Rock, edit wanderers: [Wanderer], poachers: [Poacher]) {
   proved require @is_present()
   claim ground.turf.has_fed_only(:owner(@number), old ground.turf)
+  claim ground.turf.has_spared_garden(@number, old ground.turf)
+  claim ground.turf.is_only_staked(@number, old ground.turf)
+  claim if @activity == :poaching {
+    (old self).may_poach(ground.water.tide.number)
+      and ground.turf.is_only_poached(@number, old ground.turf)
+  } else {
+    ground.turf.is_only_trimmed(@number, old ground.turf)
+  }
+
+  claim @has_moved_safely(old self, ground.water) and identical(ground.water, old ground.water)
+  claim if @activity == :resting {
+    @outing.is_home() and ground.water.lasts(@outing.home.patch()) < 4 * ticks_per_second
+  }
 
   if @outing.is_home() and @outing.expected_water(ground.water) < shortest_outing {
     (@activity, @ticks_out) = (:resting, 0)
@@ -193,6 +216,11 @@ fn Owner.act(edit self, edit ground: Rock, edit wanderers: [Wanderer], poachers:
 // Trespassers come first, and then the patrol, unless the owner has put off eating for too long.
 fn Owner.work(edit self, edit ground: Rock, edit wanderers: [Wanderer]) {
   proved require @is_present()
+  claim ground.turf.has_fed_only(:owner(@number), old ground.turf)
+  claim ground.turf.is_only_trimmed(@number, old ground.turf)
+  claim ground.turf.is_only_staked(@number, old ground.turf)
+  claim @has_moved_safely(old self, ground.water) and identical(ground.water, old ground.water)
+  claim @activity is :eating | :shoving | :patrolling
 
   @is_famished = @ticks_unfed == famished_ticks or (@is_famished and @ticks_unfed > 0)
 

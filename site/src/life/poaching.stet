@@ -64,6 +64,11 @@ fn Owner.can_reach(self, place: Vec2, ground: Rock) -> Bool {
 }
 
 fn Owner.poach(edit self, goal: Vec2, edit ground: Rock) {
+  proved require @is_present()
+  claim ground.turf.has_fed_only(:owner(@number), old ground.turf)
+  claim ground.turf.is_only_poached(@number, old ground.turf)
+  claim @has_moved_safely(old self, ground.water) and identical(ground.water, old ground.water)
+
   if @body.distance_to(goal) > underfoot {
     @crawl_to(goal, walking_speed, ground)
     return

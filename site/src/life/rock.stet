@@ -85,6 +85,10 @@ pub fn Rock.splash(edit self, at: Vec2) {
 }
 
 pub fn Rock.step(edit self) {
+  claim identical(@turf.eaten, old @turf.eaten) and @turf.owners == old @turf.owners
+  claim @water.now == old @water.now + 1
+  claim every patch: Patch { @water.lasts(patch) >= (old @water).lasts(patch) - 1 }
+
   @water.step()
   for patch in @water.now % growth_interval..patch_count by growth_interval {
     if @has_turf(patch) { @turf.grow(patch, growth(@turf.heights[patch])) }

@@ -121,10 +121,14 @@ pub fn Shore.owner_under(self, at: Vec2) -> Owner? {
     .min_by(limpet => limpet.body.distance_to(at))
 }
 
-// Nothing has changed since `before` but this owner, and even that has the same scar.
+// Nothing has changed since `before` but this owner. Even that has the same scar and reserve, and
+// isn't let off for having been caught.
 spec fn Shore.differs_only_in(self, number: Int, before: Shore) -> Bool {
   identical(@rock, before.rock) and every index, limpet in before.owners {
-    (limpet.number == number and @owners[index].outing.home == limpet.outing.home)
+    (limpet.number == number
+        and @owners[index].outing.home == limpet.outing.home
+        and @owners[index].reserve == limpet.reserve
+        and @owners[index].caught_in == limpet.caught_in)
       or identical(@owners[index], limpet)
   }
 }
@@ -183,6 +187,15 @@ pub fn Shore.step(edit self) {
   claim @rock.turf.has_kept_credits(old @rock.turf)
   claim @remembers(old self)
 
+  // A reserve changes only by what its owner eats and burns.
+  claim every index, limpet in old @owners {
+    @owners[index].number != limpet.number
+      or @owners[index].has_lived_on(
+        limpet,
+        @rock.turf.meal_since(:owner(limpet.number), old @rock.turf),
+      )
+  }
+
   // Only the viewer lifts an owner.
   claim every index, limpet in old @owners {
     limpet.was_ever_lifted or not @owners[index].was_ever_lifted
@@ -205,6 +218,14 @@ fn Shore.step_owners(edit self) {
   }
 
   claim @rock.turf.has_kept_credits(old @rock.turf)
+  claim every index, limpet in old @owners {
+    @owners[index].number == limpet.number
+      and @owners[index].has_lived_on(
+        limpet,
+        @rock.turf.meal_since(:owner(limpet.number), old @rock.turf),
+      )
+  }
+
   claim identical(@rock.water, old @rock.water)
   claim every index, limpet in old @owners {
     if limpet.is_present() {
@@ -220,7 +241,12 @@ fn Shore.step_owners(edit self) {
   poachers = @owners
     .filter(limpet => limpet.is_poaching(@rock.water.tide.number))
     .map(limpet => Poacher { number: limpet.number, at: limpet.body.at() })
-  for edit limpet in @owners {
+  for turn, edit limpet in @owners {
+    invariant every index, was in old @owners {
+      meal = @rock.turf.meal_since(:owner(was.number), old @rock.turf)
+      if index < turn { @owners[index].has_lived_on(was, meal) } else { meal == 0 }
+    }
+
     invariant every holder in @rock.turf.owners {
       if holder is some(number) {
         number >= 0
@@ -239,6 +265,10 @@ fn Shore.catch_poachers(edit self) {
   claim identical(@rock, old @rock)
   claim every index, limpet in old @owners { @owners[index].differs_only_in_catches(limpet) }
 
+  claim every index, limpet in old @owners {
+    @owners[index].is_safe(@rock.water, 1) == limpet.is_safe(@rock.water, 1)
+  }
+
   (tide_number, now) = (@rock.water.tide.number, @rock.water.now)
   for charger in 0..plots.size {
     poacher = plot_number(@owners[charger].quarry else continue)
@@ -254,6 +284,7 @@ fn Shore.step_wanderers(edit self) {
   claim identical(@owners, old @owners) and identical(@rock.water, old @rock.water)
   claim @rock.turf.owners == old @rock.turf.owners
   claim @rock.turf.has_kept_credits(old @rock.turf)
+  claim every number: Int { @rock.turf.meal_since(:owner(number), old @rock.turf) == 0 }
 
   for edit limpet in @wanderers { limpet.step(edit @rock, edit @dice) }
   @jostle()
@@ -264,11 +295,14 @@ fn Shore.step_wanderers(edit self) {
 fn Shore.pass_on_gardens(edit self) {
   claim identical(@rock.water, old @rock.water) and @remembers(old self)
 
-  // Only a missing owner is succeeded, and its heir doesn't inherit any credit or evictions.
+  // Only a missing owner is succeeded, and its heir starts with a full reserve, and doesn't inherit
+  // any credit or evictions.
   claim every index, limpet in old @owners {
     identical(@owners[index], limpet)
       or (not limpet.is_present()
         and not @owners[index].was_ever_lifted
+        and @owners[index].number != limpet.number
+        and @owners[index].reserve.amount == 60_000
         and @owners[index].evictions == 0
         and @rock.turf.eaten_by(:owner(@owners[index].number)) == 0)
   }
@@ -279,6 +313,12 @@ fn Shore.pass_on_gardens(edit self) {
       holder is some(number) and (old @owners)[number % plots.size].ticks_absent == lapse_ticks
     @rock.turf.owners[patch] == (if has_lapsed { none } else { holder })
   }
+
+  claim every holder in @rock.turf.owners {
+    if holder is some(number) { @owners[number % plots.size].ticks_absent < lapse_ticks }
+  }
+
+  claim identical(@rock.turf.eaten, old @rock.turf.eaten)
 
   @rock.unguarded.clear()
   for index, edit limpet in @owners {

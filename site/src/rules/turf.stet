@@ -68,12 +68,14 @@ pub spec fn Turf.has_spared_garden(self, owner: Int, before: Turf) -> Bool {
 // Since `before`, only this owner's garden has been cut, and only down to the set height. None of
 // that counts as poached.
 pub spec fn Turf.is_only_trimmed(self, owner: Int, before: Turf) -> Bool {
-  @set_height == before.set_height and identical(@poached, before.poached) and every patch: Patch {
-    @heights[patch] == before.heights[patch]
-      or (before.owners[patch] == owner
-        and before.heights[patch] > @heights[patch]
-        and @heights[patch] == @set_height)
-  }
+  @set_height == before.set_height
+    and (every other: Int { @poached_by(other) == before.poached_by(other) })
+    and every patch: Patch {
+      @heights[patch] == before.heights[patch]
+        or (before.owners[patch] == owner
+          and before.heights[patch] > @heights[patch]
+          and @heights[patch] == @set_height)
+    }
 }
 
 // Since `before`, only patches outside this owner's garden have been cut, and those to the rock.
