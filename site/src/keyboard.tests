@@ -53,7 +53,8 @@ test "Space picks an owner up, and lets it go on the rock or over the sea" {
   tab.press("space")
   world.lift(5)
   world.put_down(5, middle)
-  expect tab.texts(css(".gauge b")) == ["0 s", "{(world.owners[5].outing.trip() + 19) / 20} s"]
+  expect tab.texts(css(".gauge b"))
+    == ["0 s", "{(world.owners[5].outing.trip() + 19) / 20} s", "47 mg"]
 
   tab.press("space")
   steer(tab, middle, vec2(54, -10))
