@@ -46,7 +46,7 @@ canvas:not(:focus-visible) ~ :is(.sight, .keys) { display: none; }
 .legend { display: flex; justify-content: space-between; margin: 0; padding: 0; list-style: none; font-size: 0.75rem; }
 .legend li { margin: 0; }
 .eating { color: #a5e06a; }
-.poaching { color: #e9a3ff; }
+.poaching, .skidding { color: #e9a3ff; }
 .patrolling, .shoving { color: #ffab85; }
 .homing { color: #ffe27a; }
 

@@ -38,6 +38,11 @@ pub fn Body.steer(edit self, goal: Vec2, speed: F32) -> Vec2 {
   @at() + @pose.heading * clamp((goal - @at()).dot(@pose.heading), 0, speed)
 }
 
+// A shell that skids this far turns as it goes.
+pub fn Body.spin(edit self, distance: F32) {
+  @pose.heading = @pose.heading.rotate(direction(distance * 1.6))
+}
+
 pub fn Body.mouth(self) -> Vec2 { @at() + @pose.heading * (@radius * 0.45) }
 
 // Swings the mouth to the other side, and returns the ends of its stroke. If the animal crawls

@@ -70,6 +70,7 @@ pub spec fn Owner.differs_only_in_catches(self, before: Owner) -> Bool {
     evictions: @evictions,
     last_catch: @last_catch,
     caught_in: @caught_in,
+    skid: @skid,
   })
 }
 

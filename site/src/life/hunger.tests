@@ -144,6 +144,7 @@ test "in ten tides at 0.9 mm, each poacher that's caught goes back, and stops un
     for plot, limpet in shore.owners {
       if limpet.number != before[plot].number or not limpet.is_alive() { continue }
       expect limpet.body.distance_to(before[plot].body.at()) < 0.102
+        or (caught.get(limpet.number) is some((_, since, _)) and tick - since <= 20)
       haul = shore.rock.turf.poached_by(limpet.number)
       if caught.get(limpet.number) is some((then, since, had)) {
         expect tide > then or (haul == had and limpet.activity != :poaching)

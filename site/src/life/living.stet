@@ -21,5 +21,5 @@ fn Owner.digest(edit self, eaten: Size) {
 
   burn = if not @is_present() { 0 } else if @is_young() { young_burn } else { adult_burn }
   @reserve.step(eaten, burn / ticks_per_second)
-  if @reserve.amount == 0 { @activity = :starved }
+  if @reserve.amount == 0 { (@activity, @skid) = (:starved, none) }
 }

@@ -5,7 +5,7 @@ import shading { Vec2, vec2 }
 import ../rules/grid { patch_count }
 import ../rules/turf { Animal }
 import ../rules/water { Water }
-import ./owner { adult_radius }
+import ./owner { Owner, adult_radius }
 import ./places { center_of, patch_at }
 import ./shore { Shore }
 
@@ -21,23 +21,37 @@ type Meddling =
   | lift(PlotNumber)
   | slide(Notch)
 
-// `set_height` is what the viewer last asked for.
-type Visit { shore: Shore = Shore(), set_height: Int = 500 }
+// Where a poacher was caught, the way that leads from its charger, and how long it has skidded.
+data Shove { from: Vec2, way: Vec2, ticks: Int = 0 }
+
+// `set_height` is what the viewer last asked for. `shoves` has the owners that may skid in the next
+// tick, and `full_skids` counts those that have gone all the way.
+type Visit {
+  shore: Shore = Shore(),
+  set_height: Int = 500,
+  shoves: Map<Size, Shove> = Map(),
+  full_skids: Int = 0,
+}
 
 fn Visit.meddle(edit self, meddling: Meddling) {
   match meddling {
     :splash(plot, x, y) => @shore.splash(@shore.owners[plot].body.at() + vec2(F32(x), F32(y)) * 1.5)
     :drag(plot, x, y) => {
       (number, scar) = (@shore.owners[plot].number, @shore.owners[plot].scar.at)
-      @shore.lift(number)
+      @lift(number)
       @shore.put_down(number, scar + vec2(F32(x) * 6, F32(y) * 4))
     }
-    :lift(plot) => @shore.lift(@shore.owners[plot].number)
+    :lift(plot) => @lift(@shore.owners[plot].number)
     :slide(notch) => {
       @set_height = notch * 100
       @shore.set_height(notch * 100)
     }
   }
+}
+
+fn Visit.lift(edit self, number: Size) {
+  @shore.lift(number)
+  _ = @shoves.swap_remove(number)
 }
 
 fn Visit.watch(edit self, seconds: Int) {
@@ -49,6 +63,7 @@ fn Visit.watch(edit self, seconds: Int) {
     expect_gardens_kept(before, @shore)
     expect_all_credited(before, @shore)
     expect_reserves_kept(before, @shore)
+    @expect_only_the_caught_pushed(before)
   }
 }
 
@@ -115,7 +130,7 @@ fn expect_homing_rule(before: Shore, after: Shore) {
   for plot, was in before.owners {
     if not was.is_present() { continue }
     now = after.owners[plot]
-    expect now.scar == was.scar and now.body.distance_to(was.body.at()) < 0.102
+    expect now.scar == was.scar
 
     straight_trip = was.body.distance_to(was.scar.at) * 10
     (least_water, most_water) = water_between(was.body.at(), was.scar.at, before.rock.water)
@@ -126,7 +141,7 @@ fn expect_homing_rule(before: Shore, after: Shore) {
       expect not now.outing.is_returning()
 
       // It's at work, too, unless it's on its scar with under four seconds of water.
-      expect now.activity is :eating | :poaching | :patrolling | :shoving | :starved
+      expect now.activity is :eating | :poaching | :skidding | :patrolling | :shoving | :starved
         or (was.outing.is_home() and most_water < 80)
     }
   }
@@ -180,6 +195,57 @@ fn expect_reserves_kept(before: Shore, after: Shore) {
     expect haul(was.number, before, after) == 0
       or (was.reserve.is_hungry and haul(was.number, before, after) == eaten)
   }
+}
+
+// No owner outruns one that's hurrying home, except in an unbroken skid that begins with a catch.
+fn Visit.expect_only_the_caught_pushed(edit self, before: Shore) {
+  for plot, was in before.owners {
+    if not was.is_present() { continue }
+    now = @shore.owners[plot]
+    is_fast = now.body.distance_to(was.body.at()) >= 0.102
+    shove = @shoves.swap_remove(was.number)
+    if is_fast or now.activity == :skidding {
+      going = shove else panic("owner {was.number} was pushed without having just been caught")
+      expect now.activity is :skidding | :starved
+      expect_skid(going, was, before, @shore)
+      if going.ticks == 19 {
+        @full_skids += 1
+      } else {
+        @shoves[was.number] = Shove { ..going, ticks: going.ticks + 1 }
+      }
+    }
+
+    if now.caught_in != was.caught_in {
+      charger = @shore.owners.first_where(
+        other => other.quarry == now.number and other.body.touches(now.body)
+      ) else panic("nobody caught owner {now.number}")
+      expect now.activity == :poaching
+      way = (now.body.at() - charger.body.at()).normalize_or_zero()
+      @shoves[now.number] = Shove { from: now.body.at(), way }
+    }
+  }
+}
+
+fn expect_skid(shove: Shove, was: Owner, before: Shore, after: Shore) {
+  now = after.owners[was.number % 15]
+  slid = now.body.at() - shove.from
+  expect slid.length() <= 4 and slid.cross(shove.way).abs() < 0.002
+  expect (now.body.at() - was.body.at()).dot(shove.way) > 0
+  expect after.rock.has_turf(patch_at(now.body.at()))
+  expect before.rock.water.lasts(patch_at(now.body.at())) > 0
+
+  expect meal(:owner(was.number), before, after) == 0
+  expect after.rock.garden(was.number) == before.rock.garden(was.number)
+  expect now.evictions == was.evictions and now.quarry is none
+  expect now.spent == was.spent or now.spent.eating + now.spent.guarding + now.spent.homing == 0
+}
+
+test "in ten tides at 0.9 mm, owners only skid in the second after a catch, and eat nothing then" {
+  set_time_limit(240s)
+  var visit = Visit { shore: Shore.established() }
+  visit.meddle(:slide(9))
+  while visit.shore.rock.water.tide.number < 13 { visit.watch(1) }
+  expect visit.full_skids >= 20
 }
 
 test "the rules hold through a death, a lapse, a late return and an heir" {
@@ -236,4 +302,5 @@ test "whatever the viewer does among hungry owners, the rules hold at every tick
 
   expect visit.shore.owners.count(limpet => visit.shore.rock.turf.poached_by(limpet.number) > 0)
     >= 8
+  expect visit.full_skids > 0
 }

@@ -30,7 +30,9 @@ pub fn Owner.splash_target(self) -> Vec2 {
 }
 
 pub fn Owner.lift(edit self) {
-  if @is_present() { (@activity, @was_ever_lifted) = (:lifted, proof_only(true)) }
+  if @is_present() {
+    (@activity, @skid, @was_ever_lifted) = (:lifted, none, proof_only(true))
+  }
 }
 
 // From here it has to find its own way home.

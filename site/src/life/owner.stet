@@ -2,8 +2,10 @@
 // word.
 import math { tau }
 import shading { Vec2, direction, floor, modulo }
+import ../rules/grid { Point }
 import ../rules/outing { Outing }
 import ../rules/reserve { Reserve }
+import ../rules/skid { Skid }
 import ../rules/tide { ticks_per_second }
 import ../rules/water { Water }
 import ./bites { Bite }
@@ -13,7 +15,7 @@ import ./plot { Plot, plot_of }
 import ./rock { Rock }
 import ./wanderer { Wanderer }
 
-part guarding, living, mishaps, mowing, poaching
+part guarding, living, mishaps, mowing, poaching, skidding
 
 // Speeds are in patches for each tick.
 const walking_speed: F32 = 0.095
@@ -35,6 +37,7 @@ pub type Activity =
   | resting
   | eating
   | poaching
+  | skidding
   | patrolling
   | shoving
   | homing
@@ -51,13 +54,14 @@ fn Timesheet.record(edit self, activity: Activity, tide_number: Size) {
     :eating | :poaching => @eating += 1
     :patrolling | :shoving => @guarding += 1
     :homing => @homing += 1
-    :resting | :lifted | :dried_out | :starved => {}
+    :resting | :skidding | :lifted | :dried_out | :starved => {}
   }
 }
 
 // `scar` is the one place and heading at which its shell fits the rock. `mown` is how far it has
 // got along its plot's rows, where it carries on after any interruption. `quarry` is the poacher
 // that it charged in its last turn, and `caught_in` is the last tide in which it was caught itself.
+// It has a `skid` from that catch until its first turn in which it doesn't slide.
 pub type Owner {
   pub readonly number: Size,
   pub readonly body: Body,
@@ -72,6 +76,7 @@ pub type Owner {
   pub readonly quarry: Size? = none,
   pub readonly last_catch: Catch? = none,
   pub readonly caught_in: Size? = none,
+  pub readonly skid: Skid? = none,
   mown: F32,
   stops_made: Size = 0,
   ticks_out: Size = 0,
@@ -195,7 +200,11 @@ fn Owner.act(edit self, edit ground: Rock, edit wanderers: [Wanderer], poachers:
     @outing.is_home() and ground.water.lasts(@outing.home.patch()) < 4 * ticks_per_second
   }
 
-  if @outing.is_home() and @outing.expected_water(ground.water) < shortest_outing {
+  next_skid = @next_skid(ground)
+  @skid = none
+  if next_skid is some(next) {
+    @slide(next, ground)
+  } else if @outing.is_home() and @outing.expected_water(ground.water) < shortest_outing {
     (@activity, @ticks_out) = (:resting, 0)
     @body.turn(@scar.heading, 0.1)
   } else if @outing.is_returning() {

@@ -1,5 +1,6 @@
 import random
 import shading { vec2 }
+import ./terrain
 
 type PlotNumber = Int where 0 <= it < 15
 type Offset = Int where -10 <= it <= 10
@@ -403,6 +404,100 @@ test "an owner that would starve and dry out in the same tick dries out" {
   carry(edit limpet, plot_of(9).center)
   run_alone(edit limpet, edit ground, 300)
   expect limpet.activity == :dried_out and limpet.reserve.amount == 18
+}
+
+// Puts an owner at work at a place, and has it caught there by one that's three patches behind.
+fn catch_at(edit limpet: Owner, at: Vec2, way: Vec2, ground: Rock) {
+  carry(edit limpet, at)
+  limpet.activity = :poaching
+  limpet.be_caught(point_at(at - way * 3), ground.water.tide.number)
+}
+
+// Runs the owner and the tide until a turn in which it doesn't skid. Returns where the skid got to,
+// and how many ticks that took.
+fn run_skid(edit limpet: Owner, edit ground: Rock) -> (Vec2, Int) {
+  var ticks = 0
+  loop {
+    at = limpet.body.at()
+    run_alone(edit limpet, edit ground, 1)
+    ground.water.step()
+    if limpet.activity != :skidding { return (at, ticks) }
+    ticks += 1
+  }
+}
+
+test "a poacher that's caught two patches from the edge stops on the turf, and goes back" {
+  var limpet = Owner(each(0, 3, 9, 11, 14), 2), ground = Rock()
+  ground.stake_around(limpet.number, limpet.plot().center, 12, 3)
+  while ground.water.tide.is_rising { ground.water.step() }
+  seaward = (limpet.plot().center - terrain.middle).normalize_or_zero()
+  var edge = limpet.plot().center
+  while ground.has_turf(patch_at(edge)) { edge += seaward * 0.01 }
+
+  catch_at(edit limpet, edge - seaward * 2, seaward, ground)
+  (end, _) = run_skid(edit limpet, edit ground)
+  expect ground.has_turf(patch_at(end)) and (end - edge).length() < 0.3
+
+  for _ in 0..200 {
+    if ground.owner_at(limpet.body.at()) == limpet.number { break }
+    run_alone(edit limpet, edit ground, 1)
+    ground.water.step()
+    expect limpet.is_present() and limpet.activity != :skidding
+  }
+
+  expect ground.owner_at(limpet.body.at()) == limpet.number
+}
+
+test "a skid stops at the edge of a puddle" {
+  var limpet = Owner(7, 2), ground = Rock()
+  for patch in patches_near(limpet.scar.at, 6) { ground.water.splash(patch) }
+  catch_at(edit limpet, limpet.scar.at + vec2(4, 0), vec2(1, 0), ground)
+  (end, _) = run_skid(edit limpet, edit ground)
+  expect ground.water.lasts(patch_at(end)) > 0
+  expect ground.water.lasts(patch_at(end + vec2(0.4, 0))) == 0
+}
+
+test "a skid gives way when it's time to start home, and the owner gets there wet" {
+  var (limpet, ground) = hungry_after(700)
+  at = limpet.scar.at + vec2(6, 0)
+  (spare, skid_ticks) = each((20, 0), (21, 1), (40, 4), (100, 20))
+  while limpet.outing.spare_at(point_at(at), ground.water) > spare { ground.water.step() }
+
+  catch_at(edit limpet, at, vec2(1, 0), ground)
+  expect run_skid(edit limpet, edit ground).1 == skid_ticks
+  expect limpet.outing.is_returning() == (skid_ticks < 20)
+  while not limpet.outing.is_home() {
+    expect ground.water.lasts(limpet.outing.at.patch()) > 0 and limpet.activity != :skidding
+    run_alone(edit limpet, edit ground, 1)
+    ground.water.step()
+  }
+}
+
+test "a skidding owner slides over algae, free turf and trespassers, and touches none of them" {
+  var (limpet, ground) = at_high_tide(3)
+  limpet.reserve.step(0, 40_000)
+  way = direction(F32(each(0..6)))
+  catch_at(edit limpet, limpet.plot().center, way, ground)
+  var others: List<Wanderer> = [Wanderer(0, limpet.plot().center + way * 2)]
+  before = copy ground
+  for _ in 0..20 {
+    limpet.step(edit ground, edit others, [Poacher { number: 8, at: limpet.plot().center }])
+    expect limpet.activity == :skidding and limpet.quarry is none
+  }
+
+  expect ground.turf == before.turf and ground.bites.count == 0
+  expect others[0].mood == :roaming and limpet.evictions == 0 and limpet.spent == Timesheet {}
+}
+
+test "an owner that starves in a skid stops there" {
+  var (limpet, ground) = hungry_after(500)
+  limpet.reserve.step(0, 20_000 - 5 * 18)
+  catch_at(edit limpet, limpet.scar.at, vec2(1, 0), ground)
+  run_alone(edit limpet, edit ground, 5)
+  pose = limpet.body.pose
+  expect limpet.activity == :starved and limpet.body.distance_to(limpet.scar.at) > 1
+  run_alone(edit limpet, edit ground, 20)
+  expect limpet.body.pose == pose and limpet.skid is none
 }
 
 test "a poacher's strokes cross from side to side, raggedly, and are broader than a wanderer's" {

@@ -19,10 +19,14 @@ pub fn Owner.is_poaching(self, tide_number: Size) -> Bool {
   @activity == :poaching and @may_poach(tide_number)
 }
 
-pub fn Owner.be_caught(edit self, tide_number: Size) {
-  claim identical(self, Owner { ..old self, caught_in: tide_number })
+pub fn Owner.be_caught(edit self, charger: Point, tide_number: Size) {
+  claim identical(self, Owner {
+    ..old self,
+    caught_in: tide_number,
+    skid: Skid(charger, @outing.at),
+  })
 
-  @caught_in = tide_number
+  (@caught_in, @skid) = (tide_number, Skid(charger, @outing.at))
 }
 
 // The nearest algae that it would poach, if it may. Of what's underfoot, it takes whatever is

@@ -261,7 +261,7 @@ fn Shore.step_owners(edit self) {
 
 // This waits until every owner has moved, so it doesn't matter which of the two moves first.
 fn Shore.catch_poachers(edit self) {
-  // Nobody is pushed, and nothing is eaten or taken.
+  // Nobody moves until the next tick, and nothing is eaten or taken.
   claim identical(@rock, old @rock)
   claim every index, limpet in old @owners { @owners[index].differs_only_in_catches(limpet) }
 
@@ -273,9 +273,9 @@ fn Shore.catch_poachers(edit self) {
   for charger in 0..plots.size {
     poacher = plot_number(@owners[charger].quarry else continue)
     if @owners[charger].has_reached(@owners[poacher], tide_number) {
-      at = @owners[poacher].body.at()
+      (at, charger_at) = (@owners[poacher].body.at(), @owners[charger].outing.at)
       @owners[charger].evict(at, now)
-      @owners[poacher].be_caught(tide_number)
+      @owners[poacher].be_caught(charger_at, tide_number)
     }
   }
 }

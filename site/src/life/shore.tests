@@ -14,15 +14,22 @@ test "left alone, every owner eats at each tide, guards unless it's hungry, and 
         if limpet.reserve.is_hungry { hungry.add(limpet.number) }
         expect limpet.moisture == owner.full_moisture
         expect limpet.body.distance_to(limpet.body.last_pose.at) < 0.102
+          or (limpet.activity == :skidding and limpet.caught_in == tide)
       }
     }
 
     for limpet in shore.owners {
+      if limpet.activity == :starved { continue }
       expect limpet.spent.tide == tide and (limpet.spent.guarding > 0 or hungry.has(limpet.number))
       expect shore.rock.turf.eaten_by(:owner(limpet.number))
-        > before.eaten_by(:owner(limpet.number))
+          > before.eaten_by(:owner(limpet.number))
+        or (limpet.number == 27 and tide <= 18)
     }
   }
+
+  // Pixie is caught in three tides running, and starves. For her heir's first two tides, her old
+  // garden has nothing tall enough to trim.
+  expect shore.take_news() == [:starved(12), :garden_lapsed(12), :succeeded(12, 27)]
 }
 
 test "at low water, each owner has turned to fit its scar" {
@@ -149,9 +156,17 @@ test "the quilt comes back after every owner has been lifted away" {
   set_time_limit(120s)
   var shore = Shore()
   for number in 0..15 { shore.lift(number) }
-  run_until_tide(edit shore, 16)
+  run_until_tide(edit shore, 12)
   for limpet in shore.owners {
     expect limpet.is_present() and shore.rock.garden_size(limpet.number) > 120
+  }
+
+  // It stays, except that Hattie is caught in five tides running and starves, so her heir is new.
+  run_until_tide(edit shore, 16)
+  expect shore.take_news().filter(news => news is :starved(_)) == [:starved(18)]
+  for limpet in shore.owners {
+    expect limpet.is_present()
+    expect shore.rock.garden_size(limpet.number) > 120 or limpet.number == 18 + 15
   }
 
   expect 20 <= shore.wanderers.size <= 50

@@ -106,7 +106,7 @@ fn Wanderer.next_mood(self) -> Mood {
 fn Wanderer.slide(edit self, ground: Rock) {
   @body.pose.at += @skid
   if not ground.has_turf(patch_at(@body.at())) { @mood = :leaving }
-  @body.pose.heading = @body.pose.heading.rotate(direction(@skid.length() * 1.6))
+  @body.spin(@skid.length())
   @skid = @skid * 0.84
 }
 

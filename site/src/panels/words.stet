@@ -8,6 +8,7 @@ pub table describe(activity: Activity) -> Str {
   :resting    => "Sealed on its scar"
   :eating     => "Trimming"
   :poaching   => "Poaching"
+  :skidding   => "Sent packing"
   :patrolling => "Patrolling"
   :shoving    => "Seeing off a trespasser"
   :homing     => "Hurrying home"

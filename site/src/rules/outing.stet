@@ -139,6 +139,11 @@ pub fn Outing.spare_at(self, place: Point, water: Water) -> Int {
   there.expected_water(water) - there.trip()
 }
 
+// Whether `advance` would take it to `wish`, and not send it home or hold it back.
+pub fn Outing.can_step_to(self, wish: Point, water: Water) -> Bool {
+  not @is_returning() and @spare_at(@at, water) > margin and @spare_at(wish, water) > 0
+}
+
 // The homing rule, for a tick that began with `before` and `water`. An owner heads home as soon as
 // the water only just covers the trip, and no sooner. Then it gets a tick nearer, and can't turn
 // back.

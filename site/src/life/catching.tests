@@ -1,0 +1,136 @@
+// Follows the first catch on the shore that a visitor finds.
+import shading { Vec2, vec2 }
+import ../rules/turf { Height }
+import ./shore { Shore }
+
+const sweeney = 2
+const odette = 7
+const floyd = 8
+
+fn run_for(edit shore: Shore, ticks: Int) {
+  for _ in 0..ticks { shore.step() }
+}
+
+// The shore just after the tick of its first catch, which has to come after this many ticks.
+fn first_catch(set_height: Height, ticks: Int) -> Shore {
+  var shore = Shore.established()
+  shore.set_height(set_height)
+  run_for(edit shore, ticks - 1)
+  expect shore.owners.all(limpet => limpet.caught_in is none)
+  evictions = shore.owners.map(limpet => limpet.evictions)
+  shore.step()
+  charger = shore.owners.first_where(limpet => limpet.last_catch is not none) else panic("no catch")
+  expect charger.evictions == evictions[charger.number] + 1
+  shore
+}
+
+// That's after 222.65 seconds.
+fn floyd_caught() -> Shore { first_catch(500, 4453) }
+
+// That's after 23.3 seconds.
+fn odette_caught() -> Shore { first_catch(900, 466) }
+
+fn is_at(shore: Shore, plot: Size, place: Vec2) -> Bool {
+  shore.owners[plot].body.distance_to(place) < 0.1
+}
+
+fn totals(shore: Shore) -> List<Int> {
+  [
+    shore.rock.turf.grown,
+    shore.rock.turf.heights.sum(),
+    shore.rock.bites.count,
+    shore.wanderers.size,
+    shore.owners.sum(limpet => limpet.evictions),
+    shore.owners.sum(limpet => limpet.outing.at.x + limpet.outing.at.y),
+  ]
+}
+
+test "until the first catch, skids change nothing" {
+  // These figures were taken before poachers skidded.
+  expect totals(floyd_caught()) == [7_079_134, 2_172_607, 35_705, 36, 97, 1_248_358]
+  expect totals(odette_caught()) == [4_920_016, 2_552_534, 17_368, 46, 34, 1_255_164]
+}
+
+test "Odette sends Floyd spinning onto the open rock, and he crawls into his own garden" {
+  var shore = floyd_caught()
+  caught = copy shore.owners[floyd]
+  expect shore.rock.water.tide.number + 1 == 7 and is_at(shore, floyd, vec2(55.7, 28.5))
+  expect shore.owners[odette].quarry == floyd and shore.owners[odette].evictions == 7
+
+  var strides = List<F32>(), spin: F32 = 0
+  for _ in 0..20 {
+    shore.step()
+    (was, now) = (shore.owners[floyd].body.last_pose, shore.owners[floyd].body.pose)
+    expect shore.owners[floyd].activity == :skidding
+    strides.push((now.at - was.at).length())
+    spin += was.heading.cross(now.heading).atan2(was.heading.dot(now.heading))
+    expect shore.owners[odette].body.distance_to(shore.owners[odette].body.last_pose.at) < 0.102
+  }
+
+  expect strides[..10].sum() > 2 * strides[10..].sum() and spin > 6
+  expect is_at(shore, floyd, vec2(59.6, 28)) and shore.rock.owner_at(vec2(59.6, 28)) is none
+  expect shore.rock.turf.eaten_by(:owner(floyd)) / 1000 == 132
+  expect shore.rock.turf.poached_by(floyd) / 1000 == 11
+  expect shore.owners[floyd].reserve.amount == caught.reserve.amount - 360
+  expect shore.owners[floyd].spent == caught.spent and shore.owners[odette].evictions == 7
+
+  while shore.rock.owner_at(shore.owners[floyd].body.at()) != floyd {
+    shore.step()
+    expect shore.owners[floyd].activity is :eating | :patrolling | :shoving
+  }
+}
+
+test "at 0.9 mm, Odette's skid ends in Sweeney's garden, and he lets her be for that tide" {
+  var shore = odette_caught()
+  tide = shore.rock.water.tide.number
+  expect is_at(shore, odette, vec2(51.1, 16.7))
+  expect shore.owners[sweeney].quarry == odette and shore.owners[sweeney].evictions == 8
+
+  var ticks = 0
+  while shore.rock.water.tide.number == tide {
+    shore.step()
+    ticks += 1
+    expect shore.owners[sweeney].quarry != odette
+      and shore.rock.turf.poached_by(odette) / 1000 == 13
+    expect (shore.owners[odette].activity == :skidding) == (ticks <= 20)
+    if ticks == 20 {
+      expect is_at(shore, odette, vec2(49.7, 20.4))
+      expect shore.rock.owner_at(shore.owners[odette].body.at()) == sweeney
+    }
+  }
+}
+
+test "lifting Floyd ends his skid, even before it has begun, and doesn't undo the catch" {
+  var shore = floyd_caught()
+  (scar, haul) = (shore.owners[floyd].scar.at, shore.rock.turf.poached_by(floyd))
+  run_for(edit shore, each(0, 5))
+  shore.lift(floyd)
+  shore.put_down(floyd, scar)
+  expect shore.owners[floyd].body.at() == scar
+
+  while shore.rock.water.tide.number + 1 == 7 {
+    shore.step()
+    limpet = shore.owners[floyd]
+    expect limpet.activity is not :skidding | :poaching
+    expect limpet.body.distance_to(limpet.body.last_pose.at) < 0.102
+  }
+
+  expect shore.rock.turf.poached_by(floyd) == haul
+}
+
+test "a skid slides past an owner that's in the way, and neither is turned aside" {
+  var alone = floyd_caught()
+  alone.lift(0)
+  alone.put_down(0, vec2(58, 28.2))
+  var (crossed, unmet) = (copy alone, copy alone)
+  alone.lift(0)
+  unmet.lift(floyd)
+
+  run_for(edit crossed, 5)
+  expect crossed.owners[0].body.distance_to(crossed.owners[floyd].body.at()) < 1
+  run_for(edit crossed, 15)
+  run_for(edit alone, 20)
+  run_for(edit unmet, 20)
+  expect crossed.owners[floyd].body.at() == alone.owners[floyd].body.at()
+  expect crossed.owners[0].body.at() == unmet.owners[0].body.at()
+}

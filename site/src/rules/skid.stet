@@ -1,0 +1,42 @@
+// The path of a poacher that has been caught: straight away from its charger, and fast at first.
+import ./grid { Across, Down, Point, patch_width }
+import ./tide { ticks_per_second }
+
+const full_length = 4 * patch_width
+const full_ticks = ticks_per_second
+
+// `charger` and `from` are where the two owners' middles were when their shells touched, and `at`
+// is where the poacher is after skidding for `ticks`.
+pub type Skid {
+  pub readonly charger: Point,
+  pub readonly from: Point,
+  pub readonly at: Point,
+  pub readonly ticks: Size,
+}
+
+pub fn Skid.new(charger: Point, from: Point) -> Skid { Skid { charger, from, at: from, ticks: 0 } }
+
+// The skid a tick later. It's none if the second is up, or if that would be off the grid.
+pub fn Skid.next(self) -> Skid? {
+  if @ticks == full_ticks { return none }
+  ticks_left = full_ticks - @ticks - 1
+  covered = full_length - full_length * ticks_left * ticks_left / (full_ticks * full_ticks)
+
+  // If the two middles were at the very same point, one way is as good as another.
+  (across, down) = if @from == @charger {
+    (1, 0)
+  } else {
+    (@from.x - @charger.x, @from.y - @charger.y)
+  }
+
+  // These are magnified so that rounding the gap costs little, even when that's tiny.
+  (x, y) = resize(across * 1000, down * 1000, covered)
+  at = Point { x: try Across.of(@from.x + x), y: try Down.of(@from.y + y) }
+  Skid { ..self, at, ticks: @ticks + 1 }
+}
+
+// An offset in the same direction, of this length or just under.
+fn resize(across: Int, down: Int, length: Size) -> (Int, Int) {
+  gap = (across * across + down * down).isqrt() + 1
+  (across * length / gap, down * length / gap)
+}
