@@ -3,7 +3,7 @@ import shading { Vec2, direction, vec2 }
 import test_tabs { BrowserTab, TestColor, css, open_blank_tab, wait }
 import ./helpers { Framing, click_at, drag, framing, shore_after, steer }
 import ./life/owner { Owner }
-import ./life/places { center_of, patches_near }
+import ./life/places { center_of, patches_near, place_of }
 import ./life/shore { Shore }
 import ./life/terrain
 import ./picture/fringe
@@ -288,6 +288,31 @@ test "by day, a hungry owner is marked in violet, and catching it gives a red ri
 
   skip(tab, 250ms)
   expect first is some(inner) and ripple_at(tab, touch.at) is some(outer) and outer > inner + 0.4
+}
+
+fn has_violet_ring(tab: BrowserTab, at: Vec2, radius: F32) -> Bool {
+  colors_on_ring(tab, at, radius * 0.55).count(color => color.b > 200 and color.r > color.g + 50)
+    >= 8
+}
+
+test "Odette is drawn where her skid has taken her, and no longer where she was caught" {
+  set_time_limit(720s)
+  tab = open_shore()
+  tab.type("Set height", "900")
+  var world = shore_after(0)
+  world.set_height(900)
+  var frames = 0
+  while world.owners.all(limpet => limpet.skid?.ticks is not some(15..=19)) {
+    for _ in 0..5 { world.step() }
+    frames += 1
+  }
+
+  skip(tab, 250ms * frames)
+  odette = world.owners[7]
+  caught_at = place_of(odette.skid?.from else panic("Odette wasn't the first to be caught"))
+  expect odette.body.distance_to(caught_at) > 3.5
+  expect has_violet_ring(tab, odette.body.last_pose.at, odette.body.radius)
+  expect not has_violet_ring(tab, caught_at, odette.body.radius)
 }
 
 test "by night, Floyd is marked in violet, and his card says that he's hungry and poaching" {

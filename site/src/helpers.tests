@@ -51,6 +51,13 @@ pub fn choose(tab: BrowserTab, name: Str) {
   panic("{name} isn't on the shore")
 }
 
+// Lets a paused shore run at top speed, for a whole number of its frames of 2.5 seconds.
+pub fn race(tab: BrowserTab, time: Duration) {
+  tab.click("10×")
+  wait(time / 10)
+  tab.click("Pause")
+}
+
 pub fn race_until(tab: BrowserTab, condition: fn() -> Bool) {
   tab.click("10×")
   expect becomes_true(60s, condition)

@@ -1,6 +1,6 @@
 // Reads what the panels say about the owners' reserves, from a page that has yet to tick.
-import test_tabs { BrowserTab, css, wait }
-import ./helpers { choose, open_fresh, play, race_until }
+import test_tabs { BrowserTab, css }
+import ./helpers { choose, open_fresh, play, race, race_until }
 import ./life/names { name_of }
 import ./life/shore { Shore }
 
@@ -64,13 +64,6 @@ test "Pearl's reserve keeps in the bucket, and June's starts full" {
   expect reserve(tab) == "59 mg"
   play(tab, 10s)
   expect reserve(tab) == "58 mg" and tab.is_visible("0 mg eaten")
-}
-
-// Lets a paused shore run at top speed, for a whole number of its frames of 2.5 seconds.
-fn race(tab: BrowserTab, time: Duration) {
-  tab.click("10×")
-  wait(time / 10)
-  tab.click("Pause")
 }
 
 test "Buzz starves after 97.75 s on a dry scar, and his garden passes to Kip" {
