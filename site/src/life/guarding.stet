@@ -29,6 +29,8 @@ fn Owner.trespasser(self, wanderers: [Wanderer], ground: Rock) -> Size? {
 }
 
 fn Owner.charge(edit self, edit trespasser: Wanderer, ground: Rock) {
+  proved require @skid is none
+
   @crawl_to(trespasser.body.at(), charging_speed, ground)
   if not @body.touches(trespasser.body) or trespasser.is_skidding() { return }
 
@@ -76,6 +78,8 @@ pub spec fn Owner.differs_only_in_catches(self, before: Owner) -> Bool {
 
 // On its rounds it also takes over any free turf that's within its reach.
 fn Owner.patrol(edit self, edit ground: Rock) {
+  proved require @skid is none
+
   goal = @border_stop(ground)
   is_clear = @crawl_to(goal, walking_speed, ground)
   if @body.distance_to(goal) < 1 or not is_clear { @stops_made += 1 }

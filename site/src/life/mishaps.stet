@@ -50,7 +50,7 @@ spec fn moisture_after(moisture: Int, outing: Outing, ground: Rock) -> Int {
 }
 
 fn Owner.soak_or_dry(edit self, ground: Rock) {
-  proved require @is_present()
+  proved require @is_present() and (@skid is none or ground.water.lasts(@outing.at.patch()) > 0)
 
   if ground.water.lasts(@outing.at.patch()) > 0 {
     @moisture = min(@moisture + 4, full_moisture)

@@ -6,7 +6,7 @@ const bite_spacing: F32 = 0.5
 const bite_radius: F32 = 1.45
 
 fn Owner.mow(edit self, goal: Vec2, edit ground: Rock) {
-  proved require @is_present()
+  proved require @is_present() and @skid is none
   claim ground.turf.has_fed_only(:owner(@number), old ground.turf)
   claim ground.turf.is_only_trimmed(@number, old ground.turf)
   claim @has_moved_safely(old self, ground.water) and identical(ground.water, old ground.water)

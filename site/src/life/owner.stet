@@ -92,6 +92,10 @@ pub type Owner {
   // Running out of moisture or of food kills an owner, and nothing else does.
   claim @moisture <= full_moisture and (@activity == :dried_out) == (@moisture == 0)
   claim (@activity == :starved) == (@reserve.amount == 0)
+  // It's just where its skid has got to, and no skid outlasts a lift or a death.
+  claim if @skid is some(slide) {
+    slide.at == @outing.at and @activity == (if slide.ticks == 0 { :poaching } else { :skidding })
+  }
 
 pub fn adult_radius(number: Size) -> F32 { 1.7 + shading.random(number + 40) * 0.55 }
 
@@ -132,6 +136,20 @@ pub fn Owner.step(
     or (old @reserve.is_hungry
       and @caught_in != ground.water.tide.number
       and ground.turf.is_only_poached(@number, old ground.turf))
+
+  // It never starts a skid of its own. A turn in which it slides, even if it starves in it, leaves
+  // the rock and the wanderers just as they were, and adds to none of its times.
+  claim @has_kept_to_skid(old self)
+  claim if (old self).next_skid(old ground) is some(next) {
+    @activity is :skidding | :starved
+      and @outing.at == next.at
+      and identical(ground, old ground)
+      and identical(wanderers, old wanderers)
+      and (@quarry is none and @evictions == old @evictions)
+      and (@spent == old @spent or @spent == Timesheet { tide: ground.water.tide.number })
+  } else {
+    @activity != :skidding
+  }
 
   // It soaks or dries while it's on the rock, and never puts itself in danger of drying.
   claim if old @is_present() { @moisture == moisture_after(old @moisture, @outing, ground) }
@@ -195,6 +213,15 @@ fn Owner.act(edit self, edit ground: Rock, edit wanderers: [Wanderer], poachers:
     ground.turf.is_only_trimmed(@number, old ground.turf)
   }
 
+  claim @skid == (old self).next_skid(old ground)
+    and (@activity == :skidding) == (@skid is not none)
+  claim if @activity == :skidding {
+    identical(ground, old ground)
+      and identical(wanderers, old wanderers)
+      and (@quarry, @evictions, @spent) == (old @quarry, old @evictions, old @spent)
+      and ground.water.lasts(@outing.at.patch()) > 0
+  }
+
   claim @has_moved_safely(old self, ground.water) and identical(ground.water, old ground.water)
   claim if @activity == :resting {
     @outing.is_home() and ground.water.lasts(@outing.home.patch()) < 4 * ticks_per_second
@@ -224,7 +251,7 @@ fn Owner.act(edit self, edit ground: Rock, edit wanderers: [Wanderer], poachers:
 
 // Trespassers come first, and then the patrol, unless the owner has put off eating for too long.
 fn Owner.work(edit self, edit ground: Rock, edit wanderers: [Wanderer]) {
-  proved require @is_present()
+  proved require @is_present() and @skid is none
   claim ground.turf.has_fed_only(:owner(@number), old ground.turf)
   claim ground.turf.is_only_trimmed(@number, old ground.turf)
   claim ground.turf.is_only_staked(@number, old ground.turf)
@@ -253,6 +280,8 @@ fn Owner.work(edit self, edit ground: Rock, edit wanderers: [Wanderer]) {
 }
 
 fn Owner.move(edit self, wish: Vec2, ground: Rock) {
+  proved require @skid is none
+
   @outing.advance(point_at(wish), ground.water)
   @body.pose.at = place_of(@outing.at)
 }
@@ -260,6 +289,8 @@ fn Owner.move(edit self, wish: Vec2, ground: Rock) {
 // Returns false if dry rock bars the way. Then it edges homeward, since there's a wet way from its
 // scar to any place that it can visit.
 fn Owner.crawl_to(edit self, goal: Vec2, speed: F32, ground: Rock) -> ignorable Bool {
+  proved require @skid is none
+
   ahead = @body.steer(goal, speed)
   is_clear = @can_return_from(ahead, ground)
   @move(if is_clear { ahead } else { place_of(@outing.nearer().at) }, ground)

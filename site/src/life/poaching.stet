@@ -20,6 +20,7 @@ pub fn Owner.is_poaching(self, tide_number: Size) -> Bool {
 }
 
 pub fn Owner.be_caught(edit self, charger: Point, tide_number: Size) {
+  proved require @is_poaching(tide_number)
   claim identical(self, Owner {
     ..old self,
     caught_in: tide_number,
@@ -68,7 +69,7 @@ fn Owner.can_reach(self, place: Vec2, ground: Rock) -> Bool {
 }
 
 fn Owner.poach(edit self, goal: Vec2, edit ground: Rock) {
-  proved require @is_present()
+  proved require @is_present() and @skid is none
   claim ground.turf.has_fed_only(:owner(@number), old ground.turf)
   claim ground.turf.is_only_poached(@number, old ground.turf)
   claim @has_moved_safely(old self, ground.water) and identical(ground.water, old ground.water)

@@ -2,6 +2,7 @@
 import random { Rng }
 import shading { Vec2 }
 import ../rules/grid { patch_count }
+import ../rules/skid { Skid }
 import ../rules/tide { ticks_per_second }
 import ../rules/turf { Height }
 import ./owner { Owner, Poacher }
@@ -122,13 +123,14 @@ pub fn Shore.owner_under(self, at: Vec2) -> Owner? {
 }
 
 // Nothing has changed since `before` but this owner. Even that has the same scar and reserve, and
-// isn't let off for having been caught.
+// isn't let off for having been caught, nor given a skid.
 spec fn Shore.differs_only_in(self, number: Int, before: Shore) -> Bool {
   identical(@rock, before.rock) and every index, limpet in before.owners {
     (limpet.number == number
         and @owners[index].outing.home == limpet.outing.home
         and @owners[index].reserve == limpet.reserve
-        and @owners[index].caught_in == limpet.caught_in)
+        and @owners[index].caught_in == limpet.caught_in
+        and @owners[index].skid is none)
       or identical(@owners[index], limpet)
   }
 }
@@ -196,6 +198,16 @@ pub fn Shore.step(edit self) {
       )
   }
 
+  // Only a poacher that has just been caught is pushed, and once for each catch.
+  claim every index, limpet in old @owners {
+    @owners[index].number != limpet.number
+      or @owners[index].skids_only_if_caught(limpet, old @rock.water.tide.number)
+  }
+
+  claim every index, limpet in old @owners {
+    @owners[index].number == limpet.number or @owners[index].skid is none
+  }
+
   // Only the viewer lifts an owner.
   claim every index, limpet in old @owners {
     limpet.was_ever_lifted or not @owners[index].was_ever_lifted
@@ -224,6 +236,10 @@ fn Shore.step_owners(edit self) {
         limpet,
         @rock.turf.meal_since(:owner(limpet.number), old @rock.turf),
       )
+  }
+
+  claim every index, limpet in old @owners {
+    @owners[index].has_kept_to_skid(limpet) and @owners[index].caught_in == limpet.caught_in
   }
 
   claim identical(@rock.water, old @rock.water)
@@ -265,6 +281,19 @@ fn Shore.catch_poachers(edit self) {
   claim identical(@rock, old @rock)
   claim every index, limpet in old @owners { @owners[index].differs_only_in_catches(limpet) }
 
+  // An owner gets a new skid just if it's caught now, and that's away from one that has reached it.
+  claim every index, limpet in old @owners {
+    now = @owners[index]
+    if now.caught_in == limpet.caught_in {
+      now.skid == limpet.skid
+    } else {
+      now.is_newly_caught(@rock.water.tide.number) and any charger in old @owners {
+        charger.has_reached(limpet, @rock.water.tide.number)
+          and now.skid == Skid(charger.outing.at, limpet.outing.at)
+      }
+    }
+  }
+
   claim every index, limpet in old @owners {
     @owners[index].is_safe(@rock.water, 1) == limpet.is_safe(@rock.water, 1)
   }
@@ -296,7 +325,7 @@ fn Shore.pass_on_gardens(edit self) {
   claim identical(@rock.water, old @rock.water) and @remembers(old self)
 
   // Only a missing owner is succeeded, and its heir starts with a full reserve, and doesn't inherit
-  // any credit or evictions.
+  // any credit, evictions or skid.
   claim every index, limpet in old @owners {
     identical(@owners[index], limpet)
       or (not limpet.is_present()
@@ -304,6 +333,7 @@ fn Shore.pass_on_gardens(edit self) {
         and @owners[index].number != limpet.number
         and @owners[index].reserve.amount == 60_000
         and @owners[index].evictions == 0
+        and @owners[index].skid is none
         and @rock.turf.eaten_by(:owner(@owners[index].number)) == 0)
   }
 

@@ -13,11 +13,20 @@ pub type Skid {
   pub readonly at: Point,
   pub readonly ticks: Size,
 }
+  // It lasts a second at most, and never goes more than four patches.
+  claim @ticks <= 20
+  claim squared(@at.x - @from.x) + squared(@at.y - @from.y) <= squared(4 * patch_width)
+
+spec fn squared(n: Int) -> Int { n * n }
 
 pub fn Skid.new(charger: Point, from: Point) -> Skid { Skid { charger, from, at: from, ticks: 0 } }
 
 // The skid a tick later. It's none if the second is up, or if that would be off the grid.
 pub fn Skid.next(self) -> Skid? {
+  claim if result is some(next) {
+    (next.charger, next.from, next.ticks) == (@charger, @from, @ticks + 1)
+  }
+
   if @ticks == full_ticks { return none }
   ticks_left = full_ticks - @ticks - 1
   covered = full_length - full_length * ticks_left * ticks_left / (full_ticks * full_ticks)
@@ -37,6 +46,22 @@ pub fn Skid.next(self) -> Skid? {
 
 // An offset in the same direction, of this length or just under.
 fn resize(across: Int, down: Int, length: Size) -> (Int, Int) {
+  claim squared(result.0) + squared(result.1) <= squared(length)
+
   gap = (across * across + down * down).isqrt() + 1
-  (across * length / gap, down * length / gap)
+  (x, y) = (across * length / gap, down * length / gap)
+  proof rounds_toward_zero(across * length, gap)
+  proof rounds_toward_zero(down * length, gap)
+  prove (squared(x) + squared(y)) * squared(gap)
+    <= (squared(across) + squared(down)) * squared(length)
+  prove (squared(across) + squared(down)) * squared(length) <= squared(gap) * squared(length)
+  (x, y)
+}
+
+proof fn rounds_toward_zero(n: Int, divisor: Int) {
+  require divisor > 0
+  claim squared(n / divisor) * squared(divisor) <= squared(n)
+
+  prove if n >= 0 { 0 <= n / divisor * divisor <= n } else { n <= n / divisor * divisor <= 0 }
+  prove squared(n / divisor * divisor) <= squared(n)
 }
