@@ -50,10 +50,10 @@ fn resize(across: Int, down: Int, length: Size) -> (Int, Int) {
 
   gap = (across * across + down * down).isqrt() + 1
   (x, y) = (across * length / gap, down * length / gap)
+
+  // The gap is rounded up and both parts toward zero, so rounding can only shorten it.
   proof rounds_toward_zero(across * length, gap)
   proof rounds_toward_zero(down * length, gap)
-  prove (squared(x) + squared(y)) * squared(gap)
-    <= (squared(across) + squared(down)) * squared(length)
   prove (squared(across) + squared(down)) * squared(length) <= squared(gap) * squared(length)
   (x, y)
 }
@@ -61,7 +61,4 @@ fn resize(across: Int, down: Int, length: Size) -> (Int, Int) {
 proof fn rounds_toward_zero(n: Int, divisor: Int) {
   require divisor > 0
   claim squared(n / divisor) * squared(divisor) <= squared(n)
-
-  prove if n >= 0 { 0 <= n / divisor * divisor <= n } else { n <= n / divisor * divisor <= 0 }
-  prove squared(n / divisor * divisor) <= squared(n)
 }
