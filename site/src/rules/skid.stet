@@ -1,5 +1,5 @@
 // The path of a poacher that has been caught: straight away from its charger, and fast at first.
-import ./grid { Across, Down, Point, patch_width }
+import ./grid { Across, Down, Point, columns, patch_width, rows }
 import ./tide { ticks_per_second }
 
 const full_length = 4 * patch_width
@@ -26,6 +26,12 @@ pub fn Skid.next(self) -> Skid? {
   claim if result is some(next) {
     (next.charger, next.from, next.ticks) == (@charger, @from, @ticks + 1)
   }
+
+  // It only ends early if it began within four patches of the grid's edge.
+  claim result is not none
+    or @ticks == 20
+    or not 4 <= @from.x / patch_width < columns - 4
+    or not 4 <= @from.y / patch_width < rows - 4
 
   if @ticks == full_ticks { return none }
   ticks_left = full_ticks - @ticks - 1
