@@ -14,15 +14,41 @@ with test_tabs
 // A place between the gardens, which the tide has yet to reach when the page opens.
 const bare_rock: Vec2 = vec2(44.5, 38.5)
 
-fn open_shore() -> BrowserTab {
+// These are one test so that they take turns. A GPU that's drawn in software keeps every core busy,
+// and beside several of them, a page can't load in the 30 seconds that it's given. So add a new
+// look to this list, and don't give it a test of its own.
+test "the picture shows each kind of thing that the viewer watches" {
+  set_time_limit(2880s)
+  on_fresh_page(look_at_gardens, is_drawn: true)
+  on_fresh_page(look_at_sea, is_drawn: true)
+  on_fresh_page(look_at_high_tide)
+  on_fresh_page(look_at_scratches)
+  on_fresh_page(look_at_shove)
+  on_fresh_page(look_at_catch)
+  on_fresh_page(look_at_skid)
+  on_fresh_page(look_at_hunger_by_night)
+  on_fresh_page(look_at_splash)
+  on_fresh_page(look_at_drag, is_drawn: true)
+  on_fresh_page(look_at_chosen_owner, is_drawn: true)
+  on_fresh_page(look_at_shifted_view)
+  on_fresh_page(look_after_losing_gpu, is_drawn: true)
+}
+
+// The look begins a second after the page opens. A frame takes seconds to draw, so that moment
+// `is_drawn` only for the looks that need it.
+fn on_fresh_page(look: fn(BrowserTab), is_drawn: Bool = false) {
   tab = open_blank_tab()
   tab.add_gpu()
   tab.resize(912, 608)
   tab.set_frame_rate(4)
+
+  // The stone is painted as the page loads, and the last look may have left drawing off.
+  tab.set_gpu_drawing(true)
   tab.visit("/")
-  wait(250ms)
-  skip(tab, 750ms)
-  tab
+  tab.set_gpu_drawing(false)
+  if is_drawn { skip(tab, 1s) } else { wait(1s) }
+  look(tab)
+  tab.close()
 }
 
 fn skip(tab: BrowserTab, time: Duration) {
@@ -62,9 +88,8 @@ fn contrast_around(tab: BrowserTab, at: Vec2) -> Int {
   reds[5] - reds[0]
 }
 
-test "the gardens are green, with sandstone between them and starfish around them" {
-  set_time_limit(720s)
-  tab = open_shore()
+// The gardens are green, with sandstone between them and starfish around them.
+fn look_at_gardens(tab: BrowserTab) {
   (garden, stone) = (color_at(tab, vec2(37, 33)), color_at(tab, bare_rock))
   expect garden.g > garden.r + 30 and garden.g > garden.b + 20
   expect stone.r > stone.g > stone.b > 80
@@ -73,9 +98,8 @@ test "the gardens are green, with sandstone between them and starfish around the
   for at in fringe.starfish_places() { expect color_at(tab, at).r > 150 }
 }
 
-test "the sea surrounds the rock, and the tide comes in over it" {
-  set_time_limit(720s)
-  tab = open_shore()
+// The sea surrounds the rock, and the tide comes in over it.
+fn look_at_sea(tab: BrowserTab) {
   (offshore, dry) = (color_at(tab, vec2(0, 0)), color_at(tab, bare_rock))
   expect offshore.b > offshore.g > offshore.r + 30
 
@@ -84,9 +108,8 @@ test "the sea surrounds the rock, and the tide comes in over it" {
   expect wet.r - wet.b < dry.r - dry.b - 20
 }
 
-test "at high tide, the animals and their marks are drawn where they are" {
-  set_time_limit(720s)
-  tab = open_shore()
+// At high tide, the animals and their marks are drawn where they are.
+fn look_at_high_tide(tab: BrowserTab) {
   skip(tab, 17s)
   world = shore_after(17)
   expect_algae_where_it_stands(tab, world)
@@ -153,9 +176,8 @@ fn expect_red_wanderers(tab: BrowserTab, world: Shore) {
   }
 }
 
-test "a wanderer's scratches in Mabel's garden are paler than the ground beside them" {
-  set_time_limit(720s)
-  tab = open_shore()
+// A wanderer's scratches in Mabel's garden are paler than the ground beside them.
+fn look_at_scratches(tab: BrowserTab) {
   skip(tab, 14s)
   world = shore_after(14)
   marks = world.rock.bites.since(0).filter(
@@ -213,9 +235,8 @@ fn ripple_at(tab: BrowserTab, at: Vec2) -> F32? {
     )
 }
 
-test "a charging owner has a red ring, and a white ripple spreads from the wanderer that it rams" {
-  set_time_limit(720s)
-  tab = open_shore()
+// A charging owner has a red ring, and a white ripple spreads from the wanderer that it rams.
+fn look_at_shove(tab: BrowserTab) {
   skip(tab, 4500ms)
   var world = shore_after(4)
   for _ in 0..10 { world.step() }
@@ -267,9 +288,8 @@ fn expect_poachers_scratches(tab: BrowserTab, world: Shore) {
   expect contrasts.count(contrast => contrast > 25) > marks.size * 2 / 3
 }
 
-test "by day, a hungry owner is marked in violet, and catching it gives a red ring and a ripple" {
-  set_time_limit(720s)
-  tab = open_shore()
+// By day, a hungry owner is marked in violet, and catching it gives a red ring and a ripple.
+fn look_at_catch(tab: BrowserTab) {
   tab.type("Set height", "900")
   var world = shore_after(0), frames = 0
   world.set_height(900)
@@ -295,9 +315,8 @@ fn has_violet_ring(tab: BrowserTab, at: Vec2, radius: F32) -> Bool {
     >= 8
 }
 
-test "Odette is drawn where her skid has taken her, and no longer where she was caught" {
-  set_time_limit(720s)
-  tab = open_shore()
+// Odette is drawn where her skid has taken her, and no longer where she was caught.
+fn look_at_skid(tab: BrowserTab) {
   tab.type("Set height", "900")
   var world = shore_after(0)
   world.set_height(900)
@@ -315,9 +334,8 @@ test "Odette is drawn where her skid has taken her, and no longer where she was 
   expect not has_violet_ring(tab, caught_at, odette.body.radius)
 }
 
-test "by night, Floyd is marked in violet, and his card says that he's hungry and poaching" {
-  set_time_limit(720s)
-  tab = open_shore()
+// By night, Floyd is marked in violet, and his card says that he's hungry and poaching.
+fn look_at_hunger_by_night(tab: BrowserTab) {
   tab.set_gpu_drawing(false)
   tab.click("10×")
   wait(22s)
@@ -332,9 +350,8 @@ test "by night, Floyd is marked in violet, and his card says that he's hungry an
   expect tab.texts(css(".owner :is(h2, strong, p)")) == ["Floyd", "Hungry", "Poaching"]
 }
 
-test "a click at low tide throws spray, and leaves a puddle just there" {
-  set_time_limit(720s)
-  tab = open_shore()
+// A click at low tide throws spray, and leaves a puddle just there.
+fn look_at_splash(tab: BrowserTab) {
   skip(tab, 46s)
   elsewhere = vec2(70, 58)
   (dry, dry_elsewhere) = (color_at(tab, bare_rock), color_at(tab, elsewhere))
@@ -349,9 +366,8 @@ test "a click at low tide throws spray, and leaves a puddle just there" {
   expect (color_at(tab, elsewhere).b - dry_elsewhere.b).abs() < 10
 }
 
-test "a dragged owner leaves its scar, follows the pointer, and lands where it's let go" {
-  set_time_limit(720s)
-  tab = open_shore()
+// A dragged owner leaves its scar, follows the pointer, and lands where it's let go.
+fn look_at_drag(tab: BrowserTab) {
   tab.click("Pause")
   (scar, lawn) = (shore_after(0).owners[7].scar.at, vec2(37, 33))
   expect is_green(color_at(tab, lawn)) and contrast_around(tab, scar) > 60
@@ -366,9 +382,8 @@ test "a dragged owner leaves its scar, follows the pointer, and lands where it's
   expect not is_green(color_at(tab, lawn)) and is_green(color_at(tab, lawn - vec2(0, 2.1)))
 }
 
-test "the chosen owner is ringed, and one that's hurrying home has a gold dot on its scar" {
-  set_time_limit(720s)
-  tab = open_shore()
+// The chosen owner is ringed, and one that's hurrying home has a gold dot on its scar.
+fn look_at_chosen_owner(tab: BrowserTab) {
   limpet = shore_after(0).owners[7]
   beside = limpet.scar.at + vec2(limpet.body.radius + 0.9, 0)
   expect color_at(tab, beside).b < 180
@@ -383,9 +398,8 @@ test "the chosen owner is ringed, and one that's hurrying home has a gold dot on
   expect dot.r > 240 and dot.g > 200 and dot.b < 120
 }
 
-test "when the view shifts for a card, the owner is drawn where a pointer finds it" {
-  set_time_limit(720s)
-  tab = open_shore()
+// When the view shifts for a card, the owner is drawn where a pointer finds it.
+fn look_at_shifted_view(tab: BrowserTab) {
   tab.click("Pause")
   tab.set_gpu_drawing(false)
   for _ in 0..15 { tab.click("Next owner") }
@@ -401,9 +415,8 @@ test "when the view shifts for a card, the owner is drawn where a pointer finds 
   expect tab.texts(css(".owner :is(h2, p)")) == ["Coral", "Lifted away"]
 }
 
-test "the shore goes on while the GPU is away, and is drawn again by night" {
-  set_time_limit(720s)
-  tab = open_shore()
+// The shore goes on while the GPU is away, and is drawn again by night.
+fn look_after_losing_gpu(tab: BrowserTab) {
   by_day = color_at(tab, bare_rock)
   tab.click("10×")
   skip(tab, 24s)
