@@ -1,8 +1,10 @@
 // Lets owners go on the bucket's panel, and beside it.
 import shading { Vec2, vec2 }
-import test_tabs { BoundingBox, BrowserTab, css }
-import ./helpers { choose, framing, open_fresh, play, race }
+import test_tabs { BoundingBox, BrowserTab, css, wait }
+import ./helpers { choose, framing, open_fresh, play, race, steer }
+import ./life/places { patch_at }
 import ./life/shore { Shore }
+import ./life/terrain { middle }
 
 with test_tabs
 
@@ -58,4 +60,69 @@ test "let go on the rock, clear of every panel, Floyd lands there" {
   tab.finger_down(css("canvas"), F64(pixel.x), F64(pixel.y))
   tab.finger_up()
   expect tab.texts(css(".owner :is(h2, p)")) == ["Floyd", "Hurrying home"]
+}
+
+type Drop = by_mouse | by_finger | by_canceled_touch
+
+fn drop(tab: BrowserTab, way: Drop, from: Vec2, to: Vec2) {
+  if way == :by_mouse {
+    tab.point_at(css("canvas"), F64(from.x), F64(from.y))
+    tab.pointer_down()
+    tab.point_at(css("canvas"), F64(to.x), F64(to.y))
+    tab.pointer_up()
+  } else {
+    slide_finger(tab, from, to)
+    if way == :by_finger { tab.finger_up() } else { tab.cancel_touch() }
+  }
+}
+
+test "wherever the bucket is, it takes all that's let go on it, and nothing from beside it" {
+  set_time_limit(600s)
+  (way, world) = (each(Drop.by_mouse, Drop.by_finger, Drop.by_canceled_touch), Shore())
+  tab = open_fresh(has_touch: way != :by_mouse)
+  choose(tab, "Odette")
+  tab.click("Lift away")
+  choose(tab, "Floyd")
+
+  // Close up, there's rock under the bucket in every window.
+  tab.focus(css("canvas"))
+  for _ in 0..20 { tab.press("+") }
+  scar = world.owners[floyd].scar.at
+  sight = steer(tab, middle, scar)
+
+  for (width, height) in [(320, 640), (640, 360), (1100, 700)] {
+    tab.resize(width, height)
+    wait(250ms)
+    (seen, box) = (framing(tab, sight, scale: 46), tab.bounding_box(css(".bucket")))
+    reach = vec2(F32(box.width), F32(box.height)) / 2
+    for side in [vec2(-1, 0), vec2(1, 0), vec2(0, -1), vec2(0, 1)] {
+      for is_inside in [true, false] {
+        pixel = middle_of(box) + side * (reach + (if is_inside { -2 } else { 2 }))
+        place = (pixel - seen.corner) / seen.scale
+        expect world.rock.has_turf(patch_at(place))
+
+        drop(tab, way, seen.pixel_of(scar), pixel)
+        expect in_bucket(tab) == (if is_inside { ["Odette", "Floyd"] } else { ["Odette"] })
+        if not is_inside { tab.click("Lift away") }
+        tab.click("Put back")
+      }
+    }
+  }
+}
+
+test "the keys let an owner go on the rock, even where the bucket lies over it" {
+  set_time_limit(240s)
+  tab = open_fresh(360, 740)
+  choose(tab, "Odette")
+  tab.click("Lift away")
+  tab.click("Close")
+  tab.focus(css("canvas"))
+  scar = Shore().owners[floyd].scar.at
+  steer(tab, middle, scar)
+  tab.press("space")
+  steer(tab, scar, vec2(64, 7))
+  expect tab.bounding_box(css(".sight")).overlaps(tab.bounding_box(css(".bucket")))
+
+  tab.press("space")
+  expect in_bucket(tab) == ["Odette"] and tab.count(css(".grabbing")) == 0
 }
