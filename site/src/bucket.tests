@@ -1,6 +1,6 @@
 // Lets owners go on the bucket's panel, and beside it.
 import shading { Vec2, vec2 }
-import test_tabs { BoundingBox, BrowserTab, css, wait }
+import test_tabs { BoundingBox, BrowserTab, css }
 import ./helpers { choose, framing, open_fresh, play, race, steer }
 import ./life/places { patch_at }
 import ./life/shore { Shore }
@@ -82,18 +82,16 @@ test "wherever the bucket is, it takes all that's let go on it, and nothing from
   tab = open_fresh(has_touch: way != :by_mouse)
   choose(tab, "Odette")
   tab.click("Lift away")
-  choose(tab, "Floyd")
 
   // Close up, there's rock under the bucket in every window.
   tab.focus(css("canvas"))
   for _ in 0..20 { tab.press("+") }
   scar = world.owners[floyd].scar.at
-  sight = steer(tab, middle, scar)
 
   for (width, height) in [(320, 640), (640, 360), (1100, 700)] {
     tab.resize(width, height)
-    wait(250ms)
-    (seen, box) = (framing(tab, sight, scale: 46), tab.bounding_box(css(".bucket")))
+    choose(tab, "Floyd")
+    (seen, box) = (framing(tab, scale: 46), tab.bounding_box(css(".bucket")))
     reach = vec2(F32(box.width), F32(box.height)) / 2
     for side in [vec2(-1, 0), vec2(1, 0), vec2(0, -1), vec2(0, 1)] {
       for is_inside in [true, false] {

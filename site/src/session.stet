@@ -117,6 +117,8 @@ pub fn let_go() {
   if @hand.take() is some(held) { @shore.put_down(held.owner, held.at) }
 }
 
+pub fn let_go_in_bucket() { @hand = none }
+
 pub fn put_back(owner: Size) {
   if @shore.find_owner(owner) is some(limpet) { @shore.put_down(owner, limpet.scar.at) }
   hold(@hand)

@@ -1,5 +1,6 @@
 // The canvas, and what a pointer or the keys do on it.
 import browser
+import page
 import shading { Vec2, vec2 }
 import extra/gestures { Pointers }
 import ./life/terrain
@@ -42,12 +43,20 @@ fn tap(at: Vec2, owner: Size?) {
 
 fn release(event: PointerEvent) {
   if @pointers.lift(event) { tap(place_of(event), @target) }
-  if @pointers.count() == 0 { session.let_go() }
+  if @pointers.count() == 0 { let_go(event) }
 }
 
 fn cancel(event: PointerEvent) {
   @pointers.cancel(event)
-  if @pointers.count() == 0 { session.let_go() }
+  if @pointers.count() == 0 { let_go(event) }
+}
+
+// The canvas follows a drag even over a panel, so the bucket never hears of a drop itself.
+fn let_go(event: PointerEvent) {
+  is_over_bucket = page.rect(".bucket") is some(box)
+    and box.x <= event.client_x <= box.x + box.width
+    and box.y <= event.client_y <= box.y + box.height
+  if is_over_bucket { session.let_go_in_bucket() } else { session.let_go() }
 }
 
 fn press_key(event: KeyEvent) {
