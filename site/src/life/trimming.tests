@@ -1,0 +1,63 @@
+// Watches for owners that trim on one spot, on the shore that a visitor finds.
+import shading { Vec2 }
+import ./names { name_of }
+import ./owner { Owner }
+import ./shore { Shore }
+
+// Where an owner was after each tick in which it moved or trimmed, and whether it trimmed.
+pub type Trail { steps: List<(Vec2, Bool)> = [] }
+
+pub fn Trail.new() -> Trail { Trail {} }
+
+// Adds the owner's latest tick. If it trimmed in that, returns the most ticks that it has now
+// trimmed for, since any moment from which it has stayed within a patch of where it then was.
+pub fn Trail.add(edit self, limpet: Owner) -> Int {
+  here = limpet.body.at()
+  is_trimming = limpet.activity == :eating
+  if is_trimming or @steps.last()?.0 != here { @steps.push((here, is_trimming)) }
+  if not is_trimming { return 0 }
+
+  var trimmed = 0, most = 0
+  for moment, (at, was_trimming) in reverse @steps {
+    // No earlier moment can be within a patch of both this place and the owner.
+    if (at - here).length() > 2.01 { break }
+    if was_trimming { trimmed += 1 }
+    if @steps[moment..].all(((later, _)) => (later - at).length() <= 1) { most = trimmed }
+  }
+
+  most
+}
+
+test "in half an hour at a tall set height, no owner trims for over 5 s within a patch" {
+  set_time_limit(600s)
+  var shore = Shore.established(), trails = List.filled(15, Trail())
+  shore.set_height(each(900, 800, 700))
+  for _ in 0..30 * 60 * 20 {
+    shore.step()
+    for plot, limpet in shore.owners { expect trails[plot].add(limpet) <= 5 * 20 }
+  }
+}
+
+test "left alone at 0.5 mm for ten minutes, every owner has plenty to trim, and works as usual" {
+  set_time_limit(120s)
+  var shore = Shore.established()
+  for _ in 0..600 * 20 { shore.step() }
+
+  // These figures were taken before an owner could give up on a spot.
+  turf = shore.rock.turf
+  expect (turf.grown, turf.heights.sum(), shore.rock.bites.count) == (11_306_691, 2_391_466, 64_212)
+  expect shore.owners.sum(limpet => limpet.outing.at.x + limpet.outing.at.y) == 1_243_037
+  rows = shore.owners.map(limpet => {
+    number = limpet.number
+    (eaten, poached) = (turf.eaten_by(:owner(number)), turf.poached_by(number))
+    "{name_of(number)} {shore.rock.garden_size(number)} {eaten} {poached} {limpet.evictions}"
+  })
+
+  expect rows == [
+    "Figaro 192 339076 0 3", "Delilah 188 318147 0 4", "Sweeney 254 308038 21772 22",
+    "Mabel 209 285158 0 10", "Vidal 201 344320 0 2", "Pearl 194 332466 0 0",
+    "Buzz 264 283505 0 17", "Odette 192 258634 31255 14", "Floyd 253 273847 11011 16",
+    "Marcel 267 366266 0 15", "Truvy 267 390906 0 11", "Bob 188 342852 0 3",
+    "Pixie 281 284698 0 19", "Otis 192 307363 0 7", "Coral 180 286488 4412 14",
+  ]
+}
