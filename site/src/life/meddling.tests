@@ -8,6 +8,7 @@ import ../rules/water { Water }
 import ./owner { Owner, adult_radius }
 import ./places { center_of, patch_at }
 import ./shore { Shore }
+import ./trimming { Trail }
 
 // Few plots are meddled with, so that the steps often meet the same owner.
 type PlotNumber = Int where 6 <= it <= 8
@@ -31,6 +32,7 @@ type Visit {
   set_height: Int = 500,
   shoves: Map<Size, Shove> = Map(),
   full_skids: Int = 0,
+  trails: Map<Size, Trail> = Map(),
 }
 
 fn Visit.meddle(edit self, meddling: Meddling) {
@@ -64,6 +66,9 @@ fn Visit.watch(edit self, seconds: Int) {
     expect_all_credited(before, @shore)
     expect_reserves_kept(before, @shore)
     @expect_only_the_caught_pushed(before)
+    for limpet in @shore.owners {
+      expect @trails.get_or_insert(limpet.number, Trail()).add(limpet) <= 5 * 20
+    }
   }
 }
 

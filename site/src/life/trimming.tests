@@ -1,8 +1,15 @@
-// Watches for owners that trim on one spot, on the shore that a visitor finds.
-import shading { Vec2 }
+// Watches for owners that trim on one spot.
+import shading { Vec2, vec2 }
 import ./names { name_of }
 import ./owner { Owner }
+import ./places { patches_near }
+import ./rock { Rock }
 import ./shore { Shore }
+import ./wanderer { Wanderer }
+
+type PlotNumber = Int where 0 <= it < 15
+type Notch = Int where 1 <= it <= 9
+type Offset = Int where -6 <= it <= 6
 
 // Where an owner was after each tick in which it moved or trimmed, and whether it trimmed.
 pub type Trail { steps: List<(Vec2, Bool)> = [] }
@@ -60,4 +67,34 @@ test "left alone at 0.5 mm for ten minutes, every owner has plenty to trim, and 
     "Marcel 267 366266 0 15", "Truvy 267 390906 0 11", "Bob 188 342852 0 3",
     "Pixie 281 284698 0 19", "Otis 192 307363 0 7", "Coral 180 286488 4412 14",
   ]
+}
+
+// An owner on its scar in a bare garden, under water that stays until the test steps it.
+fn bare_garden(number: Size) -> (Owner, Rock) {
+  var limpet = Owner(number, 2), ground = Rock()
+  ground.stake_around(number, limpet.plot().center, 12, limpet.reach())
+  for _ in 0..600 { ground.water.step() }
+  (limpet, ground)
+}
+
+fn grow_tuft(edit ground: Rock, at: Vec2, radius: F32) {
+  for patch in patches_near(at, radius) { ground.turf.grow(patch, 1000) }
+}
+
+test "whatever tufts its garden has, at any set height, an owner doesn't trim long on one spot" (
+  number: PlotNumber,
+  notch: Notch,
+  tufts: [(Offset, Offset, Notch); 3],
+) {
+  set_time_limit(120s)
+  var (limpet, ground) = bare_garden(number)
+  var trail = Trail(), nobody = List<Wanderer>()
+  ground.turf.change_set_height(notch * 100)
+  for (x, y, size) in tufts {
+    grow_tuft(edit ground, limpet.plot().center + vec2(F32(x), F32(y)), 0.6 + F32(size) * 0.1)
+    for _ in 0..25 * 20 {
+      limpet.step(edit ground, edit nobody)
+      expect trail.add(limpet) <= 5 * 20
+    }
+  }
 }
