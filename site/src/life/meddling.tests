@@ -245,11 +245,11 @@ fn expect_skid(shove: Shove, was: Owner, before: Shore, after: Shore) {
   expect now.spent == was.spent or now.spent.eating + now.spent.guarding + now.spent.homing == 0
 }
 
-test "in ten tides at 0.9 mm, owners only skid in the second after a catch, and eat nothing then" {
+test "in 13 tides at 0.9 mm, owners only skid in the second after a catch, and eat nothing then" {
   set_time_limit(240s)
   var visit = Visit { shore: Shore.established() }
   visit.meddle(:slide(9))
-  while visit.shore.rock.water.tide.number < 13 { visit.watch(1) }
+  while visit.shore.rock.water.tide.number < 16 { visit.watch(1) }
   expect visit.full_skids >= 20
 }
 

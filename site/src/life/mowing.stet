@@ -5,6 +5,12 @@ const grazing_speed: F32 = 0.085
 const bite_spacing: F32 = 0.5
 const bite_radius: F32 = 1.45
 
+// A spot where it trimmed for as long as it may, and which it leaves be for the rest of that tide.
+data GivenUp { at: Vec2, tide: Size }
+
+// This takes in all that it could have been circling over.
+const given_up_radius: F32 = 3
+
 fn Owner.mow(edit self, goal: Vec2, edit ground: Rock) {
   proved require @is_present() and @skid is none
   claim ground.turf.has_fed_only(:owner(@number), old ground.turf)
@@ -24,13 +30,18 @@ fn Owner.mow(edit self, goal: Vec2, edit ground: Rock) {
 
 fn Owner.move_on(edit self, distance: F32) { @mown = modulo(@mown + distance, plot.route_length) }
 
-// Skips ahead along the rows, past whatever is too short to trim or can't be visited.
+// Skips ahead along the rows, past whatever is too short to trim, can't be visited or has been
+// given up on.
 fn Owner.next_to_mow(edit self, ground: Rock) -> Vec2? {
   claim identical(self, Owner { ..old self, mown: @mown })
 
+  if not @stay.allows_trimming() { return none }
   for _ in 0..plot.route_length.to_int_clamped() {
     place = @plot().along_rows(@mown)
-    if @can_trim(place, ground) and @can_visit(place, ground) { return place }
+    if @can_trim(place, ground) and not @has_given_up(place, ground) and @can_visit(place, ground) {
+      return place
+    }
+
     @move_on(1)
   }
 
@@ -42,6 +53,22 @@ fn Owner.can_trim(self, place: Vec2, ground: Rock) -> Bool {
   outward = (place - @plot().center).normalize_or_zero()
   ground.turf.heights[patch_at(place)] >= ground.turf.set_height
     and ground.owner_at(place + outward * 1.2) == @number
+}
+
+fn Owner.has_given_up(self, place: Vec2, ground: Rock) -> Bool {
+  @given_up is some(spot)
+    and spot.tide == ground.water.tide.number
+    and (place - spot.at).length() < given_up_radius
+}
+
+// When only a tuft is tall enough, the rows keep leading back to it, though it has been trimmed.
+fn Owner.note_stay(edit self, tide_number: Size) {
+  proved require @activity != :eating or @stay.allows_trimming()
+
+  @stay.step(@outing.at, @activity == :eating)
+  if @activity == :eating and not @stay.allows_trimming() {
+    @given_up = GivenUp { at: @body.at(), tide: tide_number }
+  }
 }
 
 fn Owner.trim(edit self, edit ground: Rock) {

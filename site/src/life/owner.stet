@@ -6,6 +6,7 @@ import ../rules/grid { Point }
 import ../rules/outing { Outing }
 import ../rules/reserve { Reserve }
 import ../rules/skid { Skid }
+import ../rules/stay { Stay }
 import ../rules/tide { ticks_per_second }
 import ../rules/water { Water }
 import ./bites { Bite }
@@ -78,6 +79,8 @@ pub type Owner {
   pub readonly caught_in: Size? = none,
   pub readonly skid: Skid? = none,
   mown: F32,
+  stay: Stay = Stay(),
+  given_up: GivenUp? = none,
   stops_made: Size = 0,
   ticks_out: Size = 0,
   ticks_unfed: Size = 0,
@@ -186,6 +189,7 @@ pub fn Owner.step(
   eaten_before = ground.turf.eaten_by(:owner(@number))
   @act(edit ground, edit wanderers, poachers)
   @spent.record(@activity, ground.water.tide.number)
+  @note_stay(ground.water.tide.number)
   @soak_or_dry(ground)
   @digest(ground.turf.eaten_by(:owner(@number)) - eaten_before)
   if @is_young() { @body.radius += growth_per_tick }

@@ -161,12 +161,12 @@ test "the quilt comes back after every owner has been lifted away" {
     expect limpet.is_present() and shore.rock.garden_size(limpet.number) > 120
   }
 
-  // It stays, except that Hattie is caught in five tides running and starves, so her heir is new.
+  // It stays, and none of the heirs starves.
   run_until_tide(edit shore, 16)
-  expect shore.take_news().filter(news => news is :starved(_)) == [:starved(18)]
+  expect not shore.take_news().any(news => news is :starved(_))
   for limpet in shore.owners {
     expect limpet.is_present()
-    expect shore.rock.garden_size(limpet.number) > 120 or limpet.number == 18 + 15
+    expect shore.rock.garden_size(limpet.number) > 120
   }
 
   expect 20 <= shore.wanderers.size <= 50

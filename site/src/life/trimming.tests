@@ -1,7 +1,7 @@
 // Watches for owners that trim on one spot.
 import shading { Vec2, vec2 }
 import ./names { name_of }
-import ./owner { Owner }
+import ./owner { Activity, Owner }
 import ./places { patches_near }
 import ./rock { Rock }
 import ./shore { Shore }
@@ -97,4 +97,48 @@ test "whatever tufts its garden has, at any set height, an owner doesn't trim lo
       expect trail.add(limpet) <= 5 * 20
     }
   }
+}
+
+// What an owner turns to in this many seconds, and for how many ticks each time.
+fn diary(edit limpet: Owner, edit ground: Rock, seconds: Int) -> List<(Activity, Int)> {
+  var entries = List<(Activity, Int)>(), nobody = List<Wanderer>()
+  for _ in 0..seconds * 20 {
+    limpet.step(edit ground, edit nobody)
+    if entries.last()?.0 != limpet.activity { entries.push((limpet.activity, 0)) }
+    entries[entries.size - 1].1 += 1
+  }
+
+  entries
+}
+
+// Coral, a good while after she has trimmed the only tuft in her garden.
+fn after_tuft() -> (Owner, Rock) {
+  var (coral, ground) = bare_garden(14)
+  grow_tuft(edit ground, coral.plot().center, 0.7)
+  story = diary(edit coral, edit ground, 60)
+  expect story.map(entry => entry.0) == [:patrolling, :eating, :patrolling]
+  expect story[2].1 > 40 * 20 and ground.turf.eaten_by(:owner(14)) > 0
+  (coral, ground)
+}
+
+test "an owner that has given up on a tuft guards, and trims it again in the next tide" {
+  var (coral, ground) = after_tuft()
+  eaten = ground.turf.eaten_by(:owner(14))
+  grow_tuft(edit ground, coral.plot().center, 0.7)
+  while ground.water.tide.number == 0 or ground.water.tide.is_rising { ground.water.step() }
+  _ = diary(edit coral, edit ground, 15)
+  expect ground.turf.eaten_by(:owner(14)) == 2 * eaten
+}
+
+test "an owner that has given up on a tuft trims at once if the rest of its garden is tall enough" {
+  var (coral, ground) = after_tuft()
+  ground.sow()
+  expect diary(edit coral, edit ground, 10) == [(:eating, 200)]
+}
+
+test "an owner that has given up on a tuft poaches once it's hungry" {
+  var (coral, ground) = after_tuft()
+  grow_tuft(edit ground, coral.plot().center - vec2(11, 0), 2)
+  story = diary(edit coral, edit ground, 45)
+  expect story[..2].map(entry => entry.0) == [:patrolling, :poaching]
 }
