@@ -64,6 +64,7 @@ fn Owner.has_given_up(self, place: Vec2, ground: Rock) -> Bool {
 // When only a tuft is tall enough, the rows keep leading back to it, though it has been trimmed.
 fn Owner.note_stay(edit self, tide_number: Size) {
   proved require @activity != :eating or @stay.allows_trimming()
+  claim identical(self, Owner { ..old self, stay: @stay, given_up: @given_up })
 
   @stay.step(@outing.at, @activity == :eating)
   if @activity == :eating and not @stay.allows_trimming() {

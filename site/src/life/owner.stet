@@ -6,7 +6,7 @@ import ../rules/grid { Point }
 import ../rules/outing { Outing }
 import ../rules/reserve { Reserve }
 import ../rules/skid { Skid }
-import ../rules/stay { Stay }
+import ../rules/stay { Stay, Turn }
 import ../rules/tide { ticks_per_second }
 import ../rules/water { Water }
 import ./bites { Bite }
@@ -78,8 +78,8 @@ pub type Owner {
   pub readonly last_catch: Catch? = none,
   pub readonly caught_in: Size? = none,
   pub readonly skid: Skid? = none,
+  pub readonly stay: Stay = Stay(),
   mown: F32,
-  stay: Stay = Stay(),
   given_up: GivenUp? = none,
   stops_made: Size = 0,
   ticks_out: Size = 0,
@@ -154,6 +154,11 @@ pub fn Owner.step(
     @activity != :skidding
   }
 
+  // Each turn that it lives through is added to its stay, which limits the trimming on one spot.
+  claim if @is_present() {
+    @stay.turns == old @stay.turns + [Turn { at: @outing.at, has_trimmed: @activity == :eating }]
+  }
+
   // It soaks or dries while it's on the rock, and never puts itself in danger of drying.
   claim if old @is_present() { @moisture == moisture_after(old @moisture, @outing, ground) }
   claim if (old self).is_safe(old ground.water, 0) { @is_safe(ground.water, 1) }
@@ -217,6 +222,7 @@ fn Owner.act(edit self, edit ground: Rock, edit wanderers: [Wanderer], poachers:
     ground.turf.is_only_trimmed(@number, old ground.turf)
   }
 
+  claim identical(@stay, old @stay) and (@activity != :eating or @stay.allows_trimming())
   claim @skid == (old self).next_skid(old ground)
     and (@activity == :skidding) == (@skid is not none)
   claim if @activity == :skidding {
@@ -261,6 +267,7 @@ fn Owner.work(edit self, edit ground: Rock, edit wanderers: [Wanderer]) {
   claim ground.turf.is_only_staked(@number, old ground.turf)
   claim @has_moved_safely(old self, ground.water) and identical(ground.water, old ground.water)
   claim @activity is :eating | :shoving | :patrolling
+  claim identical(@stay, old @stay) and (@activity != :eating or @stay.allows_trimming())
 
   @is_famished = @ticks_unfed == famished_ticks or (@is_famished and @ticks_unfed > 0)
 

@@ -122,13 +122,14 @@ pub fn Shore.owner_under(self, at: Vec2) -> Owner? {
     .min_by(limpet => limpet.body.distance_to(at))
 }
 
-// Nothing has changed since `before` but this owner. Even that has the same scar and reserve, and
-// isn't let off for having been caught, nor given a skid.
+// Nothing has changed since `before` but this owner. Even that has the same scar, reserve and
+// stay, and isn't let off for having been caught, nor given a skid.
 spec fn Shore.differs_only_in(self, number: Int, before: Shore) -> Bool {
   identical(@rock, before.rock) and every index, limpet in before.owners {
     (limpet.number == number
         and @owners[index].outing.home == limpet.outing.home
         and @owners[index].reserve == limpet.reserve
+        and identical(@owners[index].stay, limpet.stay)
         and @owners[index].caught_in == limpet.caught_in
         and @owners[index].skid is none)
       or identical(@owners[index], limpet)
