@@ -1,7 +1,8 @@
 // Measures the panels in windows of many shapes.
 import shading { vec2 }
 import test_tabs { BoundingBox, BrowserTab, css }
-import ./helpers { framing, open_window, play, shore_after, windows }
+import ./helpers { choose, framing, open_fresh, open_window, play, race, shore_after, windows }
+import ./life/shore { Shore }
 
 with test_tabs
 
@@ -70,5 +71,24 @@ test "in any window, no panel covers another, and the card shows all that's on i
   for (width, height) in windows {
     tab.resize(width, height)
     expect_nothing_covered(tab)
+  }
+}
+
+test "in tide 10 on a sideways touch screen, Figaro's card leaves the gauge and its bar clear" {
+  set_time_limit(240s)
+  tab = open_fresh(740, 360, has_touch: true)
+  choose(tab, "Figaro")
+  race(tab, 380s)
+  expect tab.texts(css(".tide > :is(strong, span)")) == ["Tide 10", "High water in 28 s"]
+  framing(tab).drag(tab, Shore().owners[0].scar.at, vec2(30, 30))
+  tab.pointer_up()
+  play(tab, 1s)
+  expect tab.is_visible("Moisture left")
+
+  for width in [740, 701, 2400] {
+    tab.resize(width, 360)
+    gauge = tab.bounding_box(css(".tide"))
+    expect not tab.bounding_box(css(".owner")).overlaps(gauge)
+    expect is_inside(tab.bounding_box(css(".tide progress")), gauge)
   }
 }
