@@ -2,6 +2,8 @@
 import shading { vec2 }
 import test_tabs { BoundingBox, BrowserTab, css }
 import ./helpers { choose, framing, open_fresh, open_window, play, race, shore_after, windows }
+import ./life/names { name_of }
+import ./life/owner { Owner }
 import ./life/shore { Shore }
 
 with test_tabs
@@ -33,16 +35,20 @@ fn is_inside(inner: BoundingBox, outer: BoundingBox) -> Bool {
     and outer.y <= inner.y <= outer.y + outer.height - inner.height
 }
 
+fn expect_gauge_clear(tab: BrowserTab) {
+  gauge = tab.bounding_box(css(".tide"))
+  expect is_inside(gauge, tab.bounding_box(css("canvas")))
+  expect tab.bounding_boxes(css(".tide > *")).all(part => is_inside(part, gauge))
+  expect not tab.bounding_boxes(css(".panel:not(.tide), h1")).any(other => other.overlaps(gauge))
+  expect not tab.overflows_horizontally(css(".masthead, .tide"))
+}
+
 fn expect_nothing_covered(tab: BrowserTab) {
-  (window, gauge) = (tab.bounding_box(css("canvas")), tab.bounding_box(css(".tide")))
-  panels = tab.bounding_boxes(css(".panel:not(.no-gpu, .tide)"))
+  expect_gauge_clear(tab)
+  window = tab.bounding_box(css("canvas"))
+  panels = tab.bounding_boxes(css(".panel:not(.no-gpu)"))
   for index, panel in panels {
     expect is_inside(panel, window) and not panels[..index].any(other => panel.overlaps(other))
-  }
-
-  // In a narrow window the gauge lies on top of the masthead.
-  for panel in tab.bounding_boxes(css(".panel:not(.no-gpu, .tide, .masthead)")) {
-    expect not panel.overlaps(gauge)
   }
 
   card = tab.bounding_box(css(".owner"))
@@ -90,5 +96,40 @@ test "in tide 10 on a sideways touch screen, Figaro's card leaves the gauge and 
     gauge = tab.bounding_box(css(".tide"))
     expect not tab.bounding_box(css(".owner")).overlaps(gauge)
     expect is_inside(tab.bounding_box(css(".tide progress")), gauge)
+  }
+}
+
+test "in any window, the gauge is clear of every panel while it has the most to say" {
+  set_time_limit(900s)
+  tab = open_fresh(1100, 700, has_touch: true)
+  var tide = Shore.established().rock.water.tide, ticks = 0
+  while tide.number < 99 {
+    tide.step()
+    ticks += 1
+  }
+
+  race(tab, 2.5s * ticks.ceil_div(50))
+  expect tab.texts(css(".tide > :is(strong, span)")) == ["Tide 100", "High water in 31 s"]
+
+  // The first plot's owner is stranded, whoever that is by now, and the second's is in the bucket.
+  for label in ["Next owner", "Next owner", "Lift away", "Close", "Next owner"] { tab.click(label) }
+  var number = 0
+  while tab.texts(css(".owner h2")) != [name_of(number)] { number += 15 }
+  framing(tab).drag(tab, Owner(number, 2).scar.at, vec2(50, 30))
+  tab.pointer_up()
+  play(tab, 1s)
+  expect tab.is_visible("Moisture left") and tab.is_visible("In the bucket")
+  for (width, height) in windows {
+    tab.resize(width, height)
+    expect_nothing_covered(tab)
+  }
+
+  // Without the card, the hints are back.
+  tab.click("Close")
+  tab.press_in("Pause", "shift+tab")
+  expect tab.is_visible(css(".keys"))
+  for (width, height) in windows {
+    tab.resize(width, height)
+    expect_gauge_clear(tab)
   }
 }
