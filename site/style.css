@@ -20,7 +20,9 @@ canvas:not(:focus-visible) ~ :is(.sight, .keys) { display: none; }
 .masthead h1 { margin: 0; font-size: 1.6rem; font-style: italic; color: var(--cream); }
 .masthead p { margin: 0.15rem 0 0; font-size: 0.8rem; }
 
-.tide { top: 1rem; right: 1rem; width: 13.5rem; display: flex; flex-wrap: wrap; justify-content: space-between; gap: 0.4rem; }
+/* The gauge grows wider to hold its words, and never taller. */
+.tide { top: 1rem; right: 1rem; min-width: 13.5rem; display: grid; grid-template-columns: 1fr auto; gap: 0.4rem; white-space: nowrap; }
+.tide progress { grid-column: 1 / -1; }
 
 /* The dock begins below the tide gauge, and whatever is too tall for it scrolls. */
 .dock { position: fixed; inset: 4.6rem 0.7rem 0.7rem; display: grid; grid-template: "bucket owner" minmax(0, 1fr) "toolbar toolbar" auto / minmax(0, 1fr) auto; align-items: end; row-gap: 0.5rem; pointer-events: none; }
@@ -59,9 +61,9 @@ canvas:not(:focus-visible) ~ :is(.sight, .keys) { display: none; }
 .toasts { --toasts-inset: 5rem 1rem auto auto; }
 
 @media (max-width: 700px) {
-  .masthead { top: 0.7rem; left: 0.7rem; width: calc(100% - 1.4rem); max-width: none; }
-  .masthead h1 { margin-bottom: 0.45rem; font-size: 1.2rem; }
-  .tide { top: 0.8rem; right: 0.7rem; width: 9.2rem; gap: 0.15rem; font-size: 0.8rem; background: none; box-shadow: none; }
+  .masthead { top: 0.7rem; left: 0.7rem; max-width: calc(100% - 9.3rem); padding-inline: 0.55rem; }
+  .masthead h1 { font-size: min(1.2rem, 5.3vw); line-height: 1.55rem; white-space: nowrap; overflow: hidden; text-overflow: ellipsis; }
+  .tide { top: 0.7rem; right: 0.7rem; min-width: 7.6rem; padding-inline: 0.55rem; gap: 0.15rem 0; font-size: 0.8rem; }
   .tide strong { display: none; }
   .toolbar { width: 100%; gap: 0.4rem 0.2rem; }
   .toolbar button { padding-inline: 0.45rem; }
@@ -91,7 +93,8 @@ canvas:not(:focus-visible) ~ :is(.sight, .keys) { display: none; }
 
 @media (max-width: 500px) {
   .owner { grid-column: 1 / -1; width: auto; }
-  .dock > .bucket { position: fixed; top: 6.6rem; left: 0.7rem; }
+  .keys { top: 8.5rem; }
+  .dock > .bucket { position: fixed; top: 8.5rem; left: 0.7rem; }
   .dock > .bucket:has(~ .owner) { top: 4.1rem; max-width: calc(100% - 1.4rem); flex-wrap: nowrap; align-items: center; }
   .bucket:has(~ .owner) > * { flex: none; width: auto; }
   .ledger .gone { display: block; }

@@ -40,7 +40,7 @@ fn expect_gauge_clear(tab: BrowserTab) {
   expect is_inside(gauge, tab.bounding_box(css("canvas")))
   expect tab.bounding_boxes(css(".tide > *")).all(part => is_inside(part, gauge))
   expect not tab.bounding_boxes(css(".panel:not(.tide), h1")).any(other => other.overlaps(gauge))
-  expect not tab.overflows_horizontally(css(".masthead, .tide"))
+  expect not tab.overflows_horizontally(css(".masthead, h1, .tide"))
 }
 
 fn expect_nothing_covered(tab: BrowserTab) {
