@@ -1,7 +1,7 @@
 // What the page's tests share. Most use a window of 912 by 608 pixels, in which a patch is 8 pixels
 // wide and the grid begins at (24, 40).
 import shading { Vec2, vec2 }
-import test_tabs { BrowserTab, becomes_true, css, open_blank_tab, wait }
+import test_tabs { BoundingBox, BrowserTab, becomes_true, css, open_blank_tab, wait }
 import ./life/shore { Shore }
 import ./life/terrain { middle }
 
@@ -69,6 +69,11 @@ pub fn play(tab: BrowserTab, time: Duration) {
   tab.click("1×")
   wait(time)
   tab.click("Pause")
+}
+
+pub fn is_inside(inner: BoundingBox, outer: BoundingBox) -> Bool {
+  outer.x <= inner.x <= outer.x + outer.width - inner.width
+    and outer.y <= inner.y <= outer.y + outer.height - inner.height
 }
 
 // Where a window shows the grid's corner, and how many pixels wide it shows a patch.

@@ -1,7 +1,7 @@
 // Measures the panels in windows of many shapes.
 import shading { vec2 }
-import test_tabs { BoundingBox, BrowserTab, css }
-import ./helpers { choose, framing, open_fresh, open_window, play, race, shore_after, windows }
+import test_tabs { BrowserTab, css }
+import ./helpers { choose, framing, is_inside, open_fresh, open_window, play, race, shore_after, windows }
 import ./life/names { name_of }
 import ./life/owner { Owner }
 import ./life/shore { Shore }
@@ -28,11 +28,6 @@ test "on a sideways phone, the card leaves the tide gauge clear, even with Moist
   expect tab.texts(css(".gauge b"))[0] == "0 s"
   tab.click("Splash")
   expect tab.texts(css(".gauge b"))[0] == "15 s"
-}
-
-fn is_inside(inner: BoundingBox, outer: BoundingBox) -> Bool {
-  outer.x <= inner.x <= outer.x + outer.width - inner.width
-    and outer.y <= inner.y <= outer.y + outer.height - inner.height
 }
 
 fn expect_gauge_clear(tab: BrowserTab) {
