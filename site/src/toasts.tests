@@ -1,6 +1,8 @@
 // Measures the toasts among the panels.
+import shading { vec2 }
 import test_tabs { BrowserTab, css }
-import ./helpers { is_inside, open_fresh, race }
+import ./helpers { framing, is_inside, open_fresh, play, race, windows }
+import ./life/shore { Shore }
 
 with test_tabs
 
@@ -41,4 +43,45 @@ test "when four gardens lapse, Mabel's toast is shown whole, and none covers a p
 
   // Here there's room for all three.
   expect tab.texts(css(".toast")).size == 3
+}
+
+fn expect_clear_in_any_window(tab: BrowserTab, newest: Str) {
+  for (width, height) in windows {
+    tab.resize(width, height)
+    expect_toasts_clear(tab, newest)
+  }
+}
+
+// Closes the card, which brings back the hints, and shows the one for the keys too.
+fn show_hints(tab: BrowserTab) {
+  tab.click("Close")
+  tab.press_in("Pause", "shift+tab")
+  expect tab.is_visible(css(".keys"))
+}
+
+test "in any window, whichever panels are open, the newest toast shows and none covers a panel" {
+  set_time_limit(600s)
+  tab = open_fresh(1100, 700, has_touch: each(false, true))
+  lift_owners(tab, 4)
+  race(tab, 120s)
+
+  // Vidal is stranded, which gives him the tallest of cards.
+  framing(tab).drag(tab, Shore().owners[4].scar.at, vec2(50, 30))
+  tab.pointer_up()
+  play(tab, 1s)
+  expect tab.is_visible("Moisture left")
+  expect_clear_in_any_window(tab, "Mabel's garden is open rock again.")
+  for label in ["Lift away", "Put back"] { tab.click(label) }
+  show_hints(tab)
+  expect_clear_in_any_window(tab, "Mabel's garden is open rock again.")
+
+  // News of an heir is the longest. The bucket is empty then, until everyone is put in it.
+  heir = "Young Hattie has settled where Mabel lived."
+  race(tab, 40s)
+  expect not tab.is_visible("In the bucket")
+  expect_clear_in_any_window(tab, heir)
+  lift_owners(tab, 15)
+  expect_clear_in_any_window(tab, heir)
+  show_hints(tab)
+  expect_clear_in_any_window(tab, heir)
 }
