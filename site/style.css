@@ -59,6 +59,7 @@ canvas:not(:focus-visible) ~ :is(.sight, .keys) { display: none; }
 .totals dd { margin: 0; font-weight: 600; }
 
 .toasts { --toasts-inset: 5rem 1rem auto auto; }
+main:has(.ledger) .toasts { display: none; }
 
 @media (max-width: 700px) {
   .masthead { top: 0.7rem; left: 0.7rem; max-width: calc(100% - 9.3rem); padding-inline: 0.55rem; }
@@ -94,8 +95,42 @@ canvas:not(:focus-visible) ~ :is(.sight, .keys) { display: none; }
 @media (max-width: 500px) {
   .owner { grid-column: 1 / -1; width: auto; }
   .keys { top: 8.5rem; }
-  .dock > .bucket { position: fixed; top: 8.5rem; left: 0.7rem; }
+  .dock > .bucket { position: fixed; top: 8.5rem; left: 0.7rem; max-height: calc(100% - 20rem); }
   .dock > .bucket:has(~ .owner) { top: 4.1rem; max-width: calc(100% - 1.4rem); flex-wrap: nowrap; align-items: center; }
   .bucket:has(~ .owner) > * { flex: none; width: auto; }
   .ledger .gone { display: block; }
+}
+
+/* The toasts' list fills the room that the panels leave, which is usually between the gauge and the card. */
+@supports (anchor-name: --tide) {
+  .masthead { anchor-name: --masthead; }
+  .tide { anchor-name: --tide; }
+  .keys { anchor-name: --keys; }
+  .bucket { anchor-name: --bucket; }
+  .owner { anchor-name: --owner; }
+  .toolbar { anchor-name: --toolbar; }
+
+  .toasts {
+    --top: max(anchor(--masthead bottom), anchor(--tide bottom));
+    --right: 0.2rem;
+    --bottom: anchor(--owner top, anchor(--toolbar top));
+    --left: max(anchor(--keys right, 0.2rem), anchor(--bucket right, 0.2rem));
+    --toasts-inset: var(--top) var(--right) var(--bottom) var(--left);
+    width: auto; max-width: none; height: auto; max-height: none; margin: 0 0.5rem 0.5rem; padding: 0;
+    align-content: start; container: toasts / size; pointer-events: none;
+  }
+  .toast { box-sizing: border-box; width: min(100%, 21rem); margin-left: auto; pointer-events: auto; }
+
+  /* In a low window that's beside the card, and on an upright phone it's below the bucket. */
+  @media (min-width: 640px) and (max-height: 699px) {
+    .toasts { --right: anchor(--owner left, 0.2rem); --bottom: anchor(--toolbar top); }
+  }
+  @media (max-width: 500px) {
+    .toasts { --top: max(anchor(--masthead bottom), anchor(--keys bottom, 0px), anchor(--bucket bottom, 0px)); --left: 0.2rem; }
+  }
+
+  /* The newest comes first, and each needs up to 4.5rem. */
+  @container toasts (width < 21rem) { .toast { font-size: 0.8rem; line-height: 1.2; } }
+  @container toasts (height < 13.5rem) { .toast:nth-child(n + 3) { display: none; } }
+  @container toasts (height < 9rem) { .toast:nth-child(n + 2) { display: none; } }
 }

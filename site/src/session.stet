@@ -83,7 +83,7 @@ action show_chosen() {
   limpet = @chosen else return
   if page.rect("canvas") is some(window) { resize(window.width, window.height) }
   panels = [".masthead", ".tide", ".keys", ".toolbar", ".bucket", ".owner"].filter_map(page.rect)
-  with_toasts = panels + [".toasts"].filter_map(page.rect)
+  with_toasts = panels + [1, 2, 3].filter_map(place => page.rect(".toast:nth-child({place})"))
 
   shell = Spot { at: limpet.whereabouts(), radius: limpet.body.radius }
   garden = if @viewport.is_zoomed_in() { [] } else { garden_under(shell, limpet) }

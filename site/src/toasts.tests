@@ -84,4 +84,10 @@ test "in any window, whichever panels are open, the newest toast shows and none 
   expect_clear_in_any_window(tab, heir)
   show_hints(tab)
   expect_clear_in_any_window(tab, heir)
+
+  // Here there's only room for one, and the next takes its place when it's dismissed.
+  tab.resize(320, 640)
+  expect tab.texts(css(".toast > span")) == [heir]
+  tab.click(css(".toast:first-child button"))
+  expect_toasts_clear(tab, "Young Elvis has settled where Sweeney lived.")
 }
