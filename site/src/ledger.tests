@@ -1,6 +1,6 @@
 // Measures the ledger's rows, in windows of many shapes.
 import test_tabs { BrowserTab, css }
-import ./helpers { open_fresh }
+import ./helpers { is_inside, open_fresh, race, windows }
 
 with test_tabs
 
@@ -24,4 +24,67 @@ test "on the smallest phone, Marcel's row is whole, and Sweeney has the most evi
   for _ in 0..2 { tab.click("Evictions") }
   cells = tab.texts(css("tbody tr:first-child td"))
   expect (cells[0], cells[4]) == ("Sweeney", "7")
+}
+
+// Each figure stands under its own heading, clear of the rest of its row. The headings are in sight
+// even at the end of the list.
+fn expect_figures_labeled(tab: BrowserTab) {
+  tab.scroll_by(css(".ledger"), 0.0, 10_000.0)
+  ledger = tab.bounding_box(css(".ledger"))
+  (headings, cells) = (tab.bounding_boxes(css("th")), tab.bounding_boxes(css("td")))
+  expect headings.size == 5 and cells.size == 5 * tab.count(css("tbody tr"))
+  for index, button in tab.bounding_boxes(css("th button")) {
+    expect is_inside(button, ledger)
+    expect index == 0 or is_inside(button, headings[index])
+  }
+
+  for row in cells.chunks(5) {
+    for column in 1..5 {
+      expect (row[column].x, row[column].width) == (headings[column].x, headings[column].width)
+      expect not row[..column].any(other => other.overlaps(row[column]))
+    }
+  }
+
+  expect is_inside(cells[cells.size - 1], ledger)
+}
+
+fn expect_whole_in_any_window(tab: BrowserTab) {
+  for (width, height) in windows {
+    tab.resize(width, height)
+    expect_rows_whole(tab)
+    expect_figures_labeled(tab)
+  }
+}
+
+test "in any window, every row is whole once all the first owners have gone" {
+  set_time_limit(600s)
+  tab = open_fresh(has_touch: each(false, true))
+  for _ in 0..15 {
+    tab.click("Next owner")
+    tab.click("Lift away")
+  }
+
+  race(tab, 162.5s)
+  tab.click("Ledger")
+  expect tab.count(css(".gone")) == 15
+  expect_whole_in_any_window(tab)
+}
+
+// This takes minutes, so it's only tried with a touch screen, where the text is larger.
+test "after 40 minutes at 0.9 mm, each column sorts on a phone, and every row is whole" {
+  set_time_limit(1800s)
+  tab = open_fresh(320, 640, has_touch: true)
+  tab.type("Set height", "900")
+  race(tab, 40m)
+  tab.click("Ledger")
+  expect tab.texts(css("td:first-child")).any(name => name.ends_with(" 2 (gone)"))
+
+  for column, heading in ["Patches", "Eaten (mg)", "Poached (mg)", "Evictions"] {
+    tab.click(heading)
+    figures = tab.texts(css("td:nth-child({column + 2})"))
+      .map(text => text.replace(",", "").to_int() else panic("{text} isn't a figure"))
+    expect figures == figures.sorted() and figures.first() != figures.last()
+  }
+
+  expect_whole_in_any_window(tab)
 }
