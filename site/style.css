@@ -52,9 +52,16 @@ canvas:not(:focus-visible) ~ :is(.sight, .keys) { display: none; }
 .patrolling, .shoving { color: #ffab85; }
 .homing { color: #ffe27a; }
 
-.ledger { --background: #0a2c38; --card: #0a2c38; --popover: #0a2c38; width: 36rem; font-variant-numeric: tabular-nums; }
+.ledger { --background: #0a2c38; --card: #0a2c38; --popover: #0a2c38; --ledger-padding: 1.5rem; width: 37.5rem; padding: var(--ledger-padding); font-variant-numeric: tabular-nums; }
 .ledger h2 { margin: 0; font-size: 1.4rem; font-style: italic; color: var(--cream); }
 .ledger tbody :is(td, th) { height: auto; padding-block: 0.3rem; }
+.ledger .gone { white-space: normal; }
+
+/* The headings stay in sight as the ledger scrolls. */
+.ledger .data-table { overflow: visible; }
+.ledger thead { position: sticky; top: calc(-1 * var(--ledger-padding)); z-index: 1; background: var(--background); }
+.ledger th { position: static; }
+
 .totals { display: grid; grid-template-columns: repeat(auto-fit, minmax(7.5rem, 1fr)); gap: 0.5rem; }
 .totals dd { margin: 0; font-weight: 600; }
 
@@ -98,7 +105,18 @@ main:has(.ledger) .toasts { display: none; }
   .dock > .bucket { position: fixed; top: 8.5rem; left: 0.7rem; max-height: calc(100% - 20rem); }
   .dock > .bucket:has(~ .owner) { top: 4.1rem; max-width: calc(100% - 1.4rem); flex-wrap: nowrap; align-items: center; }
   .bucket:has(~ .owner) > * { flex: none; width: auto; }
-  .ledger .gone { display: block; }
+}
+
+/* In a narrow ledger each row takes two lines, with the name above its four figures. */
+@media (max-width: 639px) {
+  .ledger { --ledger-padding: 0.7rem; max-width: calc(100% - 1rem); }
+  .ledger :is(table, thead, tbody) { display: block; }
+  .ledger tr { display: grid; grid-template-columns: repeat(4, minmax(0, 1fr)); }
+  .ledger tr > :is(th, td) { height: auto; padding: 0 0 0.3rem; }
+  .ledger tr > :first-child { grid-column: 1 / -1; padding: 0.3rem 0 0; border: none; }
+  .ledger td:first-child { font-weight: 600; }
+  .ledger th button { width: min-content; margin: 0; padding: 0; gap: 0; font-size: 0.75rem; white-space: normal; text-align: inherit; }
+  .ledger th.numeric button { height: 2.25rem; align-items: start; }
 }
 
 /* The toasts' list fills the room that the panels leave, which is usually between the gauge and the card. */

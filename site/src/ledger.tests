@@ -35,7 +35,7 @@ fn expect_figures_labeled(tab: BrowserTab) {
   expect headings.size == 5 and cells.size == 5 * tab.count(css("tbody tr"))
   for index, button in tab.bounding_boxes(css("th button")) {
     expect is_inside(button, ledger)
-    expect index == 0 or is_inside(button, headings[index])
+    expect headings.filter(heading => heading.overlaps(button)) == [headings[index]]
   }
 
   for row in cells.chunks(5) {
