@@ -1,7 +1,9 @@
 // Measures the panels in windows of many shapes.
 import shading { vec2 }
 import test_tabs { BrowserTab, css }
-import ./helpers { choose, framing, is_inside, open_fresh, open_window, play, race, shore_after, windows }
+import ./helpers {
+  choose, framing, is_inside, open_fresh, open_window, play, race, shore_after, windows,
+}
 import ./life/names { name_of }
 import ./life/owner { Owner }
 import ./life/shore { Shore }
