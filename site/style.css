@@ -102,7 +102,7 @@ main:has(.ledger) .toasts { display: none; }
 @media (max-width: 500px) {
   .owner { grid-column: 1 / -1; width: auto; }
   .keys { top: 8.5rem; }
-  .dock > .bucket { position: fixed; top: 8.5rem; left: 0.7rem; max-height: calc(100% - 20rem); }
+  .dock > .bucket { position: fixed; top: 8.5rem; left: 0.7rem; max-height: max(100% - 20rem, 5rem); }
   .dock > .bucket:has(~ .owner) { top: 4.1rem; max-width: calc(100% - 1.4rem); flex-wrap: nowrap; align-items: center; }
   .bucket:has(~ .owner) > * { flex: none; width: auto; }
 }
