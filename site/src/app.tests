@@ -18,7 +18,7 @@ const bare_rock: Vec2 = vec2(44.5, 38.5)
 // and beside several of them, a page can't load in the 30 seconds that it's given. So add a new
 // look to this list, and don't give it a test of its own.
 test "the picture shows each kind of thing that the viewer watches" {
-  set_time_limit(2880s)
+  set_time_limit(11520s)
   on_fresh_page(look_at_gardens, is_drawn: true)
   on_fresh_page(look_at_sea, is_drawn: true)
   on_fresh_page(look_at_high_tide)

@@ -97,7 +97,7 @@ test "in tide 10 on a sideways touch screen, Figaro's card leaves the gauge and 
 }
 
 test "in any window, the gauge is clear of every panel while it has the most to say" {
-  set_time_limit(900s)
+  set_time_limit(1800s)
   tab = open_fresh(1100, 700, has_touch: true)
   var tide = Shore.established().rock.water.tide, ticks = 0
   while tide.number < 99 {

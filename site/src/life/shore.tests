@@ -3,6 +3,7 @@ fn run_until_tide(edit shore: Shore, number: Int) {
 }
 
 test "left alone, every owner eats at each tide, guards unless it's hungry, and is never out dry" {
+  set_time_limit(120s)
   var shore = Shore()
   for tide in 0..24 {
     before = copy shore.rock.turf
