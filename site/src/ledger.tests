@@ -1,5 +1,5 @@
-// Measures the ledger's rows, in windows of many shapes.
-import test_tabs { BrowserTab, css }
+// Reads the ledger, and measures its rows in windows of many shapes.
+import test_tabs { BrowserTab, css, wait }
 import ./helpers { is_inside, open_fresh, race, windows }
 
 with test_tabs
@@ -87,4 +87,55 @@ test "after 40 minutes at 0.9 mm, each column sorts on a phone, and every row is
   }
 
   expect_whole_in_any_window(tab)
+}
+
+// These are Grown so far, Still standing, Owners ate and Wanderers ate.
+fn totals(tab: BrowserTab) -> List<Text> { tab.texts(css(".totals dd")) }
+
+test "the ledger's figures hold still while it's open, and are fresh when it's opened again" {
+  set_time_limit(120s)
+  tab = open_fresh()
+  tab.click("10×")
+  tab.click("Ledger")
+  at_first = totals(tab)
+  expect at_first == ["4,702.489 mg", "2,565.188 mg", "1,074.753 mg", "1,062.548 mg"]
+
+  wait(60s / 10)
+  expect totals(tab) == at_first
+  expect tab.texts(css(".tide > :is(strong, span)")) == ["Tide 5", "High water in 23 s"]
+
+  tab.click("Done")
+  tab.click("Ledger")
+  expect totals(tab) == ["5,330.955 mg", "2,452.516 mg", "1,477.764 mg", "1,400.675 mg"]
+  expect tab.texts(css("tbody tr")).any(row => row.starts_with("Marcel 267 118 "))
+}
+
+test "after 10 minutes at 0.1 mm, Truvy has eaten most, and only Delilah and Odette have poached" {
+  set_time_limit(600s)
+  tab = open_fresh()
+  tab.type("Set height", "100")
+  race(tab, 10m)
+  tab.click("Ledger")
+  expect totals(tab) == ["11,561.363 mg", "1,378.212 mg", "6,128.878 mg", "4,054.273 mg"]
+  rows = tab.texts(css("tbody tr"))
+  expect rows.size == 15 and rows[0] == "Truvy 267 516 0 18"
+
+  var poachers = List<Text>()
+  for row in tab.texts(css("td")).chunks(5) {
+    if row[3] != "0" { poachers.push("{row[0]} {row[3]}") }
+  }
+
+  expect poachers.sorted() == ["Delilah 18", "Odette 28"]
+}
+
+test "after 30 minutes at 0.9 mm, the ledger has 23 rows, and 8 of those owners have gone" {
+  set_time_limit(1800s)
+  tab = open_fresh()
+  tab.type("Set height", "900")
+  race(tab, 30m)
+  tab.click("Ledger")
+  expect totals(tab) == ["22,654.938 mg", "1,182.168 mg", "9,090.018 mg", "12,382.752 mg"]
+  rows = tab.texts(css("tbody tr"))
+  expect rows.size == 23 and rows.count(row => row.contains("(gone)")) == 8
+  expect rows[0] == "Truvy 267 722 574 18" and rows[22] == "Otis 2 142 0 0 6"
 }

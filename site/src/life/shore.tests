@@ -89,6 +89,17 @@ test "a missing owner's garden lapses, and a youngster starts a new one" {
   expect not shore.rock.turf.owners.has(22)
 }
 
+test "news of the same tick comes in the order of the plots, whatever its kind" {
+  var shore = Shore()
+  for number in [3, 9] { shore.lift(number) }
+  run_for(edit shore, 40)
+  shore.lift(6)
+  run_for(edit shore, 120)
+  _ = shore.take_news()
+  shore.step()
+  expect shore.take_news() == [:succeeded(3, 18), :garden_lapsed(6), :succeeded(9, 24)]
+}
+
 test "an owner that's put back after its garden has lapsed stakes it out again" {
   var shore = Shore()
   shore.lift(7)
