@@ -21,5 +21,8 @@ pub fn Point.patch(self) -> Patch {
   @y / patch_width * columns + @x / patch_width
 }
 
+// The claims compare distances by their squares, which are whole numbers too.
+pub spec fn squared(n: Int) -> Int { n * n }
+
 expect Point { x: 999, y: 999 }.patch() == 0
 expect Point { x: 2000, y: 1000 }.patch() == 110

@@ -1,6 +1,6 @@
 // Where an owner is, and when it has to start home. The owner only proposes each step, and this
 // module decides whether there's water enough to take it.
-import ./grid { Patch, Point }
+import ./grid { Patch, Point, squared }
 import ./tide { ticks_per_second }
 import ./water { Water }
 
@@ -17,8 +17,6 @@ pub type Outing { pub readonly home: Point, pub readonly at: Point, arrives_in: 
 spec fn is_within(a: Point, b: Point, reach: Int) -> Bool {
   -reach <= a.x - b.x <= reach and -reach <= a.y - b.y <= reach
 }
-
-spec fn squared(n: Int) -> Int { n * n }
 
 // Whether this many ticks are enough to hurry along the straight line from `a` to `b`.
 spec fn is_enough(ticks: Int, a: Point, b: Point) -> Bool {

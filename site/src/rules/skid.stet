@@ -1,5 +1,5 @@
 // The path of a poacher that has been caught: straight away from its charger, and fast at first.
-import ./grid { Across, Down, Point, columns, patch_width, rows }
+import ./grid { Across, Down, Point, columns, patch_width, rows, squared }
 import ./tide { ticks_per_second }
 
 const full_length = 4 * patch_width
@@ -16,8 +16,6 @@ pub type Skid {
   // It lasts a second at most, and never goes more than four patches.
   claim @ticks <= 20
   claim squared(@at.x - @from.x) + squared(@at.y - @from.y) <= squared(4 * patch_width)
-
-spec fn squared(n: Int) -> Int { n * n }
 
 pub fn Skid.new(charger: Point, from: Point) -> Skid { Skid { charger, from, at: from, ticks: 0 } }
 

@@ -1,5 +1,5 @@
 // How long an owner has been trimming without getting anywhere.
-import ./grid { Point, patch_width }
+import ./grid { Point, patch_width, squared }
 import ./tide { ticks_per_second }
 
 const longest_trim = 5 * ticks_per_second
@@ -24,8 +24,6 @@ pub type Stay { marks: List<Mark> = [], pub readonly turns: ProofOnly<List<Turn>
       }
     }
   }
-
-spec fn squared(n: Int) -> Int { n * n }
 
 spec fn has_stayed(turns: [Turn], start: Int) -> Bool {
   every later in start..turns.size {
