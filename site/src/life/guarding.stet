@@ -4,6 +4,9 @@ part of owner
 const patrol_stops = 14
 const charging_speed: F32 = 0.1
 
+// The stops that it has reached or skipped on all its patrols, which tells it the next one.
+data Guarding { stops_made: Size = 0 }
+
 // What an owner can see of another that's poaching.
 pub data Poacher { number: Size, at: Vec2 }
 
@@ -82,14 +85,15 @@ fn Owner.patrol(edit self, edit ground: Rock) {
 
   goal = @border_stop(ground)
   is_clear = @crawl_to(goal, walking_speed, ground)
-  if @body.distance_to(goal) < 1 or not is_clear { @stops_made += 1 }
+  if @body.distance_to(goal) < 1 or not is_clear { @guarding.stops_made += 1 }
   if ground.water.now % 5 == 0 { ground.stake_around(@number, @body.at(), 3.6, @reach()) }
 }
 
 // The stops go around the scar like the hours on a clock, each a little inside the border, or
 // inside the edge of the water.
 fn Owner.border_stop(self, ground: Rock) -> Vec2 {
-  outward = direction(F32((@stops_made + @number * 5) % patrol_stops) * tau / F32(patrol_stops))
+  hour = (@guarding.stops_made + @number * 5) % patrol_stops
+  outward = direction(F32(hour) * tau / F32(patrol_stops))
   var stop = @scar.at
   while @can_visit(stop + outward * 2.2, ground) { stop += outward * 0.5 }
   stop

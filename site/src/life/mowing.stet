@@ -5,6 +5,10 @@ const grazing_speed: F32 = 0.085
 const bite_spacing: F32 = 0.5
 const bite_radius: F32 = 1.45
 
+// `progress` is how far it has got along its plot's rows, where it carries on after any
+// interruption.
+data Mowing { progress: F32, given_up: GivenUp? = none }
+
 // A spot where it trimmed for as long as it may, and which it leaves be for the rest of that tide.
 data GivenUp { at: Vec2, tide: Size }
 
@@ -22,22 +26,27 @@ fn Owner.mow(edit self, goal: Vec2, edit ground: Rock) {
     return
   }
 
-  bites_before = floor(@mown / bite_spacing)
+  bites_before = floor(@mowing.progress / bite_spacing)
   @move_on(grazing_speed)
   @crawl_to(goal, grazing_speed, ground)
-  if floor(@mown / bite_spacing) != bites_before { @trim(edit ground) }
+  if floor(@mowing.progress / bite_spacing) != bites_before { @trim(edit ground) }
 }
 
-fn Owner.move_on(edit self, distance: F32) { @mown = modulo(@mown + distance, plot.route_length) }
+fn Owner.move_on(edit self, distance: F32) {
+  @mowing.progress = modulo(@mowing.progress + distance, plot.route_length)
+}
 
 // Skips ahead along the rows, past whatever is too short to trim, can't be visited or has been
 // given up on.
 fn Owner.next_to_mow(edit self, ground: Rock) -> Vec2? {
-  claim identical(self, Owner { ..old self, mown: @mown })
+  claim identical(self, Owner {
+    ..old self,
+    mowing: Mowing { ..old @mowing, progress: @mowing.progress },
+  })
 
   if not @stay.allows_trimming() { return none }
   for _ in 0..plot.route_length.to_int_clamped() {
-    place = @plot().along_rows(@mown)
+    place = @plot().along_rows(@mowing.progress)
     if @can_trim(place, ground) and not @has_given_up(place, ground) and @can_visit(place, ground) {
       return place
     }
@@ -56,19 +65,24 @@ fn Owner.can_trim(self, place: Vec2, ground: Rock) -> Bool {
 }
 
 fn Owner.has_given_up(self, place: Vec2, ground: Rock) -> Bool {
-  @given_up is some(spot)
+  @mowing.given_up is some(spot)
     and spot.tide == ground.water.tide.number
     and (place - spot.at).length() < given_up_radius
 }
 
-// When only a tuft is tall enough, the rows keep leading back to it, though it has been trimmed.
+// Adds this turn to its stay, and gives up on the spot if that was the last trimming it may do
+// there.
 fn Owner.note_stay(edit self, tide_number: Size) {
   proved require @activity != :eating or @stay.allows_trimming()
-  claim identical(self, Owner { ..old self, stay: @stay, given_up: @given_up })
+  claim identical(self, Owner {
+    ..old self,
+    stay: @stay,
+    mowing: Mowing { ..old @mowing, given_up: @mowing.given_up },
+  })
 
   @stay.step(@outing.at, @activity == :eating)
   if @activity == :eating and not @stay.allows_trimming() {
-    @given_up = GivenUp { at: @body.at(), tide: tide_number }
+    @mowing.given_up = GivenUp { at: @body.at(), tide: tide_number }
   }
 }
 
@@ -81,16 +95,14 @@ fn Owner.trim(edit self, edit ground: Rock) {
     if ground.turf.owners[patch] == @number { _ = ground.turf.scrape(:owner(@number), patch) }
   }
 
-  // Even a thin mouthful counts, or the owner of a poor garden would never stop to guard it.
-  @ticks_unfed = max(@ticks_unfed - 16, 0)
-
+  @routine.count_bite()
   ground.bites.add(Bite { from, to, tick: F32(ground.water.now), kind: :trim })
 }
 
 // The strokes are laid out along the rows, so each mowing retraces the last and the zigzags stay
 // neat.
 fn Owner.stroke(self) -> (Vec2, Vec2) {
-  bite = floor(@mown / bite_spacing)
+  bite = floor(@mowing.progress / bite_spacing)
   aside = @plot().axis.perpendicular() * (if modulo(bite, 2) < 1 { 0.8 } else { -0.8 })
   start = @plot().along_rows((bite + 0.01) * bite_spacing)
   end = @plot().along_rows((bite + 0.99) * bite_spacing)

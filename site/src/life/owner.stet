@@ -16,17 +16,10 @@ import ./plot { Plot, plot_of }
 import ./rock { Rock }
 import ./wanderer { Wanderer }
 
-part guarding, living, mishaps, mowing, poaching, skidding
+part guarding, living, mishaps, mowing, poaching, routine, skidding
 
 // Speeds are in patches for each tick.
 const walking_speed: F32 = 0.095
-
-// It patrols for this long when it sets out, and again after each meal.
-const patrol_ticks = 5 * ticks_per_second
-const meal_ticks = 17 * ticks_per_second
-
-// After this much work without food, it eats its fill whatever else is going on.
-const famished_ticks = 11 * ticks_per_second
 
 // It isn't worth leaving the scar for less water than this.
 const shortest_outing = 4 * ticks_per_second
@@ -59,34 +52,40 @@ fn Timesheet.record(edit self, activity: Activity, tide_number: Size) {
   }
 }
 
-// `scar` is the one place and heading at which its shell fits the rock. `mown` is how far it has
-// got along its plot's rows, where it carries on after any interruption. `quarry` is the poacher
-// that it charged in its last turn, and `caught_in` is the last tide in which it was caught itself.
-// It has a `skid` from that catch until its first turn in which it doesn't slide.
 pub type Owner {
+  // Who and where it is. `scar` is the one place and heading at which its shell fits the rock.
   pub readonly number: Size,
   pub readonly body: Body,
   pub readonly scar: Pose,
   pub readonly outing: Outing,
+
+  // What it's doing, and has done. `evictions` counts both the wanderers that it has shoved and the
+  // poachers that it has caught. `stay` times its trimming on one spot.
   pub readonly activity: Activity = :resting,
   pub readonly spent: Timesheet = Timesheet {},
   pub readonly evictions: Size = 0,
+  pub readonly stay: Stay = Stay(),
+
+  // What it lives on, and for how long it has been lifted or dead.
   pub readonly moisture: Size = full_moisture,
   pub readonly reserve: Reserve = Reserve(),
   pub readonly ticks_absent: Size = 0,
+  pub readonly was_ever_lifted: ProofOnly<Bool> = proof_only(false),
+
+  // As a charger: the poacher that it went for in its last turn, and the last catch that it made.
   pub readonly quarry: Size? = none,
   pub readonly last_catch: Catch? = none,
+
+  // As a poacher: the last tide in which it was caught. It has a `skid` from that catch until its
+  // first turn in which it doesn't slide.
   pub readonly caught_in: Size? = none,
   pub readonly skid: Skid? = none,
-  pub readonly stay: Stay = Stay(),
-  mown: F32,
-  given_up: GivenUp? = none,
-  stops_made: Size = 0,
-  ticks_out: Size = 0,
-  ticks_unfed: Size = 0,
-  ticks_scraping: Size = 0,
-  is_famished: Bool = false,
-  pub readonly was_ever_lifted: ProofOnly<Bool> = proof_only(false),
+
+  // What each job keeps from one turn to the next. Each type is in its job's file.
+  routine: Routine = Routine {},
+  mowing: Mowing,
+  guarding: Guarding = Guarding {},
+  poaching: Poaching = Poaching {},
 }
   claim @ticks_absent == 0 or @activity is :lifted | :dried_out | :starved
   // Its shell and its scar are where the homing rule has them.
@@ -110,7 +109,7 @@ pub fn Owner.new(number: Size, radius: F32) -> Owner {
     body: Body(scar, radius),
     scar,
     outing: Outing(home, home),
-    mown: shading.random(number * 3 + 2) * plot.route_length,
+    mowing: Mowing { progress: shading.random(number * 3 + 2) * plot.route_length },
   }
 }
 
@@ -242,7 +241,7 @@ fn Owner.act(edit self, edit ground: Rock, edit wanderers: [Wanderer], poachers:
   if next_skid is some(next) {
     @slide(next, ground)
   } else if @outing.is_home() and @outing.expected_water(ground.water) < shortest_outing {
-    (@activity, @ticks_out) = (:resting, 0)
+    (@activity, @routine.ticks_out) = (:resting, 0)
     @body.turn(@scar.heading, 0.1)
   } else if @outing.is_returning() {
     @activity = :homing
@@ -256,37 +255,6 @@ fn Owner.act(edit self, edit ground: Rock, edit wanderers: [Wanderer], poachers:
     @crawl_to(poacher.at, charging_speed, ground)
   } else {
     @work(edit ground, edit wanderers)
-  }
-}
-
-// Trespassers come first, and then the patrol, unless the owner has put off eating for too long.
-fn Owner.work(edit self, edit ground: Rock, edit wanderers: [Wanderer]) {
-  proved require @is_present() and @skid is none
-  claim ground.turf.has_fed_only(:owner(@number), old ground.turf)
-  claim ground.turf.is_only_trimmed(@number, old ground.turf)
-  claim ground.turf.is_only_staked(@number, old ground.turf)
-  claim @has_moved_safely(old self, ground.water) and identical(ground.water, old ground.water)
-  claim @activity is :eating | :shoving | :patrolling
-  claim identical(@stay, old @stay) and (@activity != :eating or @stay.allows_trimming())
-
-  @is_famished = @ticks_unfed == famished_ticks or (@is_famished and @ticks_unfed > 0)
-
-  // Both clocks wait while it makes up for a missed meal, so that only postpones the patrol.
-  if not @is_famished {
-    (@ticks_out, @ticks_unfed) = (@ticks_out + 1, @ticks_unfed + 1)
-  }
-
-  is_mealtime = @ticks_out % (patrol_ticks + meal_ticks) >= patrol_ticks
-  trespasser = @trespasser(wanderers, ground)
-  if (@is_famished or (is_mealtime and trespasser is none)) and @next_to_mow(ground) is some(goal) {
-    @activity = :eating
-    @mow(goal, edit ground)
-  } else if trespasser is some(index) {
-    @activity = :shoving
-    @charge(edit wanderers[index], ground)
-  } else {
-    @activity = :patrolling
-    @patrol(edit ground)
   }
 }
 

@@ -344,7 +344,7 @@ test "an owner charges a poacher in its garden before any meal or wanderer" {
   var (limpet, ground) = at_high_tide(8)
   inward = (limpet.plot().center - limpet.scar.at).normalize_or_zero()
   var others: List<Wanderer> = [Wanderer(0, limpet.scar.at - inward * 3)]
-  (limpet.ticks_out, limpet.ticks_unfed) = (patrol_ticks, each(0, famished_ticks))
+  limpet.routine = Routine { ticks_out: patrol_ticks, ticks_unfed: each(0, overdue_ticks) }
   poachers =
     [8, 9].map(number => Poacher { number, at: limpet.scar.at + inward * F32(16 - number) })
 

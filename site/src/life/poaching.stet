@@ -10,6 +10,9 @@ const ticks_per_scrape = 6
 // Algae that's this near is as good as under its shell, and it scrapes as it goes.
 const underfoot: F32 = 2.5
 
+// The ticks that it has spent with algae to poach underfoot, which time its bites.
+data Poaching { ticks_scraping: Size = 0 }
+
 fn Owner.may_poach(self, tide_number: Size) -> Bool {
   @reserve.is_hungry and @caught_in != tide_number
 }
@@ -80,8 +83,8 @@ fn Owner.poach(edit self, goal: Vec2, edit ground: Rock) {
   }
 
   @crawl_to(goal, grazing_speed, ground)
-  @ticks_scraping += 1
-  if @ticks_scraping % ticks_per_scrape == 0 { @scrape_bare(edit ground) }
+  @poaching.ticks_scraping += 1
+  if @poaching.ticks_scraping % ticks_per_scrape == 0 { @scrape_bare(edit ground) }
 }
 
 // Like a mower, it bites under the middle of its shell.
