@@ -16,7 +16,7 @@ import ./plot { Plot, plot_of }
 import ./rock { Rock }
 import ./wanderer { Wanderer }
 
-part guarding, living, mishaps, mowing, poaching, routine, skidding
+part guarding, handling, living, mowing, poaching, routine, skidding
 
 // Speeds are in patches for each tick.
 const walking_speed: F32 = 0.095
@@ -119,6 +119,11 @@ pub fn Owner.plot(self) -> Plot { plot_of(@number) }
 pub fn Owner.reach(self) -> F32 { @body.radius * 4 }
 
 pub fn Owner.is_young(self) -> Bool { @body.radius < adult_radius(@number) }
+
+pub fn Owner.is_alive(self) -> Bool { @activity is not :dried_out | :starved }
+
+// Whether it's on the rock and alive.
+pub fn Owner.is_present(self) -> Bool { @activity is not :lifted | :dried_out | :starved }
 
 pub fn Owner.step(
   edit self,
