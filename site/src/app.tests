@@ -293,14 +293,15 @@ fn look_at_catch(tab: BrowserTab) {
   tab.type("Set height", "900")
   var world = shore_after(0), frames = 0
   world.set_height(900)
-  while world.owners.all(limpet => limpet.last_catch is none) {
+  while world.owners.all(limpet => limpet.last_catch_made is none) {
     for _ in 0..5 { world.step() }
     frames += 1
   }
 
   skip(tab, 250ms * frames)
-  charger = world.owners.first_where(limpet => limpet.last_catch is not none) else panic("no catch")
-  touch = charger.last_catch else panic("no catch")
+  charger =
+    world.owners.first_where(limpet => limpet.last_catch_made is not none) else panic("no catch")
+  touch = charger.last_catch_made else panic("no catch")
   expect has_red_ring(tab, charger)
   first = ripple_at(tab, touch.at)
   expect_violet_on_the_hungry(tab, world)

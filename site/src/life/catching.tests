@@ -1,5 +1,5 @@
 // Follows the first catch on the shore that a visitor finds.
-import shading { Vec2, vec2 }
+import shading { vec2 }
 import ../rules/turf { Height }
 import ./shore { Shore }
 
@@ -16,10 +16,11 @@ fn first_catch(set_height: Height, ticks: Int) -> Shore {
   var shore = Shore.established()
   shore.set_height(set_height)
   run_for(edit shore, ticks - 1)
-  expect shore.owners.all(limpet => limpet.caught_in is none)
+  expect shore.owners.all(limpet => limpet.got_caught_in is none)
   evictions = shore.owners.map(limpet => limpet.evictions)
   shore.step()
-  charger = shore.owners.first_where(limpet => limpet.last_catch is not none) else panic("no catch")
+  charger =
+    shore.owners.first_where(limpet => limpet.last_catch_made is not none) else panic("no catch")
   expect charger.evictions == evictions[charger.number] + 1
   shore
 }

@@ -1,4 +1,5 @@
-// How an owner defends its garden: it walks the border, and rams any trespasser that it notices.
+// How an owner defends its garden: it walks the border, and rams any wanderer that it notices.
+// What it does about a poacher is in catching.stet.
 part of owner
 
 const patrol_stops = 14
@@ -6,12 +7,6 @@ const charging_speed: F32 = 0.1
 
 // The stops that it has reached or skipped on all its patrols, which tells it the next one.
 data Guarding { stops_made: Size = 0 }
-
-// What an owner can see of another that's poaching.
-pub data Poacher { number: Size, at: Vec2 }
-
-// Where and when an owner's shell touched a poacher's.
-pub data Catch { at: Vec2, tick: Size }
 
 // With its head down to eat, an owner only notices what's close by.
 fn Owner.sight(self) -> F32 {
@@ -31,52 +26,17 @@ fn Owner.trespasser(self, wanderers: [Wanderer], ground: Rock) -> Size? {
   nearest
 }
 
-fn Owner.charge(edit self, edit trespasser: Wanderer, ground: Rock) {
+fn Owner.charge_wanderer(edit self, edit trespasser: Wanderer, ground: Rock) {
   proved require @skid is none
 
   @crawl_to(trespasser.body.at(), charging_speed, ground)
-  if not @body.touches(trespasser.body) or trespasser.is_skidding() { return }
+  if not @body.touches(trespasser.body) or trespasser.is_sliding() { return }
 
+  // Shoving one that's still running from the last shove isn't another eviction.
   if trespasser.mood != :fleeing { @evictions += 1 }
   ahead = (trespasser.body.at() - @body.at()).normalize_or_zero()
   outward = (trespasser.body.at() - @plot().center).normalize_or_zero()
   trespasser.be_shoved((ahead + outward * 0.8).normalize_or_zero())
-}
-
-// The nearest poacher that it can see and has time to reach.
-fn Owner.poacher_in_sight(self, poachers: [Poacher], ground: Rock) -> Poacher? {
-  poachers
-    .filter(other => @body.distance_to(other.at) < @sight() and @can_visit(other.at, ground))
-    .min_by(other => @body.distance_to(other.at))
-}
-
-pub fn Owner.has_reached(self, other: Owner, tide_number: Size) -> Bool {
-  @activity == :shoving
-    and @quarry == other.number
-    and other.is_poaching(tide_number)
-    and @body.touches(other.body)
-}
-
-pub fn Owner.evict(edit self, poacher_at: Vec2, tick: Size) {
-  claim identical(self, Owner {
-    ..old self,
-    evictions: old @evictions + 1,
-    last_catch: @last_catch,
-  })
-
-  @evictions += 1
-  rim = @body.at() + (poacher_at - @body.at()).normalize_or_zero() * @body.radius
-  @last_catch = Catch { at: rim, tick }
-}
-
-pub spec fn Owner.differs_only_in_catches(self, before: Owner) -> Bool {
-  identical(self, Owner {
-    ..before,
-    evictions: @evictions,
-    last_catch: @last_catch,
-    caught_in: @caught_in,
-    skid: @skid,
-  })
 }
 
 // On its rounds it also takes over any free turf that's within its reach.

@@ -166,7 +166,7 @@ test "in ten tides at 0.9 mm, each poacher that's caught goes back, and stops un
         and charger.body.distance_to(poacher.body.at()) < charger.body.radius + poacher.body.radius
       expect charger.activity == :shoving
       expect charger.evictions == before[plot].evictions + (if is_caught { 1 } else { 0 })
-      expect (poacher.caught_in == tide) == is_caught
+      expect (poacher.got_caught_in == tide) == is_caught
       if is_caught {
         caught[poacher.number] = (tide, tick, shore.rock.turf.poached_by(poacher.number))
         on_way_back.add(poacher.number)

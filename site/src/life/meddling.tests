@@ -220,7 +220,7 @@ fn Visit.expect_only_the_caught_pushed(edit self, before: Shore) {
       }
     }
 
-    if now.caught_in != was.caught_in {
+    if now.got_caught_in != was.got_caught_in {
       charger = @shore.owners.first_where(
         other => other.quarry == now.number and other.body.touches(now.body)
       ) else panic("nobody caught owner {now.number}")

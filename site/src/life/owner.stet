@@ -12,11 +12,11 @@ import ../rules/water { Water }
 import ./bites { Bite }
 import ./body { Body, Pose }
 import ./places { center_of, patch_at, patches_near, place_of, point_at }
-import ./plot { Plot, plot_of }
+import ./plot { Plot, plot_number, plot_of, plots }
 import ./rock { Rock }
 import ./wanderer { Wanderer }
 
-part guarding, handling, living, mowing, poaching, routine, skidding
+part catching, guarding, handling, living, mowing, poaching, routine
 
 // Speeds are in patches for each tick.
 const walking_speed: F32 = 0.095
@@ -74,11 +74,11 @@ pub type Owner {
 
   // As a charger: the poacher that it went for in its last turn, and the last catch that it made.
   pub readonly quarry: Size? = none,
-  pub readonly last_catch: Catch? = none,
+  pub readonly last_catch_made: Catch? = none,
 
   // As a poacher: the last tide in which it was caught. It has a `skid` from that catch until its
-  // first turn in which it doesn't slide.
-  pub readonly caught_in: Size? = none,
+  // first turn in which it doesn't skid.
+  pub readonly got_caught_in: Size? = none,
   pub readonly skid: Skid? = none,
 
   // What each job keeps from one turn to the next. Each type is in its job's file.
@@ -95,8 +95,8 @@ pub type Owner {
   claim @moisture <= full_moisture and (@activity == :dried_out) == (@moisture == 0)
   claim (@activity == :starved) == (@reserve.amount == 0)
   // It's just where its skid has got to, and no skid outlasts a lift or a death.
-  claim if @skid is some(slide) {
-    slide.at == @outing.at and @activity == (if slide.ticks == 0 { :poaching } else { :skidding })
+  claim if @skid is some(path) {
+    path.at == @outing.at and @activity == (if path.ticks == 0 { :poaching } else { :skidding })
   }
 
 pub fn adult_radius(number: Size) -> F32 { 1.7 + shading.random(number + 40) * 0.55 }
@@ -141,10 +141,10 @@ pub fn Owner.step(
   // of that counts as poached, and nothing else.
   claim ground.turf.is_only_trimmed(@number, old ground.turf)
     or (old @reserve.is_hungry
-      and @caught_in != ground.water.tide.number
+      and @got_caught_in != ground.water.tide.number
       and ground.turf.is_only_poached(@number, old ground.turf))
 
-  // It never starts a skid of its own. A turn in which it slides, even if it starves in it, leaves
+  // It never starts a skid of its own. A turn in which it skids, even if it starves in it, leaves
   // the rock and the wanderers just as they were, and adds to none of its times.
   claim @has_kept_to_skid(old self)
   claim if (old self).next_skid(old ground) is some(next) {
@@ -185,7 +185,7 @@ pub fn Owner.step(
   claim old @is_present() or (@activity == old @activity and identical(@outing, old @outing))
 
   claim @number == old @number and @was_ever_lifted == old @was_ever_lifted
-  claim @caught_in == old @caught_in and identical(ground.water, old ground.water)
+  claim @got_caught_in == old @got_caught_in and identical(ground.water, old ground.water)
   claim every index, other in wanderers { other.number == (old wanderers)[index].number }
 
   @body.begin_tick(@is_present() and @activity != :resting)
@@ -209,8 +209,8 @@ spec fn Owner.has_moved_safely(self, before: Owner, water: Water) -> Bool {
   @outing.obeys_homing_rule(before.outing, water)
     and @is_present()
     and (@is_safe(water, 1) or (@outing.is_returning() and not before.is_safe(water, 0)))
-    and (@number, @moisture, @reserve, @caught_in)
-      == (before.number, before.moisture, before.reserve, before.caught_in)
+    and (@number, @moisture, @reserve, @got_caught_in)
+      == (before.number, before.moisture, before.reserve, before.got_caught_in)
     and identical(@body.radius, before.body.radius)
 }
 
@@ -244,7 +244,7 @@ fn Owner.act(edit self, edit ground: Rock, edit wanderers: [Wanderer], poachers:
   next_skid = @next_skid(ground)
   @skid = none
   if next_skid is some(next) {
-    @slide(next, ground)
+    @skid_on(next, ground)
   } else if @outing.is_home() and @outing.expected_water(ground.water) < shortest_outing {
     (@activity, @routine.ticks_out) = (:resting, 0)
     @body.turn(@scar.heading, 0.1)
@@ -256,8 +256,8 @@ fn Owner.act(edit self, edit ground: Rock, edit wanderers: [Wanderer], poachers:
     @activity = :poaching
     @poach(goal, edit ground)
   } else if @poacher_in_sight(poachers, ground) is some(poacher) {
-    (@activity, @quarry) = (:shoving, poacher.number)
-    @crawl_to(poacher.at, charging_speed, ground)
+    @activity = :shoving
+    @charge_poacher(poacher, ground)
   } else {
     @work(edit ground, edit wanderers)
   }

@@ -20,17 +20,17 @@ test "an owner shoves a trespasser all the way out of its garden" {
   var others: List<Wanderer> = [Wanderer(0, limpet.plot().center + direction(F32(each(0..6))) * 4)]
   var dice = random.new(1)
 
-  // The trespasser holds still, except for its skids, so it can't just walk out.
+  // The trespasser holds still, except for its slides, so it can't just walk out.
   for _ in 0..300 {
     limpet.step(edit ground, edit others)
-    if others[0].is_skidding() { others[0].step(edit ground, edit dice) }
+    if others[0].is_sliding() { others[0].step(edit ground, edit dice) }
   }
 
   expect ground.owner_at(others[0].body.at()) is none
   expect limpet.evictions == 1 and others[0].mood == :fleeing
 }
 
-// Whether a trespasser that holds still, except for its skids, is out of the garden in 30 seconds.
+// Whether a trespasser that holds still, except for its slides, is out of the garden in 30 seconds.
 fn is_evicted(number: Size, offset: Vec2) -> Bool {
   var limpet = Owner(number, 2.25), ground = Rock(), dice = random.new(1)
   ground.stake_around(number, limpet.plot().center, 12, limpet.reach())
@@ -39,7 +39,7 @@ fn is_evicted(number: Size, offset: Vec2) -> Bool {
   var others: List<Wanderer> = [Wanderer(0, limpet.plot().center + offset)]
   for _ in 0..600 {
     limpet.step(edit ground, edit others)
-    if others[0].is_skidding() { others[0].step(edit ground, edit dice) }
+    if others[0].is_sliding() { others[0].step(edit ground, edit dice) }
   }
 
   ground.owner_at(others[0].body.at()) is none

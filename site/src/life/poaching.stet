@@ -14,23 +14,12 @@ const underfoot: F32 = 2.5
 data Poaching { ticks_scraping: Size = 0 }
 
 fn Owner.may_poach(self, tide_number: Size) -> Bool {
-  @reserve.is_hungry and @caught_in != tide_number
+  @reserve.is_hungry and @got_caught_in != tide_number
 }
 
 // This ends as soon as it's fed or caught, though its activity only changes at its next turn.
 pub fn Owner.is_poaching(self, tide_number: Size) -> Bool {
   @activity == :poaching and @may_poach(tide_number)
-}
-
-pub fn Owner.be_caught(edit self, charger: Point, tide_number: Size) {
-  proved require @is_poaching(tide_number)
-  claim identical(self, Owner {
-    ..old self,
-    caught_in: tide_number,
-    skid: Skid(charger, @outing.at),
-  })
-
-  (@caught_in, @skid) = (tide_number, Skid(charger, @outing.at))
 }
 
 // The nearest algae that it would poach, if it may. Of what's underfoot, it takes whatever is

@@ -54,7 +54,7 @@ fn Owner.work(edit self, edit ground: Rock, edit wanderers: [Wanderer]) {
     @mow(goal, edit ground)
   } else if trespasser is some(index) {
     @activity = :shoving
-    @charge(edit wanderers[index], ground)
+    @charge_wanderer(edit wanderers[index], ground)
   } else {
     @activity = :patrolling
     @patrol(edit ground)

@@ -2,12 +2,11 @@
 import random { Rng }
 import shading { Vec2 }
 import ../rules/grid { patch_count }
-import ../rules/skid { Skid }
 import ../rules/tide { ticks_per_second }
 import ../rules/turf { Height }
-import ./owner { Owner, Poacher }
+import ./owner { Owner }
 import ./places { center_of, patch_at }
-import ./plot { plot_number, plots }
+import ./plot { plots }
 import ./rock { Rock }
 import ./wanderer { Wanderer }
 
@@ -130,7 +129,7 @@ spec fn Shore.differs_only_in(self, number: Int, before: Shore) -> Bool {
         and @owners[index].outing.home == limpet.outing.home
         and @owners[index].reserve == limpet.reserve
         and identical(@owners[index].stay, limpet.stay)
-        and @owners[index].caught_in == limpet.caught_in
+        and @owners[index].got_caught_in == limpet.got_caught_in
         and @owners[index].skid is none)
       or identical(@owners[index], limpet)
   }
@@ -216,7 +215,7 @@ pub fn Shore.step(edit self) {
 
   @pass_on_gardens()
   @step_owners()
-  @catch_poachers()
+  owner.catch_poachers(edit @owners, @rock.water)
   @step_wanderers()
   @rock.step()
 }
@@ -240,7 +239,7 @@ fn Shore.step_owners(edit self) {
   }
 
   claim every index, limpet in old @owners {
-    @owners[index].has_kept_to_skid(limpet) and @owners[index].caught_in == limpet.caught_in
+    @owners[index].has_kept_to_skid(limpet) and @owners[index].got_caught_in == limpet.got_caught_in
   }
 
   claim identical(@rock.water, old @rock.water)
@@ -255,9 +254,7 @@ fn Shore.step_owners(edit self) {
       and (limpet.was_ever_lifted or limpet.is_safe(@rock.water, 1))
   }
 
-  poachers = @owners
-    .filter(limpet => limpet.is_poaching(@rock.water.tide.number))
-    .map(limpet => Poacher { number: limpet.number, at: limpet.body.at() })
+  poachers = owner.poachers_among(@owners, @rock.water.tide.number)
   for turn, edit limpet in @owners {
     invariant every index, was in old @owners {
       meal = @rock.turf.meal_since(:owner(was.number), old @rock.turf)
@@ -273,40 +270,6 @@ fn Shore.step_owners(edit self) {
     }
 
     limpet.step(edit @rock, edit @wanderers, poachers)
-  }
-}
-
-// This waits until every owner has moved, so it doesn't matter which of the two moves first.
-fn Shore.catch_poachers(edit self) {
-  // Nobody moves until the next tick, and nothing is eaten or taken.
-  claim identical(@rock, old @rock)
-  claim every index, limpet in old @owners { @owners[index].differs_only_in_catches(limpet) }
-
-  // An owner gets a new skid just if it's caught now, and that's away from one that has reached it.
-  claim every index, limpet in old @owners {
-    now = @owners[index]
-    if now.caught_in == limpet.caught_in {
-      now.skid == limpet.skid
-    } else {
-      now.is_newly_caught(@rock.water.tide.number) and any charger in old @owners {
-        charger.has_reached(limpet, @rock.water.tide.number)
-          and now.skid == Skid(charger.outing.at, limpet.outing.at)
-      }
-    }
-  }
-
-  claim every index, limpet in old @owners {
-    @owners[index].is_safe(@rock.water, 1) == limpet.is_safe(@rock.water, 1)
-  }
-
-  (tide_number, now) = (@rock.water.tide.number, @rock.water.now)
-  for charger in 0..plots.size {
-    poacher = plot_number(@owners[charger].quarry else continue)
-    if @owners[charger].has_reached(@owners[poacher], tide_number) {
-      (at, charger_at) = (@owners[poacher].body.at(), @owners[charger].outing.at)
-      @owners[charger].evict(at, now)
-      @owners[poacher].be_caught(charger_at, tide_number)
-    }
   }
 }
 

@@ -15,7 +15,7 @@ test "left alone, every owner eats at each tide, guards unless it's hungry, and 
         if limpet.reserve.is_hungry { hungry.add(limpet.number) }
         expect limpet.moisture == owner.full_moisture
         expect limpet.body.distance_to(limpet.body.last_pose.at) < 0.102
-          or (limpet.activity == :skidding and limpet.caught_in == tide)
+          or (limpet.activity == :skidding and limpet.got_caught_in == tide)
       }
     }
 

@@ -25,8 +25,8 @@ const damp_levels = 50
 
 pub type Mood = roaming | raiding | fleeing | leaving
 
-// `mouthful` is what its last few bites have given it. After a shove, `skid` is how fast it slides,
-// and `fright` counts down the ticks that it runs for.
+// `mouthful` is what its last few bites have given it. After a shove, `slide_velocity` is how far
+// it slides in the next tick, and `fright` counts down the ticks that it runs for.
 pub type Wanderer {
   pub readonly number: Size,
   pub readonly body: Body,
@@ -35,7 +35,7 @@ pub type Wanderer {
   belly: Int,
   mouthful: Int = 0,
   age: Size = 0,
-  pub readonly skid: Vec2 = Vec2.zero(),
+  pub readonly slide_velocity: Vec2 = Vec2.zero(),
   fright: Size = 0,
 }
 
@@ -48,10 +48,10 @@ pub fn Wanderer.new(number: Size, at: Vec2) -> Wanderer {
 
 pub fn Wanderer.is_gone(self) -> Bool { @body.radius < 0.05 }
 
-pub fn Wanderer.is_skidding(self) -> Bool { @skid.length() > 0.03 }
+pub fn Wanderer.is_sliding(self) -> Bool { @slide_velocity.length() > 0.03 }
 
 pub fn Wanderer.be_shoved(edit self, way: Vec2) {
-  (@skid, @course, @fright, @mood) = (way * 0.5, way, fright_ticks, :fleeing)
+  (@slide_velocity, @course, @fright, @mood) = (way * 0.5, way, fright_ticks, :fleeing)
 }
 
 pub fn Wanderer.step(edit self, edit ground: Rock, edit dice: Rng) {
@@ -64,7 +64,7 @@ pub fn Wanderer.step(edit self, edit ground: Rock, edit dice: Rng) {
   @body.begin_tick(is_damp and @mood != :leaving)
   @age += 1
   @belly -= hunger_per_tick
-  if @is_skidding() { return @slide(ground) }
+  if @is_sliding() { return @slide(ground) }
   if not is_damp { return }
 
   @mood = @next_mood()
@@ -102,12 +102,12 @@ fn Wanderer.next_mood(self) -> Mood {
   }
 }
 
-// Nothing stops a skid. Over the edge of the turf, a wanderer loses its grip and the sea takes it.
+// Nothing stops a slide. Over the edge of the turf, a wanderer loses its grip and the sea takes it.
 fn Wanderer.slide(edit self, ground: Rock) {
-  @body.pose.at += @skid
+  @body.pose.at += @slide_velocity
   if not ground.has_turf(patch_at(@body.at())) { @mood = :leaving }
-  @body.spin(@skid.length())
-  @skid = @skid * 0.84
+  @body.spin(@slide_velocity.length())
+  @slide_velocity = @slide_velocity * 0.84
 }
 
 fn Wanderer.crawl(edit self, pace: F32, ground: Rock) {

@@ -48,7 +48,7 @@ test "a starved wanderer is washed away" {
   expect limpet.is_gone()
 }
 
-test "a shoved wanderer is washed away only if it skids off the turf" {
+test "a shoved wanderer is washed away only if it slides off the turf" {
   var ground = rock_with_garden(600), edge = vec2(19, 51)
   while ground.has_turf(patch_at(edge + vec2(0, 1))) { edge.y += 1 }
 

@@ -64,11 +64,11 @@ fn way_home(limpet: Owner, at: Vec2) -> List<Ring> {
   })
 }
 
-// A ripple spreads from a shoved wanderer as its skid dies away.
+// A ripple spreads from a shoved wanderer as its slide dies away.
 fn impacts(world: Shore, between: F32) -> List<Ring> {
-  world.wanderers.filter(limpet => limpet.is_skidding()).map(limpet => {
-    strength = smoothstep(0.03, 0.25, limpet.skid.length())
-    radius = 2.6 - limpet.skid.length() * 3.4
+  world.wanderers.filter(limpet => limpet.is_sliding()).map(limpet => {
+    strength = smoothstep(0.03, 0.25, limpet.slide_velocity.length())
+    radius = 2.6 - limpet.slide_velocity.length() * 3.4
     Ring {
       at: pose_between(limpet.body, between).at,
       radius,
@@ -80,7 +80,7 @@ fn impacts(world: Shore, between: F32) -> List<Ring> {
 }
 
 fn catch_ripple(limpet: Owner, now: Int, between: F32) -> Ring? {
-  touch = try limpet.last_catch
+  touch = try limpet.last_catch_made
   if now - touch.tick > ripple_ticks { return none }
   progress = (F32(now - touch.tick - 1) + between) / F32(ripple_ticks)
   Ring {
