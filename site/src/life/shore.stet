@@ -19,13 +19,16 @@ const vacancy_ticks = 160 * ticks_per_second
 // Turns in the story that a viewer might otherwise miss. Each has an owner's number.
 pub type News = dried_out(Size) | starved(Size) | garden_lapsed(Size) | succeeded(Size, heir: Size)
 
-// There's one owner for each plot, in the plots' order, and `past_evictions` has the final count of
-// each that has been succeeded. The dice have a fixed seed, so the same touches always give the
-// same story.
+// What's kept of an owner once it has been succeeded. The turf still has its meals.
+pub data GoneOwner { evictions: Size }
+
+// There's one owner for each plot, in the plots' order, and `gone_owners` has each that has been
+// succeeded, by its number. The dice have a fixed seed, so the same touches always give the same
+// story.
 pub type Shore {
   pub readonly rock: Rock,
   pub readonly owners: List<Owner>,
-  pub readonly past_evictions: Map<Size, Size> = Map(),
+  pub readonly gone_owners: Map<Size, GoneOwner> = Map(),
   pub readonly wanderers: List<Wanderer> = [],
   wanderers_ever: Size = 0,
   news: List<News> = [],
@@ -40,7 +43,7 @@ pub type Shore {
   claim every limpet in @wanderers { limpet.number < @wanderers_ever }
   // Every earlier owner of a plot is remembered, and nobody else.
   claim every number: Size {
-    @past_evictions.has(number) == (number < @owners[number % plots.size].number)
+    @gone_owners.has(number) == (number < @owners[number % plots.size].number)
   }
   // Nothing is credited to the numbers that are still to be given out.
   claim every number: Int {
@@ -160,10 +163,10 @@ pub fn Shore.take_news(edit self) -> List<News> { replace(edit @news, []) }
 // Since `before`, any owner that has been succeeded is remembered with all its evictions, and those
 // of earlier owners are as they were.
 spec fn Shore.remembers(self, before: Shore) -> Bool {
-  (every number, count in before.past_evictions { @past_evictions.get(number) == count })
+  (every number, gone in before.gone_owners { @gone_owners.get(number) == gone })
     and every index, limpet in before.owners {
       @owners[index].number == limpet.number
-        or @past_evictions.get(limpet.number) == limpet.evictions
+        or @gone_owners.get(limpet.number)?.evictions == limpet.evictions
     }
 }
 
@@ -213,7 +216,8 @@ pub fn Shore.step(edit self) {
     limpet.was_ever_lifted or not @owners[index].was_ever_lifted
   }
 
-  @pass_on_gardens()
+  @list_unguarded_gardens()
+  @follow_up_missing_owners()
   @step_owners()
   owner.catch_poachers(edit @owners, @rock.water)
   @step_wanderers()
@@ -285,7 +289,18 @@ fn Shore.step_wanderers(edit self) {
   @settle_wanderer()
 }
 
-fn Shore.pass_on_gardens(edit self) {
+// A garden is unguarded from when its owner goes missing until it lapses.
+fn Shore.list_unguarded_gardens(edit self) {
+  @rock.unguarded.clear()
+  for limpet in @owners {
+    if not limpet.is_present() and limpet.ticks_absent < lapse_ticks {
+      @rock.unguarded.push(limpet.number)
+    }
+  }
+}
+
+// This finishes with each plot before the next, so one tick's news comes in the plots' order.
+fn Shore.follow_up_missing_owners(edit self) {
   claim identical(@rock.water, old @rock.water) and @remembers(old self)
 
   // Only a missing owner is succeeded, and its heir starts with a full reserve, and doesn't inherit
@@ -314,8 +329,7 @@ fn Shore.pass_on_gardens(edit self) {
 
   claim identical(@rock.turf.eaten, old @rock.turf.eaten)
 
-  @rock.unguarded.clear()
-  for index, edit limpet in @owners {
+  for index in 0..plots.size {
     invariant every patch, holder in old @rock.turf.owners {
       has_lapsed = holder is some(number)
         and number % plots.size < index
@@ -323,28 +337,38 @@ fn Shore.pass_on_gardens(edit self) {
       @rock.turf.owners[patch] == (if has_lapsed { none } else { holder })
     }
 
-    if limpet.is_present() { continue }
-    if limpet.ticks_absent == 0 and limpet.activity == :dried_out {
-      @news.push(:dried_out(limpet.number))
-    }
-
-    if limpet.ticks_absent == 0 and limpet.activity == :starved {
-      @news.push(:starved(limpet.number))
-    }
-
-    if limpet.ticks_absent < lapse_ticks { @rock.unguarded.push(limpet.number) }
-    if limpet.ticks_absent == lapse_ticks {
-      @rock.give_up_garden(limpet.number)
-      @news.push(:garden_lapsed(limpet.number))
-    }
-
-    if limpet.ticks_absent >= vacancy_ticks and @rock.water.lasts(limpet.outing.home.patch()) > 0 {
-      heir = limpet.number + plots.size
-      @news.push(:succeeded(limpet.number, heir))
-      @past_evictions[limpet.number] = limpet.evictions
-      limpet = Owner(heir, owner.young_radius)
-    }
+    if @owners[index].is_present() { continue }
+    @report_new_death(index)
+    @lapse_garden_if_due(index)
+    @settle_heir_if_due(index)
   }
+}
+
+fn Shore.report_new_death(edit self, index: Size) {
+  limpet = @owners[index]
+  if limpet.ticks_absent > 0 { return }
+  if limpet.activity == :dried_out { @news.push(:dried_out(limpet.number)) }
+  if limpet.activity == :starved { @news.push(:starved(limpet.number)) }
+}
+
+fn Shore.lapse_garden_if_due(edit self, index: Size) {
+  limpet = @owners[index]
+  if limpet.ticks_absent != lapse_ticks { return }
+  @rock.give_up_garden(limpet.number)
+  @news.push(:garden_lapsed(limpet.number))
+}
+
+// An heir comes from the sea, so it waits for the old scar to be wet.
+fn Shore.settle_heir_if_due(edit self, index: Size) {
+  limpet = @owners[index]
+  if limpet.ticks_absent < vacancy_ticks or @rock.water.lasts(limpet.outing.home.patch()) == 0 {
+    return
+  }
+
+  heir = limpet.number + plots.size
+  @news.push(:succeeded(limpet.number, heir))
+  @gone_owners[limpet.number] = GoneOwner { evictions: limpet.evictions }
+  @owners[index] = Owner(heir, owner.young_radius)
 }
 
 fn Shore.jostle(edit self) {

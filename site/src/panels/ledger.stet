@@ -56,19 +56,21 @@ fn entries(world: Shore) -> List<Entry> {
     if latest.number == row.number {
       not row.is_gone and row.evictions == latest.evictions
     } else {
-      row.is_gone and row.patches == 0 and world.past_evictions.get(row.number) == row.evictions
+      row.is_gone
+        and row.patches == 0
+        and world.gone_owners.get(row.number)?.evictions == row.evictions
     }
   }
 
   world.owners.map(limpet => entry_for(world, limpet.number, limpet.evictions))
-    + world.past_evictions.map((number, evictions) => entry_for(world, number, evictions))
+    + world.gone_owners.map((number, gone) => entry_for(world, number, gone.evictions))
 }
 
 fn entry_for(world: Shore, number: Size, evictions: Size) -> Entry {
   Entry {
     number,
     name: name_of(number),
-    is_gone: world.past_evictions.has(number),
+    is_gone: world.gone_owners.has(number),
     patches: world.rock.garden_size(number),
     eaten: milligrams(world.rock.turf.eaten_by(:owner(number))),
     poached: milligrams(world.rock.turf.poached_by(number)),
