@@ -1,7 +1,8 @@
 // Looks in the picture for each kind of thing that the viewer watches.
 import shading { Vec2, direction, vec2 }
 import test_tabs { BrowserTab, TestColor, css, open_blank_tab, wait }
-import ./helpers { Framing, click_at, drag, framing, shore_after, steer }
+import ./helpers { Framing, click_at, drag, framing, steer }
+import ./life/fixtures { coral, figaro, floyd, mabel, odette, otis, run_for, shore_after }
 import ./life/owner { Owner }
 import ./life/places { center_of, patches_near, place_of }
 import ./life/shore { Shore }
@@ -111,7 +112,7 @@ fn look_at_sea(tab: BrowserTab) {
 // At high tide, the animals and their marks are drawn where they are.
 fn look_at_high_tide(tab: BrowserTab) {
   skip(tab, 17s)
-  world = shore_after(17)
+  world = shore_after(18s)
   expect_algae_where_it_stands(tab, world)
   expect_stitches(tab, world)
   expect_owners_and_scars(tab, world)
@@ -140,7 +141,7 @@ fn expect_algae_where_it_stands(tab: BrowserTab, world: Shore) {
 // The thread runs about half a patch inside the border, and is paler than anything near it.
 fn expect_stitches(tab: BrowserTab, world: Shore) {
   var edge = vec2(70.5, 48.5)
-  while world.rock.owner_at(edge + vec2(0, 1)) == 13 { edge.y += 1 }
+  while world.rock.owner_at(edge + vec2(0, 1)) == otis { edge.y += 1 }
   colors = List.filled_by(15, k => color_at(tab, edge + vec2(F32(k / 5) * 0.4, F32(k % 5 - 2) / 8)))
   expect colors.any(color => color.g > 205 and color.b > 190)
 }
@@ -179,11 +180,11 @@ fn expect_red_wanderers(tab: BrowserTab, world: Shore) {
 // A wanderer's scratches in Mabel's garden are paler than the ground beside them.
 fn look_at_scratches(tab: BrowserTab) {
   skip(tab, 14s)
-  world = shore_after(14)
+  world = shore_after(15s)
   marks = world.rock.bites.since(0).filter(
     bite => bite.kind == :scrape
       and F32(world.rock.water.now) - bite.tick < 60 * 20
-      and world.rock.owner_at(bite.from) == 3
+      and world.rock.owner_at(bite.from) == mabel
       and bite.from.y < 10
       and bite.from.x < 68
       and is_in_the_open(world, bite.from)
@@ -238,9 +239,9 @@ fn ripple_at(tab: BrowserTab, at: Vec2) -> F32? {
 // A charging owner has a red ring, and a white ripple spreads from the wanderer that it rams.
 fn look_at_shove(tab: BrowserTab) {
   skip(tab, 4500ms)
-  var world = shore_after(4)
-  for _ in 0..10 { world.step() }
-  (figaro, odette, floyd, rammed) = (0, 7, 8, 1)
+  var world = shore_after(5s)
+  run_for(edit world, 500ms)
+  rammed = 1
   expect world.owners[floyd].activity == :shoving and has_red_ring(tab, world.owners[floyd])
   expect world.owners[odette].activity == :shoving and has_red_ring(tab, world.owners[odette])
   expect world.owners[figaro].activity == :eating and not has_red_ring(tab, world.owners[figaro])
@@ -248,12 +249,12 @@ fn look_at_shove(tab: BrowserTab) {
 
   evictions = world.owners[floyd].evictions
   skip(tab, 500ms)
-  for _ in 0..10 { world.step() }
+  run_for(edit world, 500ms)
   expect world.owners[floyd].evictions == evictions + 1
   first = ripple_around(tab, world, rammed)
 
   skip(tab, 250ms)
-  for _ in 0..5 { world.step() }
+  run_for(edit world, 250ms)
   second = ripple_around(tab, world, rammed)
   expect first is some(inner) and second is some(outer) and outer > inner + 0.4
 }
@@ -291,10 +292,10 @@ fn expect_poachers_scratches(tab: BrowserTab, world: Shore) {
 // By day, a hungry owner is marked in violet, and catching it gives a red ring and a ripple.
 fn look_at_catch(tab: BrowserTab) {
   tab.type("Set height", "900")
-  var world = shore_after(0), frames = 0
+  var world = shore_after(1s), frames = 0
   world.set_height(900)
   while world.owners.all(limpet => limpet.last_catch_made is none) {
-    for _ in 0..5 { world.step() }
+    run_for(edit world, 250ms)
     frames += 1
   }
 
@@ -319,20 +320,20 @@ fn has_violet_ring(tab: BrowserTab, at: Vec2, radius: F32) -> Bool {
 // Odette is drawn where her skid has taken her, and no longer where she was caught.
 fn look_at_skid(tab: BrowserTab) {
   tab.type("Set height", "900")
-  var world = shore_after(0)
+  var world = shore_after(1s)
   world.set_height(900)
   var frames = 0
   while world.owners.all(limpet => limpet.skid?.ticks is not some(15..=19)) {
-    for _ in 0..5 { world.step() }
+    run_for(edit world, 250ms)
     frames += 1
   }
 
   skip(tab, 250ms * frames)
-  odette = world.owners[7]
-  caught_at = place_of(odette.skid?.from else panic("Odette wasn't the first to be caught"))
-  expect odette.body.distance_to(caught_at) > 3.5
-  expect has_violet_ring(tab, odette.body.last_pose.at, odette.body.radius)
-  expect not has_violet_ring(tab, caught_at, odette.body.radius)
+  limpet = world.owners[odette]
+  caught_at = place_of(limpet.skid?.from else panic("Odette wasn't the first to be caught"))
+  expect limpet.body.distance_to(caught_at) > 3.5
+  expect has_violet_ring(tab, limpet.body.last_pose.at, limpet.body.radius)
+  expect not has_violet_ring(tab, caught_at, limpet.body.radius)
 }
 
 // By night, Floyd is marked in violet, and his card says that he's hungry and poaching.
@@ -342,12 +343,12 @@ fn look_at_hunger_by_night(tab: BrowserTab) {
   wait(22s)
   tab.click("Pause")
   skip(tab, 250ms)
-  world = shore_after(220)
+  world = shore_after(221s)
   expect color_at(tab, bare_rock).b > color_at(tab, bare_rock).r
   expect_violet_on_the_hungry(tab, world)
 
   tab.set_gpu_drawing(false)
-  click_at(tab, world.owners[8].body.at())
+  click_at(tab, world.owners[floyd].body.at())
   expect tab.texts(css(".owner :is(h2, strong, p)")) == ["Floyd", "Hungry", "Poaching"]
 }
 
@@ -370,7 +371,7 @@ fn look_at_splash(tab: BrowserTab) {
 // A dragged owner leaves its scar, follows the pointer, and lands where it's let go.
 fn look_at_drag(tab: BrowserTab) {
   tab.click("Pause")
-  (scar, lawn) = (shore_after(0).owners[7].scar.at, vec2(37, 33))
+  (scar, lawn) = (shore_after(1s).owners[odette].scar.at, vec2(37, 33))
   expect is_green(color_at(tab, lawn)) and contrast_around(tab, scar) > 60
 
   drag(tab, scar, lawn)
@@ -385,7 +386,7 @@ fn look_at_drag(tab: BrowserTab) {
 
 // The chosen owner is ringed, and one that's hurrying home has a gold dot on its scar.
 fn look_at_chosen_owner(tab: BrowserTab) {
-  limpet = shore_after(0).owners[7]
+  limpet = shore_after(1s).owners[odette]
   beside = limpet.scar.at + vec2(limpet.body.radius + 0.9, 0)
   expect color_at(tab, beside).b < 180
   click_at(tab, limpet.scar.at)
@@ -406,13 +407,13 @@ fn look_at_shifted_view(tab: BrowserTab) {
   for _ in 0..15 { tab.click("Next owner") }
   skip(tab, 250ms)
 
-  (seen, coral) = (framing(tab), shore_after(0).owners[14].body)
+  (seen, shell) = (framing(tab), shore_after(1s).owners[coral].body)
   expect seen.corner != vec2(24, 40)
   for way in [vec2(1, 0), vec2(0, 1), vec2(-1, 0), vec2(0, -1)] {
-    expect color_in(tab, seen, coral.last_pose.at + way * (coral.radius + 0.9)).b > 200
+    expect color_in(tab, seen, shell.last_pose.at + way * (shell.radius + 0.9)).b > 200
   }
 
-  seen.drag(tab, coral.at(), vec2(60, 30))
+  seen.drag(tab, shell.at(), vec2(60, 30))
   expect tab.texts(css(".owner :is(h2, p)")) == ["Coral", "Lifted away"]
 }
 

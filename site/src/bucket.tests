@@ -2,13 +2,12 @@
 import shading { Vec2, vec2 }
 import test_tabs { BoundingBox, BrowserTab, css }
 import ./helpers { choose, framing, open_fresh, play, race, steer }
+import ./life/fixtures { floyd }
 import ./life/places { patch_at }
 import ./life/shore { Shore }
 import ./life/terrain { middle }
 
 with test_tabs
-
-const floyd = 8
 
 fn middle_of(box: BoundingBox) -> Vec2 {
   vec2(F32(box.x + box.width / 2.0), F32(box.y + box.height / 2.0))

@@ -1,9 +1,8 @@
 // Chooses owners, and checks that they can be seen. Each check goes by the panels' own boxes.
 import shading { Vec2, vec2 }
 import test_tabs { BoundingBox, BrowserTab, becomes_true, css, wait }
-import ./helpers {
-  Framing, choose, framing, open_fresh, open_window, play, shore_after, steer, windows,
-}
+import ./helpers { Framing, choose, framing, open_fresh, open_window, play, steer, windows }
+import ./life/fixtures { bob, coral, figaro, odette, run_for, shore_after, truvy }
 import ./life/names { name_of }
 import ./life/places { center_of }
 import ./life/plot { plots }
@@ -46,16 +45,16 @@ fn expect_owner_and_garden_shown(tab: BrowserTab, seen: Framing, world: Shore, n
 
 test "Coral's card doesn't hide her or her garden, and she can be dragged from where she is" {
   set_time_limit(120s)
-  (tab, world) = (open_window(1100, 700), shore_after(0))
+  (tab, world) = (open_window(1100, 700), shore_after(1s))
   for _ in 0..15 { tab.click("Next owner") }
-  expect_owner_and_garden_shown(tab, framing(tab), world, 14)
-  framing(tab).drag(tab, world.owners[14].body.at(), vec2(60, 30))
+  expect_owner_and_garden_shown(tab, framing(tab), world, coral)
+  framing(tab).drag(tab, world.owners[coral].body.at(), vec2(60, 30))
   expect tab.texts(css(".owner :is(h2, p)")) == ["Coral", "Lifted away"]
 }
 
 test "in any window, Next owner shows each owner and all of its garden" {
   set_time_limit(600s)
-  (tab, world) = (open_window(1100, 700, has_touch: true), shore_after(0))
+  (tab, world) = (open_window(1100, 700, has_touch: true), shore_after(1s))
   for (width, height) in windows {
     tab.resize(width, height)
     for number in 0..15 {
@@ -68,23 +67,23 @@ test "in any window, Next owner shows each owner and all of its garden" {
 test "a lifted owner's scar is shown, and so is an owner that's far from its garden" {
   set_time_limit(120s)
   tab = open_window(360, 740)
-  var world = shore_after(0)
+  var world = shore_after(1s)
   for _ in 0..=10 { tab.click("Next owner") }
   tab.click("Lift away")
-  world.lift(10)
+  world.lift(truvy)
 
   tab.click("Next owner")
-  framing(tab).drag(tab, world.owners[11].body.at(), vec2(55, 50))
+  framing(tab).drag(tab, world.owners[bob].body.at(), vec2(55, 50))
   tab.pointer_up()
-  world.lift(11)
-  world.put_down(11, vec2(55, 50))
+  world.lift(bob)
+  world.put_down(bob, vec2(55, 50))
 
   for _ in 0..14 { tab.click("Next owner") }
   expect tab.is_visible("Lifted away")
-  expect_owner_shown(tab, framing(tab), world, 10)
+  expect_owner_shown(tab, framing(tab), world, truvy)
   tab.click("Next owner")
   expect tab.is_visible("Hurrying home")
-  expect_owner_shown(tab, framing(tab), world, 11)
+  expect_owner_shown(tab, framing(tab), world, bob)
 }
 
 test "on a phone, a hungry and stranded owner's card hides neither her nor the tide gauge" {
@@ -101,17 +100,17 @@ test "on a phone, a hungry and stranded owner's card hides neither her nor the t
 
   // Only Odette is compared with the page, and on dry rock nothing else sways her.
   var world = Shore()
-  framing(tab).drag(tab, world.owners[7].scar.at, vec2(62, 36))
+  framing(tab).drag(tab, world.owners[odette].scar.at, vec2(62, 36))
   tab.pointer_up()
   play(tab, 1s)
-  world.lift(7)
-  world.put_down(7, vec2(62, 36))
-  for _ in 0..20 { world.step() }
+  world.lift(odette)
+  world.put_down(odette, vec2(62, 36))
+  run_for(edit world, 1s)
 
-  touch(tab, framing(tab).pixel_of(world.owners[7].body.at()))
-  expect_owner_shown(tab, framing(tab), world, 7)
+  touch(tab, framing(tab).pixel_of(world.owners[odette].body.at()))
+  expect_owner_shown(tab, framing(tab), world, odette)
   choose(tab, "Odette")
-  expect_owner_shown(tab, framing(tab), world, 7)
+  expect_owner_shown(tab, framing(tab), world, odette)
   expect ["Reserve", "Hungry", "Moisture left"].all(words => tab.is_visible(words))
   card = tab.bounding_box(css(".owner"))
   expect not card.overlaps(tab.bounding_box(css(".tide")))
@@ -131,7 +130,7 @@ test "at the closest zoom, each owner is shown while the bucket fills" {
   set_time_limit(240s)
   (width, height) = each((320, 640), (501, 640), (640, 360), (801, 501))
   tab = open_window(width, height, has_touch: true)
-  var world = shore_after(0)
+  var world = shore_after(1s)
   tab.focus(css("canvas"))
   for _ in 0..20 { tab.press("+") }
   for number in 0..15 {
@@ -142,7 +141,7 @@ test "at the closest zoom, each owner is shown while the bucket fills" {
   }
 
   tab.click("Next owner")
-  expect_owner_shown(tab, framing(tab, scale: 46), world, 0)
+  expect_owner_shown(tab, framing(tab, scale: 46), world, figaro)
 }
 
 fn touch(tab: BrowserTab, pixel: Vec2) {
@@ -153,7 +152,7 @@ fn touch(tab: BrowserTab, pixel: Vec2) {
 test "a finger's tap shows an owner and its garden" {
   set_time_limit(240s)
   (width, height) = each((360, 740), (640, 360), (1100, 700))
-  (tab, world) = (open_window(width, height, has_touch: true), shore_after(0))
+  (tab, world) = (open_window(width, height, has_touch: true), shore_after(1s))
   var tapped = 0
   for limpet in world.owners {
     seen = framing(tab)
@@ -170,11 +169,11 @@ test "a finger's tap shows an owner and its garden" {
 test "a finger's tap on an owner doesn't press any button that appears under it" {
   set_time_limit(240s)
   tab = open_window(360, 740, has_touch: true)
-  odette = shore_after(0).owners[7]
+  limpet = shore_after(1s).owners[odette]
   for _ in 0..8 { tab.click("Next owner") }
   card = tab.texts(css(".owner"))
   tab.focus(css("canvas"))
-  sight = steer(tab, middle, odette.body.at())
+  sight = steer(tab, middle, limpet.body.at())
 
   for button in tab.bounding_boxes(css(".owner button")) {
     // Once the view is zoomed in, it can be panned until she's where the button will be.
@@ -182,8 +181,8 @@ test "a finger's tap on an owner doesn't press any button that appears under it"
     for _ in 0..20 { tab.press_in(css("canvas"), "+") }
     seen = framing(tab, sight, scale: 46)
     pixel = vec2(F32(button.x + button.width / 2.0), F32(button.y + button.height / 2.0))
-    grip = odette.body.at() - vec2(0, 4)
-    seen.drag(tab, grip, grip + (pixel - seen.pixel_of(odette.body.at())) / 46)
+    grip = limpet.body.at() - vec2(0, 4)
+    seen.drag(tab, grip, grip + (pixel - seen.pixel_of(limpet.body.at())) / 46)
     tab.pointer_up()
 
     // Any sooner, the page would ignore a press on the button as the second half of a double one.
@@ -196,10 +195,10 @@ test "a finger's tap on an owner doesn't press any button that appears under it"
 test "Enter shows the owner that's in the sight, and its garden, even if it's held down" {
   set_time_limit(240s)
   (width, height) = each((320, 640), (640, 360), (1100, 700))
-  (tab, world) = (open_window(width, height), shore_after(0))
+  (tab, world) = (open_window(width, height), shore_after(1s))
   tab.press_in("Pause", "shift+tab")
   var sight = middle
-  for number in [0, 14] {
+  for number in [figaro, coral] {
     sight = steer(tab, sight, world.owners[number].body.at())
     tab.key_down("enter")
     tab.key_repeat("enter")
@@ -210,9 +209,9 @@ test "Enter shows the owner that's in the sight, and its garden, even if it's he
 
 test "a tap on an owner where nothing would be hidden doesn't move the view" {
   set_time_limit(120s)
-  (tab, world) = (open_window(1100, 700), shore_after(0))
+  (tab, world) = (open_window(1100, 700), shore_after(1s))
   seen = framing(tab)
-  seen.point_at(tab, world.owners[7].body.at())
+  seen.point_at(tab, world.owners[odette].body.at())
   tab.pointer_down()
   tab.pointer_up()
   expect tab.texts(css(".owner h2")) == ["Odette"]
@@ -221,12 +220,12 @@ test "a tap on an owner where nothing would be hidden doesn't move the view" {
 
 test "once the viewer has zoomed in, a tap leaves the view alone though the garden is cut off" {
   set_time_limit(120s)
-  (tab, world) = (open_window(1100, 700), shore_after(0))
+  (tab, world) = (open_window(1100, 700), shore_after(1s))
   tab.focus(css("canvas"))
   for _ in 0..20 { tab.press("+") }
   seen = framing(tab, scale: 46)
-  expect not shows(seen, [], world.owners[7].plot().center - vec2(0, 6), 0.7)
-  touch(tab, seen.pixel_of(world.owners[7].body.at()))
+  expect not shows(seen, [], world.owners[odette].plot().center - vec2(0, 6), 0.7)
+  touch(tab, seen.pixel_of(world.owners[odette].body.at()))
   expect tab.texts(css(".owner h2")) == ["Odette"]
   expect framing(tab, scale: 46) == seen
 }

@@ -2,7 +2,6 @@
 // wide and the grid begins at (24, 40).
 import shading { Vec2, vec2 }
 import test_tabs { BoundingBox, BrowserTab, becomes_true, css, open_blank_tab, wait }
-import ./life/shore { Shore }
 import ./life/terrain { middle }
 
 // The controls work without a GPU, and are much quicker to test that way.
@@ -135,12 +134,4 @@ pub fn steer(tab: BrowserTab, from: Vec2, to: Vec2) -> ignorable Vec2 {
   }
 
   middle + ((to - middle) / 2).map(x => x.round()) * 2
-}
-
-// The dice have a fixed seed, so this one is just like the page's, that many seconds after it
-// opens.
-pub fn shore_after(seconds: Int) -> Shore {
-  var world = Shore.established()
-  for _ in 0..(seconds + 1) * 20 { world.step() }
-  world
 }

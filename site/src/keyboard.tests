@@ -1,7 +1,8 @@
 // Does with the keys each thing that a pointer can do on the rock.
 import shading { vec2 }
 import test_tabs { BrowserTab, css }
-import ./helpers { click_at, open_panels, shore_after, steer }
+import ./helpers { click_at, open_panels, steer }
+import ./life/fixtures { mabel, pearl, shore_after }
 import ./life/terrain { middle }
 
 with test_tabs
@@ -28,33 +29,33 @@ test "the arrows move a sight, which shows only while the keys are on the rock" 
 test "Enter meets the owner that's in the sight, or else splashes there" {
   set_time_limit(120s)
   tab = open_paused()
-  world = shore_after(0)
-  pearl = world.owners[5]
-  steer(tab, middle, pearl.body.at())
+  world = shore_after(1s)
+  limpet = world.owners[pearl]
+  steer(tab, middle, limpet.body.at())
   tab.press("enter")
   expect tab.texts(css(".owner h2")) == ["Pearl"]
 
-  steer(tab, pearl.body.at(), pearl.body.at() + vec2(4, 0))
+  steer(tab, limpet.body.at(), limpet.body.at() + vec2(4, 0))
   tab.press("enter")
-  seconds = (pearl.outing.expected_water(world.rock.water) + 19) / 20
+  seconds = (limpet.outing.expected_water(world.rock.water) + 19) / 20
   expect tab.texts(css(".gauge b"))[0] == "{seconds + 15} s"
 }
 
 test "Space picks an owner up, and lets it go on the rock or over the sea" {
   set_time_limit(120s)
   tab = open_paused()
-  var world = shore_after(0)
-  start = world.owners[5].body.at()
+  var world = shore_after(1s)
+  start = world.owners[pearl].body.at()
   steer(tab, middle, start)
   tab.press("enter")
   tab.press("space")
   steer(tab, start, middle)
   expect tab.is_visible("Lifted away") and not tab.is_visible("In the bucket")
   tab.press("space")
-  world.lift(5)
-  world.put_down(5, middle)
+  world.lift(pearl)
+  world.put_down(pearl, middle)
   expect tab.texts(css(".gauge b"))
-    == ["0 s", "{(world.owners[5].outing.trip() + 19) / 20} s", "47 mg"]
+    == ["0 s", "{(world.owners[pearl].outing.trip() + 19) / 20} s", "47 mg"]
 
   tab.press("space")
   steer(tab, middle, vec2(54, -10))
@@ -65,8 +66,8 @@ test "Space picks an owner up, and lets it go on the rock or over the sea" {
 test "the keys zoom in on the sight, and out again" {
   set_time_limit(120s)
   tab = open_paused()
-  world = shore_after(0)
-  steer(tab, middle, world.owners[5].body.at())
+  world = shore_after(1s)
+  steer(tab, middle, world.owners[pearl].body.at())
   for _ in 0..12 { tab.press("+") }
 
   // Pearl now fills the middle of the window.
@@ -76,6 +77,6 @@ test "the keys zoom in on the sight, and out again" {
   expect tab.texts(css(".owner h2")) == ["Pearl"]
 
   tab.press("0")
-  click_at(tab, world.owners[3].body.at())
+  click_at(tab, world.owners[mabel].body.at())
   expect tab.texts(css(".owner h2")) == ["Mabel"]
 }

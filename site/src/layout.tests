@@ -1,9 +1,8 @@
 // Measures the panels in windows of many shapes.
 import shading { vec2 }
 import test_tabs { BrowserTab, css }
-import ./helpers {
-  choose, framing, is_inside, open_fresh, open_window, play, race, shore_after, windows,
-}
+import ./helpers { choose, framing, is_inside, open_fresh, open_window, play, race, windows }
+import ./life/fixtures { figaro, pearl, shore_after }
 import ./life/names { name_of }
 import ./life/owner { Owner }
 import ./life/shore { Shore }
@@ -14,7 +13,7 @@ with test_tabs
 fn strand_pearl(tab: BrowserTab) {
   play(tab, 46s)
   for _ in 0..6 { tab.click("Next owner") }
-  framing(tab).drag(tab, shore_after(46).owners[5].body.at(), vec2(30, 30))
+  framing(tab).drag(tab, shore_after(47s).owners[pearl].body.at(), vec2(30, 30))
   tab.pointer_up()
   play(tab, 1s)
   expect tab.texts(css(".owner h2, .gauge span"))
@@ -83,7 +82,7 @@ test "in tide 10 on a sideways touch screen, Figaro's card leaves the gauge and 
   choose(tab, "Figaro")
   race(tab, 380s)
   expect tab.texts(css(".tide > :is(strong, span)")) == ["Tide 10", "High water in 28 s"]
-  framing(tab).drag(tab, Shore().owners[0].scar.at, vec2(30, 30))
+  framing(tab).drag(tab, Shore().owners[figaro].scar.at, vec2(30, 30))
   tab.pointer_up()
   play(tab, 1s)
   expect tab.is_visible("Moisture left")

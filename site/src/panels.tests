@@ -1,7 +1,8 @@
 // Reads the page's text, and works its controls.
 import shading { vec2 }
 import test_tabs { BrowserTab, becomes_true, css, open_blank_tab, open_tab, wait }
-import ./helpers { click_at, drag, open_panels, point_at, race_until, shore_after }
+import ./helpers { click_at, drag, open_panels, point_at, race_until }
+import ./life/fixtures { figaro, pearl, run_for, shore_after, sweeney }
 import ./life/names { name_of }
 import ./panels/words
 
@@ -36,7 +37,7 @@ test "the slider changes the set height" {
 test "an owner that's let go over the sea waits in the bucket until it's put back" {
   set_time_limit(120s)
   tab = open_panels()
-  drag(tab, shore_after(0).owners[5].body.at(), vec2(2, 33))
+  drag(tab, shore_after(1s).owners[pearl].body.at(), vec2(2, 33))
   expect not tab.is_visible("In the bucket")
   tab.pointer_up()
   expect tab.is_visible("In the bucket")
@@ -47,22 +48,22 @@ test "an owner that's let go over the sea waits in the bucket until it's put bac
 test "tapping an owner opens its card, from which it can be lifted away" {
   set_time_limit(120s)
   tab = open_panels()
-  click_at(tab, shore_after(0).owners[5].body.at())
+  click_at(tab, shore_after(1s).owners[pearl].body.at())
   wait(10s)
-  world = shore_after(10)
-  pearl = world.owners[5]
+  world = shore_after(11s)
+  limpet = world.owners[pearl]
   expect tab.texts(css(".owner :is(h2, p, b, li)")) == [
     "Pearl",
-    words.describe(pearl.activity),
-    "{(pearl.outing.expected_water(world.rock.water) + 19) / 20} s",
-    "{(pearl.outing.trip() + 19) / 20} s",
-    "{pearl.reserve.amount / 1000} mg",
-    "Ate {(pearl.spent.eating + 19) / 20} s",
-    "Guarded {(pearl.spent.guarding + 19) / 20} s",
+    words.describe(limpet.activity),
+    "{(limpet.outing.expected_water(world.rock.water) + 19) / 20} s",
+    "{(limpet.outing.trip() + 19) / 20} s",
+    "{limpet.reserve.amount / 1000} mg",
+    "Ate {(limpet.spent.eating + 19) / 20} s",
+    "Guarded {(limpet.spent.guarding + 19) / 20} s",
     "Hurried 0 s",
     "194 patches",
-    "{world.rock.turf.eaten_by(:owner(5)) / 1000} mg eaten",
-    pearl.evictions.with_noun("eviction"),
+    "{world.rock.turf.eaten_by(:owner(pearl)) / 1000} mg eaten",
+    limpet.evictions.with_noun("eviction"),
   ]
 
   tab.click("Lift away")
@@ -80,12 +81,12 @@ test "the card's Splash gives an owner 15 seconds more, even when it's far from 
   tab = open_panels()
   wait(12s)
   tab.click("Pause")
-  world = shore_after(12)
-  sweeney = world.owners[2]
-  expect sweeney.body.distance_to(sweeney.scar.at) > 8
+  world = shore_after(13s)
+  limpet = world.owners[sweeney]
+  expect limpet.body.distance_to(limpet.scar.at) > 8
 
-  for _ in 0..=sweeney.number { tab.click("Next owner") }
-  seconds = (sweeney.outing.expected_water(world.rock.water) + 19) / 20
+  for _ in 0..=limpet.number { tab.click("Next owner") }
+  seconds = (limpet.outing.expected_water(world.rock.water) + 19) / 20
   expect tab.texts(css(".gauge b"))[0] == "{seconds} s"
   tab.click("Splash")
   expect tab.texts(css(".gauge b"))[0] == "{seconds + 15} s"
@@ -95,7 +96,7 @@ test "the ledger lists the owners by what they've eaten, and its totals add up" 
   set_time_limit(120s)
   tab = open_panels()
   tab.click("Ledger")
-  turf = shore_after(0).rock.turf
+  turf = shore_after(1s).rock.turf
   eaten = List.filled_by(15, owner => turf.eaten_by(:owner(owner)) / 1000).sorted().reversed()
   expect tab.texts(css("tbody tr > :nth-child(3)")) == eaten.map(amount => "{amount}")
 
@@ -181,7 +182,7 @@ test "the page tells the story of an owner that's stranded, and of its heir" {
   set_time_limit(120s)
   tab = open_panels()
   wait(46s)
-  drag(tab, shore_after(46).owners[5].body.at(), vec2(85, 30))
+  drag(tab, shore_after(47s).owners[pearl].body.at(), vec2(85, 30))
   tab.pointer_up()
   wait(11s)
   expect not tab.is_visible("Pearl dried out on the way home.")
@@ -198,21 +199,21 @@ test "an owner that dies under the pointer isn't picked up" {
   set_time_limit(120s)
   tab = open_panels()
   wait(46s)
-  var world = shore_after(46)
-  drag(tab, world.owners[5].body.at(), vec2(80, 15))
+  var world = shore_after(47s)
+  drag(tab, world.owners[pearl].body.at(), vec2(80, 15))
   expect tab.count(css(".grabbing")) == 1
   tab.pointer_up()
   wait(11s)
 
-  world.lift(5)
-  world.put_down(5, vec2(80, 15))
-  for _ in 0..11 * 20 { world.step() }
-  point_at(tab, world.owners[5].body.at())
+  world.lift(pearl)
+  world.put_down(pearl, vec2(80, 15))
+  run_for(edit world, 11s)
+  point_at(tab, world.owners[pearl].body.at())
   tab.pointer_down()
   expect tab.count(css(".can-grab")) == 1
   wait(2s)
   expect tab.is_visible("Pearl dried out on the way home.")
-  point_at(tab, world.owners[5].scar.at)
+  point_at(tab, world.owners[pearl].scar.at)
   expect tab.count(css(".grabbing")) == 0
 }
 
@@ -220,7 +221,7 @@ test "an owner that's put back in the middle of a drag leaves the hand" {
   set_time_limit(120s)
   tab = open_panels()
   tab.click("Next owner")
-  drag(tab, shore_after(0).owners[0].body.at(), vec2(30, 20))
+  drag(tab, shore_after(1s).owners[figaro].body.at(), vec2(30, 20))
   expect tab.count(css(".grabbing")) == 1
   tab.press_in("Put back", "enter")
   expect tab.count(css(".grabbing")) == 0

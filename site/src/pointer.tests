@@ -2,6 +2,7 @@
 import shading { vec2 }
 import test_tabs { css, wait }
 import ./helpers { choose, framing, open_fresh }
+import ./life/fixtures { pearl }
 import ./life/shore { Shore }
 
 with test_tabs
@@ -34,7 +35,7 @@ test "Pearl stays in the hand until June takes her plot, and then there's nobody
   tab = open_fresh()
   choose(tab, "Pearl")
   tab.click("10×")
-  framing(tab).drag(tab, Shore.established().owners[5].body.at(), vec2(50, 30))
+  framing(tab).drag(tab, Shore.established().owners[pearl].body.at(), vec2(50, 30))
   wait(150s / 10)
   expect tab.count(css(".grabbing")) == 1 and tab.count(css(".bucket")) == 0
   expect tab.texts(css(".owner :is(h2, p)")) == ["Pearl", "Lifted away"]

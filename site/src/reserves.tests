@@ -1,6 +1,7 @@
 // Reads what the panels say about the owners' reserves, from a page that has yet to tick.
 import test_tabs { BrowserTab, css }
 import ./helpers { choose, open_fresh, play, race, race_until }
+import ./life/fixtures { bob, buzz, odette, pearl, run_for, shore_after }
 import ./life/names { name_of }
 import ./life/shore { Shore }
 
@@ -28,8 +29,8 @@ test "when the page opens, each card gives a reserve, and nobody is hungry or ha
     expect not tab.is_visible("Hungry")
   }
 
-  (pearl, buzz, odette, bob) = (figures[5], figures[6], figures[7], figures[11])
-  expect pearl == "48 mg" and buzz == "35 mg" and odette == "35 mg" and bob == "51 mg"
+  expect figures[pearl] == "48 mg" and figures[buzz] == "35 mg"
+  expect figures[odette] == "35 mg" and figures[bob] == "51 mg"
 
   choose(tab, "Pearl")
   bar = css(`progress[aria-label="Reserve"]`)
@@ -104,12 +105,10 @@ test "the ledger sorts by what each owner has poached, and a gone owner keeps it
   tab.click("Lift away")
   race(tab, 225s)
 
-  var world = Shore.established()
-  world.set_height(900)
-  for _ in 0..100 * 20 { world.step() }
-  haul = world.rock.turf.poached_by(7) / 1000
-  world.lift(7)
-  for _ in 0..225 * 20 { world.step() }
+  var world = shore_after(100s, set_height: 900)
+  haul = world.rock.turf.poached_by(odette) / 1000
+  world.lift(odette)
+  run_for(edit world, 225s)
 
   tab.click("Ledger")
   tab.click("Poached (mg)")

@@ -1,7 +1,7 @@
 // Reads Floyd's card through his skid, from a page that has yet to tick.
 import test_tabs { BrowserTab, css, wait }
 import ./helpers { choose, open_fresh, play, race }
-import ./life/shore { Shore }
+import ./life/fixtures { floyd, one_tick, shore_after }
 
 with test_tabs
 
@@ -35,9 +35,7 @@ fn trip(tab: BrowserTab) -> Int? {
 }
 
 fn trip_after(ticks_of_skid: Int) -> Int {
-  var world = Shore.established()
-  for _ in 0..4453 + ticks_of_skid { world.step() }
-  world.owners[8].outing.trip()
+  shore_after(one_tick * (4453 + ticks_of_skid)).owners[floyd].outing.trip()
 }
 
 test "Floyd's card says Sent packing, and his skid waits out a pause and ends alike at any speed" {

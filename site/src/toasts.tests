@@ -2,6 +2,7 @@
 import shading { vec2 }
 import test_tabs { BrowserTab, css }
 import ./helpers { framing, is_inside, open_fresh, play, race, windows }
+import ./life/fixtures { vidal }
 import ./life/shore { Shore }
 
 with test_tabs
@@ -66,7 +67,7 @@ test "in any window, whichever panels are open, the newest toast shows and none 
   race(tab, 120s)
 
   // Vidal is stranded, which gives him the tallest of cards.
-  framing(tab).drag(tab, Shore().owners[4].scar.at, vec2(50, 30))
+  framing(tab).drag(tab, Shore().owners[vidal].scar.at, vec2(50, 30))
   tab.pointer_up()
   play(tab, 1s)
   expect tab.is_visible("Moisture left")

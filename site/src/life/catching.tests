@@ -1,21 +1,12 @@
 // Follows the first catch on the shore that a visitor finds.
 import shading { vec2 }
 import ../rules/turf { Height }
+import ./fixtures { figaro, floyd, odette, one_tick, run_for, shore_after, sweeney }
 import ./shore { Shore }
-
-const sweeney = 2
-const odette = 7
-const floyd = 8
-
-fn run_for(edit shore: Shore, ticks: Int) {
-  for _ in 0..ticks { shore.step() }
-}
 
 // The shore just after the tick of its first catch, which has to come after this many ticks.
 fn first_catch(set_height: Height, ticks: Int) -> Shore {
-  var shore = Shore.established()
-  shore.set_height(set_height)
-  run_for(edit shore, ticks - 1)
+  var shore = shore_after(one_tick * (ticks - 1), set_height: set_height)
   expect shore.owners.all(limpet => limpet.got_caught_in is none)
   evictions = shore.owners.map(limpet => limpet.evictions)
   shore.step()
@@ -104,7 +95,7 @@ test "at 0.9 mm, Odette's skid ends in Sweeney's garden, and he lets her be for 
 test "lifting Floyd ends his skid, even before it has begun, and doesn't undo the catch" {
   var shore = floyd_caught()
   (scar, haul) = (shore.owners[floyd].scar.at, shore.rock.turf.poached_by(floyd))
-  run_for(edit shore, each(0, 5))
+  run_for(edit shore, one_tick * each(0, 5))
   shore.lift(floyd)
   shore.put_down(floyd, scar)
   expect shore.owners[floyd].body.at() == scar
@@ -121,17 +112,17 @@ test "lifting Floyd ends his skid, even before it has begun, and doesn't undo th
 
 test "a skid slides past an owner that's in the way, and neither is turned aside" {
   var alone = floyd_caught()
-  alone.lift(0)
-  alone.put_down(0, vec2(58, 28.2))
+  alone.lift(figaro)
+  alone.put_down(figaro, vec2(58, 28.2))
   var (crossed, unmet) = (copy alone, copy alone)
-  alone.lift(0)
+  alone.lift(figaro)
   unmet.lift(floyd)
 
-  run_for(edit crossed, 5)
-  expect crossed.owners[0].body.distance_to(crossed.owners[floyd].body.at()) < 1
-  run_for(edit crossed, 15)
-  run_for(edit alone, 20)
-  run_for(edit unmet, 20)
+  run_for(edit crossed, one_tick * 5)
+  expect crossed.owners[figaro].body.distance_to(crossed.owners[floyd].body.at()) < 1
+  run_for(edit crossed, one_tick * 15)
+  run_for(edit alone, 1s)
+  run_for(edit unmet, 1s)
   expect crossed.owners[floyd].body.at() == alone.owners[floyd].body.at()
-  expect crossed.owners[0].body.at() == unmet.owners[0].body.at()
+  expect crossed.owners[figaro].body.at() == unmet.owners[figaro].body.at()
 }

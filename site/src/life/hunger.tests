@@ -1,30 +1,11 @@
 // Follows the owners' reserves on the shore that a visitor finds.
 import ../rules/turf { Animal, Height }
+import ./fixtures {
+  bob, buzz, floyd, odette, one_tick, pearl, run_for, run_until, run_until_tide, shore_after,
+}
 import ./places { patch_at }
 import ./shore { Shore }
 import ./wanderer { Wanderer }
-
-const pearl = 5
-const buzz = 6
-const odette = 7
-const floyd = 8
-const bob = 11
-
-fn run_for(edit shore: Shore, ticks: Int) {
-  for _ in 0..ticks { shore.step() }
-}
-
-// Returns how many ticks it took.
-fn run_until(edit shore: Shore, condition: fn(Shore) -> Bool) -> ignorable Int {
-  var ticks = 0
-  while not condition(shore) {
-    expect ticks < 10_000
-    shore.step()
-    ticks += 1
-  }
-
-  ticks
-}
 
 fn hungry(shore: Shore) -> List<Size> {
   shore.owners.filter(limpet => limpet.reserve.is_hungry).map(limpet => limpet.number)
@@ -39,8 +20,7 @@ test "when the page opens, the owners have lived on their reserves for three tid
 }
 
 test "left alone, Floyd is the first to turn hungry, and until then hunger changes nothing" {
-  var shore = Shore.established()
-  run_for(edit shore, 218 * 20)
+  var shore = shore_after(218s)
 
   // These figures were taken before owners had reserves.
   expect (shore.rock.turf.grown, shore.rock.turf.heights.sum()) == (7_029_600, 2_234_567)
@@ -179,8 +159,7 @@ test "in ten tides at 0.9 mm, each poacher that's caught goes back, and stops un
 }
 
 test "a fed owner that's put down in a neighbor's garden crawls through it in peace" {
-  var shore = Shore.established()
-  run_for(edit shore, 200)
+  var shore = shore_after(10s)
   shore.lift(pearl)
   shore.put_down(pearl, shore.owners[buzz].body.at())
   expect shore.rock.owner_at(shore.owners[pearl].body.at()) == buzz
@@ -194,13 +173,13 @@ test "a lifted owner burns nothing, and its heir starts full and burns a third a
   var shore = Shore.established()
   kept = shore.owners[pearl].reserve
   shore.lift(pearl)
-  run_for(edit shore, 120 * 20)
+  run_for(edit shore, 120s)
   expect shore.owners[pearl].reserve == kept
 
   // June takes her first turn in the tick in which she settles.
   run_until(edit shore, now => now.owners[pearl].number == 20)
   expect shore.owners[pearl].reserve.amount == 60_000 - 6
-  run_for(edit shore, 199)
+  run_for(edit shore, one_tick * 199)
   expect shore.rock.turf.eaten_by(:owner(20)) == 0
   expect shore.owners[pearl].reserve.amount == 58_800
 }
@@ -246,7 +225,7 @@ fn forty_tides(set_height: Height) -> (Int, Int) {
   var shore = Shore.established(), ruins = 0
   shore.set_height(set_height)
   for tide in 0..40 {
-    run_until(edit shore, now => now.rock.water.tide.number == 4 + tide)
+    run_until_tide(edit shore, 4 + tide)
     if tide < 10 { continue }
     ruins += shore.owners.count(limpet => {
       garden = shore.rock.garden(limpet.number)

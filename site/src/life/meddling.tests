@@ -5,6 +5,7 @@ import shading { Vec2, vec2 }
 import ../rules/grid { patch_count }
 import ../rules/turf { Animal }
 import ../rules/water { Water }
+import ./fixtures { Notch, buzz, floyd, odette, pixie }
 import ./owner { Owner, adult_radius }
 import ./places { center_of, patch_at }
 import ./shore { Shore }
@@ -12,7 +13,6 @@ import ./trimming { Trail }
 
 // Few plots are meddled with, so that the steps often meet the same owner.
 type PlotNumber = Int where 6 <= it <= 8
-type Notch = Int where 1 <= it <= 9
 type Offset = Int where -8 <= it <= 8
 
 // A splash is aimed from the plot's owner, and a drag from its scar.
@@ -256,21 +256,21 @@ test "in 13 tides at 0.9 mm, owners only skid in the second after a catch, and e
 test "the rules hold through a death, a lapse, a late return and an heir" {
   set_time_limit(120s)
   var visit = Visit {}
-  visit.meddle(:drag(6, 8, 0))
-  visit.meddle(:lift(7))
+  visit.meddle(:drag(buzz, 8, 0))
+  visit.meddle(:lift(odette))
   visit.watch(30)
   visit.meddle(:slide(9))
-  visit.meddle(:splash(8, 5, 0))
+  visit.meddle(:splash(floyd, 5, 0))
   visit.watch(65)
   visit.meddle(:slide(1))
   visit.watch(40)
-  visit.meddle(:drag(7, 0, 0))
+  visit.meddle(:drag(odette, 0, 0))
   visit.watch(30)
   visit.meddle(:slide(7))
   visit.watch(100)
   expect visit.shore.take_news()
-    == [:dried_out(6), :garden_lapsed(7), :garden_lapsed(6), :succeeded(6, 21)]
-  expect visit.shore.rock.garden_size(7) > 0 and visit.shore.rock.garden_size(21) > 0
+    == [:dried_out(buzz), :garden_lapsed(odette), :garden_lapsed(buzz), :succeeded(buzz, 21)]
+  expect visit.shore.rock.garden_size(odette) > 0 and visit.shore.rock.garden_size(21) > 0
 }
 
 test "whatever the viewer does for three tides, the rules hold at every tick" (
@@ -280,7 +280,7 @@ test "whatever the viewer does for three tides, the rules hold at every tick" (
   var visit = Visit {}
 
   // This neighbor is never put back, so that every run has a lapse and an heir.
-  visit.shore.lift(12)
+  visit.shore.lift(pixie)
   for meddling in meddlings {
     visit.meddle(meddling)
     visit.watch(12)

@@ -1,22 +1,51 @@
 import random
 import shading { vec2 }
+import ./fixtures {
+  PlotNumber, bob, coral, figaro, floyd, mabel, marcel, odette, one_tick, pixie, ticks_in,
+}
 import ./terrain
 
-type PlotNumber = Int where 0 <= it < 15
 type Offset = Int where -10 <= it <= 10
 type Second = Int where 0 <= it < 68
 
-// The owner of plot 7 on its scar, as the first tide nears its peak.
-fn at_high_tide(staked: F32) -> (Owner, Rock) {
+// An owner on its scar, in the only garden on the rock. The first tide has run for `time`, and
+// stays there until the test steps it. The garden goes as far as the owner's reach, or else as
+// `staked`.
+pub fn in_garden(
+  time: Duration,
+  number: Size = odette,
+  radius: F32 = 2,
+  staked: F32? = none,
+  has_algae: Bool = false,
+) -> (Owner, Rock) {
+  limpet = Owner(number, radius)
   var ground = Rock()
-  ground.stake_around(7, plot_of(7).center, 12, staked)
-  ground.sow()
-  for _ in 0..400 { ground.water.step() }
-  (Owner(7, 2), ground)
+  ground.stake_around(number, limpet.plot().center, 12, staked else limpet.reach())
+  if has_algae { ground.sow() }
+  for _ in 0..ticks_in(time) { ground.water.step() }
+  (limpet, ground)
+}
+
+// Odette has 20 mg left, and a small, bare garden.
+fn hungry_in_garden(time: Duration) -> (Owner, Rock) {
+  var (limpet, ground) = in_garden(time, radius: 2.25, staked: 5)
+  limpet.reserve.step(0, 40_000)
+  (limpet, ground)
+}
+
+// Gives an owner its turns, while the water stands still and nothing grows.
+fn run_alone(edit limpet: Owner, edit ground: Rock, time: Duration) {
+  var nobody = List<Wanderer>()
+  for _ in 0..ticks_in(time) { limpet.step(edit ground, edit nobody) }
+}
+
+fn carry(edit limpet: Owner, to: Vec2) {
+  limpet.lift()
+  limpet.put_down(to)
 }
 
 test "an owner shoves a trespasser all the way out of its garden" {
-  var (limpet, ground) = at_high_tide(8)
+  var (limpet, ground) = in_garden(20s, has_algae: true)
   var others: List<Wanderer> = [Wanderer(0, limpet.plot().center + direction(F32(each(0..6))) * 4)]
   var dice = random.new(1)
 
@@ -32,10 +61,8 @@ test "an owner shoves a trespasser all the way out of its garden" {
 
 // Whether a trespasser that holds still, except for its slides, is out of the garden in 30 seconds.
 fn is_evicted(number: Size, offset: Vec2) -> Bool {
-  var limpet = Owner(number, 2.25), ground = Rock(), dice = random.new(1)
-  ground.stake_around(number, limpet.plot().center, 12, limpet.reach())
-  for _ in 0..400 { ground.water.step() }
-
+  var (limpet, ground) = in_garden(20s, number: number, radius: 2.25)
+  var dice = random.new(1)
   var others: List<Wanderer> = [Wanderer(0, limpet.plot().center + offset)]
   for _ in 0..600 {
     limpet.step(edit ground, edit others)
@@ -59,7 +86,7 @@ test "a trespasser is shoved out of any part of any garden" (
 }
 
 test "an owner ignores a wanderer that's just outside its border" {
-  var (limpet, ground) = at_high_tide(8)
+  var (limpet, ground) = in_garden(20s, has_algae: true)
   var others: List<Wanderer> = [Wanderer(0, limpet.plot().center + limpet.plot().axis * 9)]
   for _ in 0..500 {
     limpet.step(edit ground, edit others)
@@ -68,7 +95,7 @@ test "an owner ignores a wanderer that's just outside its border" {
 }
 
 test "an owner takes turns at patrolling and eating, and then goes home" {
-  var (limpet, ground) = at_high_tide(8)
+  var (limpet, ground) = in_garden(20s, has_algae: true)
   var nobody = List<Wanderer>(), diary = List<Activity>(), ticks_out = 0
 
   // This high on the rock, it takes a splash to leave time for a second round.
@@ -86,7 +113,7 @@ test "an owner takes turns at patrolling and eating, and then goes home" {
 }
 
 test "patrolling spreads a small garden, but never past the owner's reach" {
-  var (limpet, ground) = at_high_tide(3)
+  var (limpet, ground) = in_garden(20s, staked: 3, has_algae: true)
   var nobody = List<Wanderer>()
   for _ in 0..8000 {
     // Nothing grows here, so it has to be fed if it's to last this long.
@@ -94,63 +121,53 @@ test "patrolling spreads a small garden, but never past the owner's reach" {
     limpet.step(edit ground, edit nobody)
   }
 
-  expect ground.owner_at(limpet.plot().center + limpet.plot().axis * 7) == 7
+  expect ground.owner_at(limpet.plot().center + limpet.plot().axis * 7) == odette
   expect ground.owner_at(limpet.plot().center + limpet.plot().axis * 9) is none
 }
 
 test "an owner mows most of its garden to the set height, and none of it lower" {
-  var (limpet, ground) = at_high_tide(8)
+  var (limpet, ground) = in_garden(20s, has_algae: true)
   set_height = each(100, 500, 900)
   ground.turf.change_set_height(set_height)
 
   // A second sowing takes all of the garden above the tallest setting.
   if set_height > 500 { ground.sow() }
-  var nobody = List<Wanderer>()
-  for _ in 0..4000 { limpet.step(edit ground, edit nobody) }
+  run_alone(edit limpet, edit ground, 200s)
 
-  garden = patches_near(limpet.plot().center, 12).filter(patch => ground.turf.owners[patch] == 7)
+  garden =
+    patches_near(limpet.plot().center, 12).filter(patch => ground.turf.owners[patch] == odette)
   heights = garden.map(patch => ground.turf.heights[patch])
   expect heights.min() == set_height and ground.turf.set_height == set_height
   expect heights.count(height => height == set_height) > garden.size * 2 / 3
 }
 
-fn run_alone(edit limpet: Owner, edit ground: Rock, ticks: Int) {
-  var nobody = List<Wanderer>()
-  for _ in 0..ticks { limpet.step(edit ground, edit nobody) }
-}
-
-fn carry(edit limpet: Owner, to: Vec2) {
-  limpet.lift()
-  limpet.put_down(to)
-}
-
 test "an owner dies after just 12 seconds on dry rock, and water doesn't bring it back" {
-  var limpet = Owner(7, 2), ground = Rock()
-  carry(edit limpet, plot_of(9).center)
-  run_alone(edit limpet, edit ground, 239)
+  var limpet = Owner(odette, 2), ground = Rock()
+  carry(edit limpet, plot_of(marcel).center)
+  run_alone(edit limpet, edit ground, one_tick * 239)
   expect limpet.activity == :homing
-  run_alone(edit limpet, edit ground, 1)
+  run_alone(edit limpet, edit ground, one_tick)
   expect limpet.activity == :dried_out
 
   ground.splash(limpet.body.at())
   carry(edit limpet, limpet.body.at())
-  run_alone(edit limpet, edit ground, 100)
+  run_alone(edit limpet, edit ground, 5s)
   expect limpet.activity == :dried_out and limpet.moisture == 0
 }
 
 test "a parched owner holds its moisture on a dry scar, and gets it back in the water" {
-  var limpet = Owner(7, 2), ground = Rock()
-  carry(edit limpet, plot_of(9).center)
-  run_alone(edit limpet, edit ground, 201)
+  var limpet = Owner(odette, 2), ground = Rock()
+  carry(edit limpet, plot_of(marcel).center)
+  run_alone(edit limpet, edit ground, one_tick * 201)
   carry(edit limpet, limpet.scar.at)
-  run_alone(edit limpet, edit ground, 500)
+  run_alone(edit limpet, edit ground, 25s)
   expect limpet.moisture == 39
 
-  carry(edit limpet, each(limpet.scar.at, plot_of(9).center))
+  carry(edit limpet, each(limpet.scar.at, plot_of(marcel).center))
   ground.splash(limpet.body.at())
-  run_alone(edit limpet, edit ground, 50)
+  run_alone(edit limpet, edit ground, one_tick * 50)
   expect limpet.moisture == 239
-  run_alone(edit limpet, edit ground, 1)
+  run_alone(edit limpet, edit ground, one_tick)
   expect limpet.moisture == 240
 }
 
@@ -161,7 +178,7 @@ fn survives(number: Size, place: Vec2, second: Int, splashes: [Vec2]) -> Bool {
   carry(edit limpet, place)
   for at in splashes { ground.splash(at) }
   for _ in 0..1500 {
-    run_alone(edit limpet, edit ground, 1)
+    run_alone(edit limpet, edit ground, one_tick)
     ground.water.step()
   }
 
@@ -182,9 +199,7 @@ test "an owner that would survive a drag survives it with splashes too" (
 
 // The most ticks that an owner spends at work without getting half a patch from where it was.
 fn longest_stall(number: Size, splashes: [Vec2], is_hungry: Bool = false) -> Int {
-  var limpet = Owner(number, 2), ground = Rock()
-  ground.stake_around(number, limpet.plot().center, 12, limpet.reach())
-  ground.sow()
+  var (limpet, ground) = in_garden(0s, number: number, has_algae: true)
   if is_hungry {
     // A second sowing makes about a third of the open rock worth poaching.
     ground.sow()
@@ -197,7 +212,7 @@ fn longest_stall(number: Size, splashes: [Vec2], is_hungry: Bool = false) -> Int
 
   var mark = limpet.body.at(), stall = 0, longest = 0
   for _ in 0..600 {
-    run_alone(edit limpet, edit ground, 1)
+    run_alone(edit limpet, edit ground, one_tick)
     ground.step()
     stall += 1
     if limpet.activity == :resting or limpet.body.distance_to(mark) > 0.5 {
@@ -211,7 +226,7 @@ fn longest_stall(number: Size, splashes: [Vec2], is_hungry: Bool = false) -> Int
 }
 
 test "an owner doesn't freeze at the edge of a puddle" {
-  expect longest_stall(12, [vec2(9, -4)]) < 3 * ticks_per_second
+  expect longest_stall(pixie, [vec2(9, -4)]) < 3 * ticks_per_second
 }
 
 test "whatever the shape of the water, an owner at work keeps moving" (
@@ -240,8 +255,7 @@ test "a splash that's meant for an owner wets it, and in its garden is worth 15 
   y: Offset,
   is_far: Bool,
 ) {
-  var limpet = Owner(number, 2.25), ground = Rock()
-  ground.stake_around(number, limpet.plot().center, 12, limpet.reach())
+  var (limpet, ground) = in_garden(0s, number: number, radius: 2.25)
   carry(edit limpet, limpet.plot().center + vec2(F32(x), F32(y)) * (if is_far { 5 } else { 1 }))
   ground.splash(limpet.splash_target())
 
@@ -252,56 +266,47 @@ test "a splash that's meant for an owner wets it, and in its garden is worth 15 
 }
 
 test "a youngster burns 0.12 mg a second until it's full-grown, and then 0.36" {
-  var limpet = Owner(7, adult_radius(7) - 99.5 * growth_per_tick), ground = Rock()
-  run_alone(edit limpet, edit ground, 100)
+  var limpet = Owner(odette, adult_radius(odette) - 99.5 * growth_per_tick), ground = Rock()
+  run_alone(edit limpet, edit ground, 5s)
   expect limpet.reserve.amount == 60_000 - 5 * 120
-  run_alone(edit limpet, edit ground, 100)
+  run_alone(edit limpet, edit ground, 5s)
   expect limpet.reserve.amount == 60_000 - 5 * 120 - 5 * 360
 }
 
-// The owner of plot 7, hungry and on its scar, on a rock that has no algae yet.
-fn hungry_after(ticks: Int) -> (Owner, Rock) {
-  var limpet = Owner(7, 2.25), ground = Rock()
-  ground.stake_around(7, limpet.plot().center, 12, 5)
-  for _ in 0..ticks { ground.water.step() }
-  limpet.reserve.step(0, 40_000)
-  (limpet, ground)
-}
-
 test "a hungry owner poaches algae of 0.3 mm or more, within 12 patches and outside its garden" {
-  var (limpet, ground) = hungry_after(500)
+  var (limpet, ground) = hungry_in_garden(25s)
   (distance, height) = (each(1, 11, 13), each(299, 300))
   patch = patch_at(limpet.scar.at + vec2(F32(distance), 0))
   ground.turf.grow(patch, height)
-  if each(false, true) { ground.turf.stake(8, patch) }
+  if each(false, true) { ground.turf.stake(floyd, patch) }
   owners = copy ground.turf.owners
 
-  run_alone(edit limpet, edit ground, 1)
+  run_alone(edit limpet, edit ground, one_tick)
   is_wanted = distance == 11 and height == 300
   expect limpet.activity == (if is_wanted { :poaching } else { :patrolling })
   if not is_wanted { return }
 
   while limpet.activity == :poaching {
     expect ground.turf.owners == owners and limpet.spent.eating < 160 and limpet.spent.guarding == 0
-    run_alone(edit limpet, edit ground, 1)
+    run_alone(edit limpet, edit ground, one_tick)
   }
 
-  expect ground.turf.heights[patch] == 0 and ground.turf.poached_by(7) == 300
+  expect ground.turf.heights[patch] == 0 and ground.turf.poached_by(odette) == 300
   expect limpet.spent.eating > 80
 }
 
 test "a poacher makes for the nearest algae, even if that's behind it and there's better ahead" {
-  var (limpet, ground) = hungry_after(500)
+  var (limpet, ground) = hungry_in_garden(25s)
   (near, far) =
     (limpet.scar.at - limpet.scar.heading * 9, limpet.scar.at + limpet.scar.heading * 11)
   ground.turf.grow(patch_at(near), 300)
   ground.turf.grow(patch_at(far), 1000)
-  run_alone(edit limpet, edit ground, 140)
+  run_alone(edit limpet, edit ground, 7s)
   expect ground.turf.heights[patch_at(near)] == 0 and ground.turf.heights[patch_at(far)] == 1000
 }
 
 test "a hungry owner only sets out for algae if it has the water to get there and back" {
-  var (limpet, ground) = hungry_after(700)
+  var (limpet, ground) = hungry_in_garden(35s)
   patch = patch_at(limpet.scar.at + vec2(10, 0))
   ground.turf.grow(patch, 900)
 
@@ -313,96 +318,101 @@ test "a hungry owner only sets out for algae if it has the water to get there an
   }
 
   for _ in 0..400 {
-    run_alone(edit limpet, edit ground, 1)
+    run_alone(edit limpet, edit ground, one_tick)
     ground.water.step()
     expect limpet.moisture == full_moisture and (water == 270 or limpet.activity != :poaching)
   }
 
-  expect ground.turf.poached_by(7) == (if water == 270 { 900 } else { 0 })
+  expect ground.turf.poached_by(odette) == (if water == 270 { 900 } else { 0 })
 }
 
 test "a poacher clears about as many patches a second as a mower trims" {
-  var (poacher, ground) = hungry_after(500)
+  var (poacher, ground) = hungry_in_garden(25s)
   ground.stake_around(7, poacher.plot().center, 12, 9)
   ground.turf.change_set_height(100)
   for patch in patches_near(poacher.plot().center, 30) { ground.turf.grow(patch, 300) }
-  var mower = Owner(7, 2.25), lawn = copy ground
+  var mower = Owner(odette, 2.25), lawn = copy ground
 
   // By these times, each has got to where it eats.
-  run_alone(edit mower, edit lawn, 300)
-  run_alone(edit poacher, edit ground, 100)
+  run_alone(edit mower, edit lawn, 15s)
+  run_alone(edit poacher, edit ground, 5s)
 
-  (trimmed, poached) = (lawn.turf.eaten_by(:owner(7)) / 200, ground.turf.poached_by(7) / 300)
-  run_alone(edit mower, edit lawn, 140)
-  run_alone(edit poacher, edit ground, 140)
-  (mown, cleared) =
-    (lawn.turf.eaten_by(:owner(7)) / 200 - trimmed, ground.turf.poached_by(7) / 300 - poached)
+  (trimmed, poached) =
+    (lawn.turf.eaten_by(:owner(odette)) / 200, ground.turf.poached_by(odette) / 300)
+  run_alone(edit mower, edit lawn, 7s)
+  run_alone(edit poacher, edit ground, 7s)
+  (mown, cleared) = (
+    lawn.turf.eaten_by(:owner(odette)) / 200 - trimmed,
+    ground.turf.poached_by(odette) / 300 - poached,
+  )
   expect 25 <= mown <= 42 and 25 <= cleared <= 42
 }
 
 test "an owner charges a poacher in its garden before any meal or wanderer" {
-  var (limpet, ground) = at_high_tide(8)
+  var (limpet, ground) = in_garden(20s, has_algae: true)
   inward = (limpet.plot().center - limpet.scar.at).normalize_or_zero()
   var others: List<Wanderer> = [Wanderer(0, limpet.scar.at - inward * 3)]
   limpet.routine = Routine { ticks_out: patrol_ticks, ticks_unfed: each(0, overdue_ticks) }
-  poachers =
-    [8, 9].map(number => Poacher { number, at: limpet.scar.at + inward * F32(16 - number) })
+  poachers = [floyd, marcel].map(number => Poacher {
+    number,
+    at: limpet.scar.at + inward * F32(16 - number),
+  })
 
   for _ in 0..40 {
     limpet.step(edit ground, edit others, poachers)
-    expect limpet.activity == :shoving and limpet.quarry == 9
+    expect limpet.activity == :shoving and limpet.quarry == marcel
   }
 
   expect limpet.body.distance_to(poachers[1].at) < 5 and others[0].mood == :roaming
 }
 
 test "an owner notices a poacher just where it would notice a wanderer" {
-  var (limpet, ground) = at_high_tide(8)
+  var (limpet, ground) = in_garden(20s, has_algae: true)
   limpet.activity = each(Activity.eating, Activity.patrolling)
   var noticed = 0, nobody = List<Wanderer>()
   for patch in patches_near(limpet.scar.at, 14) {
     at = center_of(patch)
     var guard = copy limpet
-    guard.step(edit ground, edit nobody, [Poacher { number: 8, at }])
-    expect (guard.quarry == 8) == (limpet.trespasser([Wanderer(0, at)], ground) == 0)
-    if guard.quarry == 8 { noticed += 1 }
+    guard.step(edit ground, edit nobody, [Poacher { number: floyd, at }])
+    expect (guard.quarry == floyd) == (limpet.trespasser([Wanderer(0, at)], ground) == 0)
+    if guard.quarry == floyd { noticed += 1 }
   }
 
   expect noticed > 50
 }
 
 test "an owner that's poaching itself lets a poacher be" {
-  var (limpet, ground) = hungry_after(500)
+  var (limpet, ground) = hungry_in_garden(25s)
   var nobody = List<Wanderer>()
   has_prospects = each(false, true)
   if has_prospects {
     ground.turf.grow(patch_at(limpet.scar.at + vec2(11, 0)), 300)
   }
 
-  limpet.step(edit ground, edit nobody, [Poacher { number: 8, at: limpet.plot().center }])
+  limpet.step(edit ground, edit nobody, [Poacher { number: floyd, at: limpet.plot().center }])
   expect limpet.activity == (if has_prospects { :poaching } else { :shoving })
 }
 
 test "an owner starves where it is, in the very tick that its reserve runs out" {
-  var (limpet, ground) = hungry_after(500)
+  var (limpet, ground) = hungry_in_garden(25s)
   limpet.reserve.step(0, 20_000 - 100 * 18)
-  run_alone(edit limpet, edit ground, 99)
+  run_alone(edit limpet, edit ground, one_tick * 99)
   expect limpet.activity == :patrolling
-  run_alone(edit limpet, edit ground, 1)
+  run_alone(edit limpet, edit ground, one_tick)
   expect limpet.activity == :starved and not limpet.outing.is_home()
 
   at = limpet.body.at()
   ground.sow()
   carry(edit limpet, limpet.scar.at)
-  run_alone(edit limpet, edit ground, 100)
+  run_alone(edit limpet, edit ground, 5s)
   expect limpet.activity == :starved and limpet.body.at() == at and limpet.reserve.amount == 0
 }
 
 test "an owner that would starve and dry out in the same tick dries out" {
-  var (limpet, ground) = hungry_after(0)
+  var (limpet, ground) = hungry_in_garden(0s)
   limpet.reserve.step(0, 20_000 - 240 * 18)
-  carry(edit limpet, plot_of(9).center)
-  run_alone(edit limpet, edit ground, 300)
+  carry(edit limpet, plot_of(marcel).center)
+  run_alone(edit limpet, edit ground, 15s)
   expect limpet.activity == :dried_out and limpet.reserve.amount == 18
 }
 
@@ -419,7 +429,7 @@ fn run_skid(edit limpet: Owner, edit ground: Rock) -> (Vec2, Int) {
   var ticks = 0
   loop {
     at = limpet.body.at()
-    run_alone(edit limpet, edit ground, 1)
+    run_alone(edit limpet, edit ground, one_tick)
     ground.water.step()
     if limpet.activity != :skidding { return (at, ticks) }
     ticks += 1
@@ -427,8 +437,7 @@ fn run_skid(edit limpet: Owner, edit ground: Rock) -> (Vec2, Int) {
 }
 
 test "a poacher that's caught two patches from the edge stops on the turf, and goes back" {
-  var limpet = Owner(each(0, 3, 9, 11, 14), 2), ground = Rock()
-  ground.stake_around(limpet.number, limpet.plot().center, 12, 3)
+  var (limpet, ground) = in_garden(0s, number: each(figaro, mabel, marcel, bob, coral), staked: 3)
   while ground.water.tide.is_rising { ground.water.step() }
   seaward = (limpet.plot().center - terrain.middle).normalize_or_zero()
   var edge = limpet.plot().center
@@ -440,7 +449,7 @@ test "a poacher that's caught two patches from the edge stops on the turf, and g
 
   for _ in 0..200 {
     if ground.owner_at(limpet.body.at()) == limpet.number { break }
-    run_alone(edit limpet, edit ground, 1)
+    run_alone(edit limpet, edit ground, one_tick)
     ground.water.step()
     expect limpet.is_present() and limpet.activity != :skidding
   }
@@ -449,7 +458,7 @@ test "a poacher that's caught two patches from the edge stops on the turf, and g
 }
 
 test "a skid stops at the edge of a puddle" {
-  var limpet = Owner(7, 2), ground = Rock()
+  var limpet = Owner(odette, 2), ground = Rock()
   for patch in patches_near(limpet.scar.at, 6) { ground.water.splash(patch) }
   catch_at(edit limpet, limpet.scar.at + vec2(4, 0), vec2(1, 0), ground)
   (end, _) = run_skid(edit limpet, edit ground)
@@ -458,7 +467,7 @@ test "a skid stops at the edge of a puddle" {
 }
 
 test "a skid gives way when it's time to start home, and the owner gets there wet" {
-  var (limpet, ground) = hungry_after(700)
+  var (limpet, ground) = hungry_in_garden(35s)
   at = limpet.scar.at + vec2(6, 0)
   (spare, skid_ticks) = each((20, 0), (21, 1), (40, 4), (100, 20))
   while limpet.outing.spare_at(point_at(at), ground.water) > spare { ground.water.step() }
@@ -468,20 +477,20 @@ test "a skid gives way when it's time to start home, and the owner gets there we
   expect limpet.outing.is_returning() == (skid_ticks < 20)
   while not limpet.outing.is_home() {
     expect ground.water.lasts(limpet.outing.at.patch()) > 0 and limpet.activity != :skidding
-    run_alone(edit limpet, edit ground, 1)
+    run_alone(edit limpet, edit ground, one_tick)
     ground.water.step()
   }
 }
 
 test "a skidding owner slides over algae, free turf and trespassers, and touches none of them" {
-  var (limpet, ground) = at_high_tide(3)
+  var (limpet, ground) = in_garden(20s, staked: 3, has_algae: true)
   limpet.reserve.step(0, 40_000)
   way = direction(F32(each(0..6)))
   catch_at(edit limpet, limpet.plot().center, way, ground)
   var others: List<Wanderer> = [Wanderer(0, limpet.plot().center + way * 2)]
   before = copy ground
   for _ in 0..20 {
-    limpet.step(edit ground, edit others, [Poacher { number: 8, at: limpet.plot().center }])
+    limpet.step(edit ground, edit others, [Poacher { number: floyd, at: limpet.plot().center }])
     expect limpet.activity == :skidding and limpet.quarry is none
   }
 
@@ -490,20 +499,20 @@ test "a skidding owner slides over algae, free turf and trespassers, and touches
 }
 
 test "an owner that starves in a skid stops there" {
-  var (limpet, ground) = hungry_after(500)
+  var (limpet, ground) = hungry_in_garden(25s)
   limpet.reserve.step(0, 20_000 - 5 * 18)
   catch_at(edit limpet, limpet.scar.at, vec2(1, 0), ground)
-  run_alone(edit limpet, edit ground, 5)
+  run_alone(edit limpet, edit ground, one_tick * 5)
   pose = limpet.body.pose
   expect limpet.activity == :starved and limpet.body.distance_to(limpet.scar.at) > 1
-  run_alone(edit limpet, edit ground, 20)
+  run_alone(edit limpet, edit ground, 1s)
   expect limpet.body.pose == pose and limpet.skid is none
 }
 
 test "a poacher's strokes cross from side to side, raggedly, and are broader than a wanderer's" {
-  var (limpet, ground) = hungry_after(500)
+  var (limpet, ground) = hungry_in_garden(25s)
   for patch in patches_near(limpet.plot().center, 30) { ground.turf.grow(patch, 300) }
-  run_alone(edit limpet, edit ground, 200)
+  run_alone(edit limpet, edit ground, 10s)
   strokes = ground.bites.since(0).map(bite => bite.to - bite.from)
   expect strokes.size > 20 and ground.bites.since(0).all(bite => bite.kind == :poach)
   for k in 1..strokes.size { expect strokes[k].dot(strokes[k - 1]) < 0 }

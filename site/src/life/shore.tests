@@ -1,6 +1,4 @@
-fn run_until_tide(edit shore: Shore, number: Int) {
-  while shore.rock.water.tide.number < number { shore.step() }
-}
+import ./fixtures { buzz, mabel, marcel, odette, pearl, pixie, run_for, run_until_tide, truvy }
 
 test "left alone, every owner eats at each tide, guards unless it's hungry, and is never out dry" {
   set_time_limit(120s)
@@ -30,7 +28,7 @@ test "left alone, every owner eats at each tide, guards unless it's hungry, and 
 
   // Pixie is caught in three tides running, and starves. For her heir's first two tides, her old
   // garden has nothing tall enough to trim.
-  expect shore.take_news() == [:starved(12), :garden_lapsed(12), :succeeded(12, 27)]
+  expect shore.take_news() == [:starved(pixie), :garden_lapsed(pixie), :succeeded(pixie, 27)]
 }
 
 test "at low water, each owner has turned to fit its scar" {
@@ -44,17 +42,13 @@ test "at low water, each owner has turned to fit its scar" {
 
 test "a splash keeps an owner out for about 15 seconds longer" {
   var plain = Shore()
-  for _ in 0..700 { plain.step() }
+  run_for(edit plain, 35s)
   var splashed = copy plain
-  splashed.splash(splashed.owners[7].plot().center)
+  splashed.splash(splashed.owners[odette].plot().center)
 
-  while plain.owners[7].activity != :resting { plain.step() }
-  while splashed.owners[7].activity != :resting { splashed.step() }
+  while plain.owners[odette].activity != :resting { plain.step() }
+  while splashed.owners[odette].activity != :resting { splashed.step() }
   expect 260 <= splashed.rock.water.now - plain.rock.water.now <= 340
-}
-
-fn run_for(edit shore: Shore, seconds: Int) {
-  for _ in 0..seconds * ticks_per_second { shore.step() }
 }
 
 fn algae_around(shore: Shore, at: Vec2) -> Int {
@@ -66,65 +60,65 @@ test "wanderers ruin a garden whose owner is lifted away" {
   var kept = Shore.established()
   var robbed = copy kept
   robbed.lift(number)
-  run_for(edit kept, 90)
-  run_for(edit robbed, 90)
+  run_for(edit kept, 90s)
+  run_for(edit robbed, 90s)
   expect algae_around(robbed, plots[number].center) < algae_around(kept, plots[number].center) / 3
 }
 
 test "a missing owner's garden lapses, and a youngster starts a new one" {
   var shore = Shore()
-  shore.lift(7)
-  run_for(edit shore, 119)
-  expect shore.rock.owner_at(plots[7].center) == 7
-  run_for(edit shore, 2)
-  expect not shore.rock.turf.owners.has(7)
+  shore.lift(odette)
+  run_for(edit shore, 119s)
+  expect shore.rock.owner_at(plots[odette].center) == odette
+  run_for(edit shore, 2s)
+  expect not shore.rock.turf.owners.has(odette)
 
-  run_for(edit shore, 500)
-  expect shore.find_owner(7) is none and shore.rock.owner_at(plots[7].center) == 22
+  run_for(edit shore, 500s)
+  expect shore.find_owner(odette) is none and shore.rock.owner_at(plots[odette].center) == 22
   expect shore.rock.turf.eaten_by(:owner(22)) > 0
 
   // The youngster's garden can lapse in its turn.
   shore.lift(22)
-  run_for(edit shore, 121)
+  run_for(edit shore, 121s)
   expect not shore.rock.turf.owners.has(22)
 }
 
 test "news of the same tick comes in the order of the plots, whatever its kind" {
   var shore = Shore()
-  for number in [3, 9] { shore.lift(number) }
-  run_for(edit shore, 40)
-  shore.lift(6)
-  run_for(edit shore, 120)
+  for number in [mabel, marcel] { shore.lift(number) }
+  run_for(edit shore, 40s)
+  shore.lift(buzz)
+  run_for(edit shore, 120s)
   _ = shore.take_news()
   shore.step()
-  expect shore.take_news() == [:succeeded(3, 18), :garden_lapsed(6), :succeeded(9, 24)]
+  expect shore.take_news() == [:succeeded(mabel, 18), :garden_lapsed(buzz), :succeeded(marcel, 24)]
 }
 
 test "an owner that's put back after its garden has lapsed stakes it out again" {
   var shore = Shore()
-  shore.lift(7)
-  run_for(edit shore, 130)
-  shore.put_down(7, shore.owners[7].scar.at)
-  run_for(edit shore, 90)
-  expect shore.rock.turf.owners.count(holder => holder == 7) > 100
+  shore.lift(odette)
+  run_for(edit shore, 130s)
+  shore.put_down(odette, shore.owners[odette].scar.at)
+  run_for(edit shore, 90s)
+  expect shore.rock.turf.owners.count(holder => holder == odette) > 100
 }
 
 test "an owner that's left far from home at low water dries out, unless it's splashed" {
   is_splashed = each(false, true)
   var shore = Shore()
-  shore.lift(7)
-  shore.put_down(7, shading.vec2(84, 30))
-  run_for(edit shore, 6)
-  if is_splashed { shore.splash(shore.owners[7].body.at()) }
-  run_for(edit shore, 14)
-  expect (shore.owners[7].activity == :dried_out) == not is_splashed
+  shore.lift(odette)
+  shore.put_down(odette, shading.vec2(84, 30))
+  run_for(edit shore, 6s)
+  if is_splashed { shore.splash(shore.owners[odette].body.at()) }
+  run_for(edit shore, 14s)
+  expect (shore.owners[odette].activity == :dried_out) == not is_splashed
 }
 
 test "an owner can't be put down in the sea" {
   var shore = Shore()
-  shore.lift(7)
-  shore.put_down(7, each(shading.vec2(1, 1), shading.vec2(-50, 900)))
-  expect shore.owners[7].activity == :lifted
+  shore.lift(odette)
+  shore.put_down(odette, each(shading.vec2(1, 1), shading.vec2(-50, 900)))
+  expect shore.owners[odette].activity == :lifted
 }
 
 type Meddling = splash(u8, u8) | lift(u8) | put_down(u8, u8, u8)
@@ -142,7 +136,7 @@ test "whatever the viewer does, the algae adds up, and gardens aren't stolen" (
     }
 
     before = copy shore.rock.turf
-    run_for(edit shore, 4)
+    run_for(edit shore, 4s)
     after = shore.rock.turf
     expect after.heights.sum() + after.eaten.values().sum() == after.grown
     for patch, holder in before.owners { expect holder is none or after.owners[patch] == holder }
@@ -157,11 +151,11 @@ test "owners work to the last moment, so the average dash home takes over two se
 
 test "an owner that's moved across the rock at high tide finds its way home" {
   var shore = Shore()
-  run_for(edit shore, 20)
-  shore.lift(5)
-  shore.put_down(5, each(shading.vec2(60, 20), shading.vec2(70, 57), shading.vec2(12, 14)))
+  run_for(edit shore, 20s)
+  shore.lift(pearl)
+  shore.put_down(pearl, each(shading.vec2(60, 20), shading.vec2(70, 57), shading.vec2(12, 14)))
   run_until_tide(edit shore, 1)
-  expect shore.owners[5].activity == :resting and shore.owners[5].outing.is_home()
+  expect shore.owners[pearl].activity == :resting and shore.owners[pearl].outing.is_home()
 }
 
 test "the quilt comes back after every owner has been lifted away" {
@@ -223,14 +217,14 @@ test "splashes never lure an owner to where its way home will dry" {
 
 test "a dragged owner doesn't linger in a splash while the rock between it and its scar dries" {
   var shore = Shore()
-  run_for(edit shore, 32)
-  shore.lift(10)
-  shore.put_down(10, plots[3].center)
+  run_for(edit shore, 32s)
+  shore.lift(truvy)
+  shore.put_down(truvy, plots[mabel].center)
   for _ in 0..each(0, 1, 2) {
-    shore.splash(shore.owners[10].body.at())
-    shore.splash(shore.owners[10].scar.at)
+    shore.splash(shore.owners[truvy].body.at())
+    shore.splash(shore.owners[truvy].scar.at)
   }
 
-  run_for(edit shore, 75)
-  expect shore.owners[10].is_present()
+  run_for(edit shore, 75s)
+  expect shore.owners[truvy].is_present()
 }

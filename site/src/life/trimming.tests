@@ -1,14 +1,13 @@
 // Watches for owners that trim on one spot.
 import shading { Vec2, vec2 }
+import ./fixtures { Notch, PlotNumber, coral, shore_after }
 import ./names { name_of }
-import ./owner { Activity, Owner }
+import ./owner { Activity, Owner, in_garden }
 import ./places { patches_near }
 import ./rock { Rock }
 import ./shore { Shore }
 import ./wanderer { Wanderer }
 
-type PlotNumber = Int where 0 <= it < 15
-type Notch = Int where 1 <= it <= 9
 type Offset = Int where -6 <= it <= 6
 
 // Where an owner was after each tick in which it moved or trimmed, and whether it trimmed.
@@ -47,8 +46,7 @@ test "in half an hour at a tall set height, no owner trims for over 5 s within a
 
 test "left alone at 0.5 mm for ten minutes, every owner has plenty to trim, and works as usual" {
   set_time_limit(120s)
-  var shore = Shore.established()
-  for _ in 0..600 * 20 { shore.step() }
+  shore = shore_after(10m)
 
   // These figures were taken before an owner could give up on a spot.
   turf = shore.rock.turf
@@ -69,14 +67,6 @@ test "left alone at 0.5 mm for ten minutes, every owner has plenty to trim, and 
   ]
 }
 
-// An owner on its scar in a bare garden, under water that stays until the test steps it.
-fn bare_garden(number: Size) -> (Owner, Rock) {
-  var limpet = Owner(number, 2), ground = Rock()
-  ground.stake_around(number, limpet.plot().center, 12, limpet.reach())
-  for _ in 0..600 { ground.water.step() }
-  (limpet, ground)
-}
-
 fn grow_tuft(edit ground: Rock, at: Vec2, radius: F32) {
   for patch in patches_near(at, radius) { ground.turf.grow(patch, 1000) }
 }
@@ -87,7 +77,7 @@ test "whatever tufts its garden has, at any set height, an owner doesn't trim lo
   tufts: [(Offset, Offset, Notch); 3],
 ) {
   set_time_limit(120s)
-  var (limpet, ground) = bare_garden(number)
+  var (limpet, ground) = in_garden(30s, number: number)
   var trail = Trail(), nobody = List<Wanderer>()
   ground.turf.change_set_height(notch * 100)
   for (x, y, size) in tufts {
@@ -113,32 +103,32 @@ fn diary(edit limpet: Owner, edit ground: Rock, seconds: Int) -> List<(Activity,
 
 // Coral, a good while after she has trimmed the only tuft in her garden.
 fn after_tuft() -> (Owner, Rock) {
-  var (coral, ground) = bare_garden(14)
-  grow_tuft(edit ground, coral.plot().center, 0.7)
-  story = diary(edit coral, edit ground, 60)
+  var (limpet, ground) = in_garden(30s, number: coral)
+  grow_tuft(edit ground, limpet.plot().center, 0.7)
+  story = diary(edit limpet, edit ground, 60)
   expect story.map(entry => entry.0) == [:patrolling, :eating, :patrolling]
-  expect story[2].1 > 40 * 20 and ground.turf.eaten_by(:owner(14)) > 0
-  (coral, ground)
+  expect story[2].1 > 40 * 20 and ground.turf.eaten_by(:owner(coral)) > 0
+  (limpet, ground)
 }
 
 test "an owner that has given up on a tuft guards, and trims it again in the next tide" {
-  var (coral, ground) = after_tuft()
-  eaten = ground.turf.eaten_by(:owner(14))
-  grow_tuft(edit ground, coral.plot().center, 0.7)
+  var (limpet, ground) = after_tuft()
+  eaten = ground.turf.eaten_by(:owner(coral))
+  grow_tuft(edit ground, limpet.plot().center, 0.7)
   while ground.water.tide.number == 0 or ground.water.tide.is_rising { ground.water.step() }
-  _ = diary(edit coral, edit ground, 15)
-  expect ground.turf.eaten_by(:owner(14)) == 2 * eaten
+  _ = diary(edit limpet, edit ground, 15)
+  expect ground.turf.eaten_by(:owner(coral)) == 2 * eaten
 }
 
 test "an owner that has given up on a tuft trims at once if the rest of its garden is tall enough" {
-  var (coral, ground) = after_tuft()
+  var (limpet, ground) = after_tuft()
   ground.sow()
-  expect diary(edit coral, edit ground, 10) == [(:eating, 200)]
+  expect diary(edit limpet, edit ground, 10) == [(:eating, 200)]
 }
 
 test "an owner that has given up on a tuft poaches once it's hungry" {
-  var (coral, ground) = after_tuft()
-  grow_tuft(edit ground, coral.plot().center - vec2(11, 0), 2)
-  story = diary(edit coral, edit ground, 45)
+  var (limpet, ground) = after_tuft()
+  grow_tuft(edit ground, limpet.plot().center - vec2(11, 0), 2)
+  story = diary(edit limpet, edit ground, 45)
   expect story[..2].map(entry => entry.0) == [:patrolling, :poaching]
 }
