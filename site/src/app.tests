@@ -1,7 +1,7 @@
 // Looks in the picture for each kind of thing that the viewer watches.
 import shading { Vec2, direction, vec2 }
 import test_tabs { BrowserTab, TestColor, css, open_blank_tab, wait }
-import ./helpers { Framing, click_at, drag, framing, steer }
+import ./helpers { Framing, first_view, framing, steer }
 import ./life/fixtures { coral, figaro, floyd, mabel, odette, otis, run_for, shore_after }
 import ./life/owner { Owner }
 import ./life/places { center_of, patches_near, place_of }
@@ -59,13 +59,9 @@ fn skip(tab: BrowserTab, time: Duration) {
   wait(250ms)
 }
 
-fn color_at(tab: BrowserTab, at: Vec2) -> TestColor {
-  tab.color_at(css("canvas"), F64(at.x) * 8.0 + 24.0, F64(at.y) * 8.0 + 40.0)
-}
-
-// The same, once the view has moved.
-fn color_in(tab: BrowserTab, seen: Framing, at: Vec2) -> TestColor {
-  tab.color_at(css("canvas"), F64(seen.pixel_of(at).x), F64(seen.pixel_of(at).y))
+fn color_at(tab: BrowserTab, at: Vec2, seen: Framing = first_view) -> TestColor {
+  pixel = seen.pixel_of(at).to_f64()
+  tab.color_at(css("canvas"), pixel.x, pixel.y)
 }
 
 // Whether a place is clear of every shell and scar.
@@ -202,7 +198,7 @@ fn look_at_scratches(tab: BrowserTab) {
   seen = framing(tab, sight, scale: 46)
   contrasts = marks.map(bite => {
     (middle, aside) = (bite.from.mix(bite.to, 0.5), (bite.to - bite.from).perpendicular() * 0.17)
-    reds = [middle, middle + aside, middle - aside].map(at => color_in(tab, seen, at).r)
+    reds = [middle, middle + aside, middle - aside].map(at => color_at(tab, at, seen: seen).r)
     reds[0] - (reds[1] + reds[2]) / 2
   })
 
@@ -348,7 +344,7 @@ fn look_at_hunger_by_night(tab: BrowserTab) {
   expect_violet_on_the_hungry(tab, world)
 
   tab.set_gpu_drawing(false)
-  click_at(tab, world.owners[floyd].body.at())
+  first_view.click(tab, world.owners[floyd].body.at())
   expect tab.texts(css(".owner :is(h2, strong, p)")) == ["Floyd", "Hungry", "Poaching"]
 }
 
@@ -359,7 +355,7 @@ fn look_at_splash(tab: BrowserTab) {
   (dry, dry_elsewhere) = (color_at(tab, bare_rock), color_at(tab, elsewhere))
   expect white_around(tab, bare_rock) <= 1
 
-  click_at(tab, bare_rock)
+  first_view.click(tab, bare_rock)
   skip(tab, 250ms)
   expect white_around(tab, bare_rock) >= 4
 
@@ -374,7 +370,7 @@ fn look_at_drag(tab: BrowserTab) {
   (scar, lawn) = (shore_after(1s).owners[odette].scar.at, vec2(37, 33))
   expect is_green(color_at(tab, lawn)) and contrast_around(tab, scar) > 60
 
-  drag(tab, scar, lawn)
+  first_view.drag(tab, scar, lawn)
   skip(tab, 250ms)
   expect not is_green(color_at(tab, lawn)) and not is_green(color_at(tab, lawn - vec2(0, 2.1)))
   expect contrast_around(tab, scar) < 30
@@ -389,11 +385,11 @@ fn look_at_chosen_owner(tab: BrowserTab) {
   limpet = shore_after(1s).owners[odette]
   beside = limpet.scar.at + vec2(limpet.body.radius + 0.9, 0)
   expect color_at(tab, beside).b < 180
-  click_at(tab, limpet.scar.at)
+  first_view.click(tab, limpet.scar.at)
   skip(tab, 250ms)
   expect color_at(tab, beside).b > 230
 
-  drag(tab, limpet.scar.at, vec2(62, 36))
+  first_view.drag(tab, limpet.scar.at, vec2(62, 36))
   tab.pointer_up()
   skip(tab, 250ms)
   dot = color_at(tab, limpet.scar.at)
@@ -410,7 +406,7 @@ fn look_at_shifted_view(tab: BrowserTab) {
   (seen, shell) = (framing(tab), shore_after(1s).owners[coral].body)
   expect seen.corner != vec2(24, 40)
   for way in [vec2(1, 0), vec2(0, 1), vec2(-1, 0), vec2(0, -1)] {
-    expect color_in(tab, seen, shell.last_pose.at + way * (shell.radius + 0.9)).b > 200
+    expect color_at(tab, shell.last_pose.at + way * (shell.radius + 0.9), seen: seen).b > 200
   }
 
   seen.drag(tab, shell.at(), vec2(60, 30))

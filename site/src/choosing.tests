@@ -1,7 +1,9 @@
 // Chooses owners, and checks that they can be seen. Each check goes by the panels' own boxes.
 import shading { Vec2, vec2 }
 import test_tabs { BoundingBox, BrowserTab, becomes_true, css, wait }
-import ./helpers { Framing, choose, framing, open_fresh, open_window, play, steer, windows }
+import ./helpers {
+  Framing, choose, framing, in_every_window, middle_of, open_page, panels_of, play, steer,
+}
 import ./life/fixtures { bob, coral, figaro, odette, run_for, shore_after, truvy }
 import ./life/names { name_of }
 import ./life/places { center_of }
@@ -10,11 +12,6 @@ import ./life/shore { Shore }
 import ./life/terrain { middle }
 
 with test_tabs
-
-// The notice about WebGPU only shows when there's no picture to hide.
-fn panels_of(tab: BrowserTab) -> List<BoundingBox> {
-  tab.bounding_boxes(css(".panel:not(.no-gpu)"))
-}
 
 // Whether all of a circle on the rock is in the window and under none of these panels.
 fn shows(seen: Framing, panels: [BoundingBox], at: Vec2, radius: F32) -> Bool {
@@ -45,7 +42,8 @@ fn expect_owner_and_garden_shown(tab: BrowserTab, seen: Framing, world: Shore, n
 
 test "Coral's card doesn't hide her or her garden, and she can be dragged from where she is" {
   set_time_limit(120s)
-  (tab, world) = (open_window(1100, 700), shore_after(1s))
+  (tab, world) = (open_page(1100, 700), shore_after(1s))
+  play(tab, 1s)
   for _ in 0..15 { tab.click("Next owner") }
   expect_owner_and_garden_shown(tab, framing(tab), world, coral)
   framing(tab).drag(tab, world.owners[coral].body.at(), vec2(60, 30))
@@ -54,19 +52,20 @@ test "Coral's card doesn't hide her or her garden, and she can be dragged from w
 
 test "in any window, Next owner shows each owner and all of its garden" {
   set_time_limit(600s)
-  (tab, world) = (open_window(1100, 700, has_touch: true), shore_after(1s))
-  for (width, height) in windows {
-    tab.resize(width, height)
+  (tab, world) = (open_page(1100, 700, has_touch: true), shore_after(1s))
+  play(tab, 1s)
+  in_every_window(tab, () => {
     for number in 0..15 {
       tab.click("Next owner")
       expect_owner_and_garden_shown(tab, framing(tab), world, number)
     }
-  }
+  })
 }
 
 test "a lifted owner's scar is shown, and so is an owner that's far from its garden" {
   set_time_limit(120s)
-  tab = open_window(360, 740)
+  tab = open_page(360, 740)
+  play(tab, 1s)
   var world = shore_after(1s)
   for _ in 0..=10 { tab.click("Next owner") }
   tab.click("Lift away")
@@ -89,7 +88,7 @@ test "a lifted owner's scar is shown, and so is an owner that's far from its gar
 test "on a phone, a hungry and stranded owner's card hides neither her nor the tide gauge" {
   set_time_limit(240s)
   (width, height) = each((320, 640), (640, 360))
-  tab = open_fresh(width, height, has_touch: true)
+  tab = open_page(width, height, has_touch: true)
   tab.type("Set height", "900")
   choose(tab, "Odette")
   play(tab, 16250ms)
@@ -107,7 +106,7 @@ test "on a phone, a hungry and stranded owner's card hides neither her nor the t
   world.put_down(odette, vec2(62, 36))
   run_for(edit world, 1s)
 
-  touch(tab, framing(tab).pixel_of(world.owners[odette].body.at()))
+  framing(tab).tap(tab, world.owners[odette].body.at())
   expect_owner_shown(tab, framing(tab), world, odette)
   choose(tab, "Odette")
   expect_owner_shown(tab, framing(tab), world, odette)
@@ -129,7 +128,8 @@ test "on a phone, a hungry and stranded owner's card hides neither her nor the t
 test "at the closest zoom, each owner is shown while the bucket fills" {
   set_time_limit(240s)
   (width, height) = each((320, 640), (501, 640), (640, 360), (801, 501))
-  tab = open_window(width, height, has_touch: true)
+  tab = open_page(width, height, has_touch: true)
+  play(tab, 1s)
   var world = shore_after(1s)
   tab.focus(css("canvas"))
   for _ in 0..20 { tab.press("+") }
@@ -144,20 +144,16 @@ test "at the closest zoom, each owner is shown while the bucket fills" {
   expect_owner_shown(tab, framing(tab, scale: 46), world, figaro)
 }
 
-fn touch(tab: BrowserTab, pixel: Vec2) {
-  tab.finger_down(css("canvas"), F64(pixel.x), F64(pixel.y))
-  tab.finger_up()
-}
-
 test "a finger's tap shows an owner and its garden" {
   set_time_limit(240s)
   (width, height) = each((360, 740), (640, 360), (1100, 700))
-  (tab, world) = (open_window(width, height, has_touch: true), shore_after(1s))
+  (tab, world) = (open_page(width, height, has_touch: true), shore_after(1s))
+  play(tab, 1s)
   var tapped = 0
   for limpet in world.owners {
     seen = framing(tab)
     if not shows(seen, panels_of(tab), limpet.body.at(), 2) { continue }
-    touch(tab, seen.pixel_of(limpet.body.at()))
+    seen.tap(tab, limpet.body.at())
     expect_owner_and_garden_shown(tab, framing(tab), world, limpet.number)
     tab.click("Close")
     tapped += 1
@@ -168,7 +164,8 @@ test "a finger's tap shows an owner and its garden" {
 
 test "a finger's tap on an owner doesn't press any button that appears under it" {
   set_time_limit(240s)
-  tab = open_window(360, 740, has_touch: true)
+  tab = open_page(360, 740, has_touch: true)
+  play(tab, 1s)
   limpet = shore_after(1s).owners[odette]
   for _ in 0..8 { tab.click("Next owner") }
   card = tab.texts(css(".owner"))
@@ -180,14 +177,14 @@ test "a finger's tap on an owner doesn't press any button that appears under it"
     tab.click("Close")
     for _ in 0..20 { tab.press_in(css("canvas"), "+") }
     seen = framing(tab, sight, scale: 46)
-    pixel = vec2(F32(button.x + button.width / 2.0), F32(button.y + button.height / 2.0))
+    under_button = seen.place_under(middle_of(button))
     grip = limpet.body.at() - vec2(0, 4)
-    seen.drag(tab, grip, grip + (pixel - seen.pixel_of(limpet.body.at())) / 46)
+    seen.drag(tab, grip, grip + under_button - limpet.body.at())
     tab.pointer_up()
 
     // Any sooner, the page would ignore a press on the button as the second half of a double one.
     wait(2s)
-    touch(tab, pixel)
+    seen.tap(tab, under_button)
     expect tab.texts(css(".owner")) == card
   }
 }
@@ -195,7 +192,8 @@ test "a finger's tap on an owner doesn't press any button that appears under it"
 test "Enter shows the owner that's in the sight, and its garden, even if it's held down" {
   set_time_limit(240s)
   (width, height) = each((320, 640), (640, 360), (1100, 700))
-  (tab, world) = (open_window(width, height), shore_after(1s))
+  (tab, world) = (open_page(width, height), shore_after(1s))
+  play(tab, 1s)
   tab.press_in("Pause", "shift+tab")
   var sight = middle
   for number in [figaro, coral] {
@@ -209,30 +207,31 @@ test "Enter shows the owner that's in the sight, and its garden, even if it's he
 
 test "a tap on an owner where nothing would be hidden doesn't move the view" {
   set_time_limit(120s)
-  (tab, world) = (open_window(1100, 700), shore_after(1s))
+  (tab, world) = (open_page(1100, 700), shore_after(1s))
+  play(tab, 1s)
   seen = framing(tab)
-  seen.point_at(tab, world.owners[odette].body.at())
-  tab.pointer_down()
-  tab.pointer_up()
+  seen.click(tab, world.owners[odette].body.at())
   expect tab.texts(css(".owner h2")) == ["Odette"]
   expect framing(tab) == seen
 }
 
 test "once the viewer has zoomed in, a tap leaves the view alone though the garden is cut off" {
   set_time_limit(120s)
-  (tab, world) = (open_window(1100, 700), shore_after(1s))
+  (tab, world) = (open_page(1100, 700), shore_after(1s))
+  play(tab, 1s)
   tab.focus(css("canvas"))
   for _ in 0..20 { tab.press("+") }
   seen = framing(tab, scale: 46)
   expect not shows(seen, [], world.owners[odette].plot().center - vec2(0, 6), 0.7)
-  touch(tab, seen.pixel_of(world.owners[odette].body.at()))
+  seen.tap(tab, world.owners[odette].body.at())
   expect tab.texts(css(".owner h2")) == ["Odette"]
   expect framing(tab, scale: 46) == seen
 }
 
 test "an owner isn't shown under a toast" {
   set_time_limit(120s)
-  tab = open_window(320, 640)
+  tab = open_page(320, 640)
+  play(tab, 1s)
   tab.click("Next owner")
   tab.click("Lift away")
   tab.click("10×")

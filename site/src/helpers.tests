@@ -1,42 +1,37 @@
-// What the page's tests share. Most use a window of 912 by 608 pixels, in which a patch is 8 pixels
-// wide and the grid begins at (24, 40).
+// What the page's tests share.
 import shading { Vec2, vec2 }
 import test_tabs { BoundingBox, BrowserTab, becomes_true, css, open_blank_tab, wait }
 import ./life/terrain { middle }
 
-// The controls work without a GPU, and are much quicker to test that way.
-pub fn open_panels() -> BrowserTab {
-  tab = open_blank_tab()
-  tab.resize(912, 608)
-  tab.set_frame_rate(4)
-  tab.visit("/")
-  wait(1s)
-  tab
-}
-
 // The smallest windows that the page is for, some common ones, and those on each side of the widths
 // and heights at which its styles change.
-pub const windows: List<(Int, Int)> = [
+const windows: List<(Int, Int)> = [
   (320, 640), (360, 740), (500, 640), (501, 640), (640, 360), (640, 500), (640, 501), (700, 360),
   (701, 360), (701, 501), (800, 501), (801, 360), (801, 501), (844, 390), (768, 1024), (1100, 700),
   (1920, 1080), (2400, 360), (320, 1400), (639, 640), (640, 700), (801, 700),
 ]
 
-// Opens the page and pauses it.
-pub fn open_window(width: Int, height: Int, has_touch: Bool = false) -> BrowserTab {
-  tab = open_fresh(width, height, has_touch)
-  play(tab, 1s)
-  tab
+pub fn in_every_window(tab: BrowserTab, check: fn()) {
+  for (width, height) in windows {
+    tab.resize(width, height)
+    check()
+  }
 }
 
-// The same, but it's paused before its first tick.
-pub fn open_fresh(width: Int = 912, height: Int = 608, has_touch: Bool = false) -> BrowserTab {
+// Opens the page, which has yet to tick. It has no GPU, since the controls work without one and are
+// much quicker to test that way.
+pub fn open_page(
+  width: Int = 912,
+  height: Int = 608,
+  has_touch: Bool = false,
+  is_paused: Bool = true,
+) -> BrowserTab {
   tab = open_blank_tab()
   if has_touch { tab.add_touch_screen() }
   tab.resize(width, height)
   tab.set_frame_rate(4)
   tab.visit("/")
-  tab.click("Pause")
+  if is_paused { tab.click("Pause") }
   tab
 }
 
@@ -48,6 +43,21 @@ pub fn choose(tab: BrowserTab, name: Str) {
   }
 
   panic("{name} isn't on the shore")
+}
+
+// Chooses this many more owners in turn, and lifts each away.
+pub fn lift_owners(tab: BrowserTab, count: Int) {
+  for _ in 0..count {
+    tab.click("Next owner")
+    tab.click("Lift away")
+  }
+}
+
+// Closes the card, which brings back the hints, and shows the one for the keys too.
+pub fn show_hints(tab: BrowserTab) {
+  tab.click("Close")
+  tab.press_in("Pause", "shift+tab")
+  expect tab.is_visible(css(".keys"))
 }
 
 // Lets a paused shore run at top speed, for a whole number of its frames of 2.5 seconds.
@@ -70,6 +80,15 @@ pub fn play(tab: BrowserTab, time: Duration) {
   tab.click("Pause")
 }
 
+// The notice about WebGPU only shows when there's no picture to hide.
+pub fn panels_of(tab: BrowserTab) -> List<BoundingBox> {
+  tab.bounding_boxes(css(".panel:not(.no-gpu)"))
+}
+
+pub fn middle_of(box: BoundingBox) -> Vec2 {
+  vec2(F32(box.x + box.width / 2.0), F32(box.y + box.height / 2.0))
+}
+
 pub fn is_inside(inner: BoundingBox, outer: BoundingBox) -> Bool {
   outer.x <= inner.x <= outer.x + outer.width - inner.width
     and outer.y <= inner.y <= outer.y + outer.height - inner.height
@@ -79,6 +98,11 @@ pub fn is_inside(inner: BoundingBox, outer: BoundingBox) -> Bool {
 pub data Framing { window: Vec2, corner: Vec2, scale: F32 }
 
 pub fn Framing.pixel_of(self, at: Vec2) -> Vec2 { @corner + at * @scale }
+
+pub fn Framing.place_under(self, pixel: Vec2) -> Vec2 { (pixel - @corner) / @scale }
+
+// How a window of the usual size shows the rock, until the view moves.
+pub const first_view: Framing = Framing { window: vec2(912, 608), corner: vec2(24, 40), scale: 8 }
 
 // The page places the keys' sight even while that's hidden, which tells how the view has shifted.
 // The scale is the one that the page opens with, unless the test has zoomed and gives another.
@@ -96,29 +120,36 @@ fn pixels_in(style: Str, property: Str) -> F32 {
 }
 
 pub fn Framing.point_at(self, tab: BrowserTab, at: Vec2) {
-  tab.point_at(css("canvas"), F64(@pixel_of(at).x), F64(@pixel_of(at).y))
+  pixel = @pixel_of(at).to_f64()
+  tab.point_at(css("canvas"), pixel.x, pixel.y)
 }
 
+pub fn Framing.click(self, tab: BrowserTab, at: Vec2) {
+  @point_at(tab, at)
+  tab.pointer_down()
+  tab.pointer_up()
+}
+
+// This doesn't let go.
 pub fn Framing.drag(self, tab: BrowserTab, from: Vec2, to: Vec2) {
   @point_at(tab, from)
   tab.pointer_down()
   @point_at(tab, to)
 }
 
-pub fn point_at(tab: BrowserTab, at: Vec2) {
-  tab.point_at(css("canvas"), F64(at.x) * 8.0 + 24.0, F64(at.y) * 8.0 + 40.0)
+pub fn Framing.finger_down(self, tab: BrowserTab, at: Vec2, finger: Int = 1) {
+  pixel = @pixel_of(at).to_f64()
+  tab.finger_down(css("canvas"), pixel.x, pixel.y, finger: finger)
 }
 
-pub fn click_at(tab: BrowserTab, at: Vec2) {
-  point_at(tab, at)
-  tab.pointer_down()
-  tab.pointer_up()
+pub fn Framing.finger_move(self, tab: BrowserTab, to: Vec2, finger: Int = 1) {
+  pixel = @pixel_of(to).to_f64()
+  tab.finger_move(css("canvas"), pixel.x, pixel.y, finger: finger)
 }
 
-pub fn drag(tab: BrowserTab, from: Vec2, to: Vec2) {
-  point_at(tab, from)
-  tab.pointer_down()
-  point_at(tab, to)
+pub fn Framing.tap(self, tab: BrowserTab, at: Vec2) {
+  @finger_down(tab, at)
+  tab.finger_up()
 }
 
 // The sight begins in the middle of the rock, and each press moves it two patches. Returns where

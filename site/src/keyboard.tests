@@ -1,14 +1,15 @@
 // Does with the keys each thing that a pointer can do on the rock.
 import shading { vec2 }
-import test_tabs { BrowserTab, css }
-import ./helpers { click_at, open_panels, steer }
+import test_tabs { BrowserTab, css, wait }
+import ./helpers { first_view, open_page, steer }
 import ./life/fixtures { mabel, pearl, shore_after }
 import ./life/terrain { middle }
 
 with test_tabs
 
-fn open_paused() -> BrowserTab {
-  tab = open_panels()
+fn with_keys_on_rock() -> BrowserTab {
+  tab = open_page(is_paused: false)
+  wait(1s)
   tab.press_in("Pause", "enter")
   tab.press("shift+tab")
   expect tab.is_focused(css("canvas"))
@@ -17,7 +18,7 @@ fn open_paused() -> BrowserTab {
 
 test "the arrows move a sight, which shows only while the keys are on the rock" {
   set_time_limit(120s)
-  tab = open_paused()
+  tab = with_keys_on_rock()
   steer(tab, middle, vec2(60, 29))
   sight = tab.bounding_box(css(".sight"))
   expect (sight.x + sight.width / 2.0, sight.y + sight.height / 2.0) == (504.0, 272.0)
@@ -28,7 +29,7 @@ test "the arrows move a sight, which shows only while the keys are on the rock" 
 
 test "Enter meets the owner that's in the sight, or else splashes there" {
   set_time_limit(120s)
-  tab = open_paused()
+  tab = with_keys_on_rock()
   world = shore_after(1s)
   limpet = world.owners[pearl]
   steer(tab, middle, limpet.body.at())
@@ -43,7 +44,7 @@ test "Enter meets the owner that's in the sight, or else splashes there" {
 
 test "Space picks an owner up, and lets it go on the rock or over the sea" {
   set_time_limit(120s)
-  tab = open_paused()
+  tab = with_keys_on_rock()
   var world = shore_after(1s)
   start = world.owners[pearl].body.at()
   steer(tab, middle, start)
@@ -65,18 +66,16 @@ test "Space picks an owner up, and lets it go on the rock or over the sea" {
 
 test "the keys zoom in on the sight, and out again" {
   set_time_limit(120s)
-  tab = open_paused()
+  tab = with_keys_on_rock()
   world = shore_after(1s)
   steer(tab, middle, world.owners[pearl].body.at())
   for _ in 0..12 { tab.press("+") }
 
   // Pearl now fills the middle of the window.
-  tab.point_at(css("canvas"), 456.0, 340.0)
-  tab.pointer_down()
-  tab.pointer_up()
+  first_view.click(tab, first_view.place_under(vec2(456, 340)))
   expect tab.texts(css(".owner h2")) == ["Pearl"]
 
   tab.press("0")
-  click_at(tab, world.owners[mabel].body.at())
+  first_view.click(tab, world.owners[mabel].body.at())
   expect tab.texts(css(".owner h2")) == ["Mabel"]
 }

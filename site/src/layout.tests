@@ -1,7 +1,7 @@
 // Measures the panels in windows of many shapes.
 import shading { vec2 }
 import test_tabs { BrowserTab, css }
-import ./helpers { choose, framing, is_inside, open_fresh, open_window, play, race, windows }
+import ./helpers { choose, framing, in_every_window, is_inside, lift_owners, open_page, play, race }
 import ./life/fixtures { figaro, pearl, shore_after }
 import ./life/names { name_of }
 import ./life/owner { Owner }
@@ -22,7 +22,8 @@ fn strand_pearl(tab: BrowserTab) {
 
 test "on a sideways phone, the card leaves the tide gauge clear, even with Moisture left" {
   set_time_limit(120s)
-  tab = open_window(640, 360)
+  tab = open_page(640, 360)
+  play(tab, 1s)
   strand_pearl(tab)
   expect not tab.bounding_box(css(".owner")).overlaps(tab.bounding_box(css(".tide")))
 
@@ -57,28 +58,22 @@ fn expect_nothing_covered(tab: BrowserTab) {
 
 test "in any window, no panel covers another, and the card shows all that's on it" {
   set_time_limit(240s)
-  tab = open_window(1100, 700, has_touch: each(false, true))
+  tab = open_page(1100, 700, has_touch: each(false, true))
+  play(tab, 1s)
   strand_pearl(tab)
 
   // Everyone else may be in the bucket.
   if each(false, true) {
-    for _ in 0..14 {
-      tab.click("Next owner")
-      tab.click("Lift away")
-    }
-
+    lift_owners(tab, 14)
     tab.click("Next owner")
   }
 
-  for (width, height) in windows {
-    tab.resize(width, height)
-    expect_nothing_covered(tab)
-  }
+  in_every_window(tab, () => expect_nothing_covered(tab))
 }
 
 test "in tide 10 on a sideways touch screen, Figaro's card leaves the gauge and its bar clear" {
   set_time_limit(240s)
-  tab = open_fresh(740, 360, has_touch: true)
+  tab = open_page(740, 360, has_touch: true)
   choose(tab, "Figaro")
   race(tab, 380s)
   expect tab.texts(css(".tide > :is(strong, span)")) == ["Tide 10", "High water in 28 s"]
@@ -97,7 +92,7 @@ test "in tide 10 on a sideways touch screen, Figaro's card leaves the gauge and 
 
 test "in any window, the gauge is clear of every panel while it has the most to say" {
   set_time_limit(1800s)
-  tab = open_fresh(1100, 700, has_touch: true)
+  tab = open_page(1100, 700, has_touch: true)
   var tide = Shore.established().rock.water.tide, ticks = 0
   while tide.number < 99 {
     tide.step()
@@ -115,17 +110,11 @@ test "in any window, the gauge is clear of every panel while it has the most to 
   tab.pointer_up()
   play(tab, 1s)
   expect tab.is_visible("Moisture left") and tab.is_visible("In the bucket")
-  for (width, height) in windows {
-    tab.resize(width, height)
-    expect_nothing_covered(tab)
-  }
+  in_every_window(tab, () => expect_nothing_covered(tab))
 
   // Without the card, the hints are back.
   tab.click("Close")
   tab.press_in("Pause", "shift+tab")
   expect tab.is_visible(css(".keys"))
-  for (width, height) in windows {
-    tab.resize(width, height)
-    expect_gauge_clear(tab)
-  }
+  in_every_window(tab, () => expect_gauge_clear(tab))
 }

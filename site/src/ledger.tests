@@ -1,6 +1,6 @@
 // Reads the ledger, and measures its rows in windows of many shapes.
 import test_tabs { BrowserTab, css, wait }
-import ./helpers { is_inside, open_fresh, race, windows }
+import ./helpers { in_every_window, is_inside, lift_owners, open_page, race }
 
 with test_tabs
 
@@ -16,7 +16,7 @@ fn expect_rows_whole(tab: BrowserTab) {
 
 test "on the smallest phone, Marcel's row is whole, and Sweeney has the most evictions" {
   set_time_limit(240s)
-  tab = open_fresh(320, 640, has_touch: each(false, true))
+  tab = open_page(320, 640, has_touch: each(false, true))
   tab.click("Ledger")
   expect tab.texts(css("tbody tr")).has("Marcel 267 83 0 1")
   expect_rows_whole(tab)
@@ -49,21 +49,16 @@ fn expect_figures_labeled(tab: BrowserTab) {
 }
 
 fn expect_whole_in_any_window(tab: BrowserTab) {
-  for (width, height) in windows {
-    tab.resize(width, height)
+  in_every_window(tab, () => {
     expect_rows_whole(tab)
     expect_figures_labeled(tab)
-  }
+  })
 }
 
 test "in any window, every row is whole once all the first owners have gone" {
   set_time_limit(600s)
-  tab = open_fresh(has_touch: each(false, true))
-  for _ in 0..15 {
-    tab.click("Next owner")
-    tab.click("Lift away")
-  }
-
+  tab = open_page(has_touch: each(false, true))
+  lift_owners(tab, 15)
   race(tab, 162.5s)
   tab.click("Ledger")
   expect tab.count(css(".gone")) == 15
@@ -73,7 +68,7 @@ test "in any window, every row is whole once all the first owners have gone" {
 // This takes minutes, so it's only tried with a touch screen, where the text is larger.
 test "after 40 minutes at 0.9 mm, each column sorts on a phone, and every row is whole" {
   set_time_limit(1800s)
-  tab = open_fresh(320, 640, has_touch: true)
+  tab = open_page(320, 640, has_touch: true)
   tab.type("Set height", "900")
   race(tab, 40m)
   tab.click("Ledger")
@@ -94,7 +89,7 @@ fn totals(tab: BrowserTab) -> List<Text> { tab.texts(css(".totals dd")) }
 
 test "the ledger's figures hold still while it's open, and are fresh when it's opened again" {
   set_time_limit(120s)
-  tab = open_fresh()
+  tab = open_page()
   tab.click("10×")
   tab.click("Ledger")
   at_first = totals(tab)
@@ -112,7 +107,7 @@ test "the ledger's figures hold still while it's open, and are fresh when it's o
 
 test "after 10 minutes at 0.1 mm, Truvy has eaten most, and only Delilah and Odette have poached" {
   set_time_limit(600s)
-  tab = open_fresh()
+  tab = open_page()
   tab.type("Set height", "100")
   race(tab, 10m)
   tab.click("Ledger")
@@ -130,7 +125,7 @@ test "after 10 minutes at 0.1 mm, Truvy has eaten most, and only Delilah and Ode
 
 test "after 30 minutes at 0.9 mm, the ledger has 23 rows, and 8 of those owners have gone" {
   set_time_limit(1800s)
-  tab = open_fresh()
+  tab = open_page()
   tab.type("Set height", "900")
   race(tab, 30m)
   tab.click("Ledger")

@@ -1,7 +1,7 @@
 // Reads the page's text, and works its controls.
 import shading { vec2 }
 import test_tabs { BrowserTab, becomes_true, css, open_blank_tab, open_tab, wait }
-import ./helpers { click_at, drag, open_panels, point_at, race_until }
+import ./helpers { first_view, lift_owners, open_page, race_until }
 import ./life/fixtures { figaro, pearl, run_for, shore_after, sweeney }
 import ./life/names { name_of }
 import ./panels/words
@@ -14,7 +14,8 @@ test "a browser with no GPU is told what it needs" {
 
 test "the gauge follows the tide, at the speed that's chosen" {
   set_time_limit(120s)
-  tab = open_panels()
+  tab = open_page(is_paused: false)
+  wait(1s)
   expect tab.texts(css(".tide > :is(strong, span)")) == ["Tide 4", "High water in 17 s"]
 
   tab.click("Pause")
@@ -28,7 +29,8 @@ test "the gauge follows the tide, at the speed that's chosen" {
 
 test "the slider changes the set height" {
   set_time_limit(120s)
-  tab = open_panels()
+  tab = open_page(is_paused: false)
+  wait(1s)
   expect tab.texts(css("output")) == ["0.5 mm"]
   tab.type("Set height", "200")
   expect tab.texts(css("output")) == ["0.2 mm"]
@@ -36,8 +38,9 @@ test "the slider changes the set height" {
 
 test "an owner that's let go over the sea waits in the bucket until it's put back" {
   set_time_limit(120s)
-  tab = open_panels()
-  drag(tab, shore_after(1s).owners[pearl].body.at(), vec2(2, 33))
+  tab = open_page(is_paused: false)
+  wait(1s)
+  first_view.drag(tab, shore_after(1s).owners[pearl].body.at(), vec2(2, 33))
   expect not tab.is_visible("In the bucket")
   tab.pointer_up()
   expect tab.is_visible("In the bucket")
@@ -47,8 +50,9 @@ test "an owner that's let go over the sea waits in the bucket until it's put bac
 
 test "tapping an owner opens its card, from which it can be lifted away" {
   set_time_limit(120s)
-  tab = open_panels()
-  click_at(tab, shore_after(1s).owners[pearl].body.at())
+  tab = open_page(is_paused: false)
+  wait(1s)
+  first_view.click(tab, shore_after(1s).owners[pearl].body.at())
   wait(10s)
   world = shore_after(11s)
   limpet = world.owners[pearl]
@@ -78,8 +82,8 @@ test "tapping an owner opens its card, from which it can be lifted away" {
 
 test "the card's Splash gives an owner 15 seconds more, even when it's far from its scar" {
   set_time_limit(120s)
-  tab = open_panels()
-  wait(12s)
+  tab = open_page(is_paused: false)
+  wait(13s)
   tab.click("Pause")
   world = shore_after(13s)
   limpet = world.owners[sweeney]
@@ -94,7 +98,8 @@ test "the card's Splash gives an owner 15 seconds more, even when it's far from 
 
 test "the ledger lists the owners by what they've eaten, and its totals add up" {
   set_time_limit(120s)
-  tab = open_panels()
+  tab = open_page(is_paused: false)
+  wait(1s)
   tab.click("Ledger")
   turf = shore_after(1s).rock.turf
   eaten = List.filled_by(15, owner => turf.eaten_by(:owner(owner)) / 1000).sorted().reversed()
@@ -163,12 +168,9 @@ test "an owner that has been succeeded keeps its row in the ledger, and its heir
 
 test "the ledger shows all of its rows when there are many, however it's sorted" {
   set_time_limit(240s)
-  tab = open_panels()
-  for _ in 0..15 {
-    tab.click("Next owner")
-    tab.click("Lift away")
-  }
-
+  tab = open_page(is_paused: false)
+  wait(1s)
+  lift_owners(tab, 15)
   race_until(tab, () => not tab.is_visible("In the bucket"))
   expect read_ledger(tab).size == 30
 
@@ -180,9 +182,9 @@ test "the ledger shows all of its rows when there are many, however it's sorted"
 
 test "the page tells the story of an owner that's stranded, and of its heir" {
   set_time_limit(120s)
-  tab = open_panels()
-  wait(46s)
-  drag(tab, shore_after(47s).owners[pearl].body.at(), vec2(85, 30))
+  tab = open_page(is_paused: false)
+  wait(47s)
+  first_view.drag(tab, shore_after(47s).owners[pearl].body.at(), vec2(85, 30))
   tab.pointer_up()
   wait(11s)
   expect not tab.is_visible("Pearl dried out on the way home.")
@@ -197,10 +199,10 @@ test "the page tells the story of an owner that's stranded, and of its heir" {
 
 test "an owner that dies under the pointer isn't picked up" {
   set_time_limit(120s)
-  tab = open_panels()
-  wait(46s)
+  tab = open_page(is_paused: false)
+  wait(47s)
   var world = shore_after(47s)
-  drag(tab, world.owners[pearl].body.at(), vec2(80, 15))
+  first_view.drag(tab, world.owners[pearl].body.at(), vec2(80, 15))
   expect tab.count(css(".grabbing")) == 1
   tab.pointer_up()
   wait(11s)
@@ -208,20 +210,21 @@ test "an owner that dies under the pointer isn't picked up" {
   world.lift(pearl)
   world.put_down(pearl, vec2(80, 15))
   run_for(edit world, 11s)
-  point_at(tab, world.owners[pearl].body.at())
+  first_view.point_at(tab, world.owners[pearl].body.at())
   tab.pointer_down()
   expect tab.count(css(".can-grab")) == 1
   wait(2s)
   expect tab.is_visible("Pearl dried out on the way home.")
-  point_at(tab, world.owners[pearl].scar.at)
+  first_view.point_at(tab, world.owners[pearl].scar.at)
   expect tab.count(css(".grabbing")) == 0
 }
 
 test "an owner that's put back in the middle of a drag leaves the hand" {
   set_time_limit(120s)
-  tab = open_panels()
+  tab = open_page(is_paused: false)
+  wait(1s)
   tab.click("Next owner")
-  drag(tab, shore_after(1s).owners[figaro].body.at(), vec2(30, 20))
+  first_view.drag(tab, shore_after(1s).owners[figaro].body.at(), vec2(30, 20))
   expect tab.count(css(".grabbing")) == 1
   tab.press_in("Put back", "enter")
   expect tab.count(css(".grabbing")) == 0

@@ -1,7 +1,7 @@
 // Drags and pinches on the rock, with a mouse or with fingers.
 import shading { vec2 }
 import test_tabs { css, wait }
-import ./helpers { choose, framing, open_fresh }
+import ./helpers { choose, framing, open_page }
 import ./life/fixtures { pearl }
 import ./life/shore { Shore }
 
@@ -9,7 +9,7 @@ with test_tabs
 
 test "a pinch that begins on Odette zooms in, and doesn't lift, choose or splash her" {
   set_time_limit(120s)
-  tab = open_fresh(has_touch: true)
+  tab = open_page(has_touch: true)
   before = framing(tab)
   first = before.pixel_of(vec2(49.6, 30.2)).to_f64()
   tab.finger_down(css("canvas"), first.x, first.y)
@@ -32,7 +32,7 @@ test "a pinch that begins on Odette zooms in, and doesn't lift, choose or splash
 
 test "Pearl stays in the hand until June takes her plot, and then there's nobody to let go" {
   set_time_limit(120s)
-  tab = open_fresh()
+  tab = open_page()
   choose(tab, "Pearl")
   tab.click("10×")
   framing(tab).drag(tab, Shore.established().owners[pearl].body.at(), vec2(50, 30))
@@ -51,7 +51,7 @@ test "Pearl stays in the hand until June takes her plot, and then there's nobody
 
 test "let go over her own card, Odette lands on the rock that's under it" {
   set_time_limit(120s)
-  tab = open_fresh()
+  tab = open_page()
   choose(tab, "Odette")
   seen = framing(tab)
   (pixel, card) = (seen.pixel_of(vec2(80, 48)).to_f64(), tab.bounding_box(css(".owner")))

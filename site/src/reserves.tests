@@ -1,9 +1,8 @@
 // Reads what the panels say about the owners' reserves, from a page that has yet to tick.
 import test_tabs { BrowserTab, css }
-import ./helpers { choose, open_fresh, play, race, race_until }
+import ./helpers { choose, open_page, play, race, race_until }
 import ./life/fixtures { bob, buzz, odette, pearl, run_for, shore_after }
 import ./life/names { name_of }
-import ./life/shore { Shore }
 
 with test_tabs
 
@@ -21,7 +20,7 @@ fn poached(tab: BrowserTab) -> List<Int> {
 
 test "when the page opens, each card gives a reserve, and nobody is hungry or has poached" {
   set_time_limit(120s)
-  tab = open_fresh()
+  tab = open_page()
   var figures = List<Text?>()
   for _ in 0..15 {
     tab.click("Next owner")
@@ -42,7 +41,7 @@ test "when the page opens, each card gives a reserve, and nobody is hungry or ha
 
 test "at 0.9 mm, Odette's card says Hungry once her reserve is under 30 mg" {
   set_time_limit(120s)
-  tab = open_fresh()
+  tab = open_page()
   tab.type("Set height", "900")
   choose(tab, "Odette")
   play(tab, 16s)
@@ -53,7 +52,7 @@ test "at 0.9 mm, Odette's card says Hungry once her reserve is under 30 mg" {
 
 test "Pearl's reserve keeps in the bucket, and June's starts full" {
   set_time_limit(240s)
-  tab = open_fresh()
+  tab = open_page()
   choose(tab, "Pearl")
   tab.click("Lift away")
   race_until(tab, () => tab.is_visible("Pearl's garden is open rock again."))
@@ -69,7 +68,7 @@ test "Pearl's reserve keeps in the bucket, and June's starts full" {
 
 test "Buzz starves after 97.75 s on a dry scar, and his garden passes to Kip" {
   set_time_limit(240s)
-  tab = open_fresh()
+  tab = open_page()
   choose(tab, "Buzz")
 
   // He's in the bucket for the first of each pair, which takes in all the time that his scar is
@@ -98,7 +97,7 @@ test "Buzz starves after 97.75 s on a dry scar, and his garden passes to Kip" {
 
 test "the ledger sorts by what each owner has poached, and a gone owner keeps its figure" {
   set_time_limit(240s)
-  tab = open_fresh()
+  tab = open_page()
   tab.type("Set height", "900")
   choose(tab, "Odette")
   race(tab, 100s)

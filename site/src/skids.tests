@@ -1,13 +1,13 @@
 // Reads Floyd's card through his skid, from a page that has yet to tick.
 import test_tabs { BrowserTab, css, wait }
-import ./helpers { choose, open_fresh, play, race }
+import ./helpers { choose, open_page, play, race }
 import ./life/fixtures { floyd, one_tick, shore_after }
 
 with test_tabs
 
 // Chooses Floyd, and pauses in the tick in which Odette catches him.
 fn open_at_catch() -> BrowserTab {
-  tab = open_fresh()
+  tab = open_page()
   choose(tab, "Floyd")
   race(tab, 222.5s)
 

@@ -1,21 +1,13 @@
 // Measures the toasts among the panels.
 import shading { vec2 }
 import test_tabs { BrowserTab, css }
-import ./helpers { framing, is_inside, open_fresh, play, race, windows }
+import ./helpers {
+  framing, in_every_window, is_inside, lift_owners, open_page, play, race, show_hints,
+}
 import ./life/fixtures { vidal }
 import ./life/shore { Shore }
 
 with test_tabs
-
-// Lifts this many more owners away, and chooses the next.
-fn lift_owners(tab: BrowserTab, count: Int) {
-  for _ in 0..count {
-    tab.click("Next owner")
-    tab.click("Lift away")
-  }
-
-  tab.click("Next owner")
-}
 
 // The notice about WebGPU only shows when there's no picture to watch.
 fn expect_toasts_clear(tab: BrowserTab, newest: Str) {
@@ -30,8 +22,9 @@ fn expect_toasts_clear(tab: BrowserTab, newest: Str) {
 
 test "when four gardens lapse, Mabel's toast is shown whole, and none covers a panel or the ledger" {
   set_time_limit(240s)
-  tab = open_fresh(has_touch: each(false, true))
+  tab = open_page(has_touch: each(false, true))
   lift_owners(tab, 4)
+  tab.click("Next owner")
   race(tab, 122.5s)
   expect tab.texts(css(".owner h2")) == ["Vidal"]
   for (width, height) in [(320, 640), (640, 360), (844, 390), (1100, 700)] {
@@ -47,23 +40,14 @@ test "when four gardens lapse, Mabel's toast is shown whole, and none covers a p
 }
 
 fn expect_clear_in_any_window(tab: BrowserTab, newest: Str) {
-  for (width, height) in windows {
-    tab.resize(width, height)
-    expect_toasts_clear(tab, newest)
-  }
-}
-
-// Closes the card, which brings back the hints, and shows the one for the keys too.
-fn show_hints(tab: BrowserTab) {
-  tab.click("Close")
-  tab.press_in("Pause", "shift+tab")
-  expect tab.is_visible(css(".keys"))
+  in_every_window(tab, () => expect_toasts_clear(tab, newest))
 }
 
 test "in any window, whichever panels are open, the newest toast shows and none covers a panel" {
   set_time_limit(600s)
-  tab = open_fresh(1100, 700, has_touch: each(false, true))
+  tab = open_page(1100, 700, has_touch: each(false, true))
   lift_owners(tab, 4)
+  tab.click("Next owner")
   race(tab, 120s)
 
   // Vidal is stranded, which gives him the tallest of cards.
@@ -82,6 +66,7 @@ test "in any window, whichever panels are open, the newest toast shows and none 
   expect not tab.is_visible("In the bucket")
   expect_clear_in_any_window(tab, heir)
   lift_owners(tab, 15)
+  tab.click("Next owner")
   expect_clear_in_any_window(tab, heir)
   show_hints(tab)
   expect_clear_in_any_window(tab, heir)
