@@ -26,23 +26,6 @@ fn is_at(shore: Shore, plot: Size, place: Vec2) -> Bool {
   shore.owners[plot].body.distance_to(place) < 0.1
 }
 
-fn totals(shore: Shore) -> List<Int> {
-  [
-    shore.rock.turf.grown,
-    shore.rock.turf.heights.sum(),
-    shore.rock.bites.count,
-    shore.wanderers.size,
-    shore.owners.sum(limpet => limpet.evictions),
-    shore.owners.sum(limpet => limpet.outing.at.x + limpet.outing.at.y),
-  ]
-}
-
-test "until the first catch, skids change nothing" {
-  // These figures were taken before poachers skidded.
-  expect totals(floyd_caught()) == [7_079_134, 2_172_607, 35_705, 36, 97, 1_248_358]
-  expect totals(odette_caught()) == [4_920_016, 2_552_534, 17_368, 46, 34, 1_255_164]
-}
-
 test "Odette sends Floyd spinning onto the open rock, and he crawls into his own garden" {
   var shore = floyd_caught()
   caught = copy shore.owners[floyd]

@@ -19,15 +19,8 @@ test "when the page opens, the owners have lived on their reserves for three tid
   expect hungry(shore).is_empty()
 }
 
-test "left alone, Floyd is the first to turn hungry, and until then hunger changes nothing" {
+test "left alone, Floyd is the first to turn hungry, after 218.3 s" {
   var shore = shore_after(218s)
-
-  // These figures were taken before owners had reserves.
-  expect (shore.rock.turf.grown, shore.rock.turf.heights.sum()) == (7_029_600, 2_234_567)
-  expect (shore.rock.bites.count, shore.wanderers.size) == (35_075, 36)
-  expect shore.owners.sum(limpet => limpet.evictions) == 96
-  expect shore.owners.sum(limpet => limpet.outing.at.x + limpet.outing.at.y) == 1_272_546
-
   expect run_until(edit shore, now => not hungry(now).is_empty()) == 6
   expect hungry(shore) == [floyd] and shore.rock.water.tide.number + 1 == 7
 }

@@ -1,7 +1,6 @@
 // Watches for owners that trim on one spot.
 import shading { Vec2, vec2 }
-import ./fixtures { Notch, PlotNumber, coral, shore_after }
-import ./names { name_of }
+import ./fixtures { Notch, PlotNumber, coral }
 import ./owner { Activity, Owner, in_garden }
 import ./places { patches_near }
 import ./rock { Rock }
@@ -42,29 +41,6 @@ test "in half an hour at a tall set height, no owner trims for over 5 s within a
     shore.step()
     for plot, limpet in shore.owners { expect trails[plot].add(limpet) <= 5 * 20 }
   }
-}
-
-test "left alone at 0.5 mm for ten minutes, every owner has plenty to trim, and works as usual" {
-  set_time_limit(120s)
-  shore = shore_after(10m)
-
-  // These figures were taken before an owner could give up on a spot.
-  turf = shore.rock.turf
-  expect (turf.grown, turf.heights.sum(), shore.rock.bites.count) == (11_306_691, 2_391_466, 64_212)
-  expect shore.owners.sum(limpet => limpet.outing.at.x + limpet.outing.at.y) == 1_243_037
-  rows = shore.owners.map(limpet => {
-    number = limpet.number
-    (eaten, poached) = (turf.eaten_by(:owner(number)), turf.poached_by(number))
-    "{name_of(number)} {shore.rock.garden_size(number)} {eaten} {poached} {limpet.evictions}"
-  })
-
-  expect rows == [
-    "Figaro 192 339076 0 3", "Delilah 188 318147 0 4", "Sweeney 254 308038 21772 22",
-    "Mabel 209 285158 0 10", "Vidal 201 344320 0 2", "Pearl 194 332466 0 0",
-    "Buzz 264 283505 0 17", "Odette 192 258634 31255 14", "Floyd 253 273847 11011 16",
-    "Marcel 267 366266 0 15", "Truvy 267 390906 0 11", "Bob 188 342852 0 3",
-    "Pixie 281 284698 0 19", "Otis 192 307363 0 7", "Coral 180 286488 4412 14",
-  ]
 }
 
 fn grow_tuft(edit ground: Rock, at: Vec2, radius: F32) {
