@@ -5,22 +5,23 @@ import shading { Vec2, vec2 }
 import ../rules/grid { patch_count }
 import ../rules/turf { Animal }
 import ../rules/water { Water }
-import ./fixtures { Notch, buzz, floyd, odette, pixie }
+import ./fixtures { Notch, PlotNumber, buzz, figaro, floyd, odette, pixie }
 import ./owner { Owner, adult_radius }
 import ./places { center_of, patch_at }
 import ./shore { Shore }
 import ./trimming { Trail }
 
-// Few plots are meddled with, so that the steps often meet the same owner.
-type PlotNumber = Int where 6 <= it <= 8
 type Offset = Int where -8 <= it <= 8
 
-// A splash is aimed from the plot's owner, and a drag from its scar.
+// A splash is aimed from the plot's owner, and a drag from its scar. The last two go anywhere on
+// the grid or off it, and `put_down` doesn't lift the owner first.
 type Meddling =
   | splash(PlotNumber, Offset, Offset)
   | drag(PlotNumber, Offset, Offset)
   | lift(PlotNumber)
   | slide(Notch)
+  | splash_anywhere(u8, u8)
+  | put_down(PlotNumber, u8, u8)
 
 // Where a poacher was caught, the way that leads from its charger, and how long it has skidded.
 data Shove { from: Vec2, way: Vec2, ticks: Int = 0 }
@@ -29,25 +30,33 @@ data Shove { from: Vec2, way: Vec2, ticks: Int = 0 }
 // tick, and `full_skids` counts those that have gone all the way.
 type Visit {
   shore: Shore = Shore(),
+  first_plot: Size = buzz,
   set_height: Int = 500,
   shoves: Map<Size, Shove> = Map(),
   full_skids: Int = 0,
   trails: Map<Size, Trail> = Map(),
 }
 
+// Only three plots are meddled with, from `first_plot` on, so the steps often meet the same owner.
+fn Visit.owner_for(self, plot: PlotNumber) -> Owner {
+  @shore.owners[@first_plot + (plot - @first_plot).floor_mod(3)]
+}
+
 fn Visit.meddle(edit self, meddling: Meddling) {
   match meddling {
-    :splash(plot, x, y) => @shore.splash(@shore.owners[plot].body.at() + vec2(F32(x), F32(y)) * 1.5)
+    :splash(plot, x, y) => @shore.splash(@owner_for(plot).body.at() + vec2(F32(x), F32(y)) * 1.5)
     :drag(plot, x, y) => {
-      (number, scar) = (@shore.owners[plot].number, @shore.owners[plot].scar.at)
+      (number, scar) = (@owner_for(plot).number, @owner_for(plot).scar.at)
       @lift(number)
       @shore.put_down(number, scar + vec2(F32(x) * 6, F32(y) * 4))
     }
-    :lift(plot) => @lift(@shore.owners[plot].number)
+    :lift(plot) => @lift(@owner_for(plot).number)
     :slide(notch) => {
       @set_height = notch * 100
       @shore.set_height(notch * 100)
     }
+    :splash_anywhere(x, y) => @shore.splash(vec2(F32(x) / 2 - 10, F32(y) / 3 - 10))
+    :put_down(plot, x, y) => @shore.put_down(@owner_for(plot).number, vec2(F32(x) / 2, F32(y) / 3))
   }
 }
 
@@ -70,6 +79,9 @@ fn Visit.watch(edit self, seconds: Int) {
       expect @trails.get_or_insert(limpet.number, Trail()).add(limpet) <= 5 * 20
     }
   }
+
+  algae = @shore.rock.turf
+  expect algae.heights.sum() + algae.eaten.values().sum() == algae.grown
 }
 
 fn meal(animal: Animal, before: Shore, after: Shore) -> Int {
@@ -287,6 +299,20 @@ test "whatever the viewer does for three tides, the rules hold at every tick" (
   }
 
   expect visit.shore.rock.water.tide.number == 3 and visit.shore.rock.garden_size(27) > 0
+}
+
+test "whatever the viewer does in quick succession, the rules hold, and no patch is lost" (
+  meddlings: [Meddling; 12],
+) {
+  set_time_limit(240s)
+  var visit = Visit { first_plot: figaro }
+  for meddling in meddlings {
+    visit.meddle(meddling)
+    before = copy visit.shore.rock.turf.owners
+    visit.watch(4)
+    after = visit.shore.rock.turf.owners
+    for patch, holder in before { expect holder is none or after[patch] == holder }
+  }
 }
 
 test "whatever the viewer does among hungry owners, the rules hold at every tick" {

@@ -121,28 +121,6 @@ test "an owner can't be put down in the sea" {
   expect shore.owners[odette].activity == :lifted
 }
 
-type Meddling = splash(u8, u8) | lift(u8) | put_down(u8, u8, u8)
-
-test "whatever the viewer does, the algae adds up, and gardens aren't stolen" (
-  meddlings: [Meddling; 6],
-) {
-  set_time_limit(120s)
-  var shore = Shore()
-  for meddling in meddlings {
-    match meddling {
-      :splash(x, y) => shore.splash(shading.vec2(F32(x) / 2 - 10, F32(y) / 3 - 10))
-      :lift(number) => shore.lift(number % 3)
-      :put_down(number, x, y) => shore.put_down(number % 3, shading.vec2(F32(x) / 2, F32(y) / 3))
-    }
-
-    before = copy shore.rock.turf
-    run_for(edit shore, 4s)
-    after = shore.rock.turf
-    expect after.heights.sum() + after.eaten.values().sum() == after.grown
-    for patch, holder in before.owners { expect holder is none or after.owners[patch] == holder }
-  }
-}
-
 test "owners work to the last moment, so the average dash home takes over two seconds" {
   var shore = Shore()
   run_until_tide(edit shore, 1)
