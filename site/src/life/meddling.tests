@@ -9,7 +9,7 @@ import ./fixtures { Notch, PlotNumber, buzz, figaro, floyd, odette, pixie }
 import ./owner { Owner, adult_radius }
 import ./places { center_of, patch_at }
 import ./shore { Shore }
-import ./trimming { Trail }
+import ./trail { Trail }
 
 type Offset = Int where -8 <= it <= 8
 

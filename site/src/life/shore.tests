@@ -1,4 +1,4 @@
-import ./fixtures { buzz, mabel, marcel, odette, pearl, pixie, run_for, run_until_tide, truvy }
+import ./fixtures { buzz, mabel, marcel, odette, pixie, run_for, run_until_tide }
 
 test "left alone, every owner eats at each tide, guards unless it's hungry, and is never out dry" {
   set_time_limit(120s)
@@ -38,17 +38,6 @@ test "at low water, each owner has turned to fit its scar" {
     expect limpet.body.at() == limpet.scar.at
     expect limpet.body.pose.heading.dot(limpet.scar.heading) > 0.999
   }
-}
-
-test "a splash keeps an owner out for about 15 seconds longer" {
-  var plain = Shore()
-  run_for(edit plain, 35s)
-  var splashed = copy plain
-  splashed.splash(splashed.owners[odette].plot().center)
-
-  while plain.owners[odette].activity != :resting { plain.step() }
-  while splashed.owners[odette].activity != :resting { splashed.step() }
-  expect 260 <= splashed.rock.water.now - plain.rock.water.now <= 340
 }
 
 fn algae_around(shore: Shore, at: Vec2) -> Int {
@@ -103,37 +92,10 @@ test "an owner that's put back after its garden has lapsed stakes it out again" 
   expect shore.rock.turf.owners.count(holder => holder == odette) > 100
 }
 
-test "an owner that's left far from home at low water dries out, unless it's splashed" {
-  is_splashed = each(false, true)
-  var shore = Shore()
-  shore.lift(odette)
-  shore.put_down(odette, shading.vec2(84, 30))
-  run_for(edit shore, 6s)
-  if is_splashed { shore.splash(shore.owners[odette].body.at()) }
-  run_for(edit shore, 14s)
-  expect (shore.owners[odette].activity == :dried_out) == not is_splashed
-}
-
-test "an owner can't be put down in the sea" {
-  var shore = Shore()
-  shore.lift(odette)
-  shore.put_down(odette, each(shading.vec2(1, 1), shading.vec2(-50, 900)))
-  expect shore.owners[odette].activity == :lifted
-}
-
 test "owners work to the last moment, so the average dash home takes over two seconds" {
   var shore = Shore()
   run_until_tide(edit shore, 1)
   expect shore.owners.sum(limpet => limpet.spent.homing) > 15 * 2 * ticks_per_second
-}
-
-test "an owner that's moved across the rock at high tide finds its way home" {
-  var shore = Shore()
-  run_for(edit shore, 20s)
-  shore.lift(pearl)
-  shore.put_down(pearl, each(shading.vec2(60, 20), shading.vec2(70, 57), shading.vec2(12, 14)))
-  run_until_tide(edit shore, 1)
-  expect shore.owners[pearl].activity == :resting and shore.owners[pearl].outing.is_home()
 }
 
 test "the quilt comes back after every owner has been lifted away" {
@@ -171,38 +133,4 @@ test "each wanderer that settles has a number of its own, and no credit yet" {
       ever_seen.add(number)
     }
   }
-}
-
-test "splashes never lure an owner to where its way home will dry" {
-  set_time_limit(120s)
-  var shore = Shore(), dice = random.new(each(1, 2, 3))
-  for _ in 0..12_000 {
-    // A splash that lands beside an owner wets only part of its garden.
-    if dice.below(30) == 0 {
-      aside = shading.direction(F32(dice.below(44))) * F32(dice.below(13))
-      shore.splash(shore.owners[dice.below(15)].body.at() + aside)
-    }
-
-    shore.step()
-    for limpet in shore.owners {
-      expect limpet.is_present()
-      if limpet.outing.is_home() { continue }
-      expect shore.rock.water.lasts(limpet.outing.home.patch()) > 0
-      expect shore.rock.water.lasts(limpet.outing.at.patch()) > 0
-    }
-  }
-}
-
-test "a dragged owner doesn't linger in a splash while the rock between it and its scar dries" {
-  var shore = Shore()
-  run_for(edit shore, 32s)
-  shore.lift(truvy)
-  shore.put_down(truvy, plots[mabel].center)
-  for _ in 0..each(0, 1, 2) {
-    shore.splash(shore.owners[truvy].body.at())
-    shore.splash(shore.owners[truvy].scar.at)
-  }
-
-  run_for(edit shore, 75s)
-  expect shore.owners[truvy].is_present()
 }

@@ -1,36 +1,25 @@
-// Watches for owners that trim on one spot.
-import shading { Vec2, vec2 }
-import ./fixtures { Notch, PlotNumber, coral }
-import ./owner { Activity, Owner, in_garden }
-import ./places { patches_near }
-import ./rock { Rock }
+// Owners trim their gardens, and never for long on one spot.
+import shading { vec2 }
+import ./fixtures { Notch, PlotNumber, coral, odette }
 import ./shore { Shore }
-import ./wanderer { Wanderer }
+import ./trail { Trail }
 
-type Offset = Int where -6 <= it <= 6
+type TuftOffset = Int where -6 <= it <= 6
 
-// Where an owner was after each tick in which it moved or trimmed, and whether it trimmed.
-pub type Trail { steps: List<(Vec2, Bool)> = [] }
+test "an owner mows most of its garden to the set height, and none of it lower" {
+  var (limpet, ground) = in_garden(20s, has_algae: true)
+  set_height = each(100, 500, 900)
+  ground.turf.change_set_height(set_height)
 
-pub fn Trail.new() -> Trail { Trail {} }
+  // A second sowing takes all of the garden above the tallest setting.
+  if set_height > 500 { ground.sow() }
+  run_alone(edit limpet, edit ground, 200s)
 
-// Adds the owner's latest tick. If it trimmed in that, returns the most ticks that it has now
-// trimmed for, since any moment from which it has stayed within a patch of where it then was.
-pub fn Trail.add(edit self, limpet: Owner) -> Int {
-  here = limpet.body.at()
-  is_trimming = limpet.activity == :eating
-  if is_trimming or @steps.last()?.0 != here { @steps.push((here, is_trimming)) }
-  if not is_trimming { return 0 }
-
-  var trimmed = 0, most = 0
-  for moment, (at, was_trimming) in reverse @steps {
-    // No earlier moment can be within a patch of both this place and the owner.
-    if (at - here).length() > 2.01 { break }
-    if was_trimming { trimmed += 1 }
-    if @steps[moment..].all(((later, _)) => (later - at).length() <= 1) { most = trimmed }
-  }
-
-  most
+  garden =
+    patches_near(limpet.plot().center, 12).filter(patch => ground.turf.owners[patch] == odette)
+  heights = garden.map(patch => ground.turf.heights[patch])
+  expect heights.min() == set_height and ground.turf.set_height == set_height
+  expect heights.count(height => height == set_height) > garden.size * 2 / 3
 }
 
 test "in half an hour at a tall set height, no owner trims for over 5 s within a patch" {
@@ -50,7 +39,7 @@ fn grow_tuft(edit ground: Rock, at: Vec2, radius: F32) {
 test "whatever tufts its garden has, at any set height, an owner doesn't trim long on one spot" (
   number: PlotNumber,
   notch: Notch,
-  tufts: [(Offset, Offset, Notch); 3],
+  tufts: [(TuftOffset, TuftOffset, Notch); 3],
 ) {
   set_time_limit(120s)
   var (limpet, ground) = in_garden(30s, number: number)
