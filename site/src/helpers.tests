@@ -8,7 +8,8 @@ import ./life/terrain { middle }
 const windows: List<(Int, Int)> = [
   (320, 640), (360, 740), (500, 640), (501, 640), (640, 360), (640, 500), (640, 501), (700, 360),
   (701, 360), (701, 501), (800, 501), (801, 360), (801, 501), (844, 390), (768, 1024), (1100, 700),
-  (1920, 1080), (2400, 360), (320, 1400), (639, 640), (640, 700), (801, 700),
+  (1920, 1080), (2400, 360), (320, 1400), (639, 640), (640, 700), (801, 700), (390, 800),
+  (667, 375), (720, 400), (1280, 720),
 ]
 
 pub fn in_every_window(tab: BrowserTab, check: fn()) {

@@ -1,7 +1,10 @@
 // Measures the panels in windows of many shapes.
 import shading { vec2 }
 import test_tabs { BrowserTab, css }
-import ./helpers { choose, framing, in_every_window, is_inside, lift_owners, open_page, play, race }
+import ./helpers {
+  choose, framing, in_every_window, is_inside, lift_owners, open_page, panels_of, play, race,
+  show_hints,
+}
 import ./life/fixtures { figaro, pearl, shore_after }
 import ./life/names { name_of }
 import ./life/owner { Owner }
@@ -40,14 +43,18 @@ fn expect_gauge_clear(tab: BrowserTab) {
   expect not tab.overflows_horizontally(css(".masthead, h1, .tide"))
 }
 
-fn expect_nothing_covered(tab: BrowserTab) {
+fn expect_panels_apart(tab: BrowserTab) {
   expect_gauge_clear(tab)
   window = tab.bounding_box(css("canvas"))
-  panels = tab.bounding_boxes(css(".panel:not(.no-gpu)"))
+  panels = panels_of(tab)
   for index, panel in panels {
     expect is_inside(panel, window) and not panels[..index].any(other => panel.overlaps(other))
   }
+}
 
+// The card has to be the tallest, with Moisture left.
+fn expect_nothing_covered(tab: BrowserTab) {
+  expect_panels_apart(tab)
   card = tab.bounding_box(css(".owner"))
   contents = tab.bounding_boxes(css(".owner :is(h2, p, span, progress, b, li, button)"))
   expect contents.size == 23
@@ -63,12 +70,21 @@ test "in any window, no panel covers another, and the card shows all that's on i
   strand_pearl(tab)
 
   // Everyone else may be in the bucket.
-  if each(false, true) {
+  is_bucket_full = each(false, true)
+  if is_bucket_full {
     lift_owners(tab, 14)
     tab.click("Next owner")
   }
 
   in_every_window(tab, () => expect_nothing_covered(tab))
+  if is_bucket_full { return }
+
+  // Now Figaro is alone in the bucket, and Delilah has an ordinary card.
+  for label in ["Close", "Next owner", "Lift away", "Next owner"] { tab.click(label) }
+  in_every_window(tab, () => {
+    expect tab.bounding_boxes(css(".owner, .bucket, .toolbar")).size == 3
+    expect_panels_apart(tab)
+  })
 }
 
 test "in tide 10 on a sideways touch screen, Figaro's card leaves the gauge and its bar clear" {
@@ -112,9 +128,6 @@ test "in any window, the gauge is clear of every panel while it has the most to 
   expect tab.is_visible("Moisture left") and tab.is_visible("In the bucket")
   in_every_window(tab, () => expect_nothing_covered(tab))
 
-  // Without the card, the hints are back.
-  tab.click("Close")
-  tab.press_in("Pause", "shift+tab")
-  expect tab.is_visible(css(".keys"))
+  show_hints(tab)
   in_every_window(tab, () => expect_gauge_clear(tab))
 }

@@ -229,22 +229,3 @@ test "an owner that's put back in the middle of a drag leaves the hand" {
   tab.press_in("Put back", "enter")
   expect tab.count(css(".grabbing")) == 0
 }
-
-test "on any screen, the card, the bucket and the toolbar fit without overlapping" {
-  set_time_limit(120s)
-  tab = open_blank_tab()
-  tab.add_touch_screen()
-  tab.visit("/")
-  for label in ["Next owner", "Lift away", "Next owner"] { tab.click(label) }
-
-  for (width, height) in [(320, 640), (360, 740), (390, 800), (667, 375), (720, 400), (1280, 720)] {
-    tab.resize(width, height)
-    boxes = tab.bounding_boxes(css(".owner, .bucket, .toolbar"))
-    expect boxes.size == 3
-    for index, box in boxes {
-      expect box.x >= 0.0 and box.x + box.width <= F64(width)
-      expect box.y >= 0.0 and box.y + box.height <= F64(height)
-      expect not boxes[..index].any(other => box.overlaps(other))
-    }
-  }
-}

@@ -2,19 +2,18 @@
 import shading { vec2 }
 import test_tabs { BrowserTab, css }
 import ./helpers {
-  framing, in_every_window, is_inside, lift_owners, open_page, play, race, show_hints,
+  framing, in_every_window, is_inside, lift_owners, open_page, panels_of, play, race, show_hints,
 }
 import ./life/fixtures { vidal }
 import ./life/shore { Shore }
 
 with test_tabs
 
-// The notice about WebGPU only shows when there's no picture to watch.
 fn expect_toasts_clear(tab: BrowserTab, newest: Str) {
   expect tab.texts(css(".toast > span")).first() == newest
   expect not tab.overflows_horizontally(css(".toast"))
   window = tab.bounding_box(css("canvas"))
-  panels = tab.bounding_boxes(css(".panel:not(.no-gpu)"))
+  panels = panels_of(tab)
   for toast in tab.bounding_boxes(css(".toast")) {
     expect is_inside(toast, window) and not panels.any(panel => panel.overlaps(toast))
   }
