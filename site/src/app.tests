@@ -1,6 +1,6 @@
 // Looks in the picture for each kind of thing that the viewer watches.
 import shading { Vec2, direction, vec2 }
-import test_tabs { BrowserTab, TestColor, css, open_blank_tab, wait }
+import test_tabs { BrowserTab, TestColor, css, open_blank_tab, open_tab, wait }
 import ./helpers { Framing, first_view, framing, steer }
 import ./life/fixtures { coral, figaro, floyd, mabel, odette, otis, run_for, shore_after }
 import ./life/owner { Owner }
@@ -14,6 +14,10 @@ with test_tabs
 
 // A place between the gardens, which the tide has yet to reach when the page opens.
 const bare_rock: Vec2 = vec2(44.5, 38.5)
+
+test "a browser with no GPU is told what it needs" {
+  expect open_tab("/").is_visible("This page needs WebGPU.")
+}
 
 // These are one test so that they take turns. A GPU that's drawn in software keeps every core busy,
 // and beside several of them, a page can't load in the 30 seconds that it's given. So add a new

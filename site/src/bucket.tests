@@ -1,8 +1,8 @@
 // Lets owners go on the bucket's panel, and beside it.
 import shading { Vec2, vec2 }
-import test_tabs { BoundingBox, BrowserTab, css }
-import ./helpers { Framing, choose, framing, middle_of, open_page, play, race, steer }
-import ./life/fixtures { floyd }
+import test_tabs { BrowserTab, css, wait }
+import ./helpers { Framing, choose, first_view, framing, middle_of, open_page, play, race, steer }
+import ./life/fixtures { floyd, pearl, shore_after }
 import ./life/places { patch_at }
 import ./life/shore { Shore }
 import ./life/terrain { middle }
@@ -108,4 +108,16 @@ test "the keys let an owner go on the rock, even where the bucket lies over it" 
 
   tab.press("space")
   expect in_bucket(tab) == ["Odette"] and tab.count(css(".grabbing")) == 0
+}
+
+test "an owner that's let go over the sea waits in the bucket until it's put back" {
+  set_time_limit(120s)
+  tab = open_page(is_paused: false)
+  wait(1s)
+  first_view.drag(tab, shore_after(1s).owners[pearl].body.at(), vec2(2, 33))
+  expect not tab.is_visible("In the bucket")
+  tab.pointer_up()
+  expect tab.is_visible("In the bucket")
+  tab.click("Put Pearl back")
+  expect not tab.is_visible("In the bucket")
 }

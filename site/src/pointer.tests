@@ -1,8 +1,8 @@
 // Drags and pinches on the rock, with a mouse or with fingers.
 import shading { vec2 }
 import test_tabs { css, wait }
-import ./helpers { choose, framing, open_page }
-import ./life/fixtures { pearl }
+import ./helpers { choose, first_view, framing, open_page }
+import ./life/fixtures { figaro, pearl, run_for, shore_after }
 import ./life/shore { Shore }
 
 with test_tabs
@@ -11,18 +11,18 @@ test "a pinch that begins on Odette zooms in, and doesn't lift, choose or splash
   set_time_limit(120s)
   tab = open_page(has_touch: true)
   before = framing(tab)
-  first = before.pixel_of(vec2(49.6, 30.2)).to_f64()
-  tab.finger_down(css("canvas"), first.x, first.y)
-  tab.finger_down(css("canvas"), first.x + 60.0, first.y, finger: 2)
-  tab.finger_move(css("canvas"), first.x - 30.0, first.y)
-  tab.finger_move(css("canvas"), first.x + 90.0, first.y, finger: 2)
+  (on_odette, thirty_pixels) = (vec2(49.6, 30.2), vec2(30, 0) / before.scale)
+  before.finger_down(tab, on_odette)
+  before.finger_down(tab, on_odette + thirty_pixels * 2, finger: 2)
+  before.finger_move(tab, on_odette - thirty_pixels)
+  before.finger_move(tab, on_odette + thirty_pixels * 3, finger: 2)
   expect tab.count(css(".grabbing")) == 0
   tab.finger_up()
   tab.finger_up(finger: 2)
   expect tab.count(css(".grabbing, .owner, .bucket")) == 0
 
   // At twice the scale, the same place is still between the fingers.
-  between = vec2(49.6 + 30.0 / 8, 30.2)
+  between = on_odette + thirty_pixels
   expect (framing(tab, scale: 16).pixel_of(between) - before.pixel_of(between)).length() < 0.1
 
   choose(tab, "Odette")
@@ -61,4 +61,37 @@ test "let go over her own card, Odette lands on the rock that's under it" {
   tab.pointer_up()
   expect tab.count(css(".bucket")) == 0 and tab.texts(css(".owner p")) == ["Hurrying home"]
   expect tab.texts(css(".gauge b"))[..2] == ["0 s", "19 s"]
+}
+
+test "an owner that dies under the pointer isn't picked up" {
+  set_time_limit(120s)
+  tab = open_page(is_paused: false)
+  wait(47s)
+  var world = shore_after(47s)
+  first_view.drag(tab, world.owners[pearl].body.at(), vec2(80, 15))
+  expect tab.count(css(".grabbing")) == 1
+  tab.pointer_up()
+  wait(11s)
+
+  world.lift(pearl)
+  world.put_down(pearl, vec2(80, 15))
+  run_for(edit world, 11s)
+  first_view.point_at(tab, world.owners[pearl].body.at())
+  tab.pointer_down()
+  expect tab.count(css(".can-grab")) == 1
+  wait(2s)
+  expect tab.is_visible("Pearl dried out on the way home.")
+  first_view.point_at(tab, world.owners[pearl].scar.at)
+  expect tab.count(css(".grabbing")) == 0
+}
+
+test "an owner that's put back in the middle of a drag leaves the hand" {
+  set_time_limit(120s)
+  tab = open_page(is_paused: false)
+  wait(1s)
+  tab.click("Next owner")
+  first_view.drag(tab, shore_after(1s).owners[figaro].body.at(), vec2(30, 20))
+  expect tab.count(css(".grabbing")) == 1
+  tab.press_in("Put back", "enter")
+  expect tab.count(css(".grabbing")) == 0
 }

@@ -1,10 +1,11 @@
-// Measures the toasts among the panels.
+// Reads the toasts, and measures them among the panels.
 import shading { vec2 }
-import test_tabs { BrowserTab, css }
+import test_tabs { BrowserTab, becomes_true, css, wait }
 import ./helpers {
-  framing, in_every_window, is_inside, lift_owners, open_page, panels_of, play, race, show_hints,
+  first_view, framing, in_every_window, is_inside, lift_owners, open_page, panels_of, play, race,
+  show_hints,
 }
-import ./life/fixtures { vidal }
+import ./life/fixtures { pearl, shore_after, vidal }
 import ./life/shore { Shore }
 
 with test_tabs
@@ -75,4 +76,21 @@ test "in any window, whichever panels are open, the newest toast shows and none 
   expect tab.texts(css(".toast > span")) == [heir]
   tab.click(css(".toast:first-child button"))
   expect_toasts_clear(tab, "Young Elvis has settled where Sweeney lived.")
+}
+
+test "the page tells the story of an owner that's stranded, and of its heir" {
+  set_time_limit(120s)
+  tab = open_page(is_paused: false)
+  wait(47s)
+  first_view.drag(tab, shore_after(47s).owners[pearl].body.at(), vec2(85, 30))
+  tab.pointer_up()
+  wait(11s)
+  expect not tab.is_visible("Pearl dried out on the way home.")
+  wait(2s)
+  expect tab.is_visible("Pearl dried out on the way home.")
+
+  tab.click("10×")
+  wait(13s)
+  expect tab.is_visible("Pearl's garden is open rock again.")
+  expect becomes_true(10s, () => tab.is_visible("Young June has settled where Pearl lived."))
 }
