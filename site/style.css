@@ -7,36 +7,101 @@ canvas { position: fixed; inset: 0; width: 100%; height: 100%; touch-action: non
 canvas.can-grab { cursor: grab; }
 canvas.grabbing { cursor: grabbing; }
 
-.panel { position: fixed; box-sizing: border-box; padding: 0.6rem 0.9rem; border-radius: 14px; background: #072733e6; box-shadow: 0 0 0 1px #ffffff1c, 0 6px 20px #0004; font-variant-numeric: tabular-nums; }
+.panel { box-sizing: border-box; padding: 0.6rem 0.9rem; border-radius: 14px; background: #072733e6; box-shadow: 0 0 0 1px #ffffff1c, 0 6px 20px #0004; font-variant-numeric: tabular-nums; }
 .panel progress { width: 100%; }
-.no-gpu { top: 45%; left: 50%; translate: -50%; pointer-events: none; }
+.no-gpu { position: fixed; top: 45%; left: 50%; translate: -50%; pointer-events: none; }
 
-.sight { position: fixed; width: 18px; height: 18px; translate: -50% -50%; border: 3px solid white; border-radius: 50%; box-shadow: 0 0 0 2px #072733, inset 0 0 0 2px #072733; }
-.keys { top: 7rem; left: 1rem; max-width: 14rem; margin: 0; font-size: 0.8rem; }
-.sight, .keys { pointer-events: none; }
-canvas:not(:focus-visible) ~ :is(.sight, .keys) { display: none; }
+/*
+Each panel has a section below, with its usual form and then any smaller ones. The last section has
+the two arrangements, which put the panels in their places. No media query sets anything that
+another sets in the same window, so a window's layout is just the forms in its row:
 
-.masthead { top: 1rem; left: 1rem; max-width: 18rem; pointer-events: none; }
+  width      height     such as   masthead  toolbar                   card     arrangement
+  to 500     over 500   360x740   slim      stretched, split, tight   compact  upright
+  to 500     to 500               slim      stretched, tight          compact  upright
+  501-700    to 500     640x360   slim      stretched, tight          compact  side by side
+  501-700    over 500   640x700   slim      stretched, split, snug    compact  side by side
+  701-800    to 500     740x360   usual     tight                     compact  side by side
+  701-800    over 500   768x1024  usual     usual                     compact  side by side
+  over 800   to 500     844x390   usual     usual                     compact  side by side
+  over 800   over 500   1100x700  usual     usual                     usual    side by side
+
+The ledger and the toasts also change at a width of 640, as their sections say.
+*/
+
+/* The sizes that other panels keep clear of. The heights are measured, on a touch screen, where the
+   panels are tallest. So if you make a panel taller, raise its figure here. */
+:root {
+  --window-margin: 0.7rem;
+  --roomy-margin: 1rem;
+  --masthead-height: 5.5rem;
+  --tide-height: 3.3rem;
+  --slim-tide-width: 7.6rem;
+  --slim-tide-height: 2.75rem; /* A slim masthead without its hint is as tall. */
+  --upright-masthead-height: 6.4rem; /* That's with its hint, in a window 320 pixels wide. */
+  --split-toolbar-height: 5.25rem;
+  --toast-height: 4.5rem;
+}
+
+/* ---- The masthead and the tide gauge ---- */
+
+.masthead { position: fixed; top: var(--roomy-margin); left: var(--roomy-margin); max-width: 18rem; pointer-events: none; }
 .masthead h1 { margin: 0; font-size: 1.6rem; font-style: italic; color: var(--cream); }
 .masthead p { margin: 0.15rem 0 0; font-size: 0.8rem; }
 
 /* The gauge grows wider to hold its words, and never taller. */
-.tide { top: 1rem; right: 1rem; min-width: 13.5rem; display: grid; grid-template-columns: 1fr auto; gap: 0.4rem; white-space: nowrap; }
+.tide { position: fixed; top: var(--roomy-margin); right: var(--roomy-margin); min-width: 13.5rem; display: grid; grid-template-columns: 1fr auto; gap: 0.4rem; white-space: nowrap; }
 .tide progress { grid-column: 1 / -1; }
 
-/* The dock begins below the tide gauge, and whatever is too tall for it scrolls. */
-.dock { position: fixed; inset: 4.6rem 0.7rem 0.7rem; display: grid; grid-template: "bucket owner" minmax(0, 1fr) "toolbar toolbar" auto / minmax(0, 1fr) auto; align-items: end; row-gap: 0.5rem; pointer-events: none; }
-.dock > * { pointer-events: auto; }
-.dock > .panel { position: static; }
+/* Slim: the masthead takes the width that the gauge leaves. */
+@media (width <= 700px) {
+  .masthead { top: var(--window-margin); left: var(--window-margin); max-width: calc(100% - (2 * var(--window-margin) + var(--slim-tide-width) + 0.3rem)); padding-inline: 0.55rem; }
+  .masthead h1 { font-size: min(1.2rem, 5.3vw); line-height: 1.55rem; white-space: nowrap; overflow: hidden; text-overflow: ellipsis; }
+  .tide { top: var(--window-margin); right: var(--window-margin); min-width: var(--slim-tide-width); padding-inline: 0.55rem; gap: 0.15rem 0; font-size: 0.8rem; }
+  .tide strong { display: none; }
+}
+
+/* ---- The keys' sight and hint ---- */
+
+.sight { position: fixed; width: 18px; height: 18px; translate: -50% -50%; border: 3px solid white; border-radius: 50%; box-shadow: 0 0 0 2px #072733, inset 0 0 0 2px #072733; }
+.keys { position: fixed; top: var(--below-masthead); left: var(--roomy-margin); max-width: 14rem; margin: 0; font-size: 0.8rem; }
+.sight, .keys { pointer-events: none; }
+canvas:not(:focus-visible) ~ :is(.sight, .keys) { display: none; }
+
+/* ---- The toolbar ---- */
 
 .toolbar { grid-area: toolbar; justify-self: center; padding: 0.4rem 0.6rem; display: flex; flex-wrap: wrap; justify-content: center; align-items: center; gap: 0.4rem 1.1rem; }
 .set-height { display: flex; align-items: center; gap: 0.6rem; white-space: nowrap; }
 .set-height input { width: 7rem; }
 
-.bucket { grid-area: bucket; max-width: 15rem; max-height: calc(100% - 2.4rem); overflow: auto; display: flex; flex-wrap: wrap; gap: 0.4rem; }
+/* Stretched across the window. */
+@media (width <= 700px) {
+  .toolbar { width: 100%; }
+}
+
+/* Split: the set height has a row of its own. */
+@media (width <= 700px) and (height > 500px) {
+  .set-height { order: 1; width: 100%; justify-content: center; }
+}
+
+/* Snug. */
+@media (500px < width <= 700px) and (height > 500px) {
+  .toolbar { gap: 0.4rem 0.2rem; }
+  .toolbar button { padding-inline: 0.45rem; }
+}
+
+/* Tight, which keeps it to one row on a sideways phone, and two on an upright one. */
+@media (width <= 800px) and (height <= 500px), (width <= 500px) {
+  .toolbar { padding-inline: 0.4rem; gap: 0.2rem; }
+  .toolbar :is(button, label) { padding-inline: 0.35rem; font-size: 0.8rem; }
+}
+
+/* ---- The bucket and the card ---- */
+
+.bucket { grid-area: bucket; max-width: 15rem; overflow: auto; display: flex; flex-wrap: wrap; gap: 0.4rem; }
 .bucket h2 { margin: 0; width: 100%; font-size: 1rem; }
 
-.owner { grid-area: owner; width: 18rem; max-height: 100%; overflow: auto; display: grid; gap: 0.45rem; }
+.owner { grid-area: owner; max-height: 100%; overflow: auto; display: grid; gap: 0.45rem; }
 .owner header { display: flex; justify-content: space-between; align-items: center; margin-bottom: -0.45rem; }
 .owner :is(h2, p) { margin: 0; }
 .owner h2 { font-size: 1.4rem; font-style: italic; color: var(--cream); }
@@ -52,6 +117,23 @@ canvas:not(:focus-visible) ~ :is(.sight, .keys) { display: none; }
 .patrolling, .shoving { color: #ffab85; }
 .homing { color: #ffe27a; }
 
+/* These widths are for when the two are side by side. */
+.dock { --card-width: 18rem; --bucket-width-by-card: 15rem; }
+
+/* Compact: while the card is open, the hints and the bucket make room for it too. */
+@media (width <= 800px), (height <= 500px) {
+  .dock { --card-width: 17rem; --bucket-width-by-card: 7.5rem; }
+  .owner { padding-block: 0.15rem 0.35rem; gap: 0.1rem; font-size: 0.8rem; line-height: 1.2; }
+  .owner header { margin-bottom: -0.1rem; }
+  .shares { margin-top: 0; }
+  .owner h2 { font-size: 1.2rem; }
+  main:has(.owner) :is(.masthead p, .keys) { display: none; }
+  .bucket:has(~ .owner) { padding: 0.4rem; }
+  .bucket:has(~ .owner) h2 { font-size: 0.8rem; white-space: nowrap; }
+}
+
+/* ---- The ledger ---- */
+
 .ledger { --background: #0a2c38; --card: #0a2c38; --popover: #0a2c38; --ledger-padding: 1.5rem; width: 37.5rem; padding: var(--ledger-padding); font-variant-numeric: tabular-nums; }
 .ledger h2 { margin: 0; font-size: 1.4rem; font-style: italic; color: var(--cream); }
 .ledger tbody :is(td, th) { height: auto; padding-block: 0.3rem; }
@@ -65,50 +147,8 @@ canvas:not(:focus-visible) ~ :is(.sight, .keys) { display: none; }
 .totals { display: grid; grid-template-columns: repeat(auto-fit, minmax(7.5rem, 1fr)); gap: 0.5rem; }
 .totals dd { margin: 0; font-weight: 600; }
 
-.toasts { --toasts-inset: 5rem 1rem auto auto; }
-main:has(.ledger) .toasts { display: none; }
-
-@media (max-width: 700px) {
-  .masthead { top: 0.7rem; left: 0.7rem; max-width: calc(100% - 9.3rem); padding-inline: 0.55rem; }
-  .masthead h1 { font-size: min(1.2rem, 5.3vw); line-height: 1.55rem; white-space: nowrap; overflow: hidden; text-overflow: ellipsis; }
-  .tide { top: 0.7rem; right: 0.7rem; min-width: 7.6rem; padding-inline: 0.55rem; gap: 0.15rem 0; font-size: 0.8rem; }
-  .tide strong { display: none; }
-  .toolbar { width: 100%; gap: 0.4rem 0.2rem; }
-  .toolbar button { padding-inline: 0.45rem; }
-  .set-height { order: 1; width: 100%; justify-content: center; }
-}
-
-/* In a small window the card is compact, and the hints and the bucket make room for it. */
-@media (max-width: 800px), (max-height: 500px) {
-  .owner { width: 17rem; padding-block: 0.15rem 0.35rem; gap: 0.1rem; font-size: 0.8rem; line-height: 1.2; }
-  .owner header { margin-bottom: -0.1rem; }
-  .shares { margin-top: 0; }
-  .owner h2 { font-size: 1.2rem; }
-  main:has(.owner) :is(.masthead p, .keys) { display: none; }
-  .bucket:has(~ .owner) { max-width: 7.5rem; padding: 0.4rem; }
-  .bucket:has(~ .owner) h2 { font-size: 0.8rem; white-space: nowrap; }
-}
-
-/* On a phone, the toolbar keeps to one row sideways and two upright. */
-@media (max-width: 800px) and (max-height: 500px), (max-width: 500px) {
-  .toolbar { padding-inline: 0.4rem; gap: 0.2rem; }
-  .toolbar :is(button, label) { padding-inline: 0.35rem; font-size: 0.8rem; }
-}
-
-@media (max-height: 500px) {
-  .set-height { order: 0; width: auto; }
-}
-
-@media (max-width: 500px) {
-  .owner { grid-column: 1 / -1; width: auto; }
-  .keys { top: 8.5rem; }
-  .dock > .bucket { position: fixed; top: 8.5rem; left: 0.7rem; max-height: max(100% - 20rem, 5rem); }
-  .dock > .bucket:has(~ .owner) { top: 4.1rem; max-width: calc(100% - 1.4rem); flex-wrap: nowrap; align-items: center; }
-  .bucket:has(~ .owner) > * { flex: none; width: auto; }
-}
-
 /* In a narrow ledger each row takes two lines, with the name above its four figures. */
-@media (max-width: 639px) {
+@media (width <= 639px) {
   .ledger { --ledger-padding: 0.7rem; max-width: calc(100% - 1rem); }
   .ledger :is(table, thead, tbody) { display: block; }
   .ledger tr { display: grid; grid-template-columns: repeat(4, minmax(0, 1fr)); }
@@ -119,7 +159,18 @@ main:has(.ledger) .toasts { display: none; }
   .ledger th.numeric button { height: 2.25rem; align-items: start; }
 }
 
-/* The toasts' list fills the room that the panels leave, which is usually between the gauge and the card. */
+/* ---- The toasts ---- */
+
+.toasts { --toasts-inset: 5rem 1rem auto auto; }
+main:has(.ledger) .toasts { display: none; }
+
+/* Given anchors, their list fills the room that the panels leave. The arrangement sets its top and
+   left. It ends above the card, or beside the card in a low window that's wide enough. */
+.toasts { --room-right: 0.2rem; --room-bottom: anchor(--owner top, anchor(--toolbar top)); }
+@media (width >= 640px) and (height <= 699px) {
+  .toasts { --room-right: anchor(--owner left, 0.2rem); --room-bottom: anchor(--toolbar top); }
+}
+
 @supports (anchor-name: --tide) {
   .masthead { anchor-name: --masthead; }
   .tide { anchor-name: --tide; }
@@ -129,26 +180,56 @@ main:has(.ledger) .toasts { display: none; }
   .toolbar { anchor-name: --toolbar; }
 
   .toasts {
-    --top: max(anchor(--masthead bottom), anchor(--tide bottom));
-    --right: 0.2rem;
-    --bottom: anchor(--owner top, anchor(--toolbar top));
-    --left: max(anchor(--keys right, 0.2rem), anchor(--bucket right, 0.2rem));
-    --toasts-inset: var(--top) var(--right) var(--bottom) var(--left);
+    --toasts-inset: var(--room-top) var(--room-right) var(--room-bottom) var(--room-left);
     width: auto; max-width: none; height: auto; max-height: none; margin: 0 0.5rem 0.5rem; padding: 0;
     align-content: start; container: toasts / size; pointer-events: none;
   }
   .toast { box-sizing: border-box; width: min(100%, 21rem); margin-left: auto; pointer-events: auto; }
 
-  /* In a low window that's beside the card, and on an upright phone it's below the bucket. */
-  @media (min-width: 640px) and (max-height: 699px) {
-    .toasts { --right: anchor(--owner left, 0.2rem); --bottom: anchor(--toolbar top); }
-  }
-  @media (max-width: 500px) {
-    .toasts { --top: max(anchor(--masthead bottom), anchor(--keys bottom, 0px), anchor(--bucket bottom, 0px)); --left: 0.2rem; }
-  }
-
-  /* The newest comes first, and each needs up to 4.5rem. */
+  /* The newest comes first, and each needs --toast-height, which a query can't name. */
   @container toasts (width < 21rem) { .toast { font-size: 0.8rem; line-height: 1.2; } }
   @container toasts (height < 13.5rem) { .toast:nth-child(n + 3) { display: none; } }
   @container toasts (height < 9rem) { .toast:nth-child(n + 2) { display: none; } }
+}
+
+/* ---- The two arrangements ---- */
+
+/* In both, the dock holds the bucket, the card and the toolbar. It begins below the tide gauge, and
+   whatever is too tall for it scrolls. A bare length in one of these sums is a gap. */
+.dock { --below-tide: calc(var(--roomy-margin) + var(--tide-height) + 0.3rem); }
+.dock { position: fixed; inset: var(--below-tide) var(--window-margin) var(--window-margin); display: grid; grid-template: "bucket owner" minmax(0, 1fr) "toolbar toolbar" auto / minmax(0, 1fr) auto; align-items: end; row-gap: 0.5rem; pointer-events: none; }
+.dock > * { pointer-events: auto; }
+
+/* Side by side: the bucket is at the bottom left, and the card at the bottom right. */
+@media (width > 500px) {
+  :root { --below-masthead: calc(var(--roomy-margin) + var(--masthead-height) + 0.5rem); }
+  .owner { width: var(--card-width); }
+  .bucket { max-height: calc(100% - (var(--below-masthead) - var(--below-tide))); }
+  .bucket:has(~ .owner) { max-width: var(--bucket-width-by-card); }
+  .toasts {
+    --room-top: max(anchor(--masthead bottom), anchor(--tide bottom));
+    --room-left: max(anchor(--keys right, 0.2rem), anchor(--bucket right, 0.2rem));
+  }
+}
+
+/* Upright: from the top come the masthead, the bucket, the toasts, the card and the toolbar. */
+@media (width <= 500px) {
+  :root { --below-masthead: calc(var(--window-margin) + var(--upright-masthead-height) + 1.4rem); }
+  .owner { grid-column: 1 / -1; }
+
+  /* A full bucket leaves room for one toast, but always has room for a row of its own. */
+  .bucket {
+    --room-below: calc(var(--toast-height) + var(--split-toolbar-height) + var(--window-margin) + 1.05rem);
+    position: fixed; top: var(--below-masthead); left: var(--window-margin);
+    max-height: max(100% - var(--below-masthead) - var(--room-below), 5rem);
+  }
+
+  /* While the card is open, the bucket is one row that scrolls. */
+  .bucket:has(~ .owner) { top: calc(var(--window-margin) + var(--slim-tide-height) + 0.65rem); max-width: calc(100% - 2 * var(--window-margin)); flex-wrap: nowrap; align-items: center; }
+  .bucket:has(~ .owner) > * { flex: none; width: auto; }
+
+  .toasts {
+    --room-top: max(anchor(--masthead bottom), anchor(--keys bottom, 0px), anchor(--bucket bottom, 0px));
+    --room-left: 0.2rem;
+  }
 }
