@@ -19,6 +19,9 @@ pub table Pace | label: Str | factor: F64 {
   racing       | "10×"      | 10.0
 }
 
+// Stet's list of toasts holds no more than this at once.
+const most_toasts = 3
+
 pub var shore = Shore.established()
 pub var pace = Pace.normal
 pub var viewport = Viewport()
@@ -82,14 +85,28 @@ action show_chosen() {
   await next_draw()
   limpet = @chosen else return
   if page.rect("canvas") is some(window) { resize(window.width, window.height) }
-  panels = [".masthead", ".tide", ".keys", ".toolbar", ".bucket", ".owner"].filter_map(page.rect)
-  with_toasts = panels + [1, 2, 3].filter_map(place => page.rect(".toast:nth-child({place})"))
+  panels = panel_boxes()
+  with_toasts = panels + toast_boxes()
 
   shell = Spot { at: limpet.whereabouts(), radius: limpet.body.radius }
   garden = if @viewport.is_zoomed_in() { [] } else { garden_under(shell, limpet) }
   for spots in [garden + [shell], [shell]] {
     if @viewport.reveal(spots, with_toasts) or @viewport.reveal(spots, panels) { return }
   }
+}
+
+// `page.rect` only measures the first match, so each panel is picked out by its own classes. The
+// notice about WebGPU only shows when there's no picture to hide.
+fn panel_boxes() -> List<page.Rect> {
+  Window.find(".panel:not(.no-gpu)", "class")
+    .filter_map(((classes, _)) => page.rect(".{classes.replace(" ", ".")}"))
+}
+
+// The toasts' list takes up all the room that the panels leave, so it's each toast that's measured.
+fn toast_boxes() -> List<page.Rect> {
+  List
+    .filled_by(most_toasts, index => ".toast:nth-child({index + 1})")
+    .filter_map(selector => page.rect(selector))
 }
 
 // It's empty unless the shell is on the owner's garden. Each spot takes in its patch's corners.
