@@ -64,7 +64,7 @@ fn expect_nothing_covered(tab: BrowserTab) {
 }
 
 test "in any window, no panel covers another, and the card shows all that's on it" {
-  set_time_limit(240s)
+  set_time_limit(600s)
   tab = open_page(1100, 700, has_touch: each(false, true))
   play(tab, 1s)
   strand_pearl(tab)

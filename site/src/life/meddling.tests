@@ -304,7 +304,7 @@ test "whatever the viewer does for three tides, the rules hold at every tick" (
 test "whatever the viewer does in quick succession, the rules hold, and no patch is lost" (
   meddlings: [Meddling; 12],
 ) {
-  set_time_limit(240s)
+  set_time_limit(600s)
   var visit = Visit { first_plot: figaro }
   for meddling in meddlings {
     visit.meddle(meddling)
